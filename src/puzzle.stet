@@ -1,0 +1,67 @@
+// A Slitherlink puzzle, and its text.
+import ./grid { Grid }
+
+// How many of a cell's four sides the loop uses.
+pub type Clue = Int where 0 <= it <= 4
+
+// The clues are in reading order.
+pub data Puzzle { grid: Grid, clues: List<Clue?> } where clues.size == grid.rows * grid.columns
+
+pub type ParseError = no_rows | unknown_symbol(line: Int) | uneven_row(line: Int)
+
+pub fn Puzzle.blank(grid: Grid) -> Puzzle {
+  Puzzle { grid, clues: List<Clue?>.filled(grid.cell_count(), none) }
+}
+
+// Returns a copy in which one cell's clue is set, or removed.
+pub fn Puzzle.with_clue(self, cell: Int, clue: Clue?) -> Puzzle {
+  var clues = copy @clues
+  clues[cell] = clue
+  Puzzle { grid: @grid, clues }
+}
+
+pub fn Puzzle.cells_with_clues(self) -> List<Int> {
+  List.filled_by(@clues.size, cell => cell).filter(cell => @clues[cell] is not none)
+}
+
+// Reads a row from each line, with a digit for a clue and a period for a cell that has none. Spaces
+// and blank lines are ignored, and # starts a comment.
+pub fn Puzzle.parse(text: Str) -> Puzzle {
+  var clues = List<Clue?>(), rows = 0, columns = 0
+  for index, line in text.lines() {
+    row = parse_row(line.cut('#').0) else fail ParseError.unknown_symbol(index + 1)
+    if row.is_empty() { continue }
+    if rows > 0 and row.size != columns { fail ParseError.uneven_row(index + 1) }
+    rows += 1
+    columns = row.size
+    clues.append(row)
+  }
+
+  if rows == 0 { fail ParseError.no_rows }
+  Puzzle { grid: Grid.of(rows, columns), clues }
+}
+
+fn parse_row(symbols: Str) -> List<Clue?>? {
+  var row = List<Clue?>()
+  for symbol in symbols.bytes {
+    match symbol {
+      '0'..='4' => row.push(Int(symbol - '0'))
+      '.' => row.push(none)
+      ' ' | '\t' => {}
+      else => return none
+    }
+  }
+
+  row
+}
+
+// Returns the text that `parse` reads.
+pub fn Puzzle.text(self) -> Text {
+  var text = ""
+  for row in @clues.chunks(@grid.columns) {
+    symbols = row.map(clue => if clue is some(sides) { "{sides}" } else { "." })
+    text.add("{symbols.join(" ")}\n")
+  }
+
+  text
+}

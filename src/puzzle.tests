@@ -1,0 +1,23 @@
+import ./grid { TooWide }
+
+test "spaces, blank lines and comments are ignored" {
+  puzzle = Puzzle.parse("# by Zoë\n\n3 . 0\r\n\t.24 # the last row")
+  expect puzzle.grid == Grid.of(2, 3)
+  expect puzzle.clues == [3, none, 0, none, 2, 4]
+  expect puzzle.cells_with_clues() == [0, 2, 4, 5]
+  expect puzzle.text() == "3 . 0\n. 2 4\n"
+}
+
+test "a mistake is refused, with its line" {
+  expect Puzzle.parse("") fails ParseError.no_rows
+  expect Puzzle.parse("# nothing\n \n") fails ParseError.no_rows
+  expect Puzzle.parse("..\n\n.5") fails ParseError.unknown_symbol(3)
+  expect Puzzle.parse("..\n...") fails ParseError.uneven_row(2)
+  expect Puzzle.parse("{".".repeat(21)}\n".repeat(21)) fails TooWide {}
+}
+
+test "a puzzle's text reads back the same" (clues: [Clue?; 12]) {
+  columns = each(1, 3, 4, 12)
+  puzzle = Puzzle { grid: Grid.of(12 / columns, columns), clues: copy clues[..] }
+  expect Puzzle.parse(puzzle.text()) == puzzle
+}
