@@ -1,0 +1,84 @@
+// Lines drawn on a grid.
+import ./grid { Edge, Grid }
+import ./puzzle { Clue, Puzzle }
+
+pub type Drawing { grid: Grid, is_drawn: List<Bool> }
+
+pub fn Drawing.of(grid: Grid, edges: [Edge]) -> Drawing {
+  var is_drawn = List.filled(grid.edge_count(), false)
+  for edge in edges { is_drawn[edge] = true }
+  Drawing { grid, is_drawn }
+}
+
+// Returns the clue that's true of this drawing in a cell.
+pub fn Drawing.clue_at(self, cell: Int) -> Clue { @grid.sides(cell).count(side => @is_drawn[side]) }
+
+pub fn Drawing.solves(self, puzzle: Puzzle) -> Bool {
+  @grid == puzzle.grid
+    and @is_one_loop()
+    and puzzle.cells_with_clues().all(cell => puzzle.clues[cell] == @clue_at(cell))
+}
+
+// Walks along the lines, so that it doesn't depend on how the sweep pairs their ends.
+fn Drawing.is_one_loop(self) -> Bool {
+  var neighbors = List.filled(@grid.dot_count(), List<Int>())
+  for edge, is_drawn in @is_drawn {
+    if not is_drawn { continue }
+    (a, b) = @grid.ends(edge) else return false
+    neighbors[a].push(b)
+    neighbors[b].push(a)
+  }
+
+  if neighbors.any(dots => dots.size != 0 and dots.size != 2) { return false }
+  start = neighbors.find_where(dots => dots.size == 2) else return false
+  var previous = start, dot = neighbors[start][0], steps = 1
+  while dot != start {
+    next = if neighbors[dot][0] == previous { neighbors[dot][1] } else { neighbors[dot][0] }
+    (previous, dot) = (dot, next)
+    steps += 1
+  }
+
+  steps == @is_drawn.count(is_drawn => is_drawn)
+}
+
+// Returns a picture of the lines among a puzzle's clues.
+pub fn Drawing.picture(self, puzzle: Puzzle) -> Text {
+  var picture = ""
+  for row in 0..=@grid.rows {
+    var dots = "", cells = ""
+    for column in 0..=@grid.columns {
+      right = @goes_right(row, column)
+      down = @goes_down(row, column)
+      dots.add(dot_symbol(@goes_down(row - 1, column), down, @goes_right(row, column - 1), right))
+      dots.add(if right { "───" } else { "   " })
+      cells.add(if down { "│" } else { " " })
+      if row < @grid.rows and column < @grid.columns {
+        clue = puzzle.clues[row * @grid.columns + column]
+        cells.add(if clue is some(sides) { " {sides} " } else { "   " })
+      }
+    }
+
+    picture.add("{dots.trim_end()}\n")
+    if row < @grid.rows { picture.add("{cells.trim_end()}\n") }
+  }
+
+  picture
+}
+
+fn Drawing.goes_right(self, row: Int, column: Int) -> Bool {
+  column >= 0 and @is_drawn[@grid.edge_right_of(row, column)]
+}
+
+fn Drawing.goes_down(self, row: Int, column: Int) -> Bool {
+  row >= 0 and @is_drawn[@grid.edge_below(row, column)]
+}
+
+table dot_symbol(up: Bool, down: Bool, left: Bool, right: Bool) -> Str {
+  true  | true  | false | false => "│"
+  false | false | true  | true  => "─"
+  false | true  | false | true  => "┌"
+  false | true  | true  | false => "┐"
+  true  | false | false | true  => "└"
+  true  | false | true  | false => "┘"
+  _     | _     | _     | _     => "·"
+}

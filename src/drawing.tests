@@ -1,0 +1,41 @@
+import ./model
+
+test "of all the ways to draw on a small grid, just the single loops solve it" {
+  grid = each(Grid.of(1, 1), Grid.of(2, 2), Grid.of(1, 3), Grid.of(4, 1))
+  edges = List.filled_by(grid.edge_count(), edge => edge).filter(e => grid.ends(e) is not none)
+  loops = Set.of(model.all_loops(grid).map(found => found.edges(grid)))
+  for bits in 0..1 << edges.size {
+    var drawn = List<Edge>()
+    for i, edge in edges {
+      if (bits >> i) & 1 == 1 { drawn.push(edge) }
+    }
+
+    expect Drawing.of(grid, drawn).solves(Puzzle.blank(grid)) == loops.has(drawn)
+  }
+}
+
+test "a line that leaves the grid isn't part of a loop" {
+  grid = Grid.of(1, 1)
+  expect not Drawing.of(grid, grid.sides(0)[..] + [grid.edge_right_of(0, 1)])
+    .solves(Puzzle.blank(grid))
+}
+
+test "a loop has to meet the clues" {
+  puzzle = Puzzle.parse("3 . 1\n. 2 .")
+  for found in model.all_loops(puzzle.grid) {
+    expect Drawing.of(puzzle.grid, found.edges(puzzle.grid)).solves(puzzle) == found.meets(puzzle)
+  }
+}
+
+test "a picture shows the loop among the clues" {
+  puzzle = Puzzle.parse("2 3 1\n. . 0")
+  [only] = model.solutions(puzzle) else panic("it has one loop")
+  expect Drawing.of(puzzle.grid, only.edges(puzzle.grid)).picture(puzzle) == """
+    ┌───────┐   ·
+    │ 2   3 │ 1
+    │   ┌───┘   ·
+    │   │     0
+    └───┘   ·   ·
+
+    """
+}
