@@ -1,7 +1,7 @@
 // The plain version, for tests. It lists loops by walking every path, and knows nothing of
 // frontiers or diagrams.
 import ./grid { Edge, Grid }
-import ./puzzle { Puzzle }
+import ./puzzle { Clue, Puzzle }
 
 // A row and a column.
 type Dot = (Int, Int)
@@ -69,4 +69,39 @@ pub fn Loop.meets(self, puzzle: Puzzle) -> Bool {
 
 pub fn solutions(puzzle: Puzzle) -> List<Loop> {
   all_loops(puzzle.grid).filter(found => found.meets(puzzle))
+}
+
+// Returns a puzzle that has a solution, with clues in the cells that `shown` has bits for.
+fn solvable_puzzle(grid: Grid, choice: u16, shown: u16) -> Puzzle {
+  loops = all_loops(grid)
+  chosen = loops[Int(choice) % loops.size]
+  var puzzle = Puzzle.blank(grid)
+  for cell in 0..grid.cell_count() {
+    if (shown >> cell) & 1 == 1 {
+      puzzle = puzzle.with_clue(cell, chosen.sides_used(grid, cell))
+    }
+  }
+
+  puzzle
+}
+
+// A puzzle for a test to generate, of up to 12 cells. One stray clue may leave it with no solution.
+pub data Sample { shape: Shape, choice: u16, shown: u16, stray: (u8, Clue)? }
+
+pub table Shape | rows: Int | columns: Int {
+  square        | 3         | 3
+  tall          | 4         | 3
+  wide          | 3         | 4
+  two_rows      | 2         | 5
+  two_columns   | 5         | 2
+  one_row       | 1         | 4
+  tiny          | 2         | 2
+  one_cell      | 1         | 1
+}
+
+pub fn Sample.puzzle(self) -> Puzzle {
+  grid = Grid.of(@shape.rows, @shape.columns) catch _ { panic("every shape is narrow") }
+  puzzle = solvable_puzzle(grid, @choice, @shown)
+  (cell, clue) = @stray else return puzzle
+  puzzle.with_clue(Int(cell) % grid.cell_count(), clue)
 }
