@@ -1,0 +1,33 @@
+// The words come from a small range, so that many of them are repeated.
+test "a word's number is where it first came" (levels: List<List<u8>>) {
+  var numbering = Numbering.new()
+  for level, bytes in levels {
+    var seen = List<u64>()
+    numbering.restart(level + 1, bytes.size)
+    for byte in bytes {
+      word = u64(byte) << 56
+      seen.push_unique(word)
+      expect seen.find(word) == Int(numbering.number(word)) - (level + 1)
+    }
+
+    expect numbering.words == seen
+  }
+}
+
+test "a search wraps around from the last slot to the first" {
+  var numbering = Numbering.new()
+  numbering.restart(1, 3)
+  colliding = List.filled_by(200, i => u64(i)).filter(word => hash(word) >> 61 == 7)
+  for _ in 0..2 {
+    for i in 0..3 { expect numbering.number(colliding[i]) == i + 1 }
+  }
+
+  expect numbering.slots == [2, 3, 0, 0, 0, 0, 0, 1]
+}
+
+test "numbers never wrap around" {
+  var numbering = Numbering.new()
+  numbering.restart(0xffff_fffe, 1)
+  expect numbering.number(7) == 0xffff_fffe
+  expect numbering.restart(0xffff_fffe, 2) fails TooMany {}
+}
