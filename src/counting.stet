@@ -1,0 +1,41 @@
+// Counts a diagram's sets exactly, without listing them. A node's count is the sum of its two
+// branches' counts.
+//
+// Counts soon outgrow a word, so they're added a limb at a time: the lowest 64 bits of every node's
+// count, then the next 64 with the carries from those, and so on until nothing carries.
+import big { Nat }
+import ./diagram { Diagram, done, first_node }
+
+pub fn count(loops: Diagram) -> Nat {
+  var total = List<u64>()
+  each_limb(loops, limbs => total.push(limbs[loops.root]))
+  Nat.from_limbs(total)
+}
+
+// Calls `visit` with one limb of every node's count, starting with the lowest.
+fn each_limb(loops: Diagram, visit: fn([u64])) {
+  var limbs = List.filled(loops.branches.size, u64(0))
+  var carries = List.filled(loops.branches.size, false), has_carried = true
+  limbs[done] = 1
+  while has_carried {
+    has_carried = false
+    for node in first_node..loops.branches.size {
+      branches = loops.branches[node]
+      (sum, carry) = add_with_carry(limbs[branches.skip], limbs[branches.draw], carries[node])
+      limbs[node] = sum
+      carries[node] = carry
+      has_carried |= carry
+    }
+
+    visit(limbs)
+    limbs[done] = 0
+  }
+}
+
+inline fn add_with_carry(a: u64, b: u64, carry: Bool) -> (u64, Bool) {
+  claim result.0 + Int(result.1) * (1 << 32) * (1 << 32) == a + b + Int(carry)
+
+  partial = a +% b
+  sum = partial +% u64(carry)
+  (sum, (partial < a) | (sum < partial))
+}

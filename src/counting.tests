@@ -1,0 +1,63 @@
+import ./diagram { Builder, dead_end }
+import ./grid { Grid }
+import ./model
+import ./puzzle { Clue, Puzzle }
+import ./sweep { sweep }
+
+fn blank_count(rows: Int, columns: Int) -> Text {
+  count(sweep(Puzzle.blank(Grid.of(rows, columns)))).decimal()
+}
+
+test "it counts as many loops as the plain version lists" (sample: model.Sample) {
+  puzzle = sample.puzzle()
+  expect count(sweep(puzzle)).to_u64() == u64(model.solutions(puzzle).size)
+}
+
+// These are sequence A140517 of the OEIS.
+test "square grids have their published counts" {
+  known = ["1", "13", "213", "9349", "1222363", "487150371", "603841648931", "2318527339461265"]
+  for i, expected in known { expect blank_count(i + 1, i + 1) == expected }
+}
+
+// A loop around two rows covers a run of columns. In each it has the top cell, the bottom one or
+// both, and neighboring columns share a row.
+test "a long strip has the count that a recurrence gives, over several limbs" {
+  one = Nat.from_u64(1)
+  var both = Nat.zero(), top = Nat.zero(), total = Nat.zero()
+  for _ in 0..300 {
+    (both, top) = (one.add(both).add(top).add(top), one.add(both).add(top))
+    total = total.add(both).add(top).add(top)
+  }
+
+  expect total.limbs.size > 5
+  expect blank_count(2, 300) == total.decimal() and blank_count(300, 2) == total.decimal()
+}
+
+test "a carry runs through a limb that's full" {
+  // This is every set of the last 128 edges but the empty one, and one more set at the root.
+  var builder = Builder.new(), all = done, nonempty = dead_end
+  for _ in 0..128 {
+    builder.start_level(2)
+    (all, nonempty) = (builder.node(all, all), builder.node(nonempty, all))
+  }
+
+  builder.start_level(1)
+  root = builder.node(nonempty, done)
+  expect count(builder.finish(root)).limbs == [0, 0, 1]
+}
+
+// The grid is too large for the plain version.
+test "a cell's five possible clues divide the loops, so none of them raises the count" (
+  clues: [(u8, Clue); 4],
+  where_to_add: u8,
+) {
+  var puzzle = Puzzle.blank(Grid.of(5, 6))
+  for (cell, clue) in clues { puzzle = puzzle.with_clue(Int(cell) % 30, clue) }
+  added = Int(where_to_add) % 30
+  var total = Nat.zero()
+  for clue in 0..=4 {
+    total = total.add(count(sweep(puzzle.with_clue(added, clue))))
+  }
+
+  expect total == count(sweep(puzzle.with_clue(added, none)))
+}
