@@ -4,12 +4,43 @@
 // Counts soon outgrow a word, so they're added a limb at a time: the lowest 64 bits of every node's
 // count, then the next 64 with the carries from those, and so on until nothing carries.
 import big { Nat }
-import ./diagram { Diagram, done, first_node }
+import ./diagram { Diagram, Node, done, first_node }
+import ./grid { Edge }
 
 pub fn count(loops: Diagram) -> Nat {
   var total = List<u64>()
   each_limb(loops, limbs => total.push(limbs[loops.root]))
   Nat.from_limbs(total)
+}
+
+// Every node's count. `by_limb[k][node]` is limb k of it.
+pub type Counts { by_limb: List<List<u64>> }
+
+pub fn Counts.of(loops: Diagram) -> Counts {
+  var by_limb = List<List<u64>>()
+  each_limb(loops, limbs => by_limb.push(copy limbs))
+  Counts { by_limb }
+}
+
+pub fn Counts.at(self, node: Node) -> Nat { Nat.from_limbs(@by_limb.map(limbs => limbs[node])) }
+
+// Returns the edges of one loop. Each rank below the diagram's count gives a different one.
+pub fn loop_at(loops: Diagram, counts: Counts, rank: Nat) -> List<Edge> {
+  require rank.compare(counts.at(loops.root)) < 0
+
+  var edges = List<Edge>(), node = loops.root, remaining = copy rank
+  while node != done {
+    branches = loops.branches[node]
+    if remaining.checked_sub(counts.at(branches.skip)) is some(rest) {
+      edges.push(loops.edge_of(node))
+      remaining = rest
+      node = branches.draw
+    } else {
+      node = branches.skip
+    }
+  }
+
+  edges
 }
 
 // Calls `visit` with one limb of every node's count, starting with the lowest.

@@ -1,4 +1,5 @@
 import ./diagram { Builder, dead_end }
+import ./drawing { Drawing }
 import ./grid { Grid }
 import ./model
 import ./puzzle { Clue, Puzzle }
@@ -11,6 +12,26 @@ fn blank_count(rows: Int, columns: Int) -> Text {
 test "it counts as many loops as the plain version lists" (sample: model.Sample) {
   puzzle = sample.puzzle()
   expect count(sweep(puzzle)).to_u64() == u64(model.solutions(puzzle).size)
+}
+
+test "the ranks give each loop once" (sample: model.Sample) {
+  puzzle = sample.puzzle()
+  loops = sweep(puzzle)
+  counts = Counts.of(loops)
+  expected = model.solutions(puzzle).map(found => found.edges(puzzle.grid))
+  ranked = List.filled_by(expected.size, rank => loop_at(loops, counts, Nat.from_u64(u64(rank))))
+  expect ranked.sorted() == expected.sorted()
+}
+
+test "ranks of several limbs give different loops" {
+  puzzle = Puzzle.blank(Grid.of(3, 60))
+  loops = sweep(puzzle)
+  counts = Counts.of(loops)
+  total = counts.at(loops.root)
+  expect total == count(loops) and total.limbs.size > 2
+  ranked = List.filled_by(total.bit_length(), shift => loop_at(loops, counts, total.shr(shift + 1)))
+  expect ranked.all(edges => Drawing.of(puzzle.grid, edges).solves(puzzle))
+  expect Set.of(ranked).size == ranked.size
 }
 
 // These are sequence A140517 of the OEIS.

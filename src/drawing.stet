@@ -10,6 +10,15 @@ pub fn Drawing.of(grid: Grid, edges: [Edge]) -> Drawing {
   Drawing { grid, is_drawn }
 }
 
+// For edges that came from a puzzle's diagram. A wrong loop is a bug, and is never shown or used.
+pub fn Drawing.of_solution(puzzle: Puzzle, edges: [Edge]) -> Drawing {
+  claim result.solves(puzzle)
+
+  drawing = Drawing.of(puzzle.grid, edges)
+  if not drawing.solves(puzzle) { panic("the diagram holds a drawing that isn't a solution") }
+  drawing
+}
+
 // Returns the clue that's true of this drawing in a cell.
 pub fn Drawing.clue_at(self, cell: Int) -> Clue { @grid.sides(cell).count(side => @is_drawn[side]) }
 

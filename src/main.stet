@@ -4,13 +4,14 @@ import io
 import system
 import ./grid { TooWide, max_width }
 import ./numbering { TooMany }
-import ./puzzle { ParseError, Puzzle }
+import ./puzzle { Impossible, ParseError, Puzzle }
 import ./report
 
 // Counts the loops that solve a Slitherlink puzzle. In a puzzle's file, each line is a row, with a
 // digit for a clue and a period for a cell that has none. With no file, standard input is read.
 type Command =
   | count(file: cli.File?)  // count a puzzle's loops, and the nodes of their diagram
+  | solve(file: cli.File?)  // draw one of a puzzle's loops
 
 Command is cli.Cli
 
@@ -21,6 +22,7 @@ fn read_puzzle(file: cli.File?) -> Puzzle {
 fn run(command: Command) -> Text {
   match command {
     :count(file) => report.count(read_puzzle(file))
+    :solve(file) => report.solve(read_puzzle(file))
   }
 }
 
@@ -44,6 +46,7 @@ fn main() -> u8 {
       io.Error(reason) => report_error(2, "{reason}")
       ParseError(mistake) => report_error(2, describe(mistake))
       TooWide(_) => report_error(2, "a grid can't have over {max_width} cells in both directions")
+      Impossible(reason) => report_error(1, reason.message)
       TooMany(_) => report_error(1, "the diagram needs more nodes than fit in 32 bits")
     }
   }

@@ -17,6 +17,15 @@ test "count reads a file or standard input" with scenarios {
   })
 }
 
+test "solve draws a loop, and says whether there are others" with scenarios {
+  with_tool(() => {
+    expect run_command("solve", input: "33")
+      == CommandResult { stdout: "The only loop:\n┌───────┐\n│ 3   3 │\n└───────┘\n" }
+    expect run_command("solve blank").stdout.starts_with("One of 9,349 loops:\n")
+    expect run_command("solve", input: "4.4") == refusal(1, "no loop meets these clues")
+  })
+}
+
 test "bad input is refused with 2" with scenarios {
   with_tool(() => {
     expect run_command("count x") == refusal(2, "\"x\": no such file or folder")

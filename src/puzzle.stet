@@ -9,6 +9,11 @@ pub data Puzzle { grid: Grid, clues: List<Clue?> } where clues.size == grid.rows
 
 pub type ParseError = no_rows | unknown_symbol(line: Int) | uneven_row(line: Int)
 
+// Why a puzzle can't be solved.
+pub table Impossible | message: Str {
+  no_loop            | "no loop meets these clues"
+}
+
 pub fn Puzzle.blank(grid: Grid) -> Puzzle {
   Puzzle { grid, clues: List<Clue?>.filled(grid.cell_count(), none) }
 }
