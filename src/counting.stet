@@ -7,6 +7,8 @@ import big { Nat }
 import ./diagram { Diagram, Node, done, first_node }
 import ./grid { Edge }
 
+const limb_base = F64(2).powi(64)
+
 pub fn count(loops: Diagram) -> Nat {
   var total = List<u64>()
   each_limb(loops, limbs => total.push(limbs[loops.root]))
@@ -23,6 +25,19 @@ pub fn Counts.of(loops: Diagram) -> Counts {
 }
 
 pub fn Counts.at(self, node: Node) -> Nat { Nat.from_limbs(@by_limb.map(limbs => limbs[node])) }
+
+// Returns one node's count divided by another's, which is at least as large and isn't 0. The counts
+// themselves may be too large for a float, so only their two leading limbs are used.
+pub inline fn Counts.ratio(self, part: Node, whole: Node) -> F64 {
+  var top = @by_limb.size - 1
+  while @by_limb[top][whole] == 0 { top -= 1 }
+  @leading(part, top) / @leading(whole, top)
+}
+
+inline fn Counts.leading(self, node: Node, top: Int) -> F64 {
+  fraction = if top > 0 { F64(@by_limb[top - 1][node]) / limb_base } else { 0.0 }
+  F64(@by_limb[top][node]) + fraction
+}
 
 // Returns the edges of one loop. Each rank below the diagram's count gives a different one.
 pub fn loop_at(loops: Diagram, counts: Counts, rank: Nat) -> List<Edge> {
