@@ -9,9 +9,10 @@ pub data Puzzle { grid: Grid, clues: List<Clue?> } where clues.size == grid.rows
 
 pub type ParseError = no_rows | unknown_symbol(line: Int) | uneven_row(line: Int)
 
-// Why a puzzle can't be solved.
+// Why a puzzle can't be solved, or can't be finished.
 pub table Impossible | message: Str {
   no_loop            | "no loop meets these clues"
+  only_twins         | "no clues can leave just one of this puzzle's loops"
 }
 
 pub fn Puzzle.blank(grid: Grid) -> Puzzle {
@@ -27,6 +28,10 @@ pub fn Puzzle.with_clue(self, cell: Int, clue: Clue?) -> Puzzle {
 
 pub fn Puzzle.cells_with_clues(self) -> List<Int> {
   List.filled_by(@clues.size, cell => cell).filter(cell => @clues[cell] is not none)
+}
+
+pub fn Puzzle.cells_without_clues(self) -> List<Int> {
+  List.filled_by(@clues.size, cell => cell).filter(cell => @clues[cell] is none)
 }
 
 // Reads a row from each line, with a digit for a clue and a period for a cell that has none. Spaces

@@ -1,0 +1,97 @@
+// Finishes a puzzle: picks one of its loops, adds the most telling clues until no other is left,
+// and drops the clues that turn out to be spare.
+import big { Nat }
+import parallel
+import random
+import ./counting { Counts }
+import ./diagram { Diagram }
+import ./drawing { Drawing }
+import ./odds { Odds }
+import ./puzzle { Clue, Impossible, Puzzle }
+import ./sweep { sweep }
+
+pub data Addition { cell: Int, clue: Clue, loops_left: Nat }
+
+// The additions are in the order that they were made, and include those that were dropped later.
+pub data Finished {
+  loops_at_start: Nat,
+  solution: Drawing,
+  additions: List<Addition>,
+  puzzle: Puzzle,
+}
+
+// A puzzle, with its loops.
+type Draft { puzzle: Puzzle, loops: Diagram, counts: Counts }
+
+fn Draft.of(take puzzle: Puzzle) -> Draft {
+  loops = sweep(puzzle)
+  counts = Counts.of(loops)
+  Draft { puzzle, loops, counts }
+}
+
+fn Draft.total(self) -> Nat { @counts.at(@loops.root) }
+
+pub fn finish(start: Puzzle, seed: Int) -> Finished {
+  var draft = Draft.of(start), additions = List<Addition>()
+  loops_at_start = draft.total()
+  solution = draft.pick(seed)
+  while draft.total().to_u64() != 1 {
+    cell = draft.most_telling_cell(solution)
+    clue = solution.clue_at(cell)
+    draft = Draft.of(draft.puzzle.with_clue(cell, clue))
+    additions.push(Addition { cell, clue, loops_left: draft.total() })
+  }
+
+  // The setter's own clues are tried last, so that more of them are kept.
+  order = additions.map(addition => addition.cell) + start.cells_with_clues()
+  Finished { loops_at_start, solution, additions, puzzle: drop_spare_clues(draft.puzzle, order) }
+}
+
+// Picks a loop at random. A few loops have a twin with the same clue in every cell, so no puzzle
+// has them as its only solution. The next loop by rank stands in for one of those.
+fn Draft.pick(self, seed: Int) -> Drawing {
+  total = @total()
+  var rng = random.new(seed)
+
+  // With 8 bytes to spare, the remainder's bias is too small to observe.
+  noise = Nat.from_bytes(rng.bytes(total.bytes().size + 8))
+  first = (noise.div_rem(total) else fail Impossible.no_loop).remainder
+  var rank = copy first
+  loop {
+    drawing = Drawing.of_solution(@puzzle, counting.loop_at(@loops, @counts, rank))
+    if has_one_loop(with_every_clue(@puzzle, drawing)) { return drawing }
+    rank = rank.add(Nat.from_u64(1))
+    if rank == total { rank = Nat.zero() }
+    if rank == first { fail Impossible.only_twins }
+  }
+}
+
+fn with_every_clue(puzzle: Puzzle, drawing: Drawing) -> Puzzle {
+  Puzzle {
+    ..puzzle,
+    clues: List<Clue?>.filled_by(puzzle.clues.size, cell => drawing.clue_at(cell)),
+  }
+}
+
+// Returns the empty cell whose clue for the solution would leave the fewest loops.
+fn Draft.most_telling_cell(self, solution: Drawing) -> Int {
+  odds = Odds.of(@loops, @counts)
+  cells = @puzzle.cells_without_clues()
+  shares = parallel.map(cells, cell => {
+    odds.shares(@loops, @puzzle.grid.sides(cell))[solution.clue_at(cell)]
+  })
+
+  cells[shares.find_min_by(share => share) else panic("the solution has a twin")]
+}
+
+// One pass is enough. Dropping a clue never lowers a count, so a clue that's needed stays needed.
+fn drop_spare_clues(take puzzle: Puzzle, order: [Int]) -> Puzzle {
+  for cell in order {
+    fewer = puzzle.with_clue(cell, none)
+    if has_one_loop(fewer) { puzzle = fewer }
+  }
+
+  puzzle
+}
+
+fn has_one_loop(puzzle: Puzzle) -> Bool { counting.count(sweep(puzzle)).to_u64() == 1 }

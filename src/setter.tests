@@ -1,0 +1,62 @@
+import ./grid { Grid }
+import ./model { Loop }
+
+fn clues_of(found: Loop, grid: Grid) -> List<Int> {
+  List.filled_by(grid.cell_count(), cell => found.sides_used(grid, cell))
+}
+
+test "a finished puzzle has one loop, and needs every clue" (sample: model.Sample, seed: Int) {
+  start = sample.puzzle()
+  grid = start.grid
+  all = model.all_loops(grid)
+  listed = all.filter(found => found.meets(start))
+  finished = finish(start, seed) catch Impossible(reason) {
+    expect reason == if listed.is_empty() { :no_loop } else { :only_twins }
+    clues = listed.map(found => clues_of(found, grid))
+    expect clues.all(these => clues.count(others => others == these) > 1)
+    return
+  }
+
+  [only] = all.filter(found => found.meets(finished.puzzle)) else panic("it needs just one loop")
+  expect only.meets(start) and finished.solution == Drawing.of(grid, only.edges(grid))
+  for cell in finished.puzzle.cells_with_clues() {
+    fewer = finished.puzzle.with_clue(cell, none)
+    expect all.count(found => found.meets(fewer)) > 1
+  }
+}
+
+test "each clue that's added leaves the fewest loops" (sample: model.Sample, seed: Int) {
+  start = sample.puzzle()
+  finished = finish(start, seed) catch Impossible(_) { return }
+  var left = model.solutions(start).map(found => clues_of(found, start.grid))
+  expect finished.loops_at_start.to_u64() == u64(left.size)
+  for addition in finished.additions {
+    fewest = List
+      .filled_by(start.clues.size, cell => {
+        left.count(clues => clues[cell] == finished.solution.clue_at(cell))
+      })
+      .min()
+    expect fewest != left.size
+    left.retain(clues => clues[addition.cell] == addition.clue)
+    expect fewest == left.size and addition.loops_left.to_u64() == u64(left.size)
+  }
+
+  expect left.size == 1
+}
+
+// The four loops around three cells are two pairs of twins.
+test "every loop but those with twins gets picked" {
+  blank = Puzzle.blank(Grid.of(2, 2))
+  var picked = Set<Text>()
+  for seed in 0..200 { picked.add(finish(blank, seed).solution.picture(blank)) }
+  expect picked.size == 13 - 4
+}
+
+test "a puzzle that can't be finished is refused" {
+  expect finish(Puzzle.parse("00"), 1) fails Impossible.no_loop
+  expect finish(Puzzle.parse("23\n32"), each(0..4)) fails Impossible.only_twins
+}
+
+test "a single cell needs no clue" {
+  expect finish(Puzzle.parse(each(".", "4")), 1).puzzle == Puzzle.parse(".")
+}
