@@ -12,6 +12,7 @@ import ./report
 type Command =
   | count(file: cli.File?)  // count a puzzle's loops, and the nodes of their diagram
   | solve(file: cli.File?)  // draw one of a puzzle's loops
+  | weigh(file: cli.File?)  // count the loops that there would be without each clue
 
 Command is cli.Cli
 
@@ -23,6 +24,7 @@ fn run(command: Command) -> Text {
   match command {
     :count(file) => report.count(read_puzzle(file))
     :solve(file) => report.solve(read_puzzle(file))
+    :weigh(file) => report.weigh(read_puzzle(file))
   }
 }
 

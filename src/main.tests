@@ -26,6 +26,19 @@ test "solve draws a loop, and says whether there are others" with scenarios {
   })
 }
 
+test "weigh shows how much each clue matters" with scenarios {
+  with_tool(() => {
+    expect run_command("weigh", input: "3.0").stdout == """
+      loops: 0
+      row  column  clue  loops without it
+        1       1     3                 1
+        1       3     0                 2
+
+      """
+    expect run_command("weigh blank") == CommandResult { stdout: "loops: 9,349\n" }
+  })
+}
+
 test "bad input is refused with 2" with scenarios {
   with_tool(() => {
     expect run_command("count x") == refusal(2, "\"x\": no such file or folder")

@@ -1,8 +1,11 @@
 // The text that each command prints.
 import big { Nat }
+import unicode
 import ./counting { Counts }
 import ./drawing { Drawing }
-import ./puzzle { Impossible, Puzzle }
+import ./grid { Grid }
+import ./puzzle { Clue, Impossible, Puzzle }
+import ./setter
 import ./sweep { sweep }
 
 pub fn count(puzzle: Puzzle) -> Text {
@@ -18,6 +21,29 @@ pub fn solve(puzzle: Puzzle) -> Text {
   drawing = Drawing.of_solution(puzzle, counting.loop_at(loops, counts, Nat.zero()))
   caption = if total.to_u64() == 1 { "The only loop" } else { "One of {number(total)} loops" }
   "{caption}:\n{drawing.picture(puzzle)}"
+}
+
+pub fn weigh(puzzle: Puzzle) -> Text {
+  total = counting.count(sweep(puzzle))
+  rows = setter.weigh(puzzle).map(weight => {
+    clue_row(puzzle.grid, weight.cell, weight.clue) + [number(weight.loops_without)]
+  })
+
+  "loops: {number(total)}\n{clue_table(["loops without it"], rows)}"
+}
+
+// People count rows and columns from 1.
+fn clue_row(grid: Grid, cell: Int, clue: Clue) -> List<Text> {
+  position = grid.position_of(cell)
+  ["{position.row + 1}", "{position.column + 1}", "{clue}"]
+}
+
+// Each row begins with a `clue_row`, and the headings are for the columns after that.
+fn clue_table(headings: List<Text>, rows: List<List<Text>>) -> Text {
+  if rows.is_empty() { return "" }
+  var header: List<Text> = ["row", "column", "clue"]
+  header.extend(headings)
+  unicode.format_table([header] + rows, header.map(_ => unicode.Align.right))
 }
 
 fn number(count: Nat) -> Text { count.decimal().with_commas() }

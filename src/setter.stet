@@ -12,6 +12,9 @@ import ./sweep { sweep }
 
 pub data Addition { cell: Int, clue: Clue, loops_left: Nat }
 
+// How much a clue matters: the number of loops that there would be if it alone were removed.
+pub data Weight { cell: Int, clue: Clue, loops_without: Nat }
+
 // The additions are in the order that they were made, and include those that were dropped later.
 pub data Finished {
   loops_at_start: Nat,
@@ -45,6 +48,15 @@ pub fn finish(start: Puzzle, seed: Int) -> Finished {
   // The setter's own clues are tried last, so that more of them are kept.
   order = additions.map(addition => addition.cell) + start.cells_with_clues()
   Finished { loops_at_start, solution, additions, puzzle: drop_spare_clues(draft.puzzle, order) }
+}
+
+// Returns the weight of each clue, in reading order.
+pub fn weigh(puzzle: Puzzle) -> List<Weight> {
+  parallel.map(puzzle.cells_with_clues(), cell => Weight {
+    cell,
+    clue: puzzle.clues[cell] else panic("the cell has a clue"),
+    loops_without: counting.count(sweep(puzzle.with_clue(cell, none))),
+  })
 }
 
 // Picks a loop at random. A few loops have a twin with the same clue in every cell, so no puzzle

@@ -44,6 +44,18 @@ test "each clue that's added leaves the fewest loops" (sample: model.Sample, see
   expect left.size == 1
 }
 
+test "a clue's weight is the number of loops that meet the others" (sample: model.Sample) {
+  puzzle = sample.puzzle()
+  all = model.all_loops(puzzle.grid)
+  weights = weigh(puzzle)
+  expect weights.map(weight => weight.cell) == puzzle.cells_with_clues()
+  for weight in weights {
+    others = puzzle.with_clue(weight.cell, none)
+    expect puzzle.clues[weight.cell] == weight.clue
+    expect weight.loops_without.to_u64() == u64(all.count(found => found.meets(others)))
+  }
+}
+
 // The four loops around three cells are two pairs of twins.
 test "every loop but those with twins gets picked" {
   blank = Puzzle.blank(Grid.of(2, 2))
