@@ -2,19 +2,34 @@
 import cli
 import io
 import system
-import ./grid { TooWide, max_width }
+import ./grid { Grid, TooWide, max_width }
 import ./numbering { TooMany }
 import ./puzzle { Impossible, ParseError, Puzzle }
 import ./report
 
-// Counts the loops that solve a Slitherlink puzzle. In a puzzle's file, each line is a row, with a
-// digit for a clue and a period for a cell that has none. With no file, standard input is read.
+// Counts and sets Slitherlink puzzles. In a puzzle's file, each line is a row, with a digit for a
+// clue and a period for a cell that has none. With no file, standard input is read.
 type Command =
+  | make(rows: Side, columns: Side, Choices)  // set a puzzle on a blank grid
+  | finish(file: cli.File?, Choices)  // set a puzzle, starting from your own clues
   | count(file: cli.File?)  // count a puzzle's loops, and the nodes of their diagram
   | solve(file: cli.File?)  // draw one of a puzzle's loops
   | weigh(file: cli.File?)  // count the loops that there would be without each clue
 
+data Choices {
+  seed: Int?,  // pick the same loop as an earlier run did
+}
+
+// A longer blank grid has more edges than a diagram can have nodes.
+type Side = Int where 1 <= it < 1 << 31
+
+// A fresh seed is short enough to type again.
+const fresh_seeds = 1_000_000_000
+
 Command is cli.Cli
+Choices is cli.Cli
+
+fn Choices.seed_or_fresh(self) -> Int { @seed else Random.below(fresh_seeds) }
 
 fn read_puzzle(file: cli.File?) -> Puzzle {
   Puzzle.parse(io.reader_or_stdin(file?.path()).read_all().utf8_lossy())
@@ -22,6 +37,10 @@ fn read_puzzle(file: cli.File?) -> Puzzle {
 
 fn run(command: Command) -> Text {
   match command {
+    :make(rows, columns, choices) => {
+      report.finish(Puzzle.blank(Grid.of(rows, columns)), choices.seed_or_fresh())
+    }
+    :finish(file, choices) => report.finish(read_puzzle(file), choices.seed_or_fresh())
     :count(file) => report.count(read_puzzle(file))
     :solve(file) => report.solve(read_puzzle(file))
     :weigh(file) => report.weigh(read_puzzle(file))

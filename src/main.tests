@@ -39,6 +39,64 @@ test "weigh shows how much each clue matters" with scenarios {
   })
 }
 
+test "make prints a puzzle that the other commands read" with scenarios {
+  with_tool(() => {
+    made = run_command("make 2 3 --seed 1").stdout
+    expect made == """
+      # seed: 1
+      # loops at first: 40
+      #
+      # row  column  clue  loops left  loops without it
+      #   1       3     2          11                 2
+      #   2       1     2           4                 3
+      #   1       1     2           2                 2
+      #   1       2     2           1                 2
+      #
+      # ┌───────┐   ·
+      # │ 2   2 │ 2
+      # │   ·   └───┐
+      # │ 2         │
+      # └───────────┘
+
+      2 2 2
+      2 . .
+
+      """
+    expect run_command("count", input: made).stdout.starts_with("loops: 1\n")
+  })
+}
+
+test "a fresh seed is printed, and gives the same puzzle again" with scenarios {
+  with_tool(() => {
+    made = run_command("make 5 4").stdout
+    seed = made.lines()[0].trim_prefix("# seed: ")
+    expect run_command("make 5 4 --seed {seed}") == CommandResult { stdout: made }
+  })
+}
+
+test "finish keeps the clues that it's given, unless they're spare" with scenarios {
+  with_tool(() => {
+    expect run_command("finish --seed -7", input: "4 1").stdout == """
+      # seed: -7
+      # loops at first: 1
+      #
+      # row  column  clue  loops left  loops without it
+      #   1       1     4       given           dropped
+      #   1       2     1       given                 3
+      #
+      # ┌───┐   ·
+      # │   │ 1
+      # └───┘   ·
+
+      . 1
+
+      """
+    expect run_command("finish", input: "0") == refusal(1, "no loop meets these clues")
+    expect run_command("finish", input: "23\n32")
+      == refusal(1, "no clues can leave just one of this puzzle's loops")
+  })
+}
+
 test "bad input is refused with 2" with scenarios {
   with_tool(() => {
     expect run_command("count x") == refusal(2, "\"x\": no such file or folder")
@@ -49,6 +107,9 @@ test "bad input is refused with 2" with scenarios {
       == refusal(2, "line 2: this row isn't as long as the first")
     expect run_command("count", input: "{".".repeat(21)}\n".repeat(21))
       == refusal(2, "a grid can't have over 20 cells in both directions")
+    expect run_command("make 21 21")
+      == refusal(2, "a grid can't have over 20 cells in both directions")
+    expect run_command("make 0 3") == refusal(2, "ROWS must be 1 to 2147483647 (see --help)")
     expect run_command("").exit_code == 2
   })
 }

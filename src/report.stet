@@ -5,7 +5,7 @@ import ./counting { Counts }
 import ./drawing { Drawing }
 import ./grid { Grid }
 import ./puzzle { Clue, Impossible, Puzzle }
-import ./setter
+import ./setter { Finished }
 import ./sweep { sweep }
 
 pub fn count(puzzle: Puzzle) -> Text {
@@ -30,6 +30,34 @@ pub fn weigh(puzzle: Puzzle) -> Text {
   })
 
   "loops: {number(total)}\n{clue_table(["loops without it"], rows)}"
+}
+
+// All but the puzzle is in comments, so that the other commands can read the whole output.
+pub fn finish(start: Puzzle, seed: Int) -> Text {
+  finished = setter.finish(start, seed)
+  var rows = List<List<Text>>()
+  for cell, clue in start.clues {
+    if clue is some(given) { rows.push(history_row(finished, cell, given, "given")) }
+  }
+
+  for addition in finished.additions {
+    rows.push(history_row(finished, addition.cell, addition.clue, number(addition.loops_left)))
+  }
+
+  var paragraphs: List<Text> = ["seed: {seed}\nloops at first: {number(finished.loops_at_start)}\n"]
+  if not rows.is_empty() {
+    paragraphs.push(clue_table(["loops left", "loops without it"], rows))
+  }
+
+  paragraphs.push(finished.solution.picture(finished.puzzle))
+  comments = paragraphs.join("\n").lines().map(line => "{"# {line}".trim_end()}\n")
+  "{comments.join("")}\n{finished.puzzle.text()}"
+}
+
+fn history_row(finished: Finished, cell: Int, clue: Clue, loops_left: Text) -> List<Text> {
+  weight = finished.weights.first_where(kept => kept.cell == cell)
+  loops_without = if weight is some(kept) { number(kept.loops_without) } else { "dropped" }
+  clue_row(finished.puzzle.grid, cell, clue) + [loops_left, loops_without]
 }
 
 // People count rows and columns from 1.

@@ -21,6 +21,7 @@ pub data Finished {
   solution: Drawing,
   additions: List<Addition>,
   puzzle: Puzzle,
+  weights: List<Weight>,
 }
 
 // A puzzle, with its loops.
@@ -47,7 +48,13 @@ pub fn finish(start: Puzzle, seed: Int) -> Finished {
 
   // The setter's own clues are tried last, so that more of them are kept.
   order = additions.map(addition => addition.cell) + start.cells_with_clues()
-  Finished { loops_at_start, solution, additions, puzzle: drop_spare_clues(draft.puzzle, order) }
+  puzzle = drop_spare_clues(draft.puzzle, order)
+  weights = weigh(puzzle)
+  if weights.any(weight => weight.loops_without.compare(Nat.from_u64(1)) <= 0) {
+    panic("a finished puzzle has a spare clue")
+  }
+
+  Finished { loops_at_start, solution, additions, puzzle, weights }
 }
 
 // Returns the weight of each clue, in reading order.
