@@ -76,44 +76,63 @@ pub type Outcome =
 
 // Decides a dot's onward edge. That decides its along edge too, since a dot has two lines or none.
 pub inline fn Dot.cross(self, frontier: Frontier, onward: Bool) -> Outcome {
-  behind = slot(frontier, @place)
-  above = slot(frontier, @place + 1)
+  ends = frontier & slot_bits
+  behind = slot(ends, @place)
+  above = slot(ends, @place + 1)
   lines = Int(behind != empty) + Int(above != empty) + Int(onward)
   along = lines == 1
   if lines == 3 or (onward and @is_in_last_line) or (along and @ends_line) { return :dead }
-
-  var next = frontier & ~(u64(0b1111) << (2 * @place))
-  if @settles_debt {
-    if ((next & debt(@place)) != 0) != along { return :dead }
-    next &= ~debt(@place)
-  }
-
-  if @third_side_of is some(clue) {
-    missing = clue - Int(slot(frontier, @place - 1) != empty) - Int(behind != empty) - Int(onward)
-    if missing != 0 and missing != 1 { return :dead }
-    if missing == 1 { next |= debt(@place - 1) }
-  }
+  debts = @debts_after(frontier, onward, along) else return :dead
 
   if behind == opening and above == closing {
     // A path's two ends have met. Any other path would be a stray piece, and a debt would go
     // unpaid.
-    return if next == 0 and @may_close { :solved } else { :dead }
-  }
-
-  if onward and along {
-    next |= (opening | (closing << 2)) << (2 * @place)
-  } else if onward or along {
-    next |= (behind | above) << (2 * (@place + Int(along)))
-  } else if behind == opening and above == opening {
-    next = turn_around(next, closing_partner(next, @place + 1))
-  } else if behind == closing and above == closing {
-    next = turn_around(next, opening_partner(next, @place))
+    return if ends == new_path(@place) and debts == 0 and @may_close { :solved } else { :dead }
   }
 
   // In the next line, slot 0 comes in from outside the grid, so it's empty.
-  if @ends_line { next = (next & ~slot_bits) | ((next & slot_bits) << 2) }
-  :open(next)
+  next = connect(ends, @place, onward, along)
+  :open(debts | if @ends_line { next << 2 } else { next })
 }
+
+// Returns the debts after this dot, or none if its edges break a clue.
+inline fn Dot.debts_after(self, frontier: Frontier, onward: Bool, along: Bool) -> u64? {
+  var debts = frontier & ~slot_bits
+  if @settles_debt {
+    if ((debts & debt(@place)) != 0) != along { return none }
+    debts &= ~debt(@place)
+  }
+
+  if @third_side_of is some(clue) {
+    drawn = Int(slot(frontier, @place - 1) != empty) + Int(slot(frontier, @place) != empty)
+    missing = clue - drawn - Int(onward)
+    if missing != 0 and missing != 1 { return none }
+    if missing == 1 { debts |= debt(@place - 1) }
+  }
+
+  debts
+}
+
+// Returns the slots after a dot that has two lines or none, and doesn't close a loop.
+inline fn connect(ends: u64, place: Place, onward: Bool, along: Bool) -> u64 {
+  behind = slot(ends, place)
+  above = slot(ends, place + 1)
+  others = ends & ~(u64(0b1111) << (2 * place))
+  if onward and along {
+    others | new_path(place)
+  } else if onward or along {
+    others | ((behind | above) << (2 * (place + Int(along))))
+  } else if behind == opening and above == opening {
+    turn_around(others, closing_partner(others, place + 1))
+  } else if behind == closing and above == closing {
+    turn_around(others, opening_partner(others, place))
+  } else {
+    others
+  }
+}
+
+// A path whose two ends are side by side.
+inline fn new_path(place: Place) -> u64 { (opening | (closing << 2)) << (2 * place) }
 
 // Given the frontier that crossing this dot led to, returns whether its along edge was drawn.
 pub inline fn Dot.drew_along(self, next: Frontier) -> Bool {
