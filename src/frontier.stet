@@ -76,6 +76,17 @@ pub type Outcome =
 
 // Decides a dot's onward edge. That decides its along edge too, since a dot has two lines or none.
 pub inline fn Dot.cross(self, frontier: Frontier, onward: Bool) -> Outcome {
+  // No line branches or stops at this dot, and none leaves the grid.
+  claim if result is :open(next) {
+    lines_into(self, frontier) + Int(onward) + Int(@drew_along(next)) is 0 | 2
+      and not (onward and @is_in_last_line)
+  }
+
+  // The loop only closes when its two ends meet, and there's no other piece and no debt.
+  claim if result is :solved {
+    not onward and @may_close and frontier == u64(0b10_01) << (2 * @place)
+  }
+
   ends = frontier & slot_bits
   behind = slot(ends, @place)
   above = slot(ends, @place + 1)
@@ -92,11 +103,21 @@ pub inline fn Dot.cross(self, frontier: Frontier, onward: Bool) -> Outcome {
 
   // In the next line, slot 0 comes in from outside the grid, so it's empty.
   next = connect(ends, @place, onward, along)
+  prove has_end(debts | next, @place + 1) == has_end(next, @place + 1) by {
+    prove debts & slot_bits == 0
+  }
+
+  prove (behind != empty) == has_end(frontier, @place)
+    and (above != empty) == has_end(frontier, @place + 1) by bits
+  prove has_end(ends, @place) == (behind != empty) and has_end(ends, @place + 1) == (above != empty)
+  prove has_end(next, @place + 1) == along
   :open(debts | if @ends_line { next << 2 } else { next })
 }
 
 // Returns the debts after this dot, or none if its edges break a clue.
 inline fn Dot.debts_after(self, frontier: Frontier, onward: Bool, along: Bool) -> u64? {
+  claim if result is some(kept) { kept & slot_bits == 0 }
+
   var debts = frontier & ~slot_bits
   if @settles_debt {
     if ((debts & debt(@place)) != 0) != along { return none }
@@ -115,6 +136,10 @@ inline fn Dot.debts_after(self, frontier: Frontier, onward: Bool, along: Bool) -
 
 // Returns the slots after a dot that has two lines or none, and doesn't close a loop.
 inline fn connect(ends: u64, place: Place, onward: Bool, along: Bool) -> u64 {
+  claim if ends <= slot_bits { result <= slot_bits }
+  claim has_end(result, place + 1)
+    == (along and (onward or has_end(ends, place) or has_end(ends, place + 1)))
+
   behind = slot(ends, place)
   above = slot(ends, place + 1)
   others = ends & ~(u64(0b1111) << (2 * place))
@@ -139,6 +164,12 @@ pub inline fn Dot.drew_along(self, next: Frontier) -> Bool {
   not @ends_line and slot(next, @place + 1) != empty
 }
 
+spec fn has_end(frontier: Frontier, index: Int) -> Bool { (frontier >> (2 * index)) & 0b11 != 0 }
+
+spec fn lines_into(dot: Dot, frontier: Frontier) -> Int {
+  Int(has_end(frontier, dot.place)) + Int(has_end(frontier, dot.place + 1))
+}
+
 inline fn slot(frontier: Frontier, index: Int) -> u64 {
   require 0 <= index < slot_count
 
@@ -159,8 +190,13 @@ inline fn turn_around(frontier: Frontier, index: Int) -> Frontier {
 // Returns the slot of the other end of the path that opens in this one. An end is a single bit,
 // which is even if it's opening, so the search jumps from one end to the next.
 inline fn closing_partner(frontier: Frontier, index: Int) -> Int {
+  require 0 <= index < slot_count
+  claim index < result < slot_count
+
   var ends = frontier & slot_bits & (~u64(0) <<% (2 * index + 2)), depth = 1
   while ends != 0 {
+    invariant ends <= slot_bits and ends & ((u64(1) << (2 * index + 2)) - 1) == 0
+
     bit = ends.trailing_zeros()
     depth += 1 - 2 * (bit & 1)
     if depth == 0 { return bit / 2 }
@@ -172,8 +208,13 @@ inline fn closing_partner(frontier: Frontier, index: Int) -> Int {
 
 // Returns the slot of the other end of the path that closes in this one.
 inline fn opening_partner(frontier: Frontier, index: Int) -> Int {
+  require 0 <= index < slot_count
+  claim 0 <= result < index
+
   var ends = frontier & ((u64(1) << (2 * index)) - 1), depth = 1
   while ends != 0 {
+    invariant ends < u64(1) << (2 * index)
+
     bit = ends.bit_width() - 1
     depth += 2 * (bit & 1) - 1
     if depth == 0 { return bit / 2 }

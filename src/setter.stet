@@ -36,6 +36,10 @@ fn Draft.of(take puzzle: Puzzle) -> Draft {
 fn Draft.total(self) -> Nat { @counts.at(@loops.root) }
 
 pub fn finish(start: Puzzle, seed: Int) -> Finished {
+  claim if succeeds {
+    is_counted_as_one(result.puzzle) and result.solution.solves(result.puzzle)
+  }
+
   var draft = Draft.of(start), additions = List<Addition>()
   loops_at_start = draft.total()
   solution = draft.pick(seed)
@@ -50,6 +54,10 @@ pub fn finish(start: Puzzle, seed: Int) -> Finished {
   order = additions.map(addition => addition.cell) + start.cells_with_clues()
   puzzle = drop_spare_clues(draft.puzzle, order)
   weights = weigh(puzzle)
+  if not has_one_loop(puzzle) or not solution.solves(puzzle) {
+    panic("the picked loop isn't a finished puzzle's only solution")
+  }
+
   if weights.any(weight => weight.loops_without.compare(Nat.from_u64(1)) <= 0) {
     panic("a finished puzzle has a spare clue")
   }
@@ -105,6 +113,8 @@ fn Draft.most_telling_cell(self, solution: Drawing) -> Int {
 
 // One pass is enough. Dropping a clue never lowers a count, so a clue that's needed stays needed.
 fn drop_spare_clues(take puzzle: Puzzle, order: [Int]) -> Puzzle {
+  claim if succeeds and is_counted_as_one(old puzzle) { is_counted_as_one(result) }
+
   for cell in order {
     fewer = puzzle.with_clue(cell, none)
     if has_one_loop(fewer) { puzzle = fewer }
@@ -114,3 +124,7 @@ fn drop_spare_clues(take puzzle: Puzzle, order: [Int]) -> Puzzle {
 }
 
 fn has_one_loop(puzzle: Puzzle) -> Bool { counting.count(sweep(puzzle)).to_u64() == 1 }
+
+spec fn is_counted_as_one(puzzle: Puzzle) -> Bool {
+  has_one_loop(puzzle) catch _ { false }
+}
