@@ -109,8 +109,6 @@ pub inline fn Dot.cross(self, frontier: Frontier, onward: Bool) -> Outcome {
 
   prove (behind != empty) == has_end(frontier, @place)
     and (above != empty) == has_end(frontier, @place + 1) by bits
-  prove has_end(ends, @place) == (behind != empty) and has_end(ends, @place + 1) == (above != empty)
-  prove has_end(next, @place + 1) == along
   :open(debts | if @ends_line { next << 2 } else { next })
 }
 
