@@ -82,3 +82,15 @@ test "a cell's five possible clues divide the loops, so none of them raises the 
 
   expect total == count(sweep(puzzle.with_clue(added, none)))
 }
+
+// Each way of turning a square puzzle makes the sweep meet its clues in another order.
+test "turning a puzzle around doesn't change its count" (clues: [(u8, Clue); 8]) {
+  var puzzle = Puzzle.blank(Grid.of(6, 6))
+  for (cell, clue) in clues { puzzle = puzzle.with_clue(Int(cell) % 36, clue) }
+  expected = count(sweep(puzzle))
+  for _ in 0..3 {
+    turned = List<Clue?>.filled_by(36, cell => puzzle.clues[6 * (5 - cell % 6) + cell / 6])
+    puzzle = Puzzle { ..puzzle, clues: turned }
+    expect count(sweep(puzzle)) == expected
+  }
+}

@@ -1,5 +1,6 @@
 import ./grid { Edge, Grid }
 import ./model
+import ./puzzle { Clue }
 
 fn sets_below(loops: Diagram, node: Node) -> List<List<Edge>> {
   if node == dead_end { return [] }
@@ -46,4 +47,27 @@ test "no node is unreachable, or leads nowhere, or has another's future" (sample
   }
 
   expect futures.size == loops.node_count()
+}
+
+// A comb's teeth fill every slot of the frontier, and its clues use every debt.
+test "the widest grid holds just the comb that its clues describe" {
+  grid = each(Grid.of(20, 20), Grid.of(20, 23), Grid.of(23, 20))
+  has_upright_teeth = each(false, true)
+  var outline = Set<Edge>()
+  for cell in 0..grid.cell_count() {
+    at = grid.position_of(cell)
+    (tooth, depth) = if has_upright_teeth { (at.column, at.row) } else { (at.row, at.column) }
+    if depth > 0 and tooth % 2 == 0 { continue }
+    for side in grid.sides(cell) {
+      if outline.has(side) { _ = outline.swap_remove(side) } else { outline.add(side) }
+    }
+  }
+
+  comb = outline.keys().sorted()
+  clues = List<Clue?>.filled_by(grid.cell_count(), cell => {
+    grid.sides(cell).count(side => outline.has(side))
+  })
+
+  loops = sweep(Puzzle { grid, clues })
+  expect sets_below(loops, loops.root) == [comb]
 }
