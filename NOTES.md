@@ -11,3 +11,13 @@
 4. A finished puzzle has exactly one loop.
 5. A finished puzzle has no spare clue: removing any of them raises the count.
 6. The same seed gives the same puzzle.
+
+## Other rules
+- A drawing with no lines isn't a loop, so a grid of zeros has a count of 0.
+- A few loops have a twin with the same clue in every cell, and no puzzle can single those out. If one is picked, the next loop in the diagram is used. Otherwise each loop is equally likely. `finish` exits with 1 if only twins meet its clues.
+- `finish` drops the setter's own clues too if they're spare, since rule 5 asks for that. It tries the added clues first.
+- Clues are ranked in floating point. If two would leave the same share of the loops, to within rounding, either may be added, though always the same one for a given seed. Printed counts are never rounded.
+- A 1 by 1 grid has only one loop, so its finished puzzle has no clues.
+- `count` and `weigh` succeed on a puzzle with no loops, and print 0.
+- Rows and columns are counted from 1 in the output.
+- Nodes have 32-bit numbers. A diagram that needs more is refused with exit code 1, and `make` refuses a side of 2^31 or more.
