@@ -4,7 +4,6 @@
 // Picking a loop at random is a walk down the diagram, in which each node draws its edge with a
 // certain chance. So the share of the loops that a clue would leave is the chance that such a walk
 // meets it. Shares are only used to rank clues, and counts that are shown never come from here.
-import arrays
 import ./counting { Counts }
 import ./diagram { Diagram, Node, first_node }
 import ./grid { Edge }
@@ -59,7 +58,8 @@ fn Odds.sides_from(self, loops: Diagram, last_side: LastSide, node: Node) -> [F6
   // This node decides the second or the third side.
   skipped = @sides_from(loops, last_side, loops.branches[node].skip)
   drawn = @sides_from(loops, last_side, loops.branches[node].draw)
-  var chances = arrays.map(skipped, chance => (1.0 - @draws[node]) * chance)
+  var chances = [0.0; 4]
+  for n in 0..4 { chances[n] = (1.0 - @draws[node]) * skipped[n] }
   for n in 1..4 { chances[n] += @draws[node] * drawn[n - 1] }
   chances
 }
