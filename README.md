@@ -64,11 +64,11 @@ Time and memory grow about threefold with each cell across the grid's narrow sid
 The narrow side can be up to 20 cells, which is as many as fit in the sweep's word. Near that size, only a puzzle with plenty of clues is practical: one of 20 by 20 with clues in 45% of its cells was counted in 2 s. Nothing stops a blank one from running until memory is gone.
 
 ## What's proved
-- At each dot, the sweep draws two lines or none, so a line never branches or stops there.
-- The sweep only closes a loop when that's the one path in its frontier, and no clue that it has passed still needs a line.
+- A step of the sweep leaves its dot with two lines or none, counting those that the frontier (the word of loose ends) brings to it.
+- A step only closes a loop if the frontier holds that path's two ends and nothing else.
 - Each addition of one word of a count is exact, with its carry.
 
-Those are about single steps. That the steps add up to the right diagram and the right count is only tested.
+Those are about single steps. That the frontier stays true to the drawing, that no good step is refused and that the steps add up to the right count are only tested.
 
 ## What's checked on every run
 - A loop that's picked or drawn is walked, to see that it's one closed loop that meets the clues.
