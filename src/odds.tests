@@ -1,5 +1,6 @@
 import ./grid { Grid }
 import ./model
+import ./plain
 import ./puzzle { Puzzle }
 import ./sweep { sweep }
 
@@ -30,5 +31,15 @@ test "shares agree with exact counts, even those that are too large for a float"
       exact = left.divide_to_float(total) else panic("the grid has loops")
       expect (share - exact).abs() < rounding
     }
+  }
+}
+
+test "shares are rounded just as the plain version's are" (draft: plain.Draft) {
+  puzzle = draft.puzzle()
+  loops = sweep(puzzle)
+  if counting.count(loops).is_zero() { return }
+  odds = Odds.of(loops, Counts.of(loops))
+  for cell, expected in plain.Loops.of(puzzle).shares(puzzle.grid) {
+    expect odds.shares(loops, puzzle.grid.sides(cell)) == expected
   }
 }

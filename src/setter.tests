@@ -1,5 +1,6 @@
 import ./grid { Grid }
 import ./model { Loop }
+import ./plain
 
 fn clues_of(found: Loop, grid: Grid) -> List<Int> {
   List.filled_by(grid.cell_count(), cell => found.sides_used(grid, cell))
@@ -71,4 +72,33 @@ test "a puzzle that can't be finished is refused" {
 
 test "a single cell needs no clue" {
   expect finish(Puzzle.parse(each(".", "4")), 1).puzzle == Puzzle.parse(".")
+}
+
+fn expect_same_puzzle_as_plain(start: Puzzle, seed: Int) {
+  (additions, puzzle) = plain.finish(start, seed) catch Impossible(expected) {
+    _ = finish(start, seed) catch Impossible(reason) {
+      expect reason == expected
+      return
+    }
+
+    panic("it can't be finished")
+  }
+
+  finished = finish(start, seed)
+  expect finished.additions.map(addition => (addition.cell, addition.loops_left)) == additions
+  expect finished.puzzle == puzzle
+}
+
+test "it sets the same puzzle as the plain version" (draft: plain.Draft, seed: Int) {
+  expect_same_puzzle_as_plain(draft.puzzle(), seed)
+}
+
+test "so it does on a grid whose counts have several limbs" {
+  expect_same_puzzle_as_plain(Puzzle.blank(Grid.of(2, 56)), 1)
+}
+
+test "it finds the same weights as the plain version" (draft: plain.Draft) {
+  puzzle = draft.puzzle()
+  expect weigh(puzzle).map(weight => weight.loops_without)
+    == puzzle.cells_with_clues().map(cell => plain.count(puzzle.with_clue(cell, none)))
 }

@@ -1,5 +1,6 @@
 import ./grid { Edge, Grid }
 import ./model
+import ./plain
 import ./puzzle { Clue }
 
 fn sets_below(loops: Diagram, node: Node) -> List<List<Edge>> {
@@ -70,4 +71,9 @@ test "the widest grid holds just the comb that its clues describe" {
 
   loops = sweep(Puzzle { grid, clues })
   expect sets_below(loops, loops.root) == [comb]
+}
+
+test "it has as many nodes as the plain version's diagram" (draft: plain.Draft) {
+  puzzle = draft.puzzle()
+  expect sweep(puzzle).node_count() == plain.Loops.of(puzzle).node_count()
 }
