@@ -1,80 +1,125 @@
 // Counts a diagram's sets exactly, without listing them. A node's count is the sum of its two
-// branches' counts.
-//
-// Counts soon outgrow a word, so they're added a limb at a time: the lowest 64 bits of every node's
-// count, then the next 64 with the carries from those, and so on until nothing carries.
+// branches' counts. Counts soon outgrow a word, so each has as many limbs of 64 bits as the largest
+// in its line could need.
 import big { Nat }
-import ./diagram { Diagram, Node, done, first_node }
-import ./grid { Edge }
+import ./diagram { Branches, Diagram, Layer, Node, dead_end, root }
+import ./grid { Edge, along_edge, onward_edge }
 
 const limb_base = F64(2).powi(64)
 
+// The count of each node in one layer, lowest limb first.
+pub type Counts { limbs_each: Int, limbs: List<u64> }
+
+// The counts after the last layer.
+pub fn Counts.at_end() -> Counts { Counts { limbs_each: 1, limbs: [0, 1] } }
+
+pub fn Counts.at(self, node: Node) -> Nat { Nat.from_limbs(@limbs.chunk(node, @limbs_each)) }
+
 pub fn count(loops: Diagram) -> Nat {
-  var total = List<u64>()
-  each_limb(loops, limbs => total.push(limbs[loops.root]))
-  Nat.from_limbs(total)
+  var counts = Counts.at_end(), spare = Counts.at_end()
+  for line in reverse 0..loops.line_count() { counts.move_back(loops.line(line), edit spare) }
+  counts.at(root)
 }
 
-// Every node's count. `by_limb[k][node]` is limb k of it.
-pub type Counts { by_limb: List<List<u64>> }
-
-pub fn Counts.of(loops: Diagram) -> Counts {
-  var by_limb = List<List<u64>>()
-  each_limb(loops, limbs => by_limb.push(copy limbs))
-  Counts { by_limb }
-}
-
-pub fn Counts.at(self, node: Node) -> Nat { Nat.from_limbs(@by_limb.map(limbs => limbs[node])) }
-
-// Returns one node's count divided by another's, which is at least as large and isn't 0. The counts
-// themselves may be too large for a float, so only their two leading limbs are used.
-pub inline fn Counts.ratio(self, part: Node, whole: Node) -> F64 {
-  var top = @by_limb.size - 1
-  while @by_limb[top][whole] == 0 { top -= 1 }
-  @leading(part, top) / @leading(whole, top)
-}
-
-inline fn Counts.leading(self, node: Node, top: Int) -> F64 {
-  fraction = if top > 0 { F64(@by_limb[top - 1][node]) / limb_base } else { 0.0 }
-  F64(@by_limb[top][node]) + fraction
-}
-
-// Returns the edges of one loop. Each rank below the diagram's count gives a different one.
-pub fn loop_at(loops: Diagram, counts: Counts, rank: Nat) -> List<Edge> {
-  require rank.compare(counts.at(loops.root)) < 0
-
-  var edges = List<Edge>(), node = loops.root, remaining = copy rank
-  while node != done {
-    branches = loops.branches[node]
-    if remaining.checked_sub(counts.at(branches.skip)) is some(rest) {
-      edges.push(loops.edge_of(node))
-      remaining = rest
-      node = branches.draw
-    } else {
-      node = branches.skip
-    }
+// Returns the counts at the start of each line, and after the last.
+pub fn by_line(loops: Diagram) -> List<Counts> {
+  var counts = Counts.at_end(), spare = Counts.at_end(), all: List<Counts> = [counts]
+  for line in reverse 0..loops.line_count() {
+    counts.move_back(loops.line(line), edit spare)
+    all.push(counts)
   }
 
-  edges
+  all.reverse()
+  all
 }
 
-// Calls `visit` with one limb of every node's count, starting with the lowest.
-fn each_limb(loops: Diagram, visit: fn([u64])) {
-  var limbs = List.filled(loops.branches.size, u64(0))
-  var carries = List.filled(loops.branches.size, false), has_carried = true
-  limbs[done] = 1
-  while has_carried {
-    has_carried = false
-    for node in first_node..loops.branches.size {
-      branches = loops.branches[node]
-      (sum, carry) = add_with_carry(limbs[branches.skip], limbs[branches.draw], carries[node])
-      limbs[node] = sum
-      carries[node] = carry
-      has_carried |= carry
+// Changes the counts after a line to those at its start.
+fn Counts.move_back(edit self, line: [Layer], edit spare: Counts) {
+  @make_room(line.size)
+  for layer in reverse line {
+    spare.add_up(layer.nodes(), self)
+    swap(edit self, edit spare)
+  }
+}
+
+// Returns the chance that a random set draws the onward edge, for each node in each of a line's
+// layers. Takes the counts after the line.
+pub fn draw_chances(line: [Layer], take later: Counts) -> List<List<F64>> {
+  var counts = Counts.at_end(), chances = List<List<F64>>()
+  later.make_room(line.size)
+  for layer in reverse line {
+    nodes = layer.nodes()
+    counts.add_up(nodes, later)
+    chances.push(List.filled_by(nodes.size, node => {
+      draw = nodes[node].draw
+      if draw == dead_end { 0.0 } else { ratio(later.limbs_of(draw), counts.limbs_of(node)) }
+    }))
+
+    swap(edit counts, edit later)
+  }
+
+  chances.reverse()
+  chances
+}
+
+inline fn Counts.limbs_of(self, node: Int) -> [u64] { @limbs.chunk(node, @limbs_each) }
+
+// Returns one count divided by another, which is at least as large and isn't 0. The counts
+// themselves may be too large for a float, so only their two leading limbs are used.
+inline fn ratio(part: [u64], whole: [u64]) -> F64 {
+  var top = whole.size - 1
+  while whole[top] == 0 { top -= 1 }
+  leading(part, top) / leading(whole, top)
+}
+
+inline fn leading(count: [u64], top: Int) -> F64 {
+  fraction = if top > 0 { F64(count[top - 1]) / limb_base } else { 0.0 }
+  F64(count[top]) + fraction
+}
+
+// Adds a limb, unless every count can be doubled this many times without one.
+fn Counts.make_room(edit self, doublings: Int) {
+  var top_bits: u64 = 0
+  for count in @limbs.chunks(@limbs_each) { top_bits |= count[count.size - 1] }
+  if top_bits.leading_zeros() >= doublings { return }
+  var wider = List<u64>()
+  for count in @limbs.chunks(@limbs_each) {
+    wider.extend(count)
+    wider.push(0)
+  }
+
+  self = Counts { limbs_each: @limbs_each + 1, limbs: wider }
+}
+
+// Replaces these counts with those of a layer, given those of the next.
+fn Counts.add_up(edit self, nodes: [Branches], later: Counts) {
+  @limbs_each = later.limbs_each
+  @limbs.grow_to(nodes.size * @limbs_each, 0)
+  @limbs.truncate(nodes.size * @limbs_each)
+
+  // Each of the usual sizes gets its own unrolled loop.
+  match @limbs_each {
+    1 => add_branches(nodes, later.limbs, 1, edit @limbs)
+    2 => add_branches(nodes, later.limbs, 2, edit @limbs)
+    3 => add_branches(nodes, later.limbs, 3, edit @limbs)
+    4 => add_branches(nodes, later.limbs, 4, edit @limbs)
+    5 => add_branches(nodes, later.limbs, 5, edit @limbs)
+    else => add_branches(nodes, later.limbs, @limbs_each, edit @limbs)
+  }
+}
+
+inline fn add_branches(nodes: [Branches], later: [u64], limbs_each: Int, edit sums: [u64]) {
+  for node, branches in nodes {
+    skipped = later.chunk(branches.skip(), limbs_each)
+    drawn = later.chunk(branches.draw, limbs_each)
+    edit sum = sums.chunk(node, limbs_each)
+    var carry = false
+    for k in 0..limbs_each - 1 {
+      (sum[k], carry) = add_with_carry(skipped[k], drawn[k], carry)
     }
 
-    visit(limbs)
-    limbs[done] = 0
+    top = limbs_each - 1
+    sum[top] = skipped[top] + drawn[top] + u64(carry)
   }
 }
 
@@ -84,4 +129,50 @@ inline fn add_with_carry(a: u64, b: u64, carry: Bool) -> (u64, Bool) {
   partial = a +% b
   sum = partial +% u64(carry)
   (sum, (partial < a) | (sum < partial))
+}
+
+// Returns the edges of one loop. Each rank below the diagram's count gives a different one.
+pub fn loop_at(loops: Diagram, counts: [Counts], rank: Nat) -> List<Edge> {
+  require rank.compare(counts[0].at(root)) < 0
+
+  var edges = List<Edge>(), node = root, remaining = copy rank
+  for line in 0..loops.line_count() {
+    layers = loops.line(line)
+    node = find_path(layers, line * layers.size, node, counts[line + 1], edit remaining, edit edges)
+      else panic("the rank is below the node's count")
+  }
+
+  edges
+}
+
+// Tries the paths from a node to the end of its line in order, and takes their counts off the rank
+// until it comes to the one that has that rank. Adds that path's edges, and returns where it leads.
+fn find_path(
+  layers: [Layer],
+  dot: Int,
+  node: Node,
+  later: Counts,
+  edit rank: Nat,
+  edit edges: List<Edge>,
+) -> Node? {
+  if node == dead_end { return none }
+  if layers.is_empty() {
+    rank = rank.checked_sub(later.at(node)) else return node
+    return none
+  }
+
+  branches = layers[0].nodes()[node]
+  known = edges.size
+  for onward in [false, true] {
+    if onward { edges.push(onward_edge(dot)) }
+    if onward != branches.has_end() { edges.push(along_edge(dot)) }
+    next = if onward { branches.draw } else { branches.skip() }
+    if find_path(layers[1..], dot + 1, next, later, edit rank, edit edges) is some(end) {
+      return end
+    }
+
+    edges.truncate(known)
+  }
+
+  none
 }

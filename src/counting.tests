@@ -1,4 +1,4 @@
-import ./diagram { Builder, dead_end }
+import ./diagram { done, no_branches }
 import ./drawing { Drawing }
 import ./grid { Grid }
 import ./model
@@ -17,7 +17,7 @@ test "it counts as many loops as the plain version lists" (sample: model.Sample)
 test "the ranks give each loop once" (sample: model.Sample) {
   puzzle = sample.puzzle()
   loops = sweep(puzzle)
-  counts = Counts.of(loops)
+  counts = by_line(loops)
   expected = model.solutions(puzzle).map(found => found.edges(puzzle.grid))
   ranked = List.filled_by(expected.size, rank => loop_at(loops, counts, Nat.from_u64(u64(rank))))
   expect ranked.sorted() == expected.sorted()
@@ -26,8 +26,8 @@ test "the ranks give each loop once" (sample: model.Sample) {
 test "ranks of several limbs give different loops" {
   puzzle = Puzzle.blank(Grid.of(3, 60))
   loops = sweep(puzzle)
-  counts = Counts.of(loops)
-  total = counts.at(loops.root)
+  counts = by_line(loops)
+  total = counts[0].at(root)
   expect total == count(loops) and total.limbs.size > 2
   ranked = List.filled_by(total.bit_length(), shift => loop_at(loops, counts, total.shr(shift + 1)))
   expect ranked.all(edges => Drawing.of(puzzle.grid, edges).solves(puzzle))
@@ -55,17 +55,16 @@ test "a long strip has the count that a recurrence gives, over several limbs" {
 }
 
 test "a carry runs through a limb that's full" {
-  // This is every set of the last 128 edges but the empty one, and one more set at the root.
-  var builder = Builder.new(), all = done, nonempty = dead_end
-  for _ in 0..128 {
-    builder.start_level(2)
-    (all, nonempty) = (builder.node(all, all), builder.node(nonempty, all))
-  }
-
-  builder.start_level(1)
-  root = builder.node(nonempty, done)
-  expect count(builder.finish(root)).limbs == [0, 0, 1]
+  // Node 1 has every choice at the later dots, and node 2 has all but one. The root adds one more
+  // to node 2's, by way of node 3, which has only one.
+  later = Layer.of([no_branches, Branches.of(1, 1, false), Branches.of(2, 1, false), only(3)])
+  last = Layer.of([no_branches, Branches.of(done, done, false), only(done), only(done)])
+  first = Layer.of([no_branches, Branches.of(2, 3, false)])
+  layers = [first] + List.filled(127, later) + [last]
+  expect count(Diagram { grid: Grid.of(2, 42), layers }).limbs == [0, 0, 1]
 }
+
+fn only(next: Node) -> Branches { Branches.of(next, dead_end, false) }
 
 // The grid is too large for the plain version.
 test "a cell's five possible clues divide the loops, so none of them raises the count" (

@@ -1,61 +1,149 @@
-// A zero-suppressed decision diagram: a family of sets of edges, as a graph that shares every part
-// that it can. Each node decides one edge, and each path from the root to `done` is one set. An
-// edge that a path passes over isn't in its set.
-import ./grid { Edge }
+// A zero-suppressed decision diagram: a family of sets of edges, as a graph that shares its parts.
+// Each path from the root to `done` is one set.
+//
+// It's stored as a layer for each dot, whose branches all lead to the next layer, so that a pass
+// over it only needs values for two layers at a time. An entry in a layer decides the dot's onward
+// edge, and stands for its along edge too, which never has a choice. If it can't draw the onward
+// edge, it only carries its parents' branches past that edge, and isn't counted as a node.
+import ./grid { Grid }
 import ./numbering { Numbering }
 
+// A position in a layer.
 pub type Node = u32
 
-pub const dead_end: Node = 0
-pub const done: Node = 1
-pub const first_node = 2
+pub const dead_end: Node = 0  // in every layer
+pub const root: Node = 1      // in the first layer
+pub const done: Node = 1      // after the last layer
 
-// Where to go from a node if its edge is skipped, and if it's drawn.
-pub data Branches { skip: Node, draw: Node }
+// Where to go from a node if its onward edge is skipped, and if it's drawn. Just one of those draws
+// the along edge, and the lowest bit of `skip_and_end` is set if that's the first.
+pub type Branches { skip_and_end: u32, pub readonly draw: Node }
 
-// A node's branches lead to later edges, whose nodes have lower numbers. The nodes that decide an
-// edge are those from `bounds[edge + 1]` up to `bounds[edge]`.
-pub type Diagram {
-  pub readonly branches: List<Branches>,
-  bounds: List<Int>,
-  pub readonly root: Node,
+pub const no_branches = Branches { skip_and_end: 0, draw: dead_end }
+
+pub inline fn Branches.of(skip: Node, draw: Node, has_end: Bool) -> Branches {
+  Branches { skip_and_end: (skip << 1) | u32(has_end), draw }
 }
 
-pub fn Diagram.node_count(self) -> Int { @branches.size - first_node }
+pub inline fn Branches.skip(self) -> Node { @skip_and_end >> 1 }
 
-// Returns the first node that decides an edge, and the one after the last.
-pub fn Diagram.level(self, edge: Edge) -> (Int, Int) { (@bounds[edge + 1], @bounds[edge]) }
+// Whether a path ends at the dot, so that skipping the onward edge draws the along edge.
+pub inline fn Branches.has_end(self) -> Bool { @skip_and_end & 1 != 0 }
 
-pub fn Diagram.edge_of(self, node: Node) -> Edge {
-  require node >= first_node
-
-  @bounds.partition_point(bound => bound > node) - 1
+// The branch that draws the along edge.
+pub inline fn Branches.along(self) -> Node {
+  if @has_end() { @skip() } else { @draw }
 }
 
-// Builds a diagram a level at a time, from the last edge back to edge 0.
-pub type Builder { branches: List<Branches>, level_starts: List<Int>, level: Numbering }
-
-pub fn Builder.new() -> Builder {
-  terminal = Branches { skip: dead_end, draw: dead_end }
-  Builder { branches: [terminal, terminal], level_starts: [], level: Numbering.new() }
+// Returns the same choice, for a next layer whose nodes have been given new numbers.
+pub inline fn Branches.renumbered(self, numbers: [Node]) -> Branches {
+  Branches.of(numbers[@skip()], numbers[@draw], @has_end())
 }
 
-// Moves on to the edge before, which may have up to `capacity` nodes.
-pub fn Builder.start_level(edit self, capacity: Size) {
-  @level.restart(@branches.size, capacity)
-  @level_starts.push(@branches.size)
+pub inline fn Branches.is_dead(self) -> Bool { (@skip() | @draw) == dead_end }
+
+pub type Layer { stored: List<Branches> }
+
+pub fn Layer.of(take nodes: List<Branches>) -> Layer { Layer { stored: nodes } }
+
+pub inline fn Layer.nodes(self) -> [Branches] { @stored }
+
+pub data Diagram { grid: Grid, layers: List<Layer> }
+
+// The grid has one more line of dots than it has of cells.
+pub fn Diagram.line_count(self) -> Int { @grid.length() + 1 }
+
+pub fn Diagram.line(self, line: Int) -> [Layer] { @layers.chunk(line, @grid.width() + 1) }
+
+// Returns the size of a dot's layer. After the last dot there's just the dead end and `done`.
+pub fn Diagram.size_at(self, dot: Int) -> Int {
+  if dot < @layers.size { @layers[dot].nodes().size } else { 2 }
 }
 
-// Returns a node for this choice about the current edge. It's only a new one if the edge can be
-// drawn and no other node has the same branches.
-pub inline fn Builder.node(edit self, skip: Node, draw: Node) -> Node {
-  if draw == dead_end { return skip }
-  node = @level.number((u64(skip) << 32) | u64(draw))
-  if node == @branches.size { @branches.push(Branches { skip, draw }) }
-  node
+// Returns a diagram of the same loops, in which no two nodes have the same future, and only the
+// dead end has none.
+pub fn Diagram.merged(self) -> Diagram {
+  var merger = Merger {}, layers = List<Layer>()
+  for layer in reverse @layers {
+    merger.merge(layer.nodes())
+    layers.push(Layer.of(merger.nodes))
+  }
+
+  layers.reverse()
+  if merger.nodes.size == 1 { layers[0] = Layer.of([no_branches, no_branches]) }
+  Diagram { grid: @grid, layers }
 }
 
-pub fn Builder.finish(take self, root: Node) -> Diagram {
-  @level_starts.push(@branches.size)
-  Diagram { branches: take @branches, bounds: @level_starts.reversed(), root }
+// Returns the number of nodes, for both kinds of edge, once all that can be are merged. Every node
+// that leads to `done` has to be reachable, as it is after a sweep.
+pub fn Diagram.node_count(self) -> Int {
+  var merger = Merger {}, total = 0, follows_along = List<Bool>()
+  for layer in reverse @layers {
+    follows_along.clear()
+    follows_along.grow_to(merger.nodes.size, false)
+    merger.merge(layer.nodes())
+    for branches in merger.nodes {
+      total += Int(branches.draw != dead_end)
+      follows_along[branches.along()] = true
+    }
+
+    total += follows_along[1..].count(follows => follows)
+  }
+
+  total
+}
+
+// Merges the nodes that have the same future, a layer at a time, from the last layer to the first.
+type Merger {
+  nodes: List<Branches> = [no_branches, no_branches],  // the latest layer, merged
+  numbers: List<Node> = [dead_end, done],              // where each of its nodes went
+  later_numbers: List<Node> = [],
+
+  // A node is nearly always the only one of its kind that leads to a certain node. So it's looked
+  // up by that, which stays close to the last lookup, and only the others are hashed.
+  first_parents: List<Node> = [],
+  others: Numbering = Numbering.new(),
+  other_nodes: List<Node> = [],
+}
+
+fn Merger.merge(edit self, layer: [Branches]) {
+  swap(edit @numbers, edit @later_numbers)
+  @first_parents.clear()
+  @first_parents.grow_to(3 * @nodes.size, dead_end)
+  @others.restart(0)
+  @other_nodes.clear()
+  @nodes.truncate(1)
+  @numbers.grow_to(layer.size, dead_end)
+  for node, branches in layer {
+    @numbers[node] = @number(branches.renumbered(@later_numbers))
+  }
+}
+
+inline fn Merger.number(edit self, branches: Branches) -> Node {
+  if branches.is_dead() { return dead_end }
+  at = if branches.draw == dead_end {
+    3 * Int(branches.skip())
+  } else {
+    3 * Int(branches.draw) + 1 + Int(branches.has_end())
+  }
+
+  first = @first_parents[at]
+  if first != dead_end {
+    return if @nodes[first] == branches { first } else { @number_other(branches) }
+  }
+
+  @first_parents[at] = Node(@nodes.size)
+  @nodes.push(branches)
+  Node(@nodes.size - 1)
+}
+
+fn Merger.number_other(edit self, branches: Branches) -> Node {
+  @others.make_room(1)
+  other = @others.number((u64(branches.skip_and_end) << 32) | u64(branches.draw)) - 1
+  if other == @other_nodes.size {
+    @other_nodes.push(Node(@nodes.size))
+    @nodes.push(branches)
+  }
+
+  @other_nodes[other]
 }

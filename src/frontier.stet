@@ -1,20 +1,21 @@
 // All that the rest of a sweep needs to know about the edges behind it, in one word. Two partial
 // drawings with the same frontier can be finished in exactly the same ways.
 //
-// The low bits are slots of two bits each, one for every edge that crosses from the dots that have
-// been visited to those that haven't. As the sweep comes to the dot at place 2, they are:
+// The low bits are slots of two bits each, one for the next dot to be visited at each place in the
+// line. As the sweep comes to the dot at place 2, they are:
 //
 //     o   o   o   o
-//             3   4       Slot `place` comes from behind the dot, and slot `place + 1` comes
-//     o   o 2 *   .       from above it. Crossing the dot puts its onward edge and its along
-//     0   1               edge in those two slots.
-//     .   .   .   .
+//
+//     o   o   2   3       A slot says what comes into its dot from the dots that have been visited:
+//                         nothing, one end of a path, or two lines.
+//     0   1   .   .
 //
 // Each path that's been drawn has two loose ends in the slots. Paths can't cross, so their ends
 // nest like brackets, and it's enough to know which are opening and which are closing.
 //
-// The high bits are debts, one for each place in the line. Once three sides of a cell with a clue
-// are decided, its debt says whether the fourth has to be drawn.
+// The next bits are debts, one for each place in the line. Once three sides of a cell with a clue
+// are decided, its debt says whether the fourth has to be drawn. For one dot before that, it says
+// whether the second side was.
 import ./grid { max_width }
 import ./puzzle { Clue, Puzzle }
 
@@ -23,13 +24,17 @@ pub type Frontier = u64
 // Nothing has been drawn.
 pub const start: Frontier = 0
 
-const slot_count = max_width + 2
+// The loop is closed, so nothing more may be drawn.
+pub const closed: Frontier = 1 << 63
+
+const slot_count = max_width + 1
 const first_debt_bit = 2 * slot_count
 const slot_bits: u64 = (1 << first_debt_bit) - 1
 
 const empty: u64 = 0
 const opening: u64 = 1
 const closing: u64 = 2
+const full: u64 = 3
 
 type Place = Int where 0 <= it <= max_width
 
@@ -39,133 +44,94 @@ pub data Dot {
   ends_line: Bool,
   is_in_last_line: Bool,
   third_side_of: Clue?,  // the clue of the cell whose third side is this dot's onward edge
+  starts_clue: Bool,     // whether the along edge is the second side of a cell with a clue
   settles_debt: Bool,    // whether the along edge is the fourth side of a cell with a clue
-  may_close: Bool,       // whether the cells that come later can do without any lines
-} where place < max_width or (ends_line and not settles_debt), place > 0 or third_side_of is none
+}
+  where place < max_width or (ends_line and not starts_clue and not settles_debt),
+    place > 0 or third_side_of is none
 
-// Returns a puzzle's dots in the order of the sweep.
-pub fn dots(puzzle: Puzzle) -> List<Dot> {
-  (width, length) = (puzzle.grid.width(), puzzle.grid.length())
-  var all = List<Dot>(), may_close = true
-  for line in reverse 0..=length {
-    for place in reverse 0..=width {
-      if clue_at(puzzle, line, place) is some(sides) and sides > 0 { may_close = false }
-      all.push(Dot {
-        place,
-        ends_line: place == width,
-        is_in_last_line: line == length,
-        third_side_of: clue_at(puzzle, line, place - 1),
-        settles_debt: clue_at(puzzle, line - 1, place) is not none,
-        may_close,
-      })
-    }
+pub fn Dot.of(puzzle: Puzzle, line: Int, place: Place) -> Dot {
+  Dot {
+    place,
+    ends_line: place == puzzle.grid.width(),
+    is_in_last_line: line == puzzle.grid.length(),
+    third_side_of: puzzle.clue_at(line, place - 1),
+    starts_clue: puzzle.clue_at(line, place) is not none,
+    settles_debt: puzzle.clue_at(line - 1, place) is not none,
   }
-
-  all.reversed()
 }
-
-fn clue_at(puzzle: Puzzle, line: Int, place: Int) -> Clue? {
-  is_on_grid = 0 <= line < puzzle.grid.length() and 0 <= place < puzzle.grid.width()
-  if is_on_grid { puzzle.clues[puzzle.grid.cell_at(line, place)] } else { none }
-}
-
-pub type Outcome =
-  | dead    // No solution begins this way.
-  | solved  // The loop is closed, and every later edge is left out.
-  | open(Frontier)
 
 // Decides a dot's onward edge. That decides its along edge too, since a dot has two lines or none.
-pub inline fn Dot.cross(self, frontier: Frontier, onward: Bool) -> Outcome {
-  // No line branches or stops at this dot, and none leaves the grid.
-  claim if result is :open(next) {
-    lines_into(self, frontier) + Int(onward) + Int(@drew_along(next)) is 0 | 2
-      and not (onward and @is_in_last_line)
-  }
-
-  // The loop only closes when its two ends meet, and there's no other piece and no debt.
-  claim if result is :solved {
-    not onward and @may_close and frontier == u64(0b10_01) << (2 * @place)
-  }
-
-  ends = frontier & slot_bits
-  behind = slot(ends, @place)
-  above = slot(ends, @place + 1)
-  lines = Int(behind != empty) + Int(above != empty) + Int(onward)
-  along = lines == 1
-  if lines == 3 or (onward and @is_in_last_line) or (along and @ends_line) { return :dead }
-  debts = @debts_after(frontier, onward, along) else return :dead
-
-  if behind == opening and above == closing {
-    // A path's two ends have met. Any other path would be a stray piece, and a debt would go
-    // unpaid.
-    return if ends == new_path(@place) and debts == 0 and @may_close { :solved } else { :dead }
-  }
-
-  // In the next line, slot 0 comes in from outside the grid, so it's empty.
-  next = connect(ends, @place, onward, along)
-  prove has_end(debts | next, @place + 1) == has_end(next, @place + 1) by {
-    prove debts & slot_bits == 0
-  }
-
-  prove (behind != empty) == has_end(frontier, @place)
-    and (above != empty) == has_end(frontier, @place + 1) by bits
-  :open(debts | if @ends_line { next << 2 } else { next })
+// Returns none if no solution goes on this way.
+pub inline fn Dot.cross(self, frontier: Frontier, onward: Bool) -> Frontier? {
+  step = try @step(frontier, onward)
+  step.apply(frontier, @place)
 }
 
-// Returns the debts after this dot, or none if its edges break a clue.
-inline fn Dot.debts_after(self, frontier: Frontier, onward: Bool, along: Bool) -> u64? {
-  claim if result is some(kept) { kept & slot_bits == 0 }
-
-  var debts = frontier & ~slot_bits
-  if @settles_debt {
-    if ((debts & debt(@place)) != 0) != along { return none }
-    debts &= ~debt(@place)
-  }
-
-  if @third_side_of is some(clue) {
-    drawn = Int(slot(frontier, @place - 1) != empty) + Int(slot(frontier, @place) != empty)
-    missing = clue - drawn - Int(onward)
-    if missing != 0 and missing != 1 { return none }
-    if missing == 1 { debts |= debt(@place - 1) }
-  }
-
-  debts
+// Whether a path ends at this dot. If so, the along edge is drawn just if the onward edge isn't.
+// Otherwise it's drawn just if the onward edge is.
+pub inline fn Dot.has_end(self, frontier: Frontier) -> Bool {
+  slot(frontier, @place) == opening or slot(frontier, @place) == closing
 }
 
-// Returns the slots after a dot that has two lines or none, and doesn't close a loop.
-inline fn connect(ends: u64, place: Place, onward: Bool, along: Bool) -> u64 {
-  claim if ends <= slot_bits { result <= slot_bits }
-  claim has_end(result, place + 1)
-    == (along and (onward or has_end(ends, place) or has_end(ends, place + 1)))
+// What crossing a dot does to a frontier: the nearby bits that it flips, and what's left to do if
+// its along edge joins two ends.
+pub data Step { flips: u64, join: Join }
 
-  behind = slot(ends, place)
-  above = slot(ends, place + 1)
-  others = ends & ~(u64(0b1111) << (2 * place))
-  if onward and along {
-    others | new_path(place)
-  } else if onward or along {
-    others | ((behind | above) << (2 * (place + Int(along))))
-  } else if behind == opening and above == opening {
-    turn_around(others, closing_partner(others, place + 1))
-  } else if behind == closing and above == closing {
-    turn_around(others, opening_partner(others, place))
+pub type Join = simple | openings | closings | same_path
+
+pub inline fn Dot.step(self, frontier: Frontier, onward: Bool) -> Step? {
+  here = slot(frontier, @place)
+  along = @has_end(frontier) != onward
+  if onward and (here == full or @is_in_last_line or frontier & closed != 0) { return none }
+  if along and @ends_line { return none }
+  debts = try @debt_flips(frontier, onward, along)
+  kept = if not onward { empty } else if along { opening } else { here }
+  flips = debts | ((here ^ kept) << (2 * @place))
+  if not along { return Step { flips, join: :simple } }
+
+  carried = if onward { closing } else { here }
+  ahead = slot(frontier, @place + 1)
+  arrived = if ahead == empty { carried } else { full }
+  Step { flips: flips | ((ahead ^ arrived) << (2 * @place + 2)), join: join_of(carried, ahead) }
+}
+
+inline fn join_of(carried: u64, ahead: u64) -> Join {
+  if carried == opening and ahead == opening {
+    :openings
+  } else if carried == closing and ahead == closing {
+    :closings
+  } else if carried == opening and ahead == closing {
+    :same_path
   } else {
-    others
+    :simple
   }
 }
 
-// A path whose two ends are side by side.
-inline fn new_path(place: Place) -> u64 { (opening | (closing << 2)) << (2 * place) }
+// Returns the debts that this dot changes, or none if its edges break a clue.
+inline fn Dot.debt_flips(self, frontier: Frontier, onward: Bool, along: Bool) -> u64? {
+  var flips: u64 = 0
+  if @settles_debt and (frontier & debt(@place) != 0) != along { return none }
+  if along and @settles_debt != @starts_clue { flips |= debt(@place) }
+  if @third_side_of is some(clue) {
+    second = frontier & debt(@place - 1) != 0
+    missing = clue - Int(slot(frontier, @place - 1) != empty) - Int(second) - Int(onward)
+    if missing != 0 and missing != 1 { return none }
+    if missing != Int(second) { flips |= debt(@place - 1) }
+  }
 
-// Given the frontier that crossing this dot led to, returns whether its along edge was drawn.
-pub inline fn Dot.drew_along(self, next: Frontier) -> Bool {
-  not @ends_line and slot(next, @place + 1) != empty
+  flips
 }
 
-spec fn has_end(frontier: Frontier, index: Int) -> Bool { (frontier >> (2 * index)) & 0b11 != 0 }
-
-spec fn lines_into(dot: Dot, frontier: Frontier) -> Int {
-  Int(has_end(frontier, dot.place)) + Int(has_end(frontier, dot.place + 1))
+// Returns the frontier after the dot at a place, or none if it would have a stray piece.
+pub inline fn Step.apply(self, frontier: Frontier, place: Place) -> Frontier? {
+  next = frontier ^ @flips
+  match @join {
+    :simple => next
+    :openings => turn_around(next, closing_partner(next, place + 1))
+    :closings => turn_around(next, opening_partner(next, place + 1))
+    :same_path => if next & slot_bits == full << (2 * place + 2) { next | closed } else { none }
+  }
 }
 
 inline fn slot(frontier: Frontier, index: Int) -> u64 {
@@ -185,7 +151,7 @@ inline fn turn_around(frontier: Frontier, index: Int) -> Frontier {
   frontier ^ ((opening ^ closing) << (2 * index))
 }
 
-// Returns the slot of the other end of the path that opens in this one. An end is a single bit,
+// Returns the slot of the other end of the path that opened in this one. An end is a single bit,
 // which is even if it's opening, so the search jumps from one end to the next.
 inline fn closing_partner(frontier: Frontier, index: Int) -> Int {
   require 0 <= index < slot_count
@@ -204,7 +170,7 @@ inline fn closing_partner(frontier: Frontier, index: Int) -> Int {
   panic("a path has no closing end")
 }
 
-// Returns the slot of the other end of the path that closes in this one.
+// Returns the slot of the other end of the path that closed in this one.
 inline fn opening_partner(frontier: Frontier, index: Int) -> Int {
   require 0 <= index < slot_count
   claim 0 <= result < index

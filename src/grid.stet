@@ -43,6 +43,12 @@ pub fn Grid.cell_at(self, line: Int, place: Int) -> Int {
   if @is_wide() { place * @columns + line } else { line * @columns + place }
 }
 
+// Returns the line and the place of a cell, which are those of its first corner.
+pub fn Grid.line_and_place(self, cell: Int) -> (Int, Int) {
+  at = @position_of(cell)
+  if @is_wide() { (at.column, at.row) } else { (at.row, at.column) }
+}
+
 // Dots are numbered in the order of the sweep.
 pub fn Grid.dot_count(self) -> Int { (@rows + 1) * (@columns + 1) }
 

@@ -1,42 +1,53 @@
-// Gives consecutive numbers to words, and the same number to a word that comes again. It's a hash
-// table with open addressing, which is reused for each level of a diagram.
+// Gives consecutive numbers to words, from 1, and the same number to a word that comes again. It's
+// a hash table with open addressing, which is reused for each layer of a diagram.
 
-// There's more to number than a u32 can tell apart.
+// There's more to number than a layer can tell apart.
 pub type TooMany {}
 
 const unused: u32 = 0
+const max_number = (1 << 31) - 1
 
 // The number of slots is a power of two, and at least half of them are unused.
 pub type Numbering {
-  first: u32 = 1,
   slots: List<u32> = [],
-  pub readonly words: List<u64> = [],  // in the order of their numbers
+  pub readonly words: List<u64> = [0],  // in the order of their numbers, after a placeholder
 }
 
 pub fn Numbering.new() -> Numbering { Numbering {} }
 
-// Forgets every word, and makes room for `capacity` of them, to be numbered from `first`.
-pub fn Numbering.restart(edit self, first: Int, capacity: Size) {
-  require first > 0
+// Forgets every word, and makes room for `capacity` of them.
+pub fn Numbering.restart(edit self, capacity: Size) {
+  @words.truncate(1)
+  @slots.clear()
+  @make_room(capacity)
+}
 
-  if first + capacity > u32.max_value() { fail TooMany {} }
-  @first = u32(first)
-  @words.clear()
+// Makes room for this many more words.
+pub fn Numbering.make_room(edit self, more: Size) {
+  capacity = @words.size - 1 + more
+  if capacity > max_number { fail TooMany {} }
+  if 2 * capacity < @slots.size { return }
   @slots.clear()
   @slots.grow_to(2 << capacity.bit_width(), unused)
+  for number in 1..@words.size { @slots[@slot_of(@words[number])] = u32(number) }
 }
 
 pub inline fn Numbering.number(edit self, word: u64) -> u32 {
-  var at = Int(hash(word).mul_high(u64(@slots.size)))
-  while @slots[at] != unused {
-    if @words[@slots[at] - @first] == word { return @slots[at] }
-    at = (at + 1) & (@slots.size - 1)
+  at = @slot_of(word)
+  if @slots[at] == unused {
+    if 2 * @words.size > @slots.size { panic("there are more words than there's room for") }
+    @slots[at] = u32(@words.size)
+    @words.push(word)
   }
 
-  if 2 * @words.size >= @slots.size { panic("there are more words than there's room for") }
-  @slots[at] = @first + u32(@words.size)
-  @words.push(word)
   @slots[at]
+}
+
+// Returns the slot that has a word's number, or else the unused one where it belongs.
+inline fn Numbering.slot_of(self, word: u64) -> Int {
+  var at = Int(hash(word).mul_high(u64(@slots.size)))
+  while @slots[at] != unused and @words[@slots[at]] != word { at = (at + 1) & (@slots.size - 1) }
+  at
 }
 
 // The factor is 2^64 over the golden ratio.

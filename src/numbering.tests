@@ -1,22 +1,23 @@
 // The words come from a small range, so that many of them are repeated.
-test "a word's number is where it first came" (levels: List<List<u8>>) {
+test "a word's number is where it first came" (layers: List<List<u8>>, grows: Bool) {
   var numbering = Numbering.new()
-  for level, bytes in levels {
+  for bytes in layers {
     var seen = List<u64>()
-    numbering.restart(level + 1, bytes.size)
+    numbering.restart(if grows { 0 } else { bytes.size })
     for byte in bytes {
       word = u64(byte) << 56
       seen.push_unique(word)
-      expect seen.find(word) == Int(numbering.number(word)) - (level + 1)
+      if grows { numbering.make_room(1) }
+      expect seen.find(word) == Int(numbering.number(word)) - 1
     }
 
-    expect numbering.words == seen
+    expect numbering.words[1..] == seen
   }
 }
 
 test "a search wraps around from the last slot to the first" {
   var numbering = Numbering.new()
-  numbering.restart(1, 3)
+  numbering.restart(3)
   colliding = List.filled_by(200, i => u64(i)).filter(word => hash(word) >> 61 == 7)
   for _ in 0..2 {
     for i in 0..3 { expect numbering.number(colliding[i]) == i + 1 }
@@ -27,7 +28,7 @@ test "a search wraps around from the last slot to the first" {
 
 test "numbers never wrap around" {
   var numbering = Numbering.new()
-  numbering.restart(0xffff_fffe, 1)
-  expect numbering.number(7) == 0xffff_fffe
-  expect numbering.restart(0xffff_fffe, 2) fails TooMany {}
+  numbering.restart(1)
+  expect numbering.number(7) == 1
+  expect numbering.make_room(0x7fff_ffff) fails TooMany {}
 }

@@ -19,6 +19,12 @@ pub fn Puzzle.blank(grid: Grid) -> Puzzle {
   Puzzle { grid, clues: List<Clue?>.filled(grid.cell_count(), none) }
 }
 
+// Returns the clue of a cell in the sweep's terms, or none if it has none or is off the grid.
+pub fn Puzzle.clue_at(self, line: Int, place: Int) -> Clue? {
+  is_on_grid = 0 <= line < @grid.length() and 0 <= place < @grid.width()
+  if is_on_grid { @clues[@grid.cell_at(line, place)] } else { none }
+}
+
 // Returns a copy in which one cell's clue is set, or removed.
 pub fn Puzzle.with_clue(self, cell: Int, clue: Clue?) -> Puzzle {
   var clues = copy @clues

@@ -1,7 +1,9 @@
 // The text that each command prints.
 import big { Nat }
+import parallel
 import unicode
-import ./counting { Counts }
+import ./counting
+import ./diagram { root }
 import ./drawing { Drawing }
 import ./grid { Grid }
 import ./puzzle { Clue, Impossible, Puzzle }
@@ -10,13 +12,14 @@ import ./sweep { sweep }
 
 pub fn count(puzzle: Puzzle) -> Text {
   loops = sweep(puzzle)
-  "loops: {number(counting.count(loops))}\nnodes: {loops.node_count().with_commas()}\n"
+  (total, nodes) = parallel.both_complete(() => counting.count(loops), () => loops.node_count())
+  "loops: {number(total)}\nnodes: {nodes.with_commas()}\n"
 }
 
 pub fn solve(puzzle: Puzzle) -> Text {
   loops = sweep(puzzle)
-  counts = Counts.of(loops)
-  total = counts.at(loops.root)
+  counts = counting.by_line(loops)
+  total = counts[0].at(root)
   if total.is_zero() { fail Impossible.no_loop }
   drawing = Drawing.of_solution(puzzle, counting.loop_at(loops, counts, Nat.zero()))
   caption = if total.to_u64() == 1 { "The only loop" } else { "One of {number(total)} loops" }

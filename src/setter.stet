@@ -4,9 +4,9 @@ import big { Nat }
 import parallel
 import random
 import ./counting { Counts }
-import ./diagram { Diagram }
+import ./diagram { Diagram, root }
 import ./drawing { Drawing }
-import ./odds { Odds }
+import ./odds
 import ./puzzle { Clue, Impossible, Puzzle }
 import ./sweep { sweep }
 
@@ -25,15 +25,15 @@ pub data Finished {
 }
 
 // A puzzle, with its loops.
-type Draft { puzzle: Puzzle, loops: Diagram, counts: Counts }
+type Draft { puzzle: Puzzle, loops: Diagram, counts: List<Counts> }
 
 fn Draft.of(take puzzle: Puzzle) -> Draft {
-  loops = sweep(puzzle)
-  counts = Counts.of(loops)
+  loops = sweep(puzzle).merged()
+  counts = counting.by_line(loops)
   Draft { puzzle, loops, counts }
 }
 
-fn Draft.total(self) -> Nat { @counts.at(@loops.root) }
+fn Draft.total(self) -> Nat { @counts[0].at(root) }
 
 pub fn finish(start: Puzzle, seed: Int) -> Finished {
   claim if succeeds {
@@ -102,13 +102,10 @@ fn with_every_clue(puzzle: Puzzle, drawing: Drawing) -> Puzzle {
 
 // Returns the empty cell whose clue for the solution would leave the fewest loops.
 fn Draft.most_telling_cell(self, solution: Drawing) -> Int {
-  odds = Odds.of(@loops, @counts)
   cells = @puzzle.cells_without_clues()
-  shares = parallel.map(cells, cell => {
-    odds.shares(@loops, @puzzle.grid.sides(cell))[solution.clue_at(cell)]
-  })
-
-  cells[shares.find_min_by(share => share) else panic("the solution has a twin")]
+  shares = odds.shares(@loops, @counts, cells)
+  left = List.filled_by(cells.size, i => shares[i][solution.clue_at(cells[i])])
+  cells[left.find_min_by(share => share) else panic("the solution has a twin")]
 }
 
 // One pass is enough. Dropping a clue never lowers a count, so a clue that's needed stays needed.

@@ -1,20 +1,24 @@
-import ./grid { Edge, Grid }
+import ./diagram { root }
+import ./grid { Edge, Grid, along_edge, onward_edge }
 import ./model
 import ./plain
 import ./puzzle { Clue }
 
-fn sets_below(loops: Diagram, node: Node) -> List<List<Edge>> {
+fn sets_below(loops: Diagram, dot: Int, node: Node) -> List<List<Edge>> {
   if node == dead_end { return [] }
-  if node == done { return [[]] }
-  first: List<Edge> = [loops.edge_of(node)]
-  branches = loops.branches[node]
-  sets_below(loops, branches.skip) + sets_below(loops, branches.draw).map(rest => first + rest)
+  layer = loops.layers.get(dot) else return [[]]
+  branches = layer.nodes()[node]
+  var skipped = List<Edge>(), drawn: List<Edge> = [onward_edge(dot)]
+  if branches.has_end() { skipped.push(along_edge(dot)) } else { drawn.push(along_edge(dot)) }
+  sets_below(loops, dot + 1, branches.skip()).map(rest => skipped + rest)
+    + sets_below(loops, dot + 1, branches.draw).map(rest => drawn + rest)
 }
 
 fn expect_same_loops_as_model(puzzle: Puzzle) {
   loops = sweep(puzzle)
   expected = model.solutions(puzzle).map(found => found.edges(puzzle.grid))
-  expect sets_below(loops, loops.root).sorted() == expected.sorted()
+  expect sets_below(loops, 0, root).sorted() == expected.sorted()
+  expect sets_below(loops.merged(), 0, root).sorted() == expected.sorted()
 }
 
 test "the diagram holds each of the puzzle's loops once, and nothing else" (sample: model.Sample) {
@@ -38,16 +42,17 @@ test "so does that of every 2 by 2 puzzle" {
 }
 
 test "no node is unreachable, or leads nowhere, or has another's future" (sample: model.Sample) {
-  loops = sweep(sample.puzzle())
-  var futures = Set<List<List<Edge>>>()
-  for node in first_node..loops.branches.size {
-    expect loops.branches[node].draw != dead_end
-    expect node == loops.root
-      or loops.branches.any(other => other.skip == node or other.draw == node)
-    futures.add(sets_below(loops, Node(node)))
-  }
+  loops = sweep(sample.puzzle()).merged()
+  for dot in 1..loops.layers.size {
+    var futures = Set<List<List<Edge>>>()
+    for node in 0..loops.size_at(dot) {
+      parents = loops.layers[dot - 1].nodes()
+      expect parents.any(parent => parent.skip() == node or parent.draw == node)
+      futures.add(sets_below(loops, dot, Node(node)))
+    }
 
-  expect futures.size == loops.node_count()
+    expect futures.size == loops.size_at(dot)
+  }
 }
 
 // A comb's teeth fill every slot of the frontier, and its clues use every debt.
@@ -69,8 +74,7 @@ test "the widest grid holds just the comb that its clues describe" {
     grid.sides(cell).count(side => outline.has(side))
   })
 
-  loops = sweep(Puzzle { grid, clues })
-  expect sets_below(loops, loops.root) == [comb]
+  expect sets_below(sweep(Puzzle { grid, clues }).merged(), 0, root) == [comb]
 }
 
 test "it has as many nodes as the plain version's diagram" (draft: plain.Draft) {
