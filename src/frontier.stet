@@ -27,6 +27,9 @@ pub const start: Frontier = 0
 // The loop is closed, so nothing more may be drawn.
 pub const closed: Frontier = 1 << 63
 
+// The cell behind the next dot's onward edge is inside the loop. The slots say so too, but slowly.
+const inside: Frontier = 1 << 62
+
 const slot_count = max_width + 1
 const first_debt_bit = 2 * slot_count
 const slot_bits: u64 = (1 << first_debt_bit) - 1
@@ -40,24 +43,30 @@ type Place = Int where 0 <= it <= max_width
 
 // What the grid and the clues ask of one dot.
 pub data Dot {
+  line: Int,
   place: Place,
   ends_line: Bool,
   is_in_last_line: Bool,
   third_side_of: Clue?,  // the clue of the cell whose third side is this dot's onward edge
   starts_clue: Bool,     // whether the along edge is the second side of a cell with a clue
   settles_debt: Bool,    // whether the along edge is the fourth side of a cell with a clue
+  follows_debt: Bool,    // whether the dot before has a `third_side_of`
+  precedes_debt: Bool,   // whether the next dot settles a debt
 }
   where place < max_width or (ends_line and not starts_clue and not settles_debt),
     place > 0 or third_side_of is none
 
 pub fn Dot.of(puzzle: Puzzle, line: Int, place: Place) -> Dot {
   Dot {
+    line,
     place,
     ends_line: place == puzzle.grid.width(),
     is_in_last_line: line == puzzle.grid.length(),
     third_side_of: puzzle.clue_at(line, place - 1),
     starts_clue: puzzle.clue_at(line, place) is not none,
     settles_debt: puzzle.clue_at(line - 1, place) is not none,
+    follows_debt: puzzle.clue_at(line, place - 2) is not none,
+    precedes_debt: puzzle.clue_at(line - 1, place + 1) is not none,
   }
 }
 
@@ -74,6 +83,25 @@ pub inline fn Dot.has_end(self, frontier: Frontier) -> Bool {
   slot(frontier, @place) == opening or slot(frontier, @place) == closing
 }
 
+pub const nearby_count = 1 << 12
+
+// Returns the three slots and four debts around this dot, and the two flags. A step depends on
+// nothing else.
+pub inline fn Dot.nearby(self, frontier: Frontier) -> Int {
+  slots = ((frontier <<% 2) >> (2 * @place)) & 0b11_11_11
+  debts = (frontier >> (first_debt_bit + @place - 2)) & 0b1111
+  Int(slots | (debts << 6) | ((frontier >> 62) << 10))
+}
+
+pub inline fn is_inside(frontier: Frontier) -> Bool { frontier & inside != 0 }
+
+// Whether any line comes into a slot, which may be off the grid.
+pub inline fn is_occupied(frontier: Frontier, index: Int) -> Bool {
+  0 <= index < slot_count and slot(frontier, index) != empty
+}
+
+pub inline fn owes(frontier: Frontier, place: Int) -> Bool { frontier & debt(place) != 0 }
+
 // What crossing a dot does to a frontier: the nearby bits that it flips, and what's left to do if
 // its along edge joins two ends.
 pub data Step { flips: u64, join: Join }
@@ -87,7 +115,7 @@ pub inline fn Dot.step(self, frontier: Frontier, onward: Bool) -> Step? {
   if along and @ends_line { return none }
   debts = try @debt_flips(frontier, onward, along)
   kept = if not onward { empty } else if along { opening } else { here }
-  flips = debts | ((here ^ kept) << (2 * @place))
+  flips = debts | ((here ^ kept) << (2 * @place)) | if onward { inside } else { 0 }
   if not along { return Step { flips, join: :simple } }
 
   carried = if onward { closing } else { here }
@@ -111,11 +139,11 @@ inline fn join_of(carried: u64, ahead: u64) -> Join {
 // Returns the debts that this dot changes, or none if its edges break a clue.
 inline fn Dot.debt_flips(self, frontier: Frontier, onward: Bool, along: Bool) -> u64? {
   var flips: u64 = 0
-  if @settles_debt and (frontier & debt(@place) != 0) != along { return none }
+  if @settles_debt and owes(frontier, @place) != along { return none }
   if along and @settles_debt != @starts_clue { flips |= debt(@place) }
   if @third_side_of is some(clue) {
-    second = frontier & debt(@place - 1) != 0
-    missing = clue - Int(slot(frontier, @place - 1) != empty) - Int(second) - Int(onward)
+    second = owes(frontier, @place - 1)
+    missing = clue - Int(is_occupied(frontier, @place - 1)) - Int(second) - Int(onward)
     if missing != 0 and missing != 1 { return none }
     if missing != Int(second) { flips |= debt(@place - 1) }
   }

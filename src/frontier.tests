@@ -66,6 +66,6 @@ test "a closed loop can't leave a debt unpaid" {
 test "the last slot and the debts stay apart at the end of the widest line" {
   ends = packed("(...................)")
   debts = debt(0) | debt(max_width - 1)
-  expect widest(max_width).cross(ends | debts, true) == ends | debts
+  expect widest(max_width).cross(ends | debts | inside, true) == ends | debts
   expect join_at(max_width - 1, packed("(..................)") | debts) == ends | debts
 }

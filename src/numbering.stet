@@ -6,6 +6,7 @@ pub type TooMany {}
 
 const unused: u32 = 0
 const max_number = (1 << 31) - 1
+const near_slots = 1 << 14
 
 // The number of slots is a power of two, and at least half of them are unused.
 pub type Numbering {
@@ -32,6 +33,13 @@ pub fn Numbering.make_room(edit self, more: Size) {
   for number in 1..@words.size { @slots[@slot_of(@words[number])] = u32(number) }
 }
 
+// Starts to fetch what `number` will read for these words, if the table is too large to be near.
+pub inline fn Numbering.expect_soon(self, words: [u64]) {
+  if @slots.size < near_slots { return }
+  for word in words { @slots.prefetch(@home_of(word)) }
+  for word in words { @words.prefetch(@slots[@home_of(word)]) }
+}
+
 pub inline fn Numbering.number(edit self, word: u64) -> u32 {
   at = @slot_of(word)
   if @slots[at] == unused {
@@ -45,10 +53,12 @@ pub inline fn Numbering.number(edit self, word: u64) -> u32 {
 
 // Returns the slot that has a word's number, or else the unused one where it belongs.
 inline fn Numbering.slot_of(self, word: u64) -> Int {
-  var at = Int(hash(word).mul_high(u64(@slots.size)))
+  var at = @home_of(word)
   while @slots[at] != unused and @words[@slots[at]] != word { at = (at + 1) & (@slots.size - 1) }
   at
 }
+
+inline fn Numbering.home_of(self, word: u64) -> Int { Int(hash(word).mul_high(u64(@slots.size))) }
 
 // The factor is 2^64 over the golden ratio.
 inline fn hash(word: u64) -> u64 {
