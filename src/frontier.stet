@@ -80,7 +80,7 @@ pub inline fn Dot.cross(self, frontier: Frontier, onward: Bool) -> Frontier? {
 // Whether a path ends at this dot. If so, the along edge is drawn just if the onward edge isn't.
 // Otherwise it's drawn just if the onward edge is.
 pub inline fn Dot.has_end(self, frontier: Frontier) -> Bool {
-  slot(frontier, @place) == opening or slot(frontier, @place) == closing
+  ((frontier ^ (frontier >> 1)) >> (2 * @place)) & 1 != 0
 }
 
 pub const nearby_count = 1 << 12
@@ -105,6 +105,16 @@ pub inline fn owes(frontier: Frontier, place: Int) -> Bool { frontier & debt(pla
 // What crossing a dot does to a frontier: the nearby bits that it flips, and what's left to do if
 // its along edge joins two ends.
 pub data Step { flips: u64, join: Join }
+
+pub fn Step.idle() -> Step { Step { flips: 0, join: :simple } }
+
+pub const kind_count = 4
+
+// Steps of different kinds never lead to the same frontier. The first two kinds skip the onward
+// edge.
+pub inline fn Dot.kind_of(self, onward: Bool, after: Frontier) -> Int {
+  2 * Int(onward) + Int(@place > 0 and owes(after, @place - 1))
+}
 
 pub type Join = simple | openings | closings | same_path
 

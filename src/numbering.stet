@@ -2,10 +2,10 @@
 // a hash table with open addressing, which is reused for each layer of a diagram.
 
 // There's more to number than a layer can tell apart.
-pub type TooMany {}
+pub data TooMany {}
 
 const unused: u32 = 0
-const max_number = (1 << 31) - 1
+pub const max_number = (1 << 31) - 1
 const near_slots = 1 << 14
 
 // The number of slots is a power of two, and at least half of them are unused.
@@ -61,7 +61,7 @@ inline fn Numbering.slot_of(self, word: u64) -> Int {
 inline fn Numbering.home_of(self, word: u64) -> Int { Int(hash(word).mul_high(u64(@slots.size))) }
 
 // The factor is 2^64 over the golden ratio.
-inline fn hash(word: u64) -> u64 {
+pub inline fn hash(word: u64) -> u64 {
   factor = u64(0x9e37_79b9_7f4a_7c15)
   (word *% factor) ^ word.mul_high(factor)
 }

@@ -1,107 +1,193 @@
 // Builds the diagram of a puzzle's loops, with a node for each frontier that can be reached and
 // isn't ruled out by looking ahead.
+import hint
+import parallel
+import ./crossing { Menu, Recent, Steps, block_size }
 import ./diagram { Branches, Diagram, Layer, Node, dead_end, done, no_branches }
-import ./frontier { Dot, Frontier, Step, nearby_count }
+import ./frontier { Dot, Frontier, kind_count }
 import ./lookahead { Lookahead }
-import ./numbering { Numbering }
+import ./numbering { TooMany, max_number }
 import ./puzzle { Puzzle }
 
-pub fn sweep(puzzle: Puzzle) -> Diagram {
-  lookahead = Lookahead.of(puzzle)
-  var layers = List<Layer>(), crosser = Crosser {}
-  var before = Numbering.new(), after = Numbering.new()
-  before.restart(1)
-  _ = before.number(frontier.start)
+// A layer is shared among the cores if each would get this many frontiers.
+const usual_part_size = 1024
+const max_parts = 4
+
+pub fn sweep(puzzle: Puzzle, min_part_size: Int = usual_part_size) -> Diagram {
+  var sweeper = Sweeper { lookahead: Lookahead.of(puzzle), min_part_size }
   for line in 0..=puzzle.grid.length() {
-    for place in 0..=puzzle.grid.width() {
-      var nodes: List<Branches> = [no_branches]
-      after.restart(before.words.size)
-      dot = Dot.of(puzzle, line, place)
-      crosser.cross_all(dot, lookahead, before.words[1..], edit after, edit nodes)
-      layers.push(Layer.of(nodes))
-      swap(edit before, edit after)
-    }
+    for place in 0..=puzzle.grid.width() { sweeper.cross(Dot.of(puzzle, line, place)) }
   }
 
   // A frontier that's still open after the last dot never closed a loop.
-  ends = before.words.map(word => if word == frontier.closed { done } else { dead_end })
-  last = layers.size - 1
-  layers[last] = Layer.of(layers[last].nodes().map(branches => branches.renumbered(ends)))
-  Diagram { grid: puzzle.grid, layers }
+  sweeper.renumber(word => if word == frontier.closed { done } else { dead_end })
+  Diagram { grid: puzzle.grid, layers: take sweeper.layers }
 }
 
-// Frontiers are crossed a block at a time, so that the lookups of a block can wait for memory
-// together.
-const block_size = 128
-
-// The two ways across a dot, which are the same for all frontiers with the same nearby bits.
-type Choice { steps: [Step; 2], is_allowed: [Bool; 2], nearby: Int }
-
-type Crosser {
-  choices: List<Choice> = [],
-  choice_numbers: List<u16> = List.filled(nearby_count, 0),  // from 1, or 0 if it isn't known yet
-
-  // For each step that's allowed in a block: the frontier after it, and `2 * i + Int(onward)`.
-  reached: List<Frontier> = List.filled(2 * block_size, 0),
-  origins: List<u8> = List.filled(2 * block_size, 0),
-  targets: List<Node> = List.filled(2 * block_size, 0),
+// `frontiers[i]` is that of node `i + 1` in the layer that comes next.
+type Sweeper {
+  lookahead: Lookahead,
+  min_part_size: Int,
+  layers: List<Layer> = [],
+  frontiers: List<Frontier> = [frontier.start],
+  parts: List<Part> = [],
 }
 
-// Adds a node for each frontier, and numbers the frontiers that they lead to.
-fn Crosser.cross_all(
+// Makes the latest layer lead to other nodes, which are chosen by their frontiers.
+fn Sweeper.renumber(edit self, number: fn(Frontier) -> Node) {
+  var numbers: List<Node> = [dead_end]
+  for word in @frontiers { numbers.push(number(word)) }
+  edit last = @layers[@layers.size - 1]
+  last = Layer.of(last.nodes().map(branches => branches.renumbered(numbers)))
+}
+
+fn Sweeper.cross(edit self, dot: Dot) {
+  wanted_parts = (@frontiers.size / @min_part_size).clamp(1, max_parts)
+  part_size = max(@frontiers.size.ceil_div(wanted_parts), 1)
+  part_count = max(@frontiers.size.ceil_div(part_size), 1)
+  while @parts.size < part_count { @parts.push(Part {}) }
+  edit parts = @parts[..part_count]
+  var nodes = List.filled(@frontiers.size + 1, no_branches)
+  edit live = nodes[1..]
+  parallel.each_index(part_count, k => {
+    edit chunk = live.chunk_up_to(k, part_size)
+    parts[k].cross(dot, @lookahead, @frontiers.chunk_up_to(k, part_size), edit chunk)
+  })
+
+  // The next frontiers are listed by their kinds, and within those by their parts.
+  var starts = [0; kind_count * max_parts + 1]
+  for k in 0..kind_count * part_count {
+    starts[k + 1] = starts[k] + parts[k % part_count].counts[k / part_count]
+  }
+
+  total = starts[kind_count * part_count]
+  if total > max_number { fail TooMany {} }
+  @frontiers.grow_to(total, 0)
+  @frontiers.truncate(total)
+  if part_count == 1 {
+    settle(edit live, starts, 1)
+    for kind in 0..kind_count {
+      @frontiers[starts[kind]..starts[kind + 1]].copy_from(parts[0].reached(kind))
+    }
+  } else {
+    live.parallel_chunks(part_size, (start, edit chunk) => {
+      settle(edit chunk, starts[start / part_size..], part_count)
+    })
+
+    parallel.parts(edit @frontiers, starts[..=kind_count * part_count], (k, edit run) => {
+      run.copy_from(parts[k % part_count].reached(k / part_count))
+    })
+  }
+
+  @layers.push(Layer.of(nodes))
+}
+
+// One core's share of a layer.
+type Part {
+  menu: Menu = Menu.new(),
+  recent: Recent = Recent.new(),
+
+  // The frontiers that each kind of step reaches. The lists have spare room after their counts.
+  words: [List<Frontier>; kind_count] = [[], [], [], []],
+  counts: [Int; kind_count] = [0; kind_count],
+}
+
+fn Part.reached(self, kind: Int) -> [Frontier] { @words[kind][..@counts[kind]] }
+
+// Until `settle` is called, a branch has its kind's low bit, below 1 more than its position.
+fn Part.cross(
   edit self,
   dot: Dot,
   lookahead: Lookahead,
   frontiers: [Frontier],
-  edit after: Numbering,
-  edit nodes: List<Branches>,
+  edit nodes: [Branches],
 ) {
-  for choice in @choices { @choice_numbers[choice.nearby] = 0 }
-  @choices.clear()
-  nodes.reserve_exact(frontiers.size)
-  for block in frontiers.chunks(block_size) {
-    count = @step_block(dot, lookahead, block)
-    after.make_room(count)
-    after.expect_soon(@reached[..count])
-    edit targets = @targets[..2 * block.size]
-    targets.fill(dead_end)
-    for k in 0..count { targets[@origins[k]] = after.number(@reached[k]) }
-    for i, before in block {
-      nodes.push(Branches.of(targets[2 * i], targets[2 * i + 1], dot.has_end(before)))
+  @menu.forget()
+  @recent.restart(dot, frontiers.size)
+  @counts = [0; kind_count]
+  for start in 0..frontiers.size by block_size {
+    block = frontiers[start..min(start + block_size, frontiers.size)]
+    @menu.sort(dot, block, before => allowed_steps(dot, lookahead, before))
+    var targets = [[dead_end; block_size]; 2]
+    for kind in 0..kind_count {
+      if @menu.step_count(kind) == 0 { continue }
+      @words[kind].grow_to(@counts[kind] + @menu.step_count(kind), 0)
+      @counts[kind] = take_steps(
+        @menu,
+        dot,
+        block,
+        kind,
+        edit @recent,
+        edit @words[kind],
+        @counts[kind],
+        edit targets[kind / 2],
+      )
     }
+
+    write_nodes(dot, block, targets, edit nodes[start..start + block.size])
   }
 }
 
-// Fills in `reached` and `origins`, and returns how many there are.
-fn Crosser.step_block(edit self, dot: Dot, lookahead: Lookahead, block: [Frontier]) -> Int {
-  var count = 0
-  for i, before in block {
-    nearby = dot.nearby(before)
-    if @choice_numbers[nearby] == 0 {
-      @choices.push(Choice.of(dot, lookahead, before))
-      @choice_numbers[nearby] = u16(@choices.size)
-    }
-
-    choice = @choices[@choice_numbers[nearby] - 1]
-    for onward in 0..2 {
-      after = choice.steps[onward].apply(before, dot.place) else continue
-      @reached[count] = after
-      @origins[count] = u8(2 * i + onward)
-      count += Int(choice.is_allowed[onward])
-    }
-  }
+// Adds to the first `known` words, and returns how many there are then.
+fn take_steps(
+  menu: Menu,
+  dot: Dot,
+  block: [Frontier],
+  kind: Int,
+  edit recent: Recent,
+  edit words: [Frontier],
+  known: Int,
+  edit targets: [Node; block_size],
+) -> Int {
+  hint.no_inline()
+  var count = u32(known)
+  tag = u32(2 + kind % 2)
+  menu.each_step(dot, block, kind, (i, _, after) => {
+    position = recent.position(after, count)
+    words[count] = after
+    count += u32(position == count)
+    targets[i] = 2 * position + tag
+  })
 
   count
 }
 
-fn Choice.of(dot: Dot, lookahead: Lookahead, before: Frontier) -> Choice {
-  var steps = [Step { flips: 0, join: :simple }; 2], is_allowed = [false; 2]
+simd fn write_nodes(
+  dot: Dot,
+  block: [Frontier],
+  targets: [[Node; block_size]; 2],
+  edit nodes: [Branches],
+) {
+  require nodes.size == block.size, block.size <= block_size
+
+  for i in 0..block.size {
+    nodes[i] = Branches.of(targets[0][i], targets[1][i], dot.has_end(block[i]))
+  }
+}
+
+// Gives a part's branches their final numbers. Its frontiers of each kind have been listed from
+// `starts[kind * stride]`.
+simd fn settle(edit nodes: [Branches], starts: [Int], stride: Int) {
+  (a, b, c, d) =
+    (u32(starts[0]), u32(starts[stride]), u32(starts[2 * stride]), u32(starts[3 * stride]))
+  for edit branches in nodes {
+    branches =
+      Branches.of(moved(branches.skip(), a, b), moved(branches.draw, c, d), branches.has_end())
+  }
+}
+
+inline fn moved(target: Node, even_start: u32, odd_start: u32) -> Node {
+  start = if target & 1 == 0 { even_start } else { odd_start }
+  if target == dead_end { dead_end } else { (target >> 1) + start }
+}
+
+fn allowed_steps(dot: Dot, lookahead: Lookahead, before: Frontier) -> Steps {
+  var steps: Steps = [none; kind_count]
   for onward in [false, true] {
     step = dot.step(before, onward) else continue
-    if not lookahead.allows(dot, before, onward, before ^ step.flips) { continue }
-    steps[Int(onward)] = step
-    is_allowed[Int(onward)] = true
+    after = before ^ step.flips
+    if lookahead.allows(dot, before, onward, after) { steps[dot.kind_of(onward, after)] = step }
   }
 
-  Choice { steps, is_allowed, nearby: dot.nearby(before) }
+  steps
 }

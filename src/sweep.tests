@@ -1,3 +1,4 @@
+import ./counting
 import ./diagram { root }
 import ./grid { Edge, Grid, along_edge, onward_edge }
 import ./model
@@ -75,6 +76,19 @@ test "the widest grid holds just the comb that its clues describe" {
   })
 
   expect sets_below(sweep(Puzzle { grid, clues }).merged(), 0, root) == [comb]
+}
+
+test "a layer that's shared among cores has the same loops" (draft: plain.Draft) {
+  puzzle = draft.puzzle()
+  loops = sweep(puzzle, min_part_size: each(1, 7))
+  expected = plain.Loops.of(puzzle)
+  expect counting.count(loops) == expected.count() and loops.node_count() == expected.node_count()
+}
+
+test "few frontiers are listed twice" {
+  // There are 2,188 ways to pair the ends in 10 slots, besides the dead end and the closed loop.
+  loops = sweep(Puzzle.blank(Grid.of(9, 12)))
+  expect loops.size_at(120) < 2190 * 21 / 20
 }
 
 test "it has as many nodes as the plain version's diagram" (draft: plain.Draft) {

@@ -1,0 +1,121 @@
+// Takes many frontiers across a dot, without a lookup in any large table.
+//
+// The steps from a dot are of four kinds: they skip or draw its onward edge, and leave the cell
+// behind that edge with or without a debt. The frontiers after the dot are listed one kind after
+// another, which makes the sweep a radix sort that never stops. So two frontiers that can lead to
+// the same one are close together, and a small table of recent ones finds nearly every repeat. One
+// that it misses only costs a spare node, and gets another chance at the next dot. The branches of
+// a layer also come out almost in order, so that every later pass reads memory in sequence.
+import hint
+import ./frontier { Dot, Frontier, Step, kind_count, nearby_count }
+import ./grid { max_width }
+import ./numbering { hash }
+
+// The steps that are allowed from a frontier, by their kinds.
+pub type Steps = [Step?; kind_count]
+
+// A block's frontiers are sorted by the kinds of step that they can take, so that the loops that
+// take those steps have nothing to guess.
+pub const block_size = 256
+
+// Remembers the steps from one dot, which are the same for all frontiers with the same nearby bits.
+// Those that share them have the same `choice`, which is numbered from 0.
+pub type Menu {
+  // By nearby bits: 0 until they're met, and then `choice + 1` above a bit for each allowed kind.
+  entries: List<u16> = List.filled(nearby_count, 0),
+  met: List<u16> = [],
+  steps: List<[Step; kind_count]> = [],
+
+  // For the current block: each frontier's entry, and the frontiers that take each kind of step.
+  block_entries: [u16; block_size] = [0; block_size],
+  takers: [[u8; block_size]; kind_count] = [[0; block_size]; kind_count],
+  taker_counts: [Int; kind_count] = [0; kind_count],
+}
+
+pub fn Menu.new() -> Menu { Menu {} }
+
+pub fn Menu.forget(edit self) {
+  for nearby in @met { @entries[nearby] = 0 }
+  @met.clear()
+  @steps.clear()
+}
+
+// Moves on to a block. `choose` is called once for each new choice, in order.
+pub inline fn Menu.sort(edit self, dot: Dot, block: [Frontier], choose: fn(Frontier) -> Steps) {
+  require block.size <= block_size
+
+  var counts = [0; kind_count]
+  for i, before in block {
+    nearby = dot.nearby(before)
+    var entry = @entries[nearby]
+    if entry == 0 {
+      hint.cold_path()
+      entry = @add(nearby, choose(before))
+    }
+
+    @block_entries[i] = entry
+    for kind in 0..kind_count {
+      @takers[kind][counts[kind]] = u8(i)
+      counts[kind] += Int((entry >> kind) & 1)
+    }
+  }
+
+  @taker_counts = counts
+}
+
+fn Menu.add(edit self, nearby: Int, steps: Steps) -> u16 {
+  var entry = u16(@steps.size + 1) << kind_count, stored = [Step.idle(); kind_count]
+  for kind in 0..kind_count {
+    stored[kind] = steps[kind] else continue
+    entry |= u16(1) << kind
+  }
+
+  @entries[nearby] = entry
+  @met.push(u16(nearby))
+  @steps.push(stored)
+  entry
+}
+
+// Calls `visit` with the position, the choice and the next frontier, for each step of one kind.
+pub inline fn Menu.each_step(
+  self,
+  dot: Dot,
+  block: [Frontier],
+  kind: Int,
+  visit: fn(Int, Int, Frontier),
+) {
+  for i in @takers[kind][..@taker_counts[kind]] {
+    choice = Int(@block_entries[i] >> kind_count) - 1
+    after = @steps[choice][kind].apply(block[i], dot.place) else continue
+    visit(i, choice, after)
+  }
+}
+
+pub inline fn Menu.step_count(self, kind: Int) -> Int { @taker_counts[kind] }
+
+// No frontier has every slot full.
+const no_frontier = u64.max_value()
+
+// The latest frontier to have each hash, and its position in the list of its kind.
+pub type Recent { factor: u64 = 1, words: List<Frontier> = [], positions: List<u32> = [] }
+
+pub fn Recent.new() -> Recent { Recent {} }
+
+// Each dot has its own hash, or two frontiers could hide each other's repeats for good. The table
+// grows with a very large layer, so that missed repeats can't multiply without limit.
+pub fn Recent.restart(edit self, dot: Dot, frontier_count: Size) {
+  @factor = hash(hash(u64(dot.line * (max_width + 1) + dot.place + 1))) | 1
+  @words.clear()
+  @words.grow_to(max(min(4 * frontier_count, 2048), frontier_count / 32), no_frontier)
+  @positions.grow_to(@words.size, 0)
+}
+
+// Returns the position of a frontier if it's found, and otherwise gives it the next one.
+pub inline fn Recent.position(edit self, frontier: Frontier, next: u32) -> u32 {
+  at = Int((frontier *% @factor).mul_high(u64(@words.size)))
+  known = @positions[at]
+  position = if @words[at] == frontier { known } else { next }
+  @words[at] = frontier
+  @positions[at] = position
+  position
+}
