@@ -7,6 +7,7 @@
 // that it misses only costs a spare node, and gets another chance at the next dot. The branches of
 // a layer also come out almost in order, so that every later pass reads memory in sequence.
 import hint
+import ./diagram { Branches, Node, dead_end }
 import ./frontier { Dot, Frontier, Step, kind_count, nearby_count }
 import ./grid { max_width }
 import ./numbering { hash }
@@ -77,12 +78,12 @@ fn Menu.add(edit self, nearby: Int, steps: Steps) -> u16 {
 }
 
 // Calls `visit` with the position, the choice and the next frontier, for each step of one kind.
-pub inline fn Menu.each_step(
+pub inline fn Menu.each_step<E>(
   self,
   dot: Dot,
   block: [Frontier],
   kind: Int,
-  visit: fn(Int, Int, Frontier),
+  visit: fn(Int, Int, Frontier) fails E,
 ) {
   for i in @takers[kind][..@taker_counts[kind]] {
     choice = Int(@block_entries[i] >> kind_count) - 1
@@ -118,4 +119,36 @@ pub inline fn Recent.position(edit self, frontier: Frontier, next: u32) -> u32 {
   @words[at] = frontier
   @positions[at] = position
   position
+}
+
+// Stands for a position among the frontiers of one kind, until it's known where that kind starts.
+pub inline fn provisional(position: u32, kind: Int) -> Node { 2 * position + u32(2 + kind % 2) }
+
+pub simd fn write_nodes(
+  dot: Dot,
+  block: [Frontier],
+  targets: [[Node; block_size]; 2],
+  edit nodes: [Branches],
+) {
+  require nodes.size == block.size, block.size <= block_size
+
+  for i in 0..block.size {
+    nodes[i] = Branches.of(targets[0][i], targets[1][i], dot.has_end(block[i]))
+  }
+}
+
+// Gives provisional branches their final numbers. The frontiers of each kind have been listed from
+// `starts[kind * stride]`.
+pub simd fn settle(edit nodes: [Branches], starts: [Int], stride: Int) {
+  (a, b, c, d) =
+    (u32(starts[0]), u32(starts[stride]), u32(starts[2 * stride]), u32(starts[3 * stride]))
+  for edit branches in nodes {
+    branches =
+      Branches.of(moved(branches.skip(), a, b), moved(branches.draw, c, d), branches.has_end())
+  }
+}
+
+pub inline fn moved(target: Node, even_start: u32, odd_start: u32) -> Node {
+  start = if target & 1 == 0 { even_start } else { odd_start }
+  if target == dead_end { dead_end } else { (target >> 1) + start }
 }

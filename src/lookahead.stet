@@ -7,12 +7,13 @@
 // knows about the nearby cells isn't in their windows. Only ways that no solution has are removed,
 // so the diagram's loops are the same with or without any of this.
 import ./frontier { Dot, Frontier, is_inside, is_occupied, owes }
+import ./grid { Grid }
 import ./puzzle { Puzzle }
 
 // A set of the 512 ways to divide a window. A way has a bit for each cell, which is set if it's
 // inside. That bit is chosen by the cell's line and place modulo 3, and not by where it is in the
 // window, so windows that overlap use the same bits for the cells that they share.
-pub type Ways = [u64; 8]
+type Ways = [u64; 8]
 
 const no_ways: Ways = [0; 8]
 
@@ -57,23 +58,24 @@ fn sides_drawn(way: Int, line: Int, place: Int) -> Int? {
 }
 
 // The windows are in the order of the sweep.
-pub type Lookahead { width: Int, pub readonly windows: List<Ways> }
+pub type Lookahead { grid: Grid, windows: List<Ways> }
 
-pub fn Lookahead.of(puzzle: Puzzle) -> Lookahead {
+pub fn Lookahead.of(puzzle: Puzzle) -> Lookahead { Lookahead.ignoring(puzzle, []) }
+
+// Holds for loops that meet every clue but those in these cells, and all but one of those.
+fn Lookahead.ignoring(puzzle: Puzzle, cells: [Int]) -> Lookahead {
   (width, length) = (puzzle.grid.width(), puzzle.grid.length())
 
   // Four sides of a cell are a whole loop, which only touches five cells.
-  most_sides = if puzzle.clues.count(clue => (clue else 0) > 0) <= 5 { 4 } else { 3 }
-  var windows = List<Ways>()
+  may_be_one_cell = puzzle.clues.count(clue => (clue else 0) > 0) <= 5 + min(cells.size, 1)
+  var clues = copy puzzle.clues, windows = List<Ways>(), pending = Deque<(Int, Int)>()
+  for cell in cells { clues[cell] = none }
   for line in 0..length {
     for place in 0..width {
-      clue = puzzle.clue_at(line, place)
-      var ways = no_ways
-      for sides in (clue else 0)..=min(clue else 4, most_sides) {
-        for k in 0..8 {
-          ways[k] |= by_sides_drawn[5 * bit_of(line, place) + sides][k]
-        }
-      }
+      clue = clues[puzzle.grid.cell_at(line, place)]
+      var ways = with_sides(line, place, sides => {
+        (sides < 4 or may_be_one_cell) and sides == (clue else sides)
+      })
 
       for across in -1..=1 {
         if line == 0 { ways = where_side(ways, -1, place + across, false) }
@@ -83,39 +85,63 @@ pub fn Lookahead.of(puzzle: Puzzle) -> Lookahead {
       }
 
       windows.push(ways)
+      pending.push_back((line, place))
     }
   }
 
-  make_agree(edit windows, width)
-  Lookahead { width, windows }
+  make_agree(edit windows, width, pending)
+  Lookahead { grid: puzzle.grid, windows }
 }
 
-// Removes each way that a neighboring window has no match for, until there are none.
-simd fn make_agree(edit windows: [Ways], width: Int) {
-  length = windows.size / width
-  var pending = Deque<(Int, Int)>(), is_pending = List.filled(windows.size, true)
-  for line in 0..length {
-    for place in 0..width { pending.push_back((line, place)) }
+// Returns the ways in which a cell has a number of sides drawn that passes a test.
+inline fn with_sides(line: Int, place: Int, test: fn(Int) -> Bool) -> Ways {
+  var ways = no_ways
+  for sides in 0..=4 {
+    if not test(sides) { continue }
+    for k in 0..8 {
+      ways[k] |= by_sides_drawn[5 * bit_of(line, place) + sides][k]
+    }
   }
 
+  ways
+}
+
+// Narrows this to the loops that meet the clues in these cells, or else to those that break them.
+fn Lookahead.apply(edit self, puzzle: Puzzle, cells: [Int], are_met: Bool) {
+  var pending = Deque<(Int, Int)>()
+  for cell in cells {
+    (line, place) = @grid.line_and_place(cell)
+    allowed = with_sides(line, place, sides => (puzzle.clues[cell] == sides) == are_met)
+    if narrow(edit @windows[line * @grid.width() + place], allowed) {
+      pending.push_back((line, place))
+    }
+  }
+
+  make_agree(edit @windows, @grid.width(), pending)
+}
+
+// Removes each way that a neighboring window has no match for, until there are none. `pending` has
+// the line and place of each window that has changed.
+simd fn make_agree(edit windows: [Ways], width: Int, take pending: Deque<(Int, Int)>) {
+  length = windows.size / width
+  var is_pending = List.filled(windows.size, false)
+  for (line, place) in pending { is_pending[line * width + place] = true }
   while pending.pop_front() is some((line, place)) {
     is_pending[line * width + place] = false
     ways = windows[line * width + place]
     for step in [-1, 1] {
       if 0 <= line + step < length {
         at = (line + step) * width + place
-        if narrow(edit windows[at], without_line(ways, modulo_3(line - step)))
-            and not is_pending[at] {
-          is_pending[at] = true
+        allowed = without_line(ways, modulo_3(line - step))
+        if narrow(edit windows[at], allowed) and not replace(edit is_pending[at], true) {
           pending.push_back((line + step, place))
         }
       }
 
       if 0 <= place + step < width {
         at = line * width + place + step
-        if narrow(edit windows[at], without_place(ways, modulo_3(place - step)))
-            and not is_pending[at] {
-          is_pending[at] = true
+        allowed = without_place(ways, modulo_3(place - step))
+        if narrow(edit windows[at], allowed) and not replace(edit is_pending[at], true) {
           pending.push_back((line, place + step))
         }
       }
@@ -172,17 +198,17 @@ inline fn where_side(ways: Ways, line: Int, place: Int, inside: Bool) -> Ways {
   kept
 }
 
-pub inline fn overlap(a: Ways, b: Ways) -> Bool {
+inline fn overlap(a: Ways, b: Ways) -> Bool {
   var common: u64 = 0
   for k in 0..8 { common |= a[k] & b[k] }
   common != 0
 }
 
 // The ways that fit a step, in the windows of the cells on either side of its dot's onward edge.
-pub data Fitting { behind: Ways, ahead: Ways }
+data Fitting { behind: Ways, ahead: Ways }
 
 // Only reads the bits that are in `Dot.nearby`.
-pub inline fn Fitting.of(dot: Dot, before: Frontier, onward: Bool, after: Frontier) -> Fitting {
+inline fn Fitting.of(dot: Dot, before: Frontier, onward: Bool, after: Frontier) -> Fitting {
   (line, place) = (dot.line, dot.place)
 
   // A line between two cells puts them on different sides.
@@ -220,7 +246,75 @@ pub simd fn Lookahead.allows(
 ) -> Bool {
   if dot.is_in_last_line { return true }
   fitting = Fitting.of(dot, before, onward, after)
-  cell = dot.line * @width + dot.place
+  cell = dot.line * @grid.width() + dot.place
   (dot.place == 0 or overlap(@windows[cell - 1], fitting.behind))
     and (dot.ends_line or overlap(@windows[cell], fitting.ahead))
+}
+
+// The lookaheads for up to 64 variants of a puzzle, each of which breaks one clue. Far from that
+// clue they're mostly the same, so each cell lists its different windows, with a bit for each
+// variant that has it.
+pub type Variants { width: Int, windows: List<List<(Ways, u64)>> }
+
+pub fn Variants.of(puzzle: Puzzle, cells: [Int]) -> Variants {
+  require 1 <= cells.size <= 64
+
+  windows = List.filled(puzzle.clues.size, List<(Ways, u64)>())
+  var variants = Variants { width: puzzle.grid.width(), windows }
+  variants.add(puzzle, cells, 0, Lookahead.ignoring(puzzle, cells))
+  variants
+}
+
+// Adds the variants for these cells, from bit `first` on, given a lookahead that ignores them. Each
+// half shares the work of applying the other half's clues.
+fn Variants.add(edit self, puzzle: Puzzle, cells: [Int], first: Int, take lookahead: Lookahead) {
+  if cells.size == 1 {
+    lookahead.apply(puzzle, cells, are_met: false)
+    @record(lookahead.windows, u64(1) << first)
+    return
+  }
+
+  half = cells.size / 2
+  var early = copy lookahead
+  early.apply(puzzle, cells[half..], are_met: true)
+  @add(puzzle, cells[..half], first, early)
+  lookahead.apply(puzzle, cells[..half], are_met: true)
+  @add(puzzle, cells[half..], first + half, lookahead)
+}
+
+fn Variants.record(edit self, windows: [Ways], bit: u64) {
+  for cell, ways in windows {
+    edit known = @windows[cell]
+    if known.find_where(entry => entry.0 == ways) is some(at) {
+      known[at].1 |= bit
+    } else {
+      known.push((ways, bit))
+    }
+  }
+}
+
+// Returns the bits of the variants that may have a solution which takes this step.
+pub simd fn Variants.allowing(
+  self,
+  dot: Dot,
+  before: Frontier,
+  onward: Bool,
+  after: Frontier,
+) -> u64 {
+  var allowed = u64.max_value()
+  if dot.is_in_last_line { return allowed }
+  fitting = Fitting.of(dot, before, onward, after)
+  cell = dot.line * @width + dot.place
+  if dot.place > 0 { allowed &= overlapping(@windows[cell - 1], fitting.behind) }
+  if not dot.ends_line and allowed != 0 { allowed &= overlapping(@windows[cell], fitting.ahead) }
+  allowed
+}
+
+inline fn overlapping(windows: [(Ways, u64)], fitting: Ways) -> u64 {
+  var found: u64 = 0
+  for (ways, bits) in windows {
+    found |= if overlap(ways, fitting) { bits } else { 0 }
+  }
+
+  found
 }

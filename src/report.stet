@@ -9,6 +9,7 @@ import ./grid { Grid }
 import ./puzzle { Clue, Impossible, Puzzle }
 import ./setter { Finished }
 import ./sweep { sweep }
+import ./weighing
 
 pub fn count(puzzle: Puzzle) -> Text {
   loops = sweep(puzzle)
@@ -28,7 +29,7 @@ pub fn solve(puzzle: Puzzle) -> Text {
 
 pub fn weigh(puzzle: Puzzle) -> Text {
   total = counting.count(sweep(puzzle))
-  rows = setter.weigh(puzzle).map(weight => {
+  rows = weighing.weigh(puzzle, total).map(weight => {
     clue_row(puzzle.grid, weight.cell, weight.clue) + [number(weight.loops_without)]
   })
 

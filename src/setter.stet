@@ -1,7 +1,6 @@
 // Finishes a puzzle: picks one of its loops, adds the most telling clues until no other is left,
 // and drops the clues that turn out to be spare.
 import big { Nat }
-import parallel
 import random
 import ./counting { Counts }
 import ./diagram { Diagram, root }
@@ -9,11 +8,9 @@ import ./drawing { Drawing }
 import ./odds
 import ./puzzle { Clue, Impossible, Puzzle }
 import ./sweep { sweep }
+import ./weighing { Weight, weigh }
 
 pub data Addition { cell: Int, clue: Clue, loops_left: Nat }
-
-// How much a clue matters: the number of loops that there would be if it alone were removed.
-pub data Weight { cell: Int, clue: Clue, loops_without: Nat }
 
 // The additions are in the order that they were made, and include those that were dropped later.
 pub data Finished {
@@ -53,7 +50,7 @@ pub fn finish(start: Puzzle, seed: Int) -> Finished {
   // The setter's own clues are tried last, so that more of them are kept.
   order = additions.map(addition => addition.cell) + start.cells_with_clues()
   puzzle = drop_spare_clues(draft.puzzle, order)
-  weights = weigh(puzzle)
+  weights = weigh(puzzle, Nat.from_u64(1))
   if not has_one_loop(puzzle) or not solution.solves(puzzle) {
     panic("the picked loop isn't a finished puzzle's only solution")
   }
@@ -63,15 +60,6 @@ pub fn finish(start: Puzzle, seed: Int) -> Finished {
   }
 
   Finished { loops_at_start, solution, additions, puzzle, weights }
-}
-
-// Returns the weight of each clue, in reading order.
-pub fn weigh(puzzle: Puzzle) -> List<Weight> {
-  parallel.map(puzzle.cells_with_clues(), cell => Weight {
-    cell,
-    clue: puzzle.clues[cell] else panic("the cell has a clue"),
-    loops_without: counting.count(sweep(puzzle.with_clue(cell, none))),
-  })
 }
 
 // Picks a loop at random. A few loops have a twin with the same clue in every cell, so no puzzle

@@ -45,18 +45,6 @@ test "each clue that's added leaves the fewest loops" (sample: model.Sample, see
   expect left.size == 1
 }
 
-test "a clue's weight is the number of loops that meet the others" (sample: model.Sample) {
-  puzzle = sample.puzzle()
-  all = model.all_loops(puzzle.grid)
-  weights = weigh(puzzle)
-  expect weights.map(weight => weight.cell) == puzzle.cells_with_clues()
-  for weight in weights {
-    others = puzzle.with_clue(weight.cell, none)
-    expect puzzle.clues[weight.cell] == weight.clue
-    expect weight.loops_without.to_u64() == u64(all.count(found => found.meets(others)))
-  }
-}
-
 // The four loops around three cells are two pairs of twins.
 test "every loop but those with twins gets picked" {
   blank = Puzzle.blank(Grid.of(2, 2))
@@ -95,10 +83,4 @@ test "it sets the same puzzle as the plain version" (draft: plain.Draft, seed: I
 
 test "so it does on a grid whose counts have several limbs" {
   expect_same_puzzle_as_plain(Puzzle.blank(Grid.of(2, 56)), 1)
-}
-
-test "it finds the same weights as the plain version" (draft: plain.Draft) {
-  puzzle = draft.puzzle()
-  expect weigh(puzzle).map(weight => weight.loops_without)
-    == puzzle.cells_with_clues().map(cell => plain.count(puzzle.with_clue(cell, none)))
 }

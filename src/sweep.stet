@@ -2,7 +2,7 @@
 // isn't ruled out by looking ahead.
 import hint
 import parallel
-import ./crossing { Menu, Recent, Steps, block_size }
+import ./crossing { Menu, Recent, Steps, block_size, provisional, settle, write_nodes }
 import ./diagram { Branches, Diagram, Layer, Node, dead_end, done, no_branches }
 import ./frontier { Dot, Frontier, kind_count }
 import ./lookahead { Lookahead }
@@ -94,7 +94,7 @@ type Part {
 
 fn Part.reached(self, kind: Int) -> [Frontier] { @words[kind][..@counts[kind]] }
 
-// Until `settle` is called, a branch has its kind's low bit, below 1 more than its position.
+// Leaves the nodes with provisional branches.
 fn Part.cross(
   edit self,
   dot: Dot,
@@ -141,44 +141,14 @@ fn take_steps(
 ) -> Int {
   hint.no_inline()
   var count = u32(known)
-  tag = u32(2 + kind % 2)
   menu.each_step(dot, block, kind, (i, _, after) => {
     position = recent.position(after, count)
     words[count] = after
     count += u32(position == count)
-    targets[i] = 2 * position + tag
+    targets[i] = provisional(position, kind)
   })
 
   count
-}
-
-simd fn write_nodes(
-  dot: Dot,
-  block: [Frontier],
-  targets: [[Node; block_size]; 2],
-  edit nodes: [Branches],
-) {
-  require nodes.size == block.size, block.size <= block_size
-
-  for i in 0..block.size {
-    nodes[i] = Branches.of(targets[0][i], targets[1][i], dot.has_end(block[i]))
-  }
-}
-
-// Gives a part's branches their final numbers. Its frontiers of each kind have been listed from
-// `starts[kind * stride]`.
-simd fn settle(edit nodes: [Branches], starts: [Int], stride: Int) {
-  (a, b, c, d) =
-    (u32(starts[0]), u32(starts[stride]), u32(starts[2 * stride]), u32(starts[3 * stride]))
-  for edit branches in nodes {
-    branches =
-      Branches.of(moved(branches.skip(), a, b), moved(branches.draw, c, d), branches.has_end())
-  }
-}
-
-inline fn moved(target: Node, even_start: u32, odd_start: u32) -> Node {
-  start = if target & 1 == 0 { even_start } else { odd_start }
-  if target == dead_end { dead_end } else { (target >> 1) + start }
 }
 
 fn allowed_steps(dot: Dot, lookahead: Lookahead, before: Frontier) -> Steps {

@@ -1,0 +1,231 @@
+// Finds how much each clue matters, with one sweep for many clues.
+//
+// Taking a clue out lets in the loops that break it and no other. Such a loop reaches the clue
+// without breaking any, takes one step that breaks it, and ends without breaking any. So their
+// number is a sum over those steps, of the ways to reach the step times the ways to end after it.
+// Those ways are the same for every clue, and only have to be counted once.
+//
+// Each frontier has a bit for each clue that a loop through it could be breaking, as far as that
+// clue's own lookahead can tell. It's dropped when it has none left.
+import big { Nat }
+import parallel
+import ./counting
+import ./crossing { Menu, Recent, Steps, block_size, moved, provisional, settle, write_nodes }
+import ./diagram { Branches, Node, dead_end, no_branches }
+import ./frontier { Dot, Frontier, kind_count }
+import ./lookahead { Variants }
+import ./numbering { TooMany, max_number }
+import ./puzzle { Clue, Puzzle }
+import ./sweep { sweep }
+
+// How much a clue matters: the number of loops that there would be if it alone were removed.
+pub data Weight { cell: Int, clue: Clue, loops_without: Nat }
+
+const min_batches = 4
+const max_batch_size = 64
+
+// Returns the weight of each clue, in reading order. `total` is the puzzle's own count.
+pub fn weigh(puzzle: Puzzle, total: Nat) -> List<Weight> {
+  cells = puzzle.cells_with_clues().sorted_by(cell => puzzle.grid.line_and_place(cell))
+  batch_count = max(cells.size.ceil_div(max_batch_size), min_batches)
+  batches = cells.chunks(max(cells.size.ceil_div(batch_count), 1)).list()
+  counts = parallel.map(batches, batch => counts_without(puzzle, total, batch)).flatten()
+  weights = List.filled_by(cells.size, i => Weight {
+    cell: cells[i],
+    clue: puzzle.clues[cells[i]] else panic("the cell has a clue"),
+    loops_without: counts[i],
+  })
+
+  weights.sorted_by(weight => weight.cell)
+}
+
+// The shared sweep counts in 127 bits. Past that, each clue gets a sweep of its own.
+type TooLarge {}
+
+fn counts_without(puzzle: Puzzle, total: Nat, cells: [Int]) -> List<Nat> {
+  breaking = count_breaking(puzzle, cells) catch TooLarge(_) {
+    return parallel.map(cells, cell => counting.count(sweep(puzzle.with_clue(cell, none))))
+  }
+
+  breaking.map(loops => total.add(big.Integer.from_i128(loops).magnitude))
+}
+
+inline fn add(a: i128, b: i128) -> i128 { a.checked_add(b) else fail TooLarge {} }
+
+// A step that breaks a clue, and the number of ways to reach it.
+data Break { target: Node, ways: i128 }
+
+// The steps from one dot. `clue` is the position in the batch of the one that they can break.
+type Stage { nodes: List<Branches>, clue: Int?, breaks: List<Break> }
+
+// Returns the number of loops that break just that clue, for each of these cells in sweep order.
+fn count_breaking(puzzle: Puzzle, cells: [Int]) -> List<i128> {
+  var weigher = Weigher { variants: Variants.of(puzzle, cells) }, stages = List<Stage>()
+  var reached = Reached {}, next = Reached {}, passed = 0
+  reached.words[0].push(frontier.start)
+  reached.loads[0].push(Load { clues: u64.max_value(), ways: 1 })
+  for line in 0..=puzzle.grid.length() {
+    for place in 0..=puzzle.grid.width() {
+      is_at_clue =
+        passed < cells.size and puzzle.grid.line_and_place(cells[passed]) == (line, place - 1)
+      clue = if is_at_clue { passed } else { none }
+      stage = weigher.cross(Dot.of(puzzle, line, place), clue, reached, edit next)
+      swap(edit reached, edit next)
+      passed += Int(is_at_clue)
+      if passed > 0 { stages.push(stage) }
+    }
+  }
+
+  var endings: List<i128> = [0], earlier = List<i128>(), found = List.filled(cells.size, i128(0))
+  for word in reached.words.flatten() { endings.push(Int(word == frontier.closed)) }
+  while stages.pop() is some(stage) {
+    if stage.clue is some(clue) { found[clue] = loops_through(stage.breaks, endings) }
+    earlier.grow_to(stage.nodes.size, 0)
+    for node, branches in stage.nodes {
+      earlier[node] = add(endings[branches.skip()], endings[branches.draw])
+    }
+
+    swap(edit endings, edit earlier)
+  }
+
+  found
+}
+
+fn loops_through(breaks: [Break], endings: [i128]) -> i128 {
+  var loops: i128 = 0
+  for step in breaks {
+    loops = add(loops, step.ways.checked_mul(endings[step.target]) else fail TooLarge {})
+  }
+
+  loops
+}
+
+// The clues that a frontier may be breaking, and the ways to reach it that have broken none.
+data Load { clues: u64, ways: i128 }
+
+// A layer's frontiers, by the kind of step that led to them.
+type Reached {
+  words: [List<Frontier>; kind_count] = [[], [], [], []],
+  loads: [List<Load>; kind_count] = [[], [], [], []],
+}
+
+fn Reached.size(self) -> Int { @words.sum(words => words.size) }
+
+// The clues that one step leaves possible, and whether it breaks one.
+data Effect { clues: u64, is_break: Bool }
+
+type Weigher {
+  variants: Variants,
+  menu: Menu = Menu.new(),
+  effects: List<[Effect; kind_count]> = [],  // for each of the menu's choices
+  recent: Recent = Recent.new(),
+  breaks: [List<Break>; 2] = [[], []],  // those that skip the onward edge, and those that draw it
+}
+
+fn Weigher.cross(edit self, dot: Dot, clue: Int?, reached: Reached, edit next: Reached) -> Stage {
+  if 2 * reached.size() > max_number / 4 { fail TooMany {} }
+  @menu.forget()
+  @effects.clear()
+  @recent.restart(dot, reached.size())
+  for edit words in next.words { words.clear() }
+  for edit loads in next.loads { loads.clear() }
+  var nodes = List.filled(reached.size() + 1, no_branches), first = 1
+  for list, words in reached.words {
+    for start in 0..words.size by block_size {
+      block = words[start..min(start + block_size, words.size)]
+      @menu.sort(dot, block, before => choose(@variants, dot, clue, before, edit @effects))
+      var targets = [[dead_end; block_size]; 2]
+      for kind in 0..kind_count {
+        if @menu.step_count(kind) == 0 { continue }
+        @take_steps(
+          dot,
+          block,
+          reached.loads[list][start..],
+          kind,
+          edit next,
+          edit targets[kind / 2],
+        )
+      }
+
+      write_nodes(dot, block, targets, edit nodes[first..first + block.size])
+      first += block.size
+    }
+  }
+
+  var starts = [0; kind_count], breaks = List<Break>()
+  for kind in 1..kind_count { starts[kind] = starts[kind - 1] + next.words[kind - 1].size }
+  settle(edit nodes, starts, 1)
+  for onward, edit pending in @breaks {
+    (even, odd) = (u32(starts[2 * onward]), u32(starts[2 * onward + 1]))
+    for step in pending {
+      breaks.push(Break { ..step, target: moved(step.target, even, odd) })
+    }
+
+    pending.clear()
+  }
+
+  Stage { nodes, clue, breaks }
+}
+
+fn Weigher.take_steps(
+  edit self,
+  dot: Dot,
+  block: [Frontier],
+  loads: [Load],
+  kind: Int,
+  edit next: Reached,
+  edit targets: [Node; block_size],
+) {
+  edit words = next.words[kind]
+  edit next_loads = next.loads[kind]
+  var count = u32(words.size)
+  words.grow_by(@menu.step_count(kind), 0)
+  next_loads.grow_by(@menu.step_count(kind), Load { clues: 0, ways: 0 })
+  @menu.each_step(dot, block, kind, (i, choice, after) => {
+    effect = @effects[choice][kind]
+    clues = loads[i].clues & effect.clues
+    if clues == 0 { return }
+    position = @recent.position(after, count)
+    words[count] = after
+    count += u32(position == count)
+    edit load = next_loads[position]
+    load.clues |= clues
+    if effect.is_break {
+      @breaks[kind / 2].push(Break { target: provisional(position, kind), ways: loads[i].ways })
+    } else {
+      load.ways = add(load.ways, loads[i].ways)
+      targets[i] = provisional(position, kind)
+    }
+  })
+
+  words.truncate(count)
+  next_loads.truncate(count)
+}
+
+// A step breaks a clue just if it's one that another clue in that cell would allow.
+fn choose(
+  variants: Variants,
+  dot: Dot,
+  clue: Int?,
+  before: Frontier,
+  edit effects: List<[Effect; kind_count]>,
+) -> Steps {
+  var steps: Steps = [none; kind_count], found = [Effect { clues: 0, is_break: false }; kind_count]
+  own_bit = if clue is some(position) { u64(1) << position } else { 0 }
+  for sides in 0..if clue is none { 1 } else { 5 } {
+    changed = if clue is none { dot } else { Dot { ..dot, third_side_of: sides } }
+    is_break = changed != dot
+    for onward in [false, true] {
+      step = changed.step(before, onward) else continue
+      after = before ^ step.flips
+      clues = variants.allowing(dot, before, onward, after)
+        & if is_break { own_bit } else { ~own_bit }
+      if clues == 0 { continue }
+      steps[dot.kind_of(onward, after)] = step
+      found[dot.kind_of(onward, after)] = Effect { clues, is_break }
+    }
+  }
+
+  effects.push(found)
+  steps
+}

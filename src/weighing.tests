@@ -1,0 +1,43 @@
+import ./grid { Grid }
+import ./model
+import ./plain
+
+fn weights_of(puzzle: Puzzle) -> List<Weight> { weigh(puzzle, counting.count(sweep(puzzle))) }
+
+test "a clue's weight is the number of loops that meet the others" (sample: model.Sample) {
+  puzzle = sample.puzzle()
+  all = model.all_loops(puzzle.grid)
+  weights = weights_of(puzzle)
+  expect weights.map(weight => weight.cell) == puzzle.cells_with_clues()
+  for weight in weights {
+    others = puzzle.with_clue(weight.cell, none)
+    expect puzzle.clues[weight.cell] == weight.clue
+    expect weight.loops_without.to_u64() == u64(all.count(found => found.meets(others)))
+  }
+}
+
+fn expect_same_weights_as_plain(puzzle: Puzzle) {
+  expect weights_of(puzzle).map(weight => weight.loops_without)
+    == puzzle.cells_with_clues().map(cell => plain.count(puzzle.with_clue(cell, none)))
+}
+
+test "it finds the same weights as the plain version" (draft: plain.Draft) {
+  expect_same_weights_as_plain(draft.puzzle())
+}
+
+test "a loop around one cell is let in by taking out a sixth clue" {
+  expect_same_weights_as_plain(Puzzle.parse(".1..\n141.\n.1.2"))
+}
+
+test "counts that are too large to share are still exact" {
+  puzzle = Puzzle.blank(Grid.of(2, each(95, 101, 130))).with_clue(3, 2).with_clue(50, 1)
+  expect_same_weights_as_plain(puzzle)
+  if puzzle.grid.columns == 130 { expect count_breaking(puzzle, [3]) fails TooLarge {} }
+}
+
+// A run of n cells that touch no 0 has n(n + 1) / 2 loops, and taking out a 0 joins two runs.
+test "a batch can use all 64 bits" {
+  weights =
+    weights_of(Puzzle.parse("0...".repeat(256))).map(weight => weight.loops_without.to_u64())
+  expect weights == [258 + 5] + List<u64?>.filled(254, 258 + 13) + [258 + 17]
+}
