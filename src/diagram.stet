@@ -42,13 +42,23 @@ pub inline fn Branches.renumbered(self, numbers: [Node]) -> Branches {
 
 pub inline fn Branches.is_dead(self) -> Bool { (@skip() | @draw) == dead_end }
 
-pub type Layer { stored: List<Branches> }
+// Lines that are alike share their layers.
+pub type Layer { stored: Frozen<List<Branches>> }
 
-pub fn Layer.of(take nodes: List<Branches>) -> Layer { Layer { stored: nodes } }
+pub fn Layer.of(take nodes: List<Branches>) -> Layer { Layer { stored: Frozen.of(nodes) } }
 
-pub inline fn Layer.nodes(self) -> [Branches] { @stored }
+pub inline fn Layer.nodes(self) -> [Branches] { @stored.value }
 
-pub data Diagram { grid: Grid, layers: List<Layer> }
+// Marks the nodes of the next layer that this one's marked nodes lead to.
+pub fn Layer.mark_children(self, marks: [Bool], edit next: [Bool]) {
+  for node, branches in @nodes() {
+    next[if marks[node] { branches.skip() } else { dead_end }] = true
+    next[if marks[node] { branches.draw } else { dead_end }] = true
+  }
+}
+
+// `widened` has the dots whose layers may have nodes that no branch leads to.
+pub data Diagram { grid: Grid, layers: List<Layer>, widened: Set<Int> = Set() }
 
 // The grid has one more line of dots than it has of cells.
 pub fn Diagram.line_count(self) -> Int { @grid.length() + 1 }
@@ -63,9 +73,9 @@ pub fn Diagram.size_at(self, dot: Int) -> Int {
 // Returns a diagram of the same loops, in which no two nodes have the same future, and only the
 // dead end has none.
 pub fn Diagram.merged(self) -> Diagram {
-  var merger = Merger {}, layers = List<Layer>()
-  for layer in reverse @layers {
-    merger.merge(layer.nodes())
+  var merger = Merger {}, layers = List<Layer>(), reachable = @reachable()
+  for dot, layer in reverse @layers {
+    merger.merge(layer.nodes(), reachable[dot].take())
     layers.push(Layer.of(merger.nodes))
   }
 
@@ -74,14 +84,13 @@ pub fn Diagram.merged(self) -> Diagram {
   Diagram { grid: @grid, layers }
 }
 
-// Returns the number of nodes, for both kinds of edge, once all that can be are merged. Every node
-// that leads to `done` has to be reachable, as it is after a sweep.
+// Returns the number of nodes, for both kinds of edge, once all that can be are merged.
 pub fn Diagram.node_count(self) -> Int {
-  var merger = Merger {}, total = 0, follows_along = List<Bool>()
-  for layer in reverse @layers {
+  var merger = Merger {}, total = 0, follows_along = List<Bool>(), reachable = @reachable()
+  for dot, layer in reverse @layers {
     follows_along.clear()
     follows_along.grow_to(merger.nodes.size, false)
-    merger.merge(layer.nodes())
+    merger.merge(layer.nodes(), reachable[dot].take())
     for branches in merger.nodes {
       total += Int(branches.draw != dead_end)
       follows_along[branches.along()] = true
@@ -91,6 +100,24 @@ pub fn Diagram.node_count(self) -> Int {
   }
 
   total
+}
+
+// Marks the nodes that the root leads to. A layer has no marks if that's all of them.
+fn Diagram.reachable(self) -> List<List<Bool>> {
+  var marks = List.filled(@layers.size, List<Bool>())
+  for dot in 1..@layers.size {
+    if marks[dot - 1].is_empty() and not @widened.has(dot) { continue }
+    var next = List.filled(@size_at(dot), false)
+    if marks[dot - 1].is_empty() {
+      @layers[dot - 1].mark_children(List.filled(@size_at(dot - 1), true), edit next)
+    } else {
+      @layers[dot - 1].mark_children(marks[dot - 1], edit next)
+    }
+
+    if next.has(false) { marks[dot] = next }
+  }
+
+  marks
 }
 
 // Merges the nodes that have the same future, a layer at a time, from the last layer to the first.
@@ -106,7 +133,7 @@ type Merger {
   other_nodes: List<Node> = [],
 }
 
-fn Merger.merge(edit self, layer: [Branches]) {
+fn Merger.merge(edit self, layer: [Branches], reachable: [Bool]) {
   swap(edit @numbers, edit @later_numbers)
   @first_parents.clear()
   @first_parents.grow_to(3 * @nodes.size, dead_end)
@@ -115,7 +142,12 @@ fn Merger.merge(edit self, layer: [Branches]) {
   @nodes.truncate(1)
   @numbers.grow_to(layer.size, dead_end)
   for node, branches in layer {
-    @numbers[node] = @number(branches.renumbered(@later_numbers))
+    is_reachable = reachable.is_empty() or reachable[node]
+    @numbers[node] = if is_reachable {
+      @number(branches.renumbered(@later_numbers))
+    } else {
+      dead_end
+    }
   }
 }
 

@@ -184,6 +184,40 @@ inline fn debt(place: Int) -> u64 {
   u64(1) << (first_debt_bit + place)
 }
 
+// Returns every frontier that a line with no clues around it could start with, sorted by the slots
+// that they occupy.
+pub fn all_between_lines(width: Place) -> List<Frontier> {
+  var all: List<Frontier> = [closed]
+  for occupied in 0..2 << width {
+    if occupied.count_ones() % 2 == 0 { pair_up(u64(occupied), 0, start, edit all) }
+  }
+
+  all
+}
+
+// Adds each way to fill the occupied slots with ends, after `depth` paths have been left open.
+fn pair_up(occupied: u64, depth: Int, ends: Frontier, edit all: List<Frontier>) {
+  if occupied == 0 { return all.push(ends) }
+  (shift, rest) = (2 * occupied.trailing_zeros(), occupied & (occupied - 1))
+  if depth > 0 {
+    pair_up(rest, depth - 1, ends | (closing << shift), edit all)
+  }
+
+  if depth < rest.count_ones() {
+    pair_up(rest, depth + 1, ends | (opening << shift), edit all)
+  }
+}
+
+// Returns how many that is. Apart from the closed loop, it's a Motzkin number.
+pub fn count_between_lines(width: Place) -> Int {
+  var before = 1, count = 1
+  for n in 2..=width + 1 {
+    (before, count) = (count, ((2 * n + 1) * count + (3 * n - 3) * before) / (n + 2))
+  }
+
+  count + 1
+}
+
 // Changes an opening end to a closing one, or the reverse.
 inline fn turn_around(frontier: Frontier, index: Int) -> Frontier {
   frontier ^ ((opening ^ closing) << (2 * index))

@@ -69,3 +69,10 @@ test "the last slot and the debts stay apart at the end of the widest line" {
   expect widest(max_width).cross(ends | debts | inside, true) == ends | debts
   expect join_at(max_width - 1, packed("(..................)") | debts) == ends | debts
 }
+
+test "the frontiers between lines are all different, and as many as they should be" {
+  width = each(1..=8)
+  all = all_between_lines(width)
+  expect Set.of(all).size == all.size and all.size == count_between_lines(width)
+  expect count_between_lines(max_width) == 142_547_559 + 1
+}

@@ -60,7 +60,13 @@ fn sides_drawn(way: Int, line: Int, place: Int) -> Int? {
 // The windows are in the order of the sweep.
 pub type Lookahead { grid: Grid, windows: List<Ways> }
 
-pub fn Lookahead.of(puzzle: Puzzle) -> Lookahead { Lookahead.ignoring(puzzle, []) }
+pub fn Lookahead.of(puzzle: Puzzle) -> Lookahead {
+  if puzzle.clues.all(clue => clue is none) { return Lookahead.blind(puzzle.grid) }
+  Lookahead.ignoring(puzzle, [])
+}
+
+// Allows every step.
+pub fn Lookahead.blind(grid: Grid) -> Lookahead { Lookahead { grid, windows: [] } }
 
 // Holds for loops that meet every clue but those in these cells, and all but one of those.
 fn Lookahead.ignoring(puzzle: Puzzle, cells: [Int]) -> Lookahead {
@@ -244,7 +250,7 @@ pub simd fn Lookahead.allows(
   onward: Bool,
   after: Frontier,
 ) -> Bool {
-  if dot.is_in_last_line { return true }
+  if dot.is_in_last_line or @windows.is_empty() { return true }
   fitting = Fitting.of(dot, before, onward, after)
   cell = dot.line * @grid.width() + dot.place
   (dot.place == 0 or overlap(@windows[cell - 1], fitting.behind))

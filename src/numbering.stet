@@ -1,12 +1,11 @@
 // Gives consecutive numbers to words, from 1, and the same number to a word that comes again. It's
-// a hash table with open addressing, which is reused for each layer of a diagram.
+// a hash table with open addressing.
 
 // There's more to number than a layer can tell apart.
 pub data TooMany {}
 
 const unused: u32 = 0
 pub const max_number = (1 << 31) - 1
-const near_slots = 1 << 14
 
 // The number of slots is a power of two, and at least half of them are unused.
 pub type Numbering {
@@ -33,11 +32,15 @@ pub fn Numbering.make_room(edit self, more: Size) {
   for number in 1..@words.size { @slots[@slot_of(@words[number])] = u32(number) }
 }
 
-// Starts to fetch what `number` will read for these words, if the table is too large to be near.
-pub inline fn Numbering.expect_soon(self, words: [u64]) {
-  if @slots.size < near_slots { return }
-  for word in words { @slots.prefetch(@home_of(word)) }
-  for word in words { @words.prefetch(@slots[@home_of(word)]) }
+// Numbers many words, and has the processor fetch their slots a little ahead.
+pub fn Numbering.number_all(edit self, words: [u64]) -> List<u32> {
+  var numbers = List<u32>()
+  for block in words.chunks(64) {
+    for word in block { @slots.prefetch(@home_of(word)) }
+    for word in block { numbers.push(@number(word)) }
+  }
+
+  numbers
 }
 
 pub inline fn Numbering.number(edit self, word: u64) -> u32 {

@@ -6,42 +6,94 @@ import ./crossing { Menu, Recent, Steps, block_size, provisional, settle, write_
 import ./diagram { Branches, Diagram, Layer, Node, dead_end, done, no_branches }
 import ./frontier { Dot, Frontier, kind_count }
 import ./lookahead { Lookahead }
-import ./numbering { TooMany, max_number }
+import ./numbering { Numbering, TooMany, max_number }
 import ./puzzle { Puzzle }
 
 // A layer is shared among the cores if each would get this many frontiers.
 const usual_part_size = 1024
 const max_parts = 4
 
+// Blank lines share their layers if there are this many in a row, and one in `fullness` of all
+// frontiers has been reached.
+const min_blank_run = 3
+const fullness = 6
+
 pub fn sweep(puzzle: Puzzle, min_part_size: Int = usual_part_size) -> Diagram {
-  var sweeper = Sweeper { lookahead: Lookahead.of(puzzle), min_part_size }
-  for line in 0..=puzzle.grid.length() {
-    for place in 0..=puzzle.grid.width() { sweeper.cross(Dot.of(puzzle, line, place)) }
+  var sweeper = Sweeper { min_part_size }, line = 0
+  lookahead = Lookahead.of(puzzle)
+  most_frontiers = frontier.count_between_lines(puzzle.grid.width())
+  while line <= puzzle.grid.length() {
+    is_nearly_full = line > 0 and fullness * sweeper.frontiers.size >= most_frontiers
+    run = if is_nearly_full { blank_run(puzzle, line) } else { 0 }
+    if run >= min_blank_run {
+      sweeper.cross_blank_lines(puzzle, line, run)
+      line += run
+    } else {
+      sweeper.cross_line(puzzle, line, lookahead)
+      line += 1
+    }
   }
 
   // A frontier that's still open after the last dot never closed a loop.
-  sweeper.renumber(word => if word == frontier.closed { done } else { dead_end })
-  Diagram { grid: puzzle.grid, layers: take sweeper.layers }
+  sweeper.renumber(sweeper.frontiers.map(word => if word == frontier.closed {
+    done
+  } else {
+    dead_end
+  }))
+
+  Diagram { grid: puzzle.grid, layers: take sweeper.layers, widened: take sweeper.widened }
+}
+
+// Returns how many lines of dots from this one on touch no clue, apart from the last line.
+fn blank_run(puzzle: Puzzle, first: Int) -> Int {
+  for line in first - 1..puzzle.grid.length() {
+    for place in 0..puzzle.grid.width() {
+      if puzzle.clue_at(line, place) is not none { return max(line - first, 0) }
+    }
+  }
+
+  puzzle.grid.length() - first
 }
 
 // `frontiers[i]` is that of node `i + 1` in the layer that comes next.
 type Sweeper {
-  lookahead: Lookahead,
   min_part_size: Int,
   layers: List<Layer> = [],
+  widened: Set<Int> = Set(),
   frontiers: List<Frontier> = [frontier.start],
   parts: List<Part> = [],
 }
 
-// Makes the latest layer lead to other nodes, which are chosen by their frontiers.
-fn Sweeper.renumber(edit self, number: fn(Frontier) -> Node) {
-  var numbers: List<Node> = [dead_end]
-  for word in @frontiers { numbers.push(number(word)) }
+// Makes the latest layer lead to these nodes, one for each frontier.
+fn Sweeper.renumber(edit self, targets: [Node]) {
+  numbers = [dead_end] + targets
   edit last = @layers[@layers.size - 1]
   last = Layer.of(last.nodes().map(branches => branches.renumbered(numbers)))
 }
 
-fn Sweeper.cross(edit self, dot: Dot) {
+fn Sweeper.cross_line(edit self, puzzle: Puzzle, line: Int, lookahead: Lookahead) {
+  for place in 0..=puzzle.grid.width() { @cross(Dot.of(puzzle, line, place), lookahead) }
+}
+
+// Crosses one line from every frontier that there could be, so that its layers do for all of them.
+fn Sweeper.cross_blank_lines(edit self, puzzle: Puzzle, first: Int, count: Int) {
+  all = frontier.all_between_lines(puzzle.grid.width())
+  var numbering = Numbering.new()
+  numbering.restart(all.size)
+  _ = numbering.number_all(all)
+  @renumber(numbering.number_all(@frontiers))
+  @frontiers = all
+  start = @layers.size
+  @widened.add(start)
+  @cross_line(puzzle, first, Lookahead.blind(puzzle.grid))
+  @renumber(numbering.number_all(@frontiers))
+  @frontiers = all
+  for dot in start..start + (count - 1) * (puzzle.grid.width() + 1) {
+    @layers.push(copy @layers[dot])
+  }
+}
+
+fn Sweeper.cross(edit self, dot: Dot, lookahead: Lookahead) {
   wanted_parts = (@frontiers.size / @min_part_size).clamp(1, max_parts)
   part_size = max(@frontiers.size.ceil_div(wanted_parts), 1)
   part_count = max(@frontiers.size.ceil_div(part_size), 1)
@@ -51,7 +103,7 @@ fn Sweeper.cross(edit self, dot: Dot) {
   edit live = nodes[1..]
   parallel.each_index(part_count, k => {
     edit chunk = live.chunk_up_to(k, part_size)
-    parts[k].cross(dot, @lookahead, @frontiers.chunk_up_to(k, part_size), edit chunk)
+    parts[k].cross(dot, lookahead, @frontiers.chunk_up_to(k, part_size), edit chunk)
   })
 
   // The next frontiers are listed by their kinds, and within those by their parts.

@@ -87,8 +87,24 @@ test "a layer that's shared among cores has the same loops" (draft: plain.Draft)
 
 test "few frontiers are listed twice" {
   // There are 2,188 ways to pair the ends in 10 slots, besides the dead end and the closed loop.
-  loops = sweep(Puzzle.blank(Grid.of(9, 12)))
-  expect loops.size_at(120) < 2190 * 21 / 20
+  blank = Puzzle.blank(Grid.of(9, 12))
+  var sweeper = Sweeper { min_part_size: usual_part_size }
+  for line in 0..12 { sweeper.cross_line(blank, line, Lookahead.of(blank)) }
+  expect sweeper.frontiers.size < 2190 * 21 / 20
+}
+
+test "blank lines share their layers, before, between and after clues" (
+  clues: [(u8, Clue); 2],
+  width: plain.Side,
+) {
+  var puzzle = Puzzle.blank(Grid.of(16, min(width, 5)))
+  for (cell, clue) in clues {
+    puzzle = puzzle.with_clue(Int(cell) % puzzle.clues.size, clue)
+  }
+
+  (loops, expected) = (sweep(puzzle), plain.Loops.of(puzzle))
+  expect counting.count(loops) == expected.count() and loops.node_count() == expected.node_count()
+  expect not sweep(Puzzle.blank(puzzle.grid)).widened.is_empty()
 }
 
 test "it has as many nodes as the plain version's diagram" (draft: plain.Draft) {
