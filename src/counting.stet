@@ -23,14 +23,47 @@ pub fn count(loops: Diagram) -> Nat {
 
 // Returns the counts at the start of each line, and after the last.
 pub fn by_line(loops: Diagram) -> List<Counts> {
-  var counts = Counts.at_end(), spare = Counts.at_end(), all: List<Counts> = [counts]
-  for line in reverse 0..loops.line_count() {
+  var all = List.filled(loops.line_count() + 1, Counts.at_end())
+  recount(loops, loops.line_count(), edit all)
+  all
+}
+
+// Replaces the counts at the start of each line before `end`.
+pub fn recount(loops: Diagram, end: Int, edit all: [Counts]) {
+  var counts = copy all[end], spare = Counts.at_end()
+  for line in reverse 0..end {
     counts.move_back(loops.line(line), edit spare)
-    all.push(counts)
+    all[line] = copy counts
+  }
+}
+
+// Drops the nodes whose new number is the dead end.
+pub fn Counts.keep(edit self, numbers: [Node]) {
+  var size = 1
+  for node in 1..numbers.size {
+    for k in 0..@limbs_each {
+      @limbs[size * @limbs_each + k] = @limbs[node * @limbs_each + k]
+    }
+
+    size += Int(numbers[node] != dead_end)
   }
 
-  all.reverse()
-  all
+  @limbs = copy @limbs[..size * @limbs_each]
+}
+
+// Returns numbers that are roughly in proportion to the counts, and are only 0 if those are.
+pub fn Counts.proportions(self) -> List<F64> {
+  // Each limb that's passed scales those before it down, but not so far that they vanish.
+  var top = @limbs_each - 1
+  while top > 0 and @limbs.chunks(@limbs_each).all(count => count[top] == 0) { top -= 1 }
+  @limbs.chunks(@limbs_each).map(count => {
+    var value = 0.0
+    for limb in count[..=top] {
+      value = (if value > 1e-200 { value / limb_base } else { value }) + F64(limb)
+    }
+
+    value
+  })
 }
 
 // Changes the counts after a line to those at its start.

@@ -35,6 +35,10 @@ pub inline fn Branches.along(self) -> Node {
   if @has_end() { @skip() } else { @draw }
 }
 
+pub inline fn Branches.not_along(self) -> Node {
+  if @has_end() { @draw } else { @skip() }
+}
+
 // Returns the same choice, for a next layer whose nodes have been given new numbers.
 pub inline fn Branches.renumbered(self, numbers: [Node]) -> Branches {
   Branches.of(numbers[@skip()], numbers[@draw], @has_end())

@@ -2,11 +2,10 @@
 // and drops the clues that turn out to be spare.
 import big { Nat }
 import random
-import ./counting { Counts }
-import ./diagram { Diagram, root }
+import ./counting
 import ./drawing { Drawing }
-import ./odds
 import ./puzzle { Clue, Impossible, Puzzle }
+import ./remaining { Remaining }
 import ./sweep { sweep }
 import ./weighing { Weight, weigh }
 
@@ -21,35 +20,27 @@ pub data Finished {
   weights: List<Weight>,
 }
 
-// A puzzle, with its loops.
-type Draft { puzzle: Puzzle, loops: Diagram, counts: List<Counts> }
-
-fn Draft.of(take puzzle: Puzzle) -> Draft {
-  loops = sweep(puzzle).merged()
-  counts = counting.by_line(loops)
-  Draft { puzzle, loops, counts }
-}
-
-fn Draft.total(self) -> Nat { @counts[0].at(root) }
-
 pub fn finish(start: Puzzle, seed: Int) -> Finished {
   claim if succeeds {
     is_counted_as_one(result.puzzle) and result.solution.solves(result.puzzle)
   }
 
-  var draft = Draft.of(start), additions = List<Addition>()
-  loops_at_start = draft.total()
-  solution = draft.pick(seed)
-  while draft.total().to_u64() != 1 {
-    cell = draft.most_telling_cell(solution)
-    clue = solution.clue_at(cell)
-    draft = Draft.of(draft.puzzle.with_clue(cell, clue))
-    additions.push(Addition { cell, clue, loops_left: draft.total() })
+  var loops = Remaining.of_puzzle(start), draft = copy start, additions = List<Addition>()
+  loops_at_start = loops.total()
+  solution = pick(start, loops, seed)
+  var unused = with_every_clue(start, solution).clues
+  for cell in start.cells_with_clues() { unused[cell] = none }
+  while loops.total().to_u64() != 1 {
+    cell = loops.most_telling(unused)
+    clue = unused[cell].take() else panic("only an unused clue is chosen")
+    loops.add_clue(cell, clue)
+    draft.clues[cell] = clue
+    additions.push(Addition { cell, clue, loops_left: loops.total() })
   }
 
   // The setter's own clues are tried last, so that more of them are kept.
   order = additions.map(addition => addition.cell) + start.cells_with_clues()
-  puzzle = drop_spare_clues(draft.puzzle, order)
+  puzzle = drop_spare_clues(draft, order)
   weights = weigh(puzzle, Nat.from_u64(1))
   if not has_one_loop(puzzle) or not solution.solves(puzzle) {
     panic("the picked loop isn't a finished puzzle's only solution")
@@ -64,8 +55,8 @@ pub fn finish(start: Puzzle, seed: Int) -> Finished {
 
 // Picks a loop at random. A few loops have a twin with the same clue in every cell, so no puzzle
 // has them as its only solution. The next loop by rank stands in for one of those.
-fn Draft.pick(self, seed: Int) -> Drawing {
-  total = @total()
+fn pick(puzzle: Puzzle, loops: Remaining, seed: Int) -> Drawing {
+  total = loops.total()
   var rng = random.new(seed)
 
   // With 8 bytes to spare, the remainder's bias is too small to observe.
@@ -73,8 +64,8 @@ fn Draft.pick(self, seed: Int) -> Drawing {
   first = (noise.div_rem(total) else fail Impossible.no_loop).remainder
   var rank = copy first
   loop {
-    drawing = Drawing.of_solution(@puzzle, counting.loop_at(@loops, @counts, rank))
-    if has_one_loop(with_every_clue(@puzzle, drawing)) { return drawing }
+    drawing = Drawing.of_solution(puzzle, loops.loop_at(rank))
+    if has_one_loop(with_every_clue(puzzle, drawing)) { return drawing }
     rank = rank.add(Nat.from_u64(1))
     if rank == total { rank = Nat.zero() }
     if rank == first { fail Impossible.only_twins }
@@ -86,14 +77,6 @@ fn with_every_clue(puzzle: Puzzle, drawing: Drawing) -> Puzzle {
     ..puzzle,
     clues: List<Clue?>.filled_by(puzzle.clues.size, cell => drawing.clue_at(cell)),
   }
-}
-
-// Returns the empty cell whose clue for the solution would leave the fewest loops.
-fn Draft.most_telling_cell(self, solution: Drawing) -> Int {
-  cells = @puzzle.cells_without_clues()
-  shares = odds.shares(@loops, @counts, cells)
-  left = List.filled_by(cells.size, i => shares[i][solution.clue_at(cells[i])])
-  cells[left.find_min_by(share => share) else panic("the solution has a twin")]
 }
 
 // One pass is enough. Dropping a clue never lowers a count, so a clue that's needed stays needed.

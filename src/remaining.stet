@@ -1,0 +1,240 @@
+// The loops that are left as clues are added. A clue only changes two lines of the diagram, so it's
+// kept and edited, and the puzzle is never swept again.
+import big { Nat }
+import parallel
+import ./counting { Counts }
+import ./diagram { Branches, Diagram, Layer, Node, dead_end, no_branches, root }
+import ./grid { Edge }
+import ./numbering { TooMany, max_number }
+import ./odds
+import ./puzzle { Clue, Puzzle }
+import ./screening { Boundary }
+import ./sweep { sweep }
+
+// `counts` and `boundaries` are for the start of each line, and for the end of the last.
+pub type Remaining { loops: Diagram, counts: List<Counts>, boundaries: List<Boundary> }
+
+// A line is only rebuilt without its unused nodes if they're one in this many at either end.
+const unused_ratio = 8
+
+// With clues, most of a sweep's nodes can be merged away. Blank lines are better left shared.
+pub fn Remaining.of_puzzle(puzzle: Puzzle) -> Remaining {
+  loops = sweep(puzzle)
+  Remaining.of(if loops.widened.is_empty() { loops.merged() } else { loops })
+}
+
+fn Remaining.of(take loops: Diagram) -> Remaining {
+  counts = List.filled(loops.line_count() + 1, Counts.at_end())
+  boundaries = List.filled(loops.line_count() + 1, Boundary.single())
+  var remaining = Remaining { loops, counts, boundaries }
+  remaining.recount(0, remaining.loops.line_count())
+  remaining
+}
+
+pub fn Remaining.total(self) -> Nat { @counts[0].at(root) }
+
+pub fn Remaining.loop_at(self, rank: Nat) -> List<Edge> { counting.loop_at(@loops, @counts, rank) }
+
+// Keeps the loops that meet a clue. There has to be one.
+pub fn Remaining.add_clue(edit self, cell: Int, clue: Clue) {
+  (line, place) = @loops.grid.line_and_place(cell)
+  dots = @loops.grid.width() + 1
+  first = line * dots + place
+  for offset in 0..=dots {
+    next_size = @loops.size_at(first + offset + 1)
+    side = if offset == 0 {
+      Sides.first_two
+    } else if offset == 1 {
+      :third
+    } else if offset == dots {
+      :last
+    } else {
+      :none_here
+    }
+
+    if side == :none_here and side.needs_before(clue) == (0, 0) { continue }
+    @loops.layers[first + offset] = with_needs(@loops.layers[first + offset], next_size, side, clue)
+  }
+
+  @recount(line, line + 2)
+  @drop_unused(line)
+}
+
+// The sides of a cell that a dot decides, and how many are still to come before and after it.
+table Sides | onward: Int | along: Int | left_before: Int | left_after: Int {
+  first_two | 1           | 1          | 4                | 2
+  third     | 1           | 0          | 2                | 1
+  none_here | 0           | 0          | 1                | 1
+  last      | 0           | 1          | 1                | 0
+}
+
+// The fewest and the most sides that a clue can still need, when this many are left to decide.
+fn needs(clue: Clue, sides_left: Int) -> (Int, Int) {
+  (max(clue - (4 - sides_left), 0), min(clue, sides_left))
+}
+
+fn Sides.needs_before(self, clue: Clue) -> (Int, Int) { needs(clue, @left_before) }
+
+// Returns a copy of the layer for each number of sides that a clue can still need, one after
+// another. Their branches lead to the copies of the next layer.
+fn with_needs(layer: Layer, next_size: Int, sides: Sides, clue: Clue) -> Layer {
+  (fewest, most) = sides.needs_before(clue)
+  (next_fewest, next_most) = needs(clue, sides.left_after)
+  if (next_most - next_fewest + 1) * next_size > max_number { fail TooMany {} }
+  nodes = layer.nodes()
+  var copies = List.filled((most - fewest + 1) * nodes.size, no_branches)
+  for needed in fewest..=most {
+    // For each choice of the two edges: where the next copy starts, if there is one.
+    var starts = [dead_end; 4], masks = [u32(0); 4]
+    for edges in 0..4 {
+      left = needed - sides.onward * (edges / 2) - sides.along * (edges % 2)
+      if not (next_fewest <= left <= next_most) { continue }
+      (starts[edges], masks[edges]) = (Node((left - next_fewest) * next_size), u32.max_value())
+    }
+
+    redirect(nodes, starts, masks, edit copies.chunk(needed - fewest, nodes.size))
+  }
+
+  Layer.of(copies)
+}
+
+simd fn redirect(nodes: [Branches], starts: [Node; 4], masks: [u32; 4], edit copies: [Branches]) {
+  require copies.size == nodes.size
+
+  for node, branches in nodes {
+    has_end = branches.has_end()
+    skip = if has_end {
+      shifted(branches.skip(), starts[1], masks[1])
+    } else {
+      shifted(branches.skip(), starts[0], masks[0])
+    }
+
+    draw = if has_end {
+      shifted(branches.draw, starts[2], masks[2])
+    } else {
+      shifted(branches.draw, starts[3], masks[3])
+    }
+
+    copies[node] = Branches.of(skip, draw, has_end)
+  }
+}
+
+inline fn shifted(node: Node, start: Node, mask: u32) -> Node {
+  (node + start) & if node == dead_end { 0 } else { mask }
+}
+
+// Brings the counts up to date, after the lines from `first` up to `end` have changed.
+fn Remaining.recount(edit self, first: Int, end: Int) {
+  (arrivals, endings) = parallel.both_complete(
+    () => screening.arrivals_after(@loops, first, @boundaries[first].arrivals),
+    () => {
+      counting.recount(@loops, end, edit @counts)
+      @counts[..end].map(counts => screening.endings_of(counts.proportions()))
+    },
+  )
+
+  for i, found in take arrivals { @boundaries[first + 1 + i].arrivals = found }
+  for line, found in take endings { @boundaries[line].endings = found }
+}
+
+// Rebuilds the two lines from `changed` on, and any other in which many nodes are on no loop.
+fn Remaining.drop_unused(edit self, changed: Int) {
+  numberings = parallel.map(@boundaries, boundary => Renumbering.of(boundary))
+  dots = @loops.grid.width() + 1
+  @loops.layers.parallel_chunks(dots, (first, edit layers) => {
+    line = first / dots
+    (start, end) = (numberings[line], numberings[line + 1])
+    if changed <= line <= changed + 1 or start.is_shorter or end.is_shorter {
+      rebuild(edit layers, start, end)
+    }
+  })
+
+  edit counts = @counts[..]
+  edit boundaries = @boundaries[..]
+  parallel.each_index(numberings.size, line => {
+    if numberings[line].is_shorter {
+      counts[line].keep(numberings[line].numbers)
+      boundaries[line].keep(numberings[line].numbers)
+    }
+  })
+}
+
+// The new number of each node at the start of a line, which is the dead end if it's on no loop.
+// Unless the layer gets shorter, the others keep their numbers.
+type Renumbering { numbers: List<Node>, size: Int, is_shorter: Bool }
+
+fn Renumbering.of(boundary: Boundary) -> Renumbering {
+  size = boundary.arrivals.size
+  var unused = 0
+  for node in 1..size { unused += Int(not boundary.is_used(node)) }
+  is_shorter = unused * unused_ratio >= size
+  var numbers = List.filled(size, dead_end), next = Node(1)
+  for node in 1..size {
+    is_used = boundary.is_used(node)
+    numbers[node] = if is_used { next } else { dead_end }
+    next += u32(is_used | (not is_shorter))
+  }
+
+  Renumbering { numbers, size: next, is_shorter }
+}
+
+// Leaves a line with just the nodes that are between used ones at its two ends.
+fn rebuild(edit layers: [Layer], start: Renumbering, end: Renumbering) {
+  var marks: List<List<Bool>> = [start.numbers.map(number => number != dead_end)]
+  for place in 1..layers.size {
+    var next = List.filled(layers[place].nodes().size, false)
+    layers[place - 1].mark_children(marks[place - 1], edit next)
+    marks.push(next)
+  }
+
+  var later = copy end.numbers, numbers = List<Node>(), kept = List<Branches>()
+  for place in reverse 1..layers.size {
+    nodes = layers[place].nodes()
+    numbers.grow_to(nodes.size, dead_end)
+    kept.grow_to(nodes.size + 1, no_branches)
+    size = keep_marked(nodes, marks[place], later, edit numbers, edit kept)
+    layers[place] = Layer.of(copy kept[..size])
+    swap(edit numbers, edit later)
+  }
+
+  var first = List.filled(start.size, no_branches)
+  for node, branches in layers[0].nodes() {
+    first[start.numbers[node]] = branches.renumbered(later)
+  }
+
+  first[dead_end] = no_branches
+  layers[0] = Layer.of(first)
+}
+
+// Returns how many nodes are kept, with the dead end.
+fn keep_marked(
+  nodes: [Branches],
+  marks: [Bool],
+  later: [Node],
+  edit numbers: [Node],
+  edit kept: [Branches],
+) -> Int {
+  require marks.size == nodes.size, numbers.size >= nodes.size
+
+  var size = Node(1)
+  for node, before in nodes {
+    branches = before.renumbered(later)
+    is_kept = marks[node] & (not branches.is_dead())
+    kept[size] = branches
+    numbers[node] = size * u32(is_kept)
+    size += u32(is_kept)
+  }
+
+  size
+}
+
+// Returns the cell whose clue would leave the fewest loops. `clues` has the true clue of each cell
+// that may be chosen.
+pub fn Remaining.most_telling(edit self, clues: [Clue?]) -> Int {
+  cells = screening.contenders(@loops, @boundaries, clues)
+  if cells is [only] { return only }
+  self = Remaining.of(@loops.merged())
+  shares = odds.shares(@loops, @counts, cells)
+  left = List.filled_by(cells.size, i => shares[i][clues[cells[i]] else panic("it's a contender")])
+  cells[left.find_min_by(share => share) else panic("the solution has a twin")]
+}
