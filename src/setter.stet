@@ -1,6 +1,7 @@
 // Finishes a puzzle: picks one of its loops, adds the most telling clues until no other is left,
 // and drops the clues that turn out to be spare.
 import big { Nat }
+import parallel
 import random
 import ./counting
 import ./drawing { Drawing }
@@ -79,15 +80,36 @@ fn with_every_clue(puzzle: Puzzle, drawing: Drawing) -> Puzzle {
   }
 }
 
-// One pass is enough. Dropping a clue never lowers a count, so a clue that's needed stays needed.
+// Tries the cells in order. One pass is enough, since dropping a clue never lowers a count, so a
+// clue that's needed stays needed. That also rules out those that are needed from the start.
 fn drop_spare_clues(take puzzle: Puzzle, order: [Int]) -> Puzzle {
-  claim if succeeds and is_counted_as_one(old puzzle) { is_counted_as_one(result) }
-
-  for cell in order {
-    fewer = puzzle.with_clue(cell, none)
-    if has_one_loop(fewer) { puzzle = fewer }
+  var is_spare = List.filled(puzzle.clues.size, false)
+  for weight in weigh(puzzle, Nat.from_u64(1)) {
+    is_spare[weight.cell] = weight.loops_without.to_u64() == 1
   }
 
+  cells = order.filter(cell => is_spare[cell])
+
+  // Most of the others can go, so each core guesses that those before its own clue will.
+  var tried = 0
+  while tried < cells.size {
+    guesses = List.filled_by(min(guesses_at_once, cells.size - tried), i => {
+      without_clues(puzzle, cells[tried..=tried + i])
+    })
+
+    needed = parallel.find_where(guesses, fewer => not has_one_loop(fewer))
+    dropped = needed else guesses.size
+    if dropped > 0 { puzzle = guesses[dropped - 1] }
+    tried += dropped + Int(needed is not none)
+  }
+
+  puzzle
+}
+
+const guesses_at_once = 4
+
+fn without_clues(take puzzle: Puzzle, cells: [Int]) -> Puzzle {
+  for cell in cells { puzzle.clues[cell] = none }
   puzzle
 }
 
