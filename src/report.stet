@@ -28,12 +28,12 @@ pub fn solve(puzzle: Puzzle) -> Text {
 }
 
 pub fn weigh(puzzle: Puzzle) -> Text {
-  total = counting.count(sweep(puzzle))
-  rows = weighing.weigh(puzzle, total).map(weight => {
+  weighed = weighing.weigh(puzzle)
+  rows = weighed.weights.map(weight => {
     clue_row(puzzle.grid, weight.cell, weight.clue) + [number(weight.loops_without)]
   })
 
-  "loops: {number(total)}\n{clue_table(["loops without it"], rows)}"
+  "loops: {number(weighed.total)}\n{clue_table(["loops without it"], rows)}"
 }
 
 // All but the puzzle is in comments, so that the other commands can read the whole output.

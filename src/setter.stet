@@ -42,8 +42,9 @@ pub fn finish(start: Puzzle, seed: Int) -> Finished {
   // The setter's own clues are tried last, so that more of them are kept.
   order = additions.map(addition => addition.cell) + start.cells_with_clues()
   puzzle = drop_spare_clues(draft, order)
-  weights = weigh(puzzle, Nat.from_u64(1))
-  if not has_one_loop(puzzle) or not solution.solves(puzzle) {
+  weighed = weigh(puzzle)
+  weights = weighed.weights
+  if weighed.total.to_u64() != 1 or not solution.solves(puzzle) {
     panic("the picked loop isn't a finished puzzle's only solution")
   }
 
@@ -84,9 +85,8 @@ fn with_every_clue(puzzle: Puzzle, drawing: Drawing) -> Puzzle {
 // clue that's needed stays needed. That also rules out those that are needed from the start.
 fn drop_spare_clues(take puzzle: Puzzle, order: [Int]) -> Puzzle {
   var is_spare = List.filled(puzzle.clues.size, false)
-  for weight in weigh(puzzle, Nat.from_u64(1)) {
-    is_spare[weight.cell] = weight.loops_without.to_u64() == 1
-  }
+  weighed = weigh(puzzle)
+  for weight in weighed.weights { is_spare[weight.cell] = weight.loops_without.to_u64() == 1 }
 
   cells = order.filter(cell => is_spare[cell])
 
@@ -97,7 +97,7 @@ fn drop_spare_clues(take puzzle: Puzzle, order: [Int]) -> Puzzle {
       without_clues(puzzle, cells[tried..=tried + i])
     })
 
-    needed = parallel.find_where(guesses, fewer => not has_one_loop(fewer))
+    needed = parallel.find_where(guesses, fewer => not has_one_loop(weighed.turn.apply(fewer)))
     dropped = needed else guesses.size
     if dropped > 0 { puzzle = guesses[dropped - 1] }
     tried += dropped + Int(needed is not none)
@@ -116,5 +116,5 @@ fn without_clues(take puzzle: Puzzle, cells: [Int]) -> Puzzle {
 fn has_one_loop(puzzle: Puzzle) -> Bool { counting.count(sweep(puzzle)).to_u64() == 1 }
 
 spec fn is_counted_as_one(puzzle: Puzzle) -> Bool {
-  has_one_loop(puzzle) catch _ { false }
+  (weigh(puzzle).total.to_u64() == 1) catch _ { false }
 }

@@ -19,29 +19,54 @@ const min_blank_run = 3
 const fullness = 6
 
 pub fn sweep(puzzle: Puzzle, min_part_size: Int = usual_part_size) -> Diagram {
-  var sweeper = Sweeper { min_part_size }, line = 0
-  lookahead = Lookahead.of(puzzle)
-  most_frontiers = frontier.count_between_lines(puzzle.grid.width())
-  while line <= puzzle.grid.length() {
-    is_nearly_full = line > 0 and fullness * sweeper.frontiers.size >= most_frontiers
-    run = if is_nearly_full { blank_run(puzzle, line) } else { 0 }
+  var sweeper = Sweeper.new(puzzle, min_part_size)
+  sweeper.advance(Int.max_value())
+  sweeper.finish()
+}
+
+// A sweep that can be paused. `frontiers[i]` is that of node `i + 1` in the layer that comes next.
+pub type Sweeper {
+  puzzle: Puzzle,
+  min_part_size: Int,
+  lookahead: Lookahead? = none,  // It's made by `advance`, which may be on another core.
+  layers: List<Layer> = [],
+  pub readonly size: Int = 0,  // the nodes in those layers
+  widened: Set<Int> = Set(),
+  frontiers: List<Frontier> = [frontier.start],
+  parts: List<Part> = [],
+}
+
+pub fn Sweeper.new(take puzzle: Puzzle, min_part_size: Int = usual_part_size) -> Sweeper {
+  Sweeper { puzzle, min_part_size }
+}
+
+pub fn Sweeper.is_finished(self) -> Bool { @layers.size == @puzzle.grid.dot_count() }
+
+// Goes on until it's finished, or has this many nodes.
+pub fn Sweeper.advance(edit self, limit: Int) {
+  lookahead = @lookahead.take() else Lookahead.of(@puzzle)
+  width = @puzzle.grid.width()
+  most_frontiers = frontier.count_between_lines(width)
+  while not @is_finished() and @size < limit {
+    (line, place) = (@layers.size / (width + 1), @layers.size % (width + 1))
+    is_nearly_full = line > 0 and place == 0 and fullness * @frontiers.size >= most_frontiers
+    run = if is_nearly_full { blank_run(@puzzle, line) } else { 0 }
     if run >= min_blank_run {
-      sweeper.cross_blank_lines(puzzle, line, run)
-      line += run
+      @cross_blank_lines(line, run)
     } else {
-      sweeper.cross_line(puzzle, line, lookahead)
-      line += 1
+      @cross(Dot.of(@puzzle, line, place), lookahead)
     }
   }
 
-  // A frontier that's still open after the last dot never closed a loop.
-  sweeper.renumber(sweeper.frontiers.map(word => if word == frontier.closed {
-    done
-  } else {
-    dead_end
-  }))
+  @lookahead = lookahead
+}
 
-  Diagram { grid: puzzle.grid, layers: take sweeper.layers, widened: take sweeper.widened }
+pub fn Sweeper.finish(take self) -> Diagram {
+  require @is_finished()
+
+  // A frontier that's still open after the last dot never closed a loop.
+  @renumber(@frontiers.map(word => if word == frontier.closed { done } else { dead_end }))
+  Diagram { grid: @puzzle.grid, layers: take @layers, widened: take @widened }
 }
 
 // Returns how many lines of dots from this one on touch no clue, apart from the last line.
@@ -55,15 +80,6 @@ fn blank_run(puzzle: Puzzle, first: Int) -> Int {
   puzzle.grid.length() - first
 }
 
-// `frontiers[i]` is that of node `i + 1` in the layer that comes next.
-type Sweeper {
-  min_part_size: Int,
-  layers: List<Layer> = [],
-  widened: Set<Int> = Set(),
-  frontiers: List<Frontier> = [frontier.start],
-  parts: List<Part> = [],
-}
-
 // Makes the latest layer lead to these nodes, one for each frontier.
 fn Sweeper.renumber(edit self, targets: [Node]) {
   numbers = [dead_end] + targets
@@ -71,13 +87,15 @@ fn Sweeper.renumber(edit self, targets: [Node]) {
   last = Layer.of(last.nodes().map(branches => branches.renumbered(numbers)))
 }
 
-fn Sweeper.cross_line(edit self, puzzle: Puzzle, line: Int, lookahead: Lookahead) {
-  for place in 0..=puzzle.grid.width() { @cross(Dot.of(puzzle, line, place), lookahead) }
+fn Sweeper.cross_blindly(edit self, line: Int) {
+  for place in 0..=@puzzle.grid.width() {
+    @cross(Dot.of(@puzzle, line, place), Lookahead.blind(@puzzle.grid))
+  }
 }
 
 // Crosses one line from every frontier that there could be, so that its layers do for all of them.
-fn Sweeper.cross_blank_lines(edit self, puzzle: Puzzle, first: Int, count: Int) {
-  all = frontier.all_between_lines(puzzle.grid.width())
+fn Sweeper.cross_blank_lines(edit self, first: Int, count: Int) {
+  all = frontier.all_between_lines(@puzzle.grid.width())
   var numbering = Numbering.new()
   numbering.restart(all.size)
   _ = numbering.number_all(all)
@@ -85,12 +103,10 @@ fn Sweeper.cross_blank_lines(edit self, puzzle: Puzzle, first: Int, count: Int) 
   @frontiers = all
   start = @layers.size
   @widened.add(start)
-  @cross_line(puzzle, first, Lookahead.blind(puzzle.grid))
+  @cross_blindly(first)
   @renumber(numbering.number_all(@frontiers))
   @frontiers = all
-  for dot in start..start + (count - 1) * (puzzle.grid.width() + 1) {
-    @layers.push(copy @layers[dot])
-  }
+  for dot in start..start + (count - 1) * (@puzzle.grid.width() + 1) { @add(copy @layers[dot]) }
 }
 
 fn Sweeper.cross(edit self, dot: Dot, lookahead: Lookahead) {
@@ -131,7 +147,12 @@ fn Sweeper.cross(edit self, dot: Dot, lookahead: Lookahead) {
     })
   }
 
-  @layers.push(Layer.of(nodes))
+  @add(Layer.of(nodes))
+}
+
+fn Sweeper.add(edit self, take layer: Layer) {
+  @size += layer.nodes().size
+  @layers.push(layer)
 }
 
 // One core's share of a layer.

@@ -87,9 +87,8 @@ test "a layer that's shared among cores has the same loops" (draft: plain.Draft)
 
 test "few frontiers are listed twice" {
   // There are 2,188 ways to pair the ends in 10 slots, besides the dead end and the closed loop.
-  blank = Puzzle.blank(Grid.of(9, 12))
-  var sweeper = Sweeper { min_part_size: usual_part_size }
-  for line in 0..12 { sweeper.cross_line(blank, line, Lookahead.of(blank)) }
+  var sweeper = Sweeper.new(Puzzle.blank(Grid.of(9, 12)))
+  for line in 0..12 { sweeper.cross_blindly(line) }
   expect sweeper.frontiers.size < 2190 * 21 / 20
 }
 

@@ -17,26 +17,36 @@ import ./lookahead { Variants }
 import ./numbering { TooMany, max_number }
 import ./puzzle { Clue, Puzzle }
 import ./sweep { sweep }
+import ./turning { Turn }
 
 // How much a clue matters: the number of loops that there would be if it alone were removed.
 pub data Weight { cell: Int, clue: Clue, loops_without: Nat }
 
+// A larger batch shares more work, but its layers are too large for the cache.
+const max_batch_size = 16
 const min_batches = 4
-const max_batch_size = 64
 
-// Returns the weight of each clue, in reading order. `total` is the puzzle's own count.
-pub fn weigh(puzzle: Puzzle, total: Nat) -> List<Weight> {
-  cells = puzzle.cells_with_clues().sorted_by(cell => puzzle.grid.line_and_place(cell))
+// A puzzle's count, and the weight of each clue in reading order. `turn` is its easiest.
+pub data Weighed { total: Nat, weights: List<Weight>, turn: Turn }
+
+pub fn weigh(puzzle: Puzzle) -> Weighed {
+  if puzzle.clues.all(clue => clue is none) {
+    return Weighed { total: counting.count(sweep(puzzle)), weights: [], turn: :same }
+  }
+
+  (turn, total) = turning.easiest(puzzle)
+  turned = turn.apply(puzzle)
+  cells = turned.cells_with_clues().sorted_by(cell => puzzle.grid.line_and_place(cell))
   batch_count = max(cells.size.ceil_div(max_batch_size), min_batches)
-  batches = cells.chunks(max(cells.size.ceil_div(batch_count), 1)).list()
-  counts = parallel.map(batches, batch => counts_without(puzzle, total, batch)).flatten()
+  batches = cells.chunks(cells.size.ceil_div(batch_count)).list()
+  counts = parallel.map(batches, batch => counts_without(turned, total, batch)).flatten()
   weights = List.filled_by(cells.size, i => Weight {
-    cell: cells[i],
-    clue: puzzle.clues[cells[i]] else panic("the cell has a clue"),
+    cell: turn.source(puzzle.grid, cells[i]),
+    clue: turned.clues[cells[i]] else panic("the cell has a clue"),
     loops_without: counts[i],
   })
 
-  weights.sorted_by(weight => weight.cell)
+  Weighed { total, weights: weights.sorted_by(weight => weight.cell), turn }
 }
 
 // The shared sweep counts in 127 bits. Past that, each clue gets a sweep of its own.

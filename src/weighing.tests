@@ -2,7 +2,7 @@ import ./grid { Grid }
 import ./model
 import ./plain
 
-fn weights_of(puzzle: Puzzle) -> List<Weight> { weigh(puzzle, counting.count(sweep(puzzle))) }
+fn weights_of(puzzle: Puzzle) -> List<Weight> { weigh(puzzle).weights }
 
 test "a clue's weight is the number of loops that meet the others" (sample: model.Sample) {
   puzzle = sample.puzzle()
@@ -36,7 +36,7 @@ test "counts that are too large to share are still exact" {
 }
 
 // A run of n cells that touch no 0 has n(n + 1) / 2 loops, and taking out a 0 joins two runs.
-test "a batch can use all 64 bits" {
+test "there can be many full batches" {
   weights =
     weights_of(Puzzle.parse("0...".repeat(256))).map(weight => weight.loops_without.to_u64())
   expect weights == [258 + 5] + List<u64?>.filled(254, 258 + 13) + [258 + 17]

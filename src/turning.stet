@@ -1,0 +1,54 @@
+// Finds the easiest side to sweep a puzzle from. Its counts are the same from any side, but the
+// work can differ tenfold, so it's worth a race before a puzzle is swept many times.
+import big { Nat }
+import ./counting
+import ./grid { Grid }
+import ./puzzle { Puzzle }
+import ./sweep { Sweeper }
+
+// The ways to turn a puzzle over. Only a square one can have its lines and places swapped, and
+// mirroring it matters less than that.
+pub table Turn | reverses_lines: Bool | mirrors: Bool {
+  same         | false                | false
+  upside_down  | true                 | false
+  mirrored     | false                | true
+  both         | true                 | true
+}
+
+// Returns the cell that a turned puzzle's cell came from.
+pub fn Turn.source(self, grid: Grid, cell: Int) -> Int {
+  (line, place) = grid.line_and_place(cell)
+  from_line = if @reverses_lines { grid.length() - 1 - line } else { line }
+  if not @mirrors {
+    grid.cell_at(from_line, place)
+  } else if grid.rows == grid.columns {
+    grid.cell_at(place, from_line)
+  } else {
+    grid.cell_at(from_line, grid.width() - 1 - place)
+  }
+}
+
+pub fn Turn.apply(self, puzzle: Puzzle) -> Puzzle {
+  Puzzle {
+    ..puzzle,
+    clues: List.filled_by(puzzle.clues.size, cell => puzzle.clues[@source(puzzle.grid, cell)]),
+  }
+}
+
+// Every sweep goes on until it has this many nodes, and then half as many again, and so on.
+const usual_first_lap = 4096
+
+// Returns the turn that needs the fewest nodes, and the puzzle's count.
+pub fn easiest(puzzle: Puzzle, first_lap: Int = usual_first_lap) -> (Turn, Nat) {
+  require first_lap >= 2
+
+  var racers = Turn.all.map(turn => Sweeper.new(turn.apply(puzzle))), limit = first_lap
+  while not racers.any(racer => racer.is_finished()) {
+    racers.parallel_each((_, edit racer) => racer.advance(limit))
+    limit += limit / 2
+  }
+
+  winner =
+    racers.find_min_by(racer => (not racer.is_finished(), racer.size)) else panic("there are four")
+  (Turn.all[winner], counting.count(racers.swap_remove(winner).finish()))
+}
