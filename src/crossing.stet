@@ -111,9 +111,18 @@ pub fn Recent.restart(edit self, dot: Dot, frontier_count: Size) {
   @positions.grow_to(@words.size, 0)
 }
 
+// Remembers a frontier, without a position.
+pub inline fn Recent.is_new(edit self, frontier: Frontier) -> Bool {
+  replace(edit @words[@slot_of(frontier)], frontier) != frontier
+}
+
+inline fn Recent.slot_of(self, frontier: Frontier) -> Int {
+  Int((frontier *% @factor).mul_high(u64(@words.size)))
+}
+
 // Returns the position of a frontier if it's found, and otherwise gives it the next one.
 pub inline fn Recent.position(edit self, frontier: Frontier, next: u32) -> u32 {
-  at = Int((frontier *% @factor).mul_high(u64(@words.size)))
+  at = @slot_of(frontier)
   known = @positions[at]
   position = if @words[at] == frontier { known } else { next }
   @words[at] = frontier

@@ -1,5 +1,5 @@
 // Lines drawn on a grid.
-import ./grid { Edge, Grid }
+import ./grid { Edge, Grid, Position }
 import ./puzzle { Clue, Puzzle }
 
 pub type Drawing { grid: Grid, is_drawn: List<Bool> }
@@ -18,6 +18,28 @@ pub fn Drawing.of_solution(puzzle: Puzzle, edges: [Edge]) -> Drawing {
   if not drawing.solves(puzzle) { panic("the diagram holds a drawing that isn't a solution") }
   drawing
 }
+
+// Returns the outline of the cells that are marked.
+pub fn Drawing.around(grid: Grid, is_inside: [Bool]) -> Drawing {
+  var is_drawn = List.filled(grid.edge_count(), false)
+  for cell in 0..grid.cell_count() {
+    for side in grid.sides(cell) { is_drawn[side] = is_drawn[side] != is_inside[cell] }
+  }
+
+  Drawing { grid, is_drawn }
+}
+
+// Marks the cells that a loop encloses.
+pub fn Drawing.inside_cells(self) -> List<Bool> {
+  var is_inside = false
+  List.filled_by(@grid.cell_count(), cell => {
+    Position { row, column } = @grid.position_of(cell)
+    is_inside = (is_inside and column > 0) != @goes_down(row, column)
+    is_inside
+  })
+}
+
+pub fn Drawing.has(self, edge: Edge) -> Bool { @is_drawn[edge] }
 
 // Returns the clue that's true of this drawing in a cell.
 pub fn Drawing.clue_at(self, cell: Int) -> Clue { @grid.sides(cell).count(side => @is_drawn[side]) }

@@ -39,3 +39,11 @@ test "a picture shows the loop among the clues" {
 
     """
 }
+
+test "a loop is the outline of the cells inside it" {
+  grid = Grid.of(2, 3)
+  for found in model.all_loops(grid) {
+    drawing = Drawing.of(grid, found.edges(grid))
+    expect Drawing.around(grid, drawing.inside_cells()) == drawing
+  }
+}

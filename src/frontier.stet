@@ -93,6 +93,12 @@ pub inline fn Dot.nearby(self, frontier: Frontier) -> Int {
   Int(slots | (debts << 6) | ((frontier >> 62) << 10))
 }
 
+// Returns the number of slots in which just one of two frontiers has an end.
+pub inline fn distance(a: Frontier, b: Frontier) -> Int {
+  changed = a ^ b
+  ((changed ^ (changed >> 1)) & slot_bits & 0x5555_5555_5555_5555).count_ones()
+}
+
 pub inline fn is_inside(frontier: Frontier) -> Bool { frontier & inside != 0 }
 
 // Whether any line comes into a slot, which may be off the grid.

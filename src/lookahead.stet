@@ -68,6 +68,13 @@ pub fn Lookahead.of(puzzle: Puzzle) -> Lookahead {
 // Allows every step.
 pub fn Lookahead.blind(grid: Grid) -> Lookahead { Lookahead { grid, windows: [] } }
 
+// Holds for the loops that break the clue in a cell, and no other.
+pub fn Lookahead.breaking(puzzle: Puzzle, cell: Int) -> Lookahead {
+  var lookahead = Lookahead.ignoring(puzzle, [cell])
+  lookahead.apply(puzzle, [cell], are_met: false)
+  lookahead
+}
+
 // Holds for loops that meet every clue but those in these cells, and all but one of those.
 fn Lookahead.ignoring(puzzle: Puzzle, cells: [Int]) -> Lookahead {
   (width, length) = (puzzle.grid.width(), puzzle.grid.length())

@@ -7,6 +7,7 @@ import ./counting
 import ./drawing { Drawing }
 import ./puzzle { Clue, Impossible, Puzzle }
 import ./remaining { Remaining }
+import ./rivals { Guides, has_close_rival, has_rival }
 import ./sweep { sweep }
 import ./weighing { Weight, weigh }
 
@@ -41,7 +42,7 @@ pub fn finish(start: Puzzle, seed: Int) -> Finished {
 
   // The setter's own clues are tried last, so that more of them are kept.
   order = additions.map(addition => addition.cell) + start.cells_with_clues()
-  puzzle = drop_spare_clues(draft, order)
+  puzzle = drop_spare_clues(draft, order, solution)
   weighed = weigh(puzzle)
   weights = weighed.weights
   if weighed.total.to_u64() != 1 or not solution.solves(puzzle) {
@@ -82,30 +83,32 @@ fn with_every_clue(puzzle: Puzzle, drawing: Drawing) -> Puzzle {
 }
 
 // Tries the cells in order. One pass is enough, since dropping a clue never lowers a count, so a
-// clue that's needed stays needed. That also rules out those that are needed from the start.
-fn drop_spare_clues(take puzzle: Puzzle, order: [Int]) -> Puzzle {
-  var is_spare = List.filled(puzzle.clues.size, false)
-  weighed = weigh(puzzle)
-  for weight in weighed.weights { is_spare[weight.cell] = weight.loops_without.to_u64() == 1 }
+// clue that's needed stays needed. That also lets most of a batch be ruled out together.
+fn drop_spare_clues(take puzzle: Puzzle, order: [Int], solution: Drawing) -> Puzzle {
+  guides = Guides.of(solution, puzzle.grid)
+  for batch in order.chunks(screened_at_once) {
+    cells = parallel
+      .map(batch, cell => if has_close_rival(puzzle, cell, guides) { none } else { cell })
+      .filter_map(cell => cell)
 
-  cells = order.filter(cell => is_spare[cell])
+    // Most of the others can go, so each core guesses that those before its own clue will.
+    var tried = 0
+    while tried < cells.size {
+      guesses = List.filled_by(min(guesses_at_once, cells.size - tried), i => tried + i)
+      needed = parallel
+        .map(guesses, i => has_rival(without_clues(puzzle, cells[tried..i]), cells[i], guides))
+        .find(true)
 
-  // Most of the others can go, so each core guesses that those before its own clue will.
-  var tried = 0
-  while tried < cells.size {
-    guesses = List.filled_by(min(guesses_at_once, cells.size - tried), i => {
-      without_clues(puzzle, cells[tried..=tried + i])
-    })
-
-    needed = parallel.find_where(guesses, fewer => not has_one_loop(weighed.turn.apply(fewer)))
-    dropped = needed else guesses.size
-    if dropped > 0 { puzzle = guesses[dropped - 1] }
-    tried += dropped + Int(needed is not none)
+      end = tried + (needed else guesses.size)
+      puzzle = without_clues(puzzle, cells[tried..end])
+      tried = end + Int(needed is not none)
+    }
   }
 
   puzzle
 }
 
+const screened_at_once = 24
 const guesses_at_once = 4
 
 fn without_clues(take puzzle: Puzzle, cells: [Int]) -> Puzzle {

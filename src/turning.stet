@@ -2,6 +2,7 @@
 // work can differ tenfold, so it's worth a race before a puzzle is swept many times.
 import big { Nat }
 import ./counting
+import ./drawing { Drawing }
 import ./grid { Grid }
 import ./puzzle { Puzzle }
 import ./sweep { Sweeper }
@@ -26,6 +27,22 @@ pub fn Turn.source(self, grid: Grid, cell: Int) -> Int {
   } else {
     grid.cell_at(from_line, grid.width() - 1 - place)
   }
+}
+
+// Returns where a cell goes.
+pub fn Turn.target(self, grid: Grid, cell: Int) -> Int {
+  // Every turn undoes itself, apart from the quarter turn of a square.
+  once = @source(grid, cell)
+  if self == :both and grid.rows == grid.columns {
+    @source(grid, @source(grid, once))
+  } else {
+    once
+  }
+}
+
+pub fn Turn.apply_to_drawing(self, drawing: Drawing, grid: Grid) -> Drawing {
+  is_inside = drawing.inside_cells()
+  Drawing.around(grid, List.filled_by(is_inside.size, cell => is_inside[@source(grid, cell)]))
 }
 
 pub fn Turn.apply(self, puzzle: Puzzle) -> Puzzle {

@@ -4,6 +4,7 @@ test "every turn moves each cell once, and keeps the count" (draft: plain.Draft)
   (puzzle, turn) = (draft.puzzle(), each(Turn.all))
   cells = List.filled_by(puzzle.clues.size, cell => cell)
   expect cells.map(cell => turn.source(puzzle.grid, cell)).sorted() == cells
+  expect cells.all(cell => turn.source(puzzle.grid, turn.target(puzzle.grid, cell)) == cell)
   expect plain.count(turn.apply(puzzle)) == plain.count(puzzle)
 }
 

@@ -17,7 +17,7 @@ import ./lookahead { Variants }
 import ./numbering { TooMany, max_number }
 import ./puzzle { Clue, Puzzle }
 import ./sweep { sweep }
-import ./turning { Turn }
+import ./turning
 
 // How much a clue matters: the number of loops that there would be if it alone were removed.
 pub data Weight { cell: Int, clue: Clue, loops_without: Nat }
@@ -26,12 +26,12 @@ pub data Weight { cell: Int, clue: Clue, loops_without: Nat }
 const max_batch_size = 16
 const min_batches = 4
 
-// A puzzle's count, and the weight of each clue in reading order. `turn` is its easiest.
-pub data Weighed { total: Nat, weights: List<Weight>, turn: Turn }
+// A puzzle's count, and the weight of each clue in reading order.
+pub data Weighed { total: Nat, weights: List<Weight> }
 
 pub fn weigh(puzzle: Puzzle) -> Weighed {
   if puzzle.clues.all(clue => clue is none) {
-    return Weighed { total: counting.count(sweep(puzzle)), weights: [], turn: :same }
+    return Weighed { total: counting.count(sweep(puzzle)), weights: [] }
   }
 
   (turn, total) = turning.easiest(puzzle)
@@ -46,7 +46,7 @@ pub fn weigh(puzzle: Puzzle) -> Weighed {
     loops_without: counts[i],
   })
 
-  Weighed { total, weights: weights.sorted_by(weight => weight.cell), turn }
+  Weighed { total, weights: weights.sorted_by(weight => weight.cell) }
 }
 
 // The shared sweep counts in 127 bits. Past that, each clue gets a sweep of its own.

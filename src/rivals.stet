@@ -1,0 +1,153 @@
+// Looks for a rival to a puzzle's only loop: one that breaks a certain clue and no other. The clue
+// is spare just if there's none. Nothing has to be counted, so this sweep keeps no diagram.
+//
+// If there are rivals, there's nearly always one that stays close to the loop. So the first sweeps
+// only keep the frontiers that differ from the loop's own in a few slots, which are far fewer.
+import ./crossing { Menu, Recent, Steps, block_size }
+import ./drawing { Drawing }
+import ./frontier { Dot, Frontier, kind_count }
+import ./grid { Grid, max_width, onward_edge }
+import ./lookahead { Lookahead }
+import ./puzzle { Puzzle }
+import ./turning { Turn }
+
+// A puzzle's only loop: its frontier after each dot, for each way to turn it.
+pub type Guides { by_turn: List<List<Frontier>> }
+
+pub fn Guides.of(solution: Drawing, grid: Grid) -> Guides {
+  (blank, dots) = (Puzzle.blank(grid), grid.width() + 1)
+  by_turn = Turn.all.map(turn => {
+    var word = frontier.start
+    turned = turn.apply_to_drawing(solution, grid)
+    List.filled_by(grid.dot_count(), at => {
+      word = Dot.of(blank, at / dots, at % dots).cross(word, turned.has(onward_edge(at)))
+        else panic("the solution is a loop")
+      word
+    })
+  })
+
+  Guides { by_turn }
+}
+
+// A quick search, which may miss a rival.
+pub fn has_close_rival(puzzle: Puzzle, cell: Int, guides: Guides) -> Bool {
+  Hunt.new(puzzle, cell, :same).search(guides, 2).outcome == :found
+}
+
+// A search that keeps more frontiers than this is worth trying from the other sides.
+const usual_large_search = 4000
+
+pub fn has_rival(
+  puzzle: Puzzle,
+  cell: Int,
+  guides: Guides,
+  large_search: Int = usual_large_search,
+) -> Bool {
+  var hunt = Hunt.new(puzzle, cell, :same), best = hunt.search(guides, 2)
+  if best.outcome == :gave_up { best = hunt.search(guides, 4) }
+  if best.outcome == :gave_up and best.size > large_search {
+    for turn in Turn.all[1..] {
+      other = Hunt.new(puzzle, cell, turn)
+      search = other.search(guides, 4)
+      if search.outcome != :gave_up { return search.outcome == :found }
+      if search.size < best.size { (hunt, best) = (other, search) }
+    }
+  }
+
+  if best.outcome == :gave_up { best = hunt.search(guides, 6) }
+  if best.outcome == :gave_up { best = hunt.search(guides, max_width + 1) }
+  best.outcome == :found
+}
+
+// A turned puzzle, and the cell in it whose clue a rival breaks.
+type Hunt { turn: Turn, puzzle: Puzzle, cell: Int, lookahead: Lookahead }
+
+fn Hunt.new(puzzle: Puzzle, cell: Int, turn: Turn) -> Hunt {
+  (turned, target) = (turn.apply(puzzle), turn.target(puzzle.grid, cell))
+  Hunt { turn, lookahead: Lookahead.breaking(turned, target), puzzle: turned, cell: target }
+}
+
+// `size` is the number of frontiers that were kept.
+data Search { outcome: Outcome, size: Int }
+
+type Outcome = found | ruled_out | gave_up
+
+fn Hunt.search(self, guides: Guides, most_changes: Int) -> Search {
+  var menu = Menu.new(), recent = Recent.new(), has_strayed = false, size = 0
+  var reached: [List<Frontier>; kind_count] = [[frontier.start], [], [], []]
+  var next: [List<Frontier>; kind_count] = [[], [], [], []]
+  (line, place) = @puzzle.grid.line_and_place(@cell)
+  dots = @puzzle.grid.width() + 1
+  for at, guide in guides.by_turn[Int(@turn)] {
+    count = reached.sum(words => words.size)
+    if count == 0 { break }
+    size += count
+    dot = Dot.of(@puzzle, at / dots, at % dots)
+    is_broken = dot.line == line and dot.place == place + 1
+    menu.forget()
+    recent.restart(dot, count)
+    for edit words in next { words.clear() }
+    for words in reached {
+      for block in words.chunks(block_size) {
+        menu.sort(dot, block, before => allowed_steps(dot, is_broken, @lookahead, before))
+        for kind in 0..kind_count {
+          if menu.step_count(kind) == 0 { continue }
+          has_strayed |= take_steps(
+            menu,
+            dot,
+            block,
+            kind,
+            guide,
+            most_changes,
+            edit recent,
+            edit next[kind],
+          )
+        }
+      }
+    }
+
+    swap(edit reached, edit next)
+  }
+
+  if reached[0].has(frontier.closed) { return Search { outcome: :found, size } }
+  Search { outcome: if has_strayed { :gave_up } else { :ruled_out }, size }
+}
+
+// Returns whether any step strayed too far from the guide.
+fn take_steps(
+  menu: Menu,
+  dot: Dot,
+  block: [Frontier],
+  kind: Int,
+  guide: Frontier,
+  most_changes: Int,
+  edit recent: Recent,
+  edit words: List<Frontier>,
+) -> Bool {
+  var count = words.size, has_strayed = false
+  words.grow_by(menu.step_count(kind), 0)
+  menu.each_step(dot, block, kind, (_, _, after) => {
+    is_near = frontier.distance(after, guide) <= most_changes
+    has_strayed |= not is_near
+    words[count] = after
+    count += Int(recent.is_new(after) & is_near)
+  })
+
+  words.truncate(count)
+  has_strayed
+}
+
+fn allowed_steps(dot: Dot, is_broken: Bool, lookahead: Lookahead, before: Frontier) -> Steps {
+  var steps: Steps = [none; kind_count]
+  for sides in 0..if is_broken { 5 } else { 1 } {
+    if is_broken and dot.third_side_of == sides { continue }
+    changed = if is_broken { Dot { ..dot, third_side_of: sides } } else { dot }
+    for onward in [false, true] {
+      step = changed.step(before, onward) else continue
+      after = before ^ step.flips
+      if lookahead.allows(dot, before, onward, after) { steps[dot.kind_of(onward, after)] = step }
+    }
+  }
+
+  steps
+}
