@@ -45,7 +45,8 @@ pub fn Menu.forget(edit self) {
 pub inline fn Menu.sort(edit self, dot: Dot, block: [Frontier], choose: fn(Frontier) -> Steps) {
   require block.size <= block_size
 
-  var counts = [0; kind_count]
+  // Each kind has 16 bits of this.
+  var counts: u64 = 0
   for i, before in block {
     nearby = dot.nearby(before)
     var entry = @entries[nearby]
@@ -55,13 +56,26 @@ pub inline fn Menu.sort(edit self, dot: Dot, block: [Frontier], choose: fn(Front
     }
 
     @block_entries[i] = entry
-    for kind in 0..kind_count {
-      @takers[kind][counts[kind]] = u8(i)
-      counts[kind] += Int((entry >> kind) & 1)
-    }
+    for kind in 0..kind_count { @takers[kind][(counts >> (16 * kind)) & 0xffff] = u8(i) }
+    counts += counts_by_kinds[entry & 0b1111]
   }
 
-  @taker_counts = counts
+  for kind in 0..kind_count { @taker_counts[kind] = Int((counts >> (16 * kind)) & 0xffff) }
+}
+
+const counts_by_kinds: List<u64> =
+  List.filled_by(16, kinds => u64((kinds * 0x2000_4000_8001) & 0x1_0001_0001_0001))
+
+// Keeps the steps of one kind that pass a test, which is given their position and their choice.
+pub inline fn Menu.retain(edit self, kind: Int, test: fn(Int, Int) -> Bool) {
+  var count = 0
+  for k in 0..@taker_counts[kind] {
+    i = @takers[kind][k]
+    @takers[kind][count] = i
+    count += Int(test(i, Int(@block_entries[i] >> kind_count) - 1))
+  }
+
+  @taker_counts[kind] = count
 }
 
 fn Menu.add(edit self, nearby: Int, steps: Steps) -> u16 {
@@ -78,12 +92,12 @@ fn Menu.add(edit self, nearby: Int, steps: Steps) -> u16 {
 }
 
 // Calls `visit` with the position, the choice and the next frontier, for each step of one kind.
-pub inline fn Menu.each_step<E>(
+pub inline fn Menu.each_step(
   self,
   dot: Dot,
   block: [Frontier],
   kind: Int,
-  visit: fn(Int, Int, Frontier) fails E,
+  visit: fn(Int, Int, Frontier),
 ) {
   for i in @takers[kind][..@taker_counts[kind]] {
     choice = Int(@block_entries[i] >> kind_count) - 1

@@ -49,27 +49,31 @@ pub fn weigh(puzzle: Puzzle) -> Weighed {
   Weighed { total, weights: weights.sorted_by(weight => weight.cell) }
 }
 
-// The shared sweep counts in 127 bits. Past that, each clue gets a sweep of its own.
-type TooLarge {}
+// The shared sweep counts in a word, and this stands for any number that's too large for one. If a
+// clue's answer comes to that, the clue gets a sweep of its own.
+const too_large = u64.max_value()
 
 fn counts_without(puzzle: Puzzle, total: Nat, cells: [Int]) -> List<Nat> {
-  breaking = count_breaking(puzzle, cells) catch TooLarge(_) {
-    return parallel.map(cells, cell => counting.count(sweep(puzzle.with_clue(cell, none))))
+  breaking = if total.to_u64() is none {
+    List.filled(cells.size, too_large)
+  } else {
+    count_breaking(puzzle, cells)
   }
 
-  breaking.map(loops => total.add(big.Integer.from_i128(loops).magnitude))
+  List.filled_by(cells.size, i => {
+    if breaking[i] < too_large { return total.add(Nat.from_u64(breaking[i])) }
+    counting.count(sweep(puzzle.with_clue(cells[i], none)))
+  })
 }
 
-inline fn add(a: i128, b: i128) -> i128 { a.checked_add(b) else fail TooLarge {} }
-
 // A step that breaks a clue, and the number of ways to reach it.
-data Break { target: Node, ways: i128 }
+data Break { target: Node, ways: u64 }
 
 // The steps from one dot. `clue` is the position in the batch of the one that they can break.
 type Stage { nodes: List<Branches>, clue: Int?, breaks: List<Break> }
 
 // Returns the number of loops that break just that clue, for each of these cells in sweep order.
-fn count_breaking(puzzle: Puzzle, cells: [Int]) -> List<i128> {
+fn count_breaking(puzzle: Puzzle, cells: [Int]) -> List<u64> {
   var weigher = Weigher { variants: Variants.of(puzzle, cells) }, stages = List<Stage>()
   var reached = Reached {}, next = Reached {}, passed = 0
   reached.words[0].push(frontier.start)
@@ -86,32 +90,37 @@ fn count_breaking(puzzle: Puzzle, cells: [Int]) -> List<i128> {
     }
   }
 
-  var endings: List<i128> = [0], earlier = List<i128>(), found = List.filled(cells.size, i128(0))
-  for word in reached.words.flatten() { endings.push(Int(word == frontier.closed)) }
+  var endings: List<u64> = [0], earlier = List<u64>(), found = List.filled(cells.size, u64(0))
+  for word in reached.words.flatten() { endings.push(u64(word == frontier.closed)) }
   while stages.pop() is some(stage) {
     if stage.clue is some(clue) { found[clue] = loops_through(stage.breaks, endings) }
     earlier.grow_to(stage.nodes.size, 0)
-    for node, branches in stage.nodes {
-      earlier[node] = add(endings[branches.skip()], endings[branches.draw])
-    }
-
+    add_endings(stage.nodes, endings, edit earlier)
     swap(edit endings, edit earlier)
   }
 
   found
 }
 
-fn loops_through(breaks: [Break], endings: [i128]) -> i128 {
-  var loops: i128 = 0
+fn add_endings(nodes: [Branches], later: [u64], edit sums: [u64]) {
+  require sums.size >= nodes.size
+
+  for node, branches in nodes {
+    sums[node] = later[branches.skip()].saturating_add(later[branches.draw])
+  }
+}
+
+fn loops_through(breaks: [Break], endings: [u64]) -> u64 {
+  var loops: u64 = 0
   for step in breaks {
-    loops = add(loops, step.ways.checked_mul(endings[step.target]) else fail TooLarge {})
+    loops = loops.saturating_add(step.ways.saturating_mul(endings[step.target]))
   }
 
   loops
 }
 
 // The clues that a frontier may be breaking, and the ways to reach it that have broken none.
-data Load { clues: u64, ways: i128 }
+data Load { clues: u64, ways: u64 }
 
 // A layer's frontiers, by the kind of step that led to them.
 type Reached {
@@ -146,15 +155,14 @@ fn Weigher.cross(edit self, dot: Dot, clue: Int?, reached: Reached, edit next: R
       @menu.sort(dot, block, before => choose(@variants, dot, clue, before, edit @effects))
       var targets = [[dead_end; block_size]; 2]
       for kind in 0..kind_count {
+        loads = reached.loads[list][start..start + block.size]
+        @menu.retain(kind, (i, choice) => loads[i].clues & @effects[choice][kind].clues != 0)
         if @menu.step_count(kind) == 0 { continue }
-        @take_steps(
-          dot,
-          block,
-          reached.loads[list][start..],
-          kind,
-          edit next,
-          edit targets[kind / 2],
-        )
+        if clue is none {
+          @take_steps(dot, block, loads, kind, false, edit next, edit targets[kind / 2])
+        } else {
+          @take_steps(dot, block, loads, kind, true, edit next, edit targets[kind / 2])
+        }
       }
 
       write_nodes(dot, block, targets, edit nodes[first..first + block.size])
@@ -177,39 +185,38 @@ fn Weigher.cross(edit self, dot: Dot, clue: Int?, reached: Reached, edit next: R
   Stage { nodes, clue, breaks }
 }
 
-fn Weigher.take_steps(
+inline fn Weigher.take_steps(
   edit self,
   dot: Dot,
   block: [Frontier],
   loads: [Load],
   kind: Int,
+  may_break: Bool,
   edit next: Reached,
   edit targets: [Node; block_size],
 ) {
-  edit words = next.words[kind]
-  edit next_loads = next.loads[kind]
-  var count = u32(words.size)
-  words.grow_by(@menu.step_count(kind), 0)
-  next_loads.grow_by(@menu.step_count(kind), Load { clues: 0, ways: 0 })
+  var count = u32(next.words[kind].size)
+  next.words[kind].grow_by(@menu.step_count(kind), 0)
+  next.loads[kind].grow_by(@menu.step_count(kind), Load { clues: 0, ways: 0 })
+  edit words = next.words[kind][..]
+  edit next_loads = next.loads[kind][..words.size]
   @menu.each_step(dot, block, kind, (i, choice, after) => {
     effect = @effects[choice][kind]
-    clues = loads[i].clues & effect.clues
-    if clues == 0 { return }
     position = @recent.position(after, count)
     words[count] = after
     count += u32(position == count)
     edit load = next_loads[position]
-    load.clues |= clues
-    if effect.is_break {
+    load.clues |= loads[i].clues & effect.clues
+    if may_break and effect.is_break {
       @breaks[kind / 2].push(Break { target: provisional(position, kind), ways: loads[i].ways })
     } else {
-      load.ways = add(load.ways, loads[i].ways)
+      load.ways = load.ways.saturating_add(loads[i].ways)
       targets[i] = provisional(position, kind)
     }
   })
 
-  words.truncate(count)
-  next_loads.truncate(count)
+  next.words[kind].truncate(count)
+  next.loads[kind].truncate(count)
 }
 
 // A step breaks a clue just if it's one that another clue in that cell would allow.

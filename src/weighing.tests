@@ -30,9 +30,9 @@ test "a loop around one cell is let in by taking out a sixth clue" {
 }
 
 test "counts that are too large to share are still exact" {
-  puzzle = Puzzle.blank(Grid.of(2, each(95, 101, 130))).with_clue(3, 2).with_clue(50, 1)
+  // The first count fits in a word and the last doesn't. Between them, only some of its parts do.
+  puzzle = Puzzle.blank(Grid.of(2, each(45..=55))).with_clue(3, 2).with_clue(24, 1).with_clue(70, 3)
   expect_same_weights_as_plain(puzzle)
-  if puzzle.grid.columns == 130 { expect count_breaking(puzzle, [3]) fails TooLarge {} }
 }
 
 // A run of n cells that touch no 0 has n(n + 1) / 2 loops, and taking out a 0 joins two runs.
