@@ -2,17 +2,23 @@
 // kept and edited, and the puzzle is never swept again.
 import big { Nat }
 import parallel
+import ./boundary { Boundary }
 import ./counting { Counts }
 import ./diagram { Branches, Diagram, Layer, Node, dead_end, no_branches, root }
 import ./grid { Edge }
 import ./numbering { TooMany, max_number }
 import ./odds
 import ./puzzle { Clue, Puzzle }
-import ./screening { Boundary }
+import ./screening { Screen }
 import ./sweep { sweep }
 
 // `counts` and `boundaries` are for the start of each line, and for the end of the last.
-pub type Remaining { loops: Diagram, counts: List<Counts>, boundaries: List<Boundary> }
+pub type Remaining {
+  loops: Diagram,
+  counts: List<Counts>,
+  boundaries: List<Boundary>,
+  screen: Screen,
+}
 
 // A line is only rebuilt without its unused nodes if they're one in this many at either end.
 const unused_ratio = 8
@@ -20,13 +26,16 @@ const unused_ratio = 8
 // With clues, most of a sweep's nodes can be merged away. Blank lines are better left shared.
 pub fn Remaining.of_puzzle(puzzle: Puzzle) -> Remaining {
   loops = sweep(puzzle)
-  Remaining.of(if loops.widened.is_empty() { loops.merged() } else { loops })
+  Remaining.of(
+    if loops.widened.is_empty() { loops.merged() } else { loops },
+    Screen.new(puzzle.grid),
+  )
 }
 
-fn Remaining.of(take loops: Diagram) -> Remaining {
+fn Remaining.of(take loops: Diagram, take screen: Screen) -> Remaining {
   counts = List.filled(loops.line_count() + 1, Counts.at_end())
-  boundaries = List.filled(loops.line_count() + 1, Boundary.single())
-  var remaining = Remaining { loops, counts, boundaries }
+  boundaries = List.filled(loops.line_count() + 1, Boundary {})
+  var remaining = Remaining { loops, counts, boundaries, screen }
   remaining.recount(0, remaining.loops.line_count())
   remaining
 }
@@ -57,6 +66,7 @@ pub fn Remaining.add_clue(edit self, cell: Int, clue: Clue) {
   }
 
   @recount(line, line + 2)
+  @screen.widen(@loops.grid, @boundaries, line)
   @drop_unused(line)
 }
 
@@ -125,21 +135,22 @@ inline fn shifted(node: Node, start: Node, mask: u32) -> Node {
 
 // Brings the counts up to date, after the lines from `first` up to `end` have changed.
 fn Remaining.recount(edit self, first: Int, end: Int) {
-  (arrivals, endings) = parallel.both_complete(
-    () => screening.arrivals_after(@loops, first, @boundaries[first].arrivals),
-    () => {
-      counting.recount(@loops, end, edit @counts)
-      @counts[..end].map(counts => screening.endings_of(counts.proportions()))
-    },
+  (arrivals, _) = parallel.both_complete(
+    () => boundary.arrivals_after(@loops, first, @boundaries[first].arrivals),
+    () => counting.recount(@loops, end, edit @counts),
   )
 
   for i, found in take arrivals { @boundaries[first + 1 + i].arrivals = found }
-  for line, found in take endings { @boundaries[line].endings = found }
+  counts = @counts[..]
+  @boundaries.parallel_each((line, edit start) => {
+    if line < end { start.set_endings(counts[line]) }
+    start.review()
+  })
 }
 
 // Rebuilds the two lines from `changed` on, and any other in which many nodes are on no loop.
 fn Remaining.drop_unused(edit self, changed: Int) {
-  numberings = parallel.map(@boundaries, boundary => Renumbering.of(boundary))
+  numberings = parallel.map(@boundaries, start => Renumbering.of(start))
   dots = @loops.grid.width() + 1
   @loops.layers.parallel_chunks(dots, (first, edit layers) => {
     line = first / dots
@@ -163,15 +174,15 @@ fn Remaining.drop_unused(edit self, changed: Int) {
 // Unless the layer gets shorter, the others keep their numbers.
 type Renumbering { numbers: List<Node>, size: Int, is_shorter: Bool }
 
-fn Renumbering.of(boundary: Boundary) -> Renumbering {
-  size = boundary.arrivals.size
+fn Renumbering.of(start: Boundary) -> Renumbering {
+  size = start.arrivals.size
   var unused = 0
-  for node in 1..size { unused += Int(not boundary.is_used(node)) }
+  for node in 1..size { unused += Int(not start.is_used(node)) }
   is_shorter = unused * unused_ratio >= size
   var numbers = List.filled(size, dead_end), next = Node(1)
   for node in 1..size {
-    is_used = boundary.is_used(node)
-    numbers[node] = if is_used { next } else { dead_end }
+    is_used = start.is_used(node)
+    numbers[node] = next * u32(is_used)
     next += u32(is_used | (not is_shorter))
   }
 
@@ -231,9 +242,9 @@ fn keep_marked(
 // Returns the cell whose clue would leave the fewest loops. `clues` has the true clue of each cell
 // that may be chosen.
 pub fn Remaining.most_telling(edit self, clues: [Clue?]) -> Int {
-  cells = screening.contenders(@loops, @boundaries, clues)
+  cells = @screen.contenders(@loops, @boundaries, clues)
   if cells is [only] { return only }
-  self = Remaining.of(@loops.merged())
+  self = Remaining.of(@loops.merged(), @screen)
   shares = odds.shares(@loops, @counts, cells)
   left = List.filled_by(cells.size, i => shares[i][clues[cells[i]] else panic("it's a contender")])
   cells[left.find_min_by(share => share) else panic("the solution has a twin")]

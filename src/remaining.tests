@@ -39,6 +39,6 @@ test "the most telling clue is found where the estimates can't be trusted" {
   shares = expected.shares(puzzle.grid)
   best = puzzle.cells_without_clues().min_by(cell => shares[cell][solution.clue_at(cell)])
   var remaining = Remaining.of_puzzle(puzzle)
-  expect screening.contenders(remaining.loops, remaining.boundaries, clues).size == 418
+  expect remaining.screen.contenders(remaining.loops, remaining.boundaries, clues).size == 418
   expect remaining.most_telling(clues) == best
 }

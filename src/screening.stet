@@ -1,258 +1,79 @@
-// Finds the few cells that could have the most telling clue, from quick estimates of all of them.
-// Usually that leaves one, and the slower sums in odds.stet aren't needed.
+// Finds the few cells that could have the most telling clue. Usually that leaves one, and the
+// slower sums in odds.stet aren't needed.
 //
-// A row of cells is decided in two lines. One pass back over those adds up the ways to end from
-// each node, in a vector with a lane for each of several cells, which only counts the ways that
-// meet that cell's clue. The ways to arrive at the start of the lines then give each lane's share.
-import parallel
-import ./diagram { Branches, Diagram, Layer, Node, dead_end }
+// It keeps a range for each cell's share of the loops. A new clue can only affect a row through the
+// start of a line between them, so the row's shares move by no more than the chances do there. Only
+// the cells whose ranges then reach down to the best one have to be estimated again.
+import ./boundary { Boundary }
+import ./diagram { Diagram }
+import ./estimates { estimates, rounding }
+import ./grid { Grid }
 import ./puzzle { Clue }
 
-// For each node at the start of a line, the ways to arrive there and the ways to end from there.
-// Each list is scaled to at most 1. A number that isn't 0 is never less than `least`, so that it's
-// known exactly which nodes are on a loop.
-pub data Boundary { arrivals: List<F64>, endings: List<F32> }
+data Range { low: F64, high: F64 }
 
-const least = F64(2).powi(-100)
+const unknown = Range { low: 0.0, high: 1.0 }
 
-// The boundary before the first line, or after the last.
-pub fn Boundary.single() -> Boundary { Boundary { arrivals: [0.0, 1.0], endings: [0.0, 1.0] } }
+// The ranges are in reading order. `doubt` is that of the boundaries, when they were last seen.
+pub type Screen { ranges: List<Range>, doubt: F64 = 1.0 }
 
-pub inline fn Boundary.is_used(self, node: Int) -> Bool {
-  (@arrivals[node] > 0.0) & (@endings[node] > 0.0)
+pub fn Screen.new(grid: Grid) -> Screen {
+  Screen { ranges: List.filled(grid.cell_count(), unknown) }
 }
 
-// Drops the nodes whose new number is the dead end.
-pub fn Boundary.keep(edit self, numbers: [Node]) {
-  var size = 1
-  for node in 1..numbers.size {
-    (@arrivals[size], @endings[size]) = (@arrivals[node], @endings[node])
-    size += Int(numbers[node] != dead_end)
-  }
+// Allows for a clue in the row that starts at line `changed`, once the boundaries are reviewed.
+pub fn Screen.widen(edit self, grid: Grid, boundaries: [Boundary], changed: Int) {
+  error = rounding + @doubt + total_doubt(boundaries)
+  @doubt = total_doubt(boundaries)
+  for line in 0..grid.length() {
+    drift = if line >= changed + 2 {
+      boundaries[line].drift
+    } else if line + 2 <= changed {
+      boundaries[line + 2].drift
+    } else {
+      1.0
+    }
 
-  @arrivals = copy @arrivals[..size]
-  @endings = copy @endings[..size]
-}
-
-// Returns a limit on the share of the loops that could be misjudged because of `least`.
-fn Boundary.doubt(self) -> F64 {
-  var loops = 0.0
-  for node, arrivals in @arrivals { loops += arrivals * F64(@endings[node]) }
-  2.0 * least * F64(@arrivals.size) / loops
-}
-
-// Scales numbers of ways to at most 1, and at least `least` unless they're 0.
-simd fn scale(edit ways: [F64]) {
-  var most = least
-  for count in ways {
-    most = if count > most { count } else { most }
-  }
-
-  factor = 1.0 / most
-  for edit count in ways {
-    count = if count > 0.0 { max(count * factor, least) } else { 0.0 }
+    for place in 0..grid.width() {
+      edit range = @ranges[grid.cell_at(line, place)]
+      range = Range { low: range.low - drift - error, high: range.high + drift + error }
+    }
   }
 }
 
-pub fn endings_of(take ways: List<F64>) -> List<F32> {
-  scale(edit ways)
-  ways.map(count => F32(count))
-}
-
-// Returns the arrivals at the end of each line from `first` on, given those at its start.
-pub fn arrivals_after(loops: Diagram, first: Int, start: [F64]) -> List<List<F64>> {
-  var all = List<List<F64>>(), arrivals = copy start, spare = List<F64>()
-  dots = loops.grid.width() + 1
-  for line in first..loops.line_count() {
-    move_on(loops, line * dots, (line + 1) * dots, edit arrivals, edit spare)
-    scale(edit arrivals)
-    all.push(arrivals)
-  }
-
-  all
-}
-
-// Changes the arrivals at one dot to those at a later one.
-fn move_on(loops: Diagram, from: Int, to: Int, edit arrivals: List<F64>, edit spare: List<F64>) {
-  for dot in from..to {
-    spare.clear()
-    spare.grow_to(loops.size_at(dot + 1), 0.0)
-    spread(loops.layers[dot].nodes(), arrivals, edit spare)
-    swap(edit arrivals, edit spare)
-  }
-}
-
-fn spread(nodes: [Branches], arrivals: [F64], edit next: [F64]) {
-  require arrivals.size == nodes.size
-
-  for node, branches in nodes {
-    next[branches.skip()] += arrivals[node]
-    next[branches.draw] += arrivals[node]
-  }
-
-  next[dead_end] = 0.0
-}
-
-// Lane 0 counts every way to end, and each of the others is for one cell.
-const lanes = 8
-
-type Endings = [F32; lanes]
-
-// An estimate is at most this far out. It comes from some 50 roundings of 2^-24 at most, and two
-// differences of such sums.
-const rounding = 1e-5
+fn total_doubt(boundaries: [Boundary]) -> F64 { boundaries.sum(boundary => boundary.doubt) }
 
 // Returns the cells whose shares may be the smallest, in reading order. `clues` has the true clue
 // of each cell that may be chosen.
-pub fn contenders(loops: Diagram, boundaries: [Boundary], clues: [Clue?]) -> List<Int> {
-  shares = estimates(loops, boundaries, clues)
-  best = shares.filter_map(share => share).min() else return []
-  limit = best + 2.0 * (rounding + boundaries.sum(boundary => boundary.doubt()))
-  List
-    .filled_by(clues.size, cell => cell)
-    .filter(cell => shares[cell] is some(share) and not (share > limit))
-}
-
-// Some cells in one row, by their places and clues.
-data Group { line: Int, cells: List<(Int, Clue)> }
-
-fn estimates(loops: Diagram, boundaries: [Boundary], clues: [Clue?]) -> List<F64?> {
-  var groups = List<Group>(), shares = List<F64?>.filled(clues.size, none)
-  for line in 0..loops.grid.length() {
-    var cells = List<(Int, Clue)>()
-    for place in 0..loops.grid.width() {
-      if clues[loops.grid.cell_at(line, place)] is some(clue) { cells.push((place, clue)) }
-    }
-
-    if cells.is_empty() { continue }
-    for part in cells.chunks(cells.size.ceil_div(cells.size.ceil_div(lanes - 1))) {
-      groups.push(Group { line, cells: copy part })
+pub fn Screen.contenders(
+  edit self,
+  loops: Diagram,
+  boundaries: [Boundary],
+  clues: [Clue?],
+) -> List<Int> {
+  var wanted = List<Clue?>.filled(clues.size, none)
+  for cell in @lowest(clues) { wanted[cell] = clues[cell] }
+  @doubt = total_doubt(boundaries)
+  error = rounding + @doubt
+  for cell, estimate in estimates(loops, boundaries, wanted) {
+    if estimate is some(share) {
+      @ranges[cell] = Range { low: share - error, high: share + error }
     }
   }
 
-  for i, found in parallel.map(groups, group => group.shares(loops, boundaries)) {
-    for k, (place, _) in groups[i].cells {
-      shares[loops.grid.cell_at(groups[i].line, place)] = found[k + 1]
+  @lowest(clues)
+}
+
+// Returns the cells that have clues to give, apart from those that another is sure to beat.
+fn Screen.lowest(self, clues: [Clue?]) -> List<Int> {
+  var cells = List<Int>(), best = F64.infinity()
+  for cell, clue in clues {
+    if clue is not none {
+      cells.push(cell)
+      best = min(best, @ranges[cell].high)
     }
   }
 
-  shares
-}
-
-fn Group.lane_of(self, place: Int) -> Int? {
-  @cells.find_where(cell => cell.0 == place).map(k => k + 1)
-}
-
-// Returns the share for each lane.
-fn Group.shares(self, loops: Diagram, boundaries: [Boundary]) -> [F64; lanes] {
-  dots = loops.grid.width() + 1
-  (top, bottom) = (@line * dots, (@line + 1) * dots)
-  (first, last) = (@cells[0].0, @cells[@cells.size - 1].0)
-
-  // Until the last cell's last side, the lanes would all be the same.
-  var totals = copy boundaries[@line + 2].endings
-  for place in reverse last + 1..dots {
-    totals = loops.layers[bottom + place].nodes()
-      .map(branches => totals[branches.skip()] + totals[branches.draw])
-  }
-
-  var most = 0
-  for dot in top + first..=bottom + last + 1 { most = max(most, loops.size_at(dot)) }
-  var later = List.filled(most, [F32(0); lanes]), sums = List.filled(most, [F32(0); lanes])
-  var by_sides = List<[F32; 3]>()
-  for node, total in totals { later[node] = [total; lanes] }
-  for dot in reverse top + first..=bottom + last {
-    nodes = loops.layers[dot].nodes()
-    if dot >= bottom {
-      add_endings(nodes, later, @lane_of(dot - bottom), edit sums)
-    } else {
-      add_endings(nodes, later, none, edit sums)
-      if @lane_of(dot - top) is some(lane) { meet_clue(nodes, by_sides, lane, edit sums) }
-      if @lane_of(dot - top - 1) is some(lane) {
-        by_sides.grow_to(nodes.size, [0.0; 3])
-        split_endings(nodes, later, lane, @cells[lane - 1].1, edit by_sides)
-      }
-    }
-
-    swap(edit later, edit sums)
-  }
-
-  var arrivals = copy boundaries[@line].arrivals, spare = List<F64>(), shares = [0.0; lanes]
-  move_on(loops, top, top + first, edit arrivals, edit spare)
-  for node, ways in arrivals {
-    for lane in 0..lanes { shares[lane] += ways * F64(later[node][lane]) }
-  }
-
-  for lane in reverse 0..lanes { shares[lane] /= shares[0] }
-  shares
-}
-
-// If the along edge is the last side of a lane's cell, that lane only counts the ways that draw it.
-simd fn add_endings(nodes: [Branches], later: [Endings], last_side_of: Int?, edit sums: [Endings]) {
-  require sums.size >= nodes.size
-
-  // The lanes that count the branch which doesn't draw the along edge.
-  var factors = [F32(1); lanes]
-  if last_side_of is some(lane) { factors[lane] = 0.0 }
-  for node, branches in nodes {
-    (with_along, without) = (later[branches.along()], later[branches.not_along()])
-    var sum = [F32(0); lanes]
-    for lane in 0..lanes {
-      sum[lane] = without[lane].mul_add(factors[lane], with_along[lane])
-    }
-
-    sums[node] = sum
-  }
-}
-
-// At the dot with a cell's third side. Finds the ways to end that meet its clue, if 0, 1 or 2 of
-// its first two sides were drawn.
-fn split_endings(
-  nodes: [Branches],
-  later: [Endings],
-  lane: Int,
-  clue: Clue,
-  edit by_sides: [[F32; 3]],
-) {
-  require by_sides.size >= nodes.size, 0 < lane < lanes
-
-  match clue {
-    0 => split_for(nodes, later, lane, 0, edit by_sides)
-    1 => split_for(nodes, later, lane, 1, edit by_sides)
-    2 => split_for(nodes, later, lane, 2, edit by_sides)
-    3 => split_for(nodes, later, lane, 3, edit by_sides)
-    4 => split_for(nodes, later, lane, 4, edit by_sides)
-  }
-}
-
-inline fn split_for(
-  nodes: [Branches],
-  later: [Endings],
-  lane: Int,
-  clue: Clue,
-  edit by_sides: [[F32; 3]],
-) {
-  for node, branches in nodes {
-    (skipped, drawn) = (later[branches.skip()][lane], later[branches.draw][lane])
-    neither = later[branches.skip()][0] - skipped
-    one = skipped + (later[branches.draw][0] - drawn)
-    for earlier in 0..3 {
-      by_sides[node][earlier] = match clue - earlier {
-        0 => neither
-        1 => one
-        2 => drawn
-        else => 0.0
-      }
-    }
-  }
-}
-
-// At the dot with a cell's first two sides. From here on, its lane counts the ways that meet it.
-fn meet_clue(nodes: [Branches], by_sides: [[F32; 3]], lane: Int, edit sums: [Endings]) {
-  require sums.size >= nodes.size, 0 < lane < lanes
-
-  for node, branches in nodes {
-    ends = Int(branches.has_end())
-    sums[node][lane] = by_sides[branches.skip()][ends] + by_sides[branches.draw][2 - ends]
-  }
+  cells.retain(cell => @ranges[cell].low <= best)
+  cells
 }

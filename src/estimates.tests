@@ -8,12 +8,10 @@ fn expect_close_estimates(puzzle: Puzzle, clue: Clue) {
   expected = plain.Loops.of(puzzle)
   if expected.count().is_zero() { return }
   loops = sweep(puzzle)
-  arrivals = [Boundary.single().arrivals] + arrivals_after(loops, 0, Boundary.single().arrivals)
-  counts = counting.by_line(loops)
-  boundaries = List.filled_by(counts.size, line => Boundary {
-    arrivals: arrivals[line],
-    endings: endings_of(counts[line].proportions()),
-  })
+  first = Boundary {}
+  var boundaries = [first]
+    + boundary.arrivals_after(loops, 0, first.arrivals).map(arrivals => Boundary { arrivals })
+  for line, counts in counting.by_line(loops) { boundaries[line].set_endings(counts) }
 
   // Every third cell is left out, so that a group's cells aren't all side by side.
   clues =
