@@ -8,10 +8,10 @@ import ./boundary { Boundary, move_on }
 import ./diagram { Branches, Diagram }
 import ./puzzle { Clue }
 
-// Lane 0 counts every way to end, and each of the others is for one cell.
-const lanes = 8
-
-type Endings = [F32; lanes]
+// Lane 0 counts every way to end, and each of the others is for one cell. A small group has a
+// narrower vector, since a large layer's passes are limited by memory.
+const most_lanes = 8
+const fewest_lanes = 4
 
 // An estimate is at most this far out. It comes from some 50 roundings of 2^-24 at most, and two
 // differences of such sums.
@@ -30,14 +30,22 @@ pub fn estimates(loops: Diagram, boundaries: [Boundary], clues: [Clue?]) -> List
     }
 
     if cells.is_empty() { continue }
-    for part in cells.chunks(cells.size.ceil_div(cells.size.ceil_div(lanes - 1))) {
+    for part in cells.chunks(cells.size.ceil_div(cells.size.ceil_div(most_lanes - 1))) {
       groups.push(Group { line, cells: copy part })
     }
   }
 
-  for i, found in parallel.map(groups, group => group.shares(loops, boundaries)) {
+  by_group = parallel.map(groups, group => {
+    if group.cells.size < fewest_lanes {
+      group.shares<fewest_lanes>(loops, boundaries)
+    } else {
+      group.shares<most_lanes>(loops, boundaries)
+    }
+  })
+
+  for i, found in by_group {
     for k, (place, _) in groups[i].cells {
-      shares[loops.grid.cell_at(groups[i].line, place)] = found[k + 1]
+      shares[loops.grid.cell_at(groups[i].line, place)] = found[k]
     }
   }
 
@@ -48,8 +56,8 @@ fn Group.lane_of(self, place: Int) -> Int? {
   @cells.find_where(cell => cell.0 == place).map(k => k + 1)
 }
 
-// Returns the share for each lane.
-fn Group.shares(self, loops: Diagram, boundaries: [Boundary]) -> [F64; lanes] {
+// Returns the share for each cell.
+fn Group.shares<lanes>(self, loops: Diagram, boundaries: [Boundary]) -> List<F64> {
   dots = loops.grid.width() + 1
   (top, bottom) = (@line * dots, (@line + 1) * dots)
   (first, last) = (@cells[0].0, @cells[@cells.size - 1].0)
@@ -88,12 +96,16 @@ fn Group.shares(self, loops: Diagram, boundaries: [Boundary]) -> [F64; lanes] {
     for lane in 0..lanes { shares[lane] += ways * F64(later[node][lane]) }
   }
 
-  for lane in reverse 0..lanes { shares[lane] /= shares[0] }
-  shares
+  List.filled_by(@cells.size, k => shares[k + 1] / shares[0])
 }
 
 // If the along edge is the last side of a lane's cell, that lane only counts the ways that draw it.
-simd fn add_endings(nodes: [Branches], later: [Endings], last_side_of: Int?, edit sums: [Endings]) {
+simd fn add_endings<lanes>(
+  nodes: [Branches],
+  later: [[F32; lanes]],
+  last_side_of: Int?,
+  edit sums: [[F32; lanes]],
+) {
   require sums.size >= nodes.size
 
   // The lanes that count the branch which doesn't draw the along edge.
@@ -112,9 +124,9 @@ simd fn add_endings(nodes: [Branches], later: [Endings], last_side_of: Int?, edi
 
 // At the dot with a cell's third side. Finds the ways to end that meet its clue, if 0, 1 or 2 of
 // its first two sides were drawn.
-fn split_endings(
+fn split_endings<lanes>(
   nodes: [Branches],
-  later: [Endings],
+  later: [[F32; lanes]],
   lane: Int,
   clue: Clue,
   edit by_sides: [[F32; 3]],
@@ -130,9 +142,9 @@ fn split_endings(
   }
 }
 
-inline fn split_for(
+inline fn split_for<lanes>(
   nodes: [Branches],
-  later: [Endings],
+  later: [[F32; lanes]],
   lane: Int,
   clue: Clue,
   edit by_sides: [[F32; 3]],
@@ -153,7 +165,7 @@ inline fn split_for(
 }
 
 // At the dot with a cell's first two sides. From here on, its lane counts the ways that meet it.
-fn meet_clue(nodes: [Branches], by_sides: [[F32; 3]], lane: Int, edit sums: [Endings]) {
+fn meet_clue<lanes>(nodes: [Branches], by_sides: [[F32; 3]], lane: Int, edit sums: [[F32; lanes]]) {
   require sums.size >= nodes.size, 0 < lane < lanes
 
   for node, branches in nodes {

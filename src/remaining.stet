@@ -21,7 +21,7 @@ pub type Remaining {
 }
 
 // A line is only rebuilt without its unused nodes if they're one in this many at either end.
-const unused_ratio = 8
+const unused_ratio = 4
 
 // With clues, most of a sweep's nodes can be merged away. Blank lines are better left shared.
 pub fn Remaining.of_puzzle(puzzle: Puzzle) -> Remaining {
