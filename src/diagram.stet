@@ -5,6 +5,7 @@
 // over it only needs values for two layers at a time. An entry in a layer decides the dot's onward
 // edge, and stands for its along edge too, which never has a choice. If it can't draw the onward
 // edge, it only carries its parents' branches past that edge, and isn't counted as a node.
+import hint
 import ./grid { Grid }
 import ./numbering { Numbering }
 
@@ -80,11 +81,11 @@ pub fn Diagram.merged(self) -> Diagram {
   var merger = Merger {}, layers = List<Layer>(), reachable = @reachable()
   for dot, layer in reverse @layers {
     merger.merge(layer.nodes(), reachable[dot].take())
-    layers.push(Layer.of(merger.nodes))
+    layers.push(Layer.of(copy merger.nodes()))
   }
 
   layers.reverse()
-  if merger.nodes.size == 1 { layers[0] = Layer.of([no_branches, no_branches]) }
+  if merger.size == 1 { layers[0] = Layer.of([no_branches, no_branches]) }
   Diagram { grid: @grid, layers }
 }
 
@@ -93,17 +94,18 @@ pub fn Diagram.node_count(self) -> Int {
   var merger = Merger {}, total = 0, follows_along = List<Bool>(), reachable = @reachable()
   for dot, layer in reverse @layers {
     follows_along.clear()
-    follows_along.grow_to(merger.nodes.size, false)
+    follows_along.grow_to(merger.size, false)
     merger.merge(layer.nodes(), reachable[dot].take())
-    for branches in merger.nodes {
-      total += Int(branches.draw != dead_end)
-      follows_along[branches.along()] = true
-    }
-
-    total += follows_along[1..].count(follows => follows)
+    total += count_nodes(merger.nodes(), edit follows_along)
   }
 
   total
+}
+
+// Branches that draw the along edge share a node for it if they lead to the same place.
+simd fn count_nodes(layer: [Branches], edit follows_along: [Bool]) -> Int {
+  for branches in layer { follows_along[branches.along()] = true }
+  layer.count(branches => branches.draw != dead_end) + follows_along[1..].count(follows => follows)
 }
 
 // Marks the nodes that the root leads to. A layer has no marks if that's all of them.
@@ -126,60 +128,98 @@ fn Diagram.reachable(self) -> List<List<Bool>> {
 
 // Merges the nodes that have the same future, a layer at a time, from the last layer to the first.
 type Merger {
-  nodes: List<Branches> = [no_branches, no_branches],  // the latest layer, merged
-  numbers: List<Node> = [dead_end, done],              // where each of its nodes went
+  // The first `size` of these are the latest layer, merged.
+  stored: List<Branches> = [no_branches, no_branches],
+  size: Int = 2,
+  numbers: List<Node> = [dead_end, done],  // where each of its nodes went
   later_numbers: List<Node> = [],
 
   // A node is nearly always the only one of its kind that leads to a certain node. So it's looked
   // up by that, which stays close to the last lookup, and only the others are hashed.
   first_parents: List<Node> = [],
   others: Numbering = Numbering.new(),
-  other_nodes: List<Node> = [],
 }
+
+fn Merger.nodes(self) -> [Branches] { @stored[..@size] }
 
 fn Merger.merge(edit self, layer: [Branches], reachable: [Bool]) {
   swap(edit @numbers, edit @later_numbers)
   @first_parents.clear()
-  @first_parents.grow_to(3 * @nodes.size, dead_end)
-  @others.restart(0)
-  @other_nodes.clear()
-  @nodes.truncate(1)
+  @first_parents.grow_to(3 * @size, dead_end)
   @numbers.grow_to(layer.size, dead_end)
-  for node, branches in layer {
-    is_reachable = reachable.is_empty() or reachable[node]
-    @numbers[node] = if is_reachable {
-      @number(branches.renumbered(@later_numbers))
-    } else {
-      dead_end
-    }
-  }
-}
-
-inline fn Merger.number(edit self, branches: Branches) -> Node {
-  if branches.is_dead() { return dead_end }
-  at = if branches.draw == dead_end {
-    3 * Int(branches.skip())
+  @stored.grow_to(layer.size, no_branches)
+  var crowded = List<Node>()
+  @size = if reachable.is_empty() {
+    merge_firsts(
+      layer,
+      _ => true,
+      @later_numbers,
+      edit @first_parents,
+      edit @stored,
+      edit @numbers,
+      edit crowded,
+    )
   } else {
-    3 * Int(branches.draw) + 1 + Int(branches.has_end())
+    merge_firsts(
+      layer,
+      node => reachable[node],
+      @later_numbers,
+      edit @first_parents,
+      edit @stored,
+      edit @numbers,
+      edit crowded,
+    )
   }
 
-  first = @first_parents[at]
-  if first != dead_end {
-    return if @nodes[first] == branches { first } else { @number_other(branches) }
+  @others.restart(crowded.size)
+  for node in crowded {
+    branches = layer[node].renumbered(@later_numbers)
+    number =
+      @size - 1 + Int(@others.number((u64(branches.skip_and_end) << 32) | u64(branches.draw)))
+    @stored[number] = branches
+    @numbers[node] = Node(number)
   }
 
-  @first_parents[at] = Node(@nodes.size)
-  @nodes.push(branches)
-  Node(@nodes.size - 1)
+  @size += @others.words.size - 1
 }
 
-fn Merger.number_other(edit self, branches: Branches) -> Node {
-  @others.make_room(1)
-  other = @others.number((u64(branches.skip_and_end) << 32) | u64(branches.draw)) - 1
-  if other == @other_nodes.size {
-    @other_nodes.push(Node(@nodes.size))
-    @nodes.push(branches)
+// Merges each node that's the same as the first of its kind, and lists the others in `crowded`.
+// Returns the size of the merged layer so far.
+fn merge_firsts(
+  layer: [Branches],
+  is_reachable: fn(Int) -> Bool,
+  later: [Node],
+  edit first_parents: [Node],
+  edit merged: [Branches],
+  edit numbers: [Node],
+  edit crowded: List<Node>,
+) -> Int {
+  require numbers.size >= layer.size
+
+  hint.no_inline()
+
+  var size = Node(1)
+  for node, before in layer {
+    branches = before.renumbered(later)
+    if branches.is_dead() or not is_reachable(node) {
+      numbers[node] = dead_end
+      continue
+    }
+
+    draws = branches.draw != dead_end
+    by_draw = 3 * Int(branches.draw) + 1 + Int(branches.has_end())
+    by_skip = 3 * Int(branches.skip())
+    edit first = first_parents[if draws { by_draw } else { by_skip }]
+    if first == dead_end {
+      first = size
+      merged[size] = branches
+      size += 1
+    } else if merged[first] != branches {
+      crowded.push(Node(node))
+    }
+
+    numbers[node] = first
   }
 
-  @other_nodes[other]
+  size
 }
