@@ -9,53 +9,7 @@
 import ./frontier { Dot, Frontier, is_inside, is_occupied, owes }
 import ./grid { Grid }
 import ./puzzle { Puzzle }
-
-// A set of the 512 ways to divide a window. A way has a bit for each cell, which is set if it's
-// inside. That bit is chosen by the cell's line and place modulo 3, and not by where it is in the
-// window, so windows that overlap use the same bits for the cells that they share.
-type Ways = [u64; 8]
-
-const no_ways: Ways = [0; 8]
-
-// For a line and a place from -3 on.
-inline fn bit_of(line: Int, place: Int) -> Int { 3 * modulo_3(line) + modulo_3(place) }
-
-inline fn modulo_3(n: Int) -> Int { Int(u64(n + 3) % 3) }
-
-fn ways_where(test: fn(Int) -> Bool) -> Ways {
-  var ways = no_ways
-  for way in 0..512 {
-    if test(way) { ways[way / 64] |= u64(1) << (way % 64) }
-  }
-
-  ways
-}
-
-// `by_side[2 * bit + 1]` has the ways in which a cell is inside, and `by_side[2 * bit]` the others.
-const by_side: List<Ways> =
-  List.filled_by(18, i => ways_where(way => (way >> (i / 2)) & 1 == i % 2))
-
-// `by_sides_drawn[5 * bit + n]` has the ways in which the middle cell has n sides drawn.
-const by_sides_drawn: List<Ways> = List.filled_by(45, i => {
-  ways_where(way => sides_drawn(way, i / 15, i / 5 % 3) == i % 5)
-})
-
-// Returns none if four lines would meet at one of the cell's corners.
-fn sides_drawn(way: Int, line: Int, place: Int) -> Int? {
-  middle = (way >> bit_of(line, place)) & 1
-  var sides = 0
-  for step in [-1, 1] {
-    ahead = ((way >> bit_of(line + step, place)) & 1) ^ middle
-    sides += ahead + (((way >> bit_of(line, place + step)) & 1) ^ middle)
-    for turn in [-1, 1] {
-      beside = ((way >> bit_of(line, place + turn)) & 1) ^ middle
-      corner = ((way >> bit_of(line + step, place + turn)) & 1) ^ middle
-      if ahead == 1 and beside == 1 and corner == 0 { return none }
-    }
-  }
-
-  sides
-}
+import ./way_sets { Ways, bit_of, by_side, make_agree, narrow, overlap, where_side, with_sides }
 
 // The windows are in the order of the sweep.
 pub type Lookahead { grid: Grid, windows: List<Ways> }
@@ -93,6 +47,7 @@ fn Lookahead.ignoring(puzzle: Puzzle, cells: [Int]) -> Lookahead {
       for across in -1..=1 {
         if line == 0 { ways = where_side(ways, -1, place + across, false) }
         if line == length - 1 { ways = where_side(ways, length, place + across, false) }
+
         if place == 0 { ways = where_side(ways, line + across, -1, false) }
         if place == width - 1 { ways = where_side(ways, line + across, width, false) }
       }
@@ -104,19 +59,6 @@ fn Lookahead.ignoring(puzzle: Puzzle, cells: [Int]) -> Lookahead {
 
   make_agree(edit windows, width, pending)
   Lookahead { grid: puzzle.grid, windows }
-}
-
-// Returns the ways in which a cell has a number of sides drawn that passes a test.
-inline fn with_sides(line: Int, place: Int, test: fn(Int) -> Bool) -> Ways {
-  var ways = no_ways
-  for sides in 0..=4 {
-    if not test(sides) { continue }
-    for k in 0..8 {
-      ways[k] |= by_sides_drawn[5 * bit_of(line, place) + sides][k]
-    }
-  }
-
-  ways
 }
 
 // Narrows this to the loops that meet the clues in these cells, or else to those that break them.
@@ -131,90 +73,6 @@ fn Lookahead.apply(edit self, puzzle: Puzzle, cells: [Int], are_met: Bool) {
   }
 
   make_agree(edit @windows, @grid.width(), pending)
-}
-
-// Removes each way that a neighboring window has no match for, until there are none. `pending` has
-// the line and place of each window that has changed.
-simd fn make_agree(edit windows: [Ways], width: Int, take pending: Deque<(Int, Int)>) {
-  length = windows.size / width
-  var is_pending = List.filled(windows.size, false)
-  for (line, place) in pending { is_pending[line * width + place] = true }
-  while pending.pop_front() is some((line, place)) {
-    is_pending[line * width + place] = false
-    ways = windows[line * width + place]
-    for step in [-1, 1] {
-      if 0 <= line + step < length {
-        at = (line + step) * width + place
-        allowed = without_line(ways, modulo_3(line - step))
-        if narrow(edit windows[at], allowed) and not replace(edit is_pending[at], true) {
-          pending.push_back((line + step, place))
-        }
-      }
-
-      if 0 <= place + step < width {
-        at = line * width + place + step
-        allowed = without_place(ways, modulo_3(place - step))
-        if narrow(edit windows[at], allowed) and not replace(edit is_pending[at], true) {
-          pending.push_back((line, place + step))
-        }
-      }
-    }
-  }
-}
-
-// Returns whether any ways were removed.
-inline fn narrow(edit ways: Ways, allowed: Ways) -> Bool {
-  var removed: u64 = 0
-  for k in 0..8 { removed |= ways[k] & ~allowed[k] }
-  for k in 0..8 { ways[k] &= allowed[k] }
-  removed != 0
-}
-
-// Returns the ways that match one of these, apart from the three cells in one line.
-inline fn without_line(ways: Ways, line: Int) -> Ways {
-  match line {
-    0 => without_cell(without_cell(without_cell(ways, 0), 1), 2)
-    1 => without_cell(without_cell(without_cell(ways, 3), 4), 5)
-    else => without_cell(without_cell(without_cell(ways, 6), 7), 8)
-  }
-}
-
-inline fn without_place(ways: Ways, place: Int) -> Ways {
-  match place {
-    0 => without_cell(without_cell(without_cell(ways, 0), 3), 6)
-    1 => without_cell(without_cell(without_cell(ways, 1), 4), 7)
-    else => without_cell(without_cell(without_cell(ways, 2), 5), 8)
-  }
-}
-
-// A way's low six bits choose a bit of a word, and the other three choose the word.
-inline fn without_cell(ways: Ways, bit: Int) -> Ways {
-  var either = no_ways
-  if bit >= 6 {
-    for k in 0..8 { either[k] = ways[k] | ways[k ^ (1 << (bit - 6))] }
-  } else {
-    for k in 0..8 {
-      outside = (ways[k] | (ways[k] >> (1 << bit))) & by_side[2 * bit][0]
-      either[k] = outside | (outside <<% (1 << bit))
-    }
-  }
-
-  either
-}
-
-inline fn where_side(ways: Ways, line: Int, place: Int, inside: Bool) -> Ways {
-  var kept = no_ways
-  for k in 0..8 {
-    kept[k] = ways[k] & by_side[2 * bit_of(line, place) + Int(inside)][k]
-  }
-
-  kept
-}
-
-inline fn overlap(a: Ways, b: Ways) -> Bool {
-  var common: u64 = 0
-  for k in 0..8 { common |= a[k] & b[k] }
-  common != 0
 }
 
 // The ways that fit a step, in the windows of the cells on either side of its dot's onward edge.
