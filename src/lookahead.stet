@@ -9,6 +9,7 @@
 import ./frontier { Dot, Frontier, is_inside, is_occupied, owes }
 import ./grid { Grid }
 import ./puzzle { Puzzle }
+import ./short_loops { remove_short_loops }
 import ./way_sets { Ways, bit_of, by_side, make_agree, narrow, overlap, where_side, with_sides }
 
 // The windows are in the order of the sweep.
@@ -16,7 +17,9 @@ pub type Lookahead { grid: Grid, windows: List<Ways> }
 
 pub fn Lookahead.of(puzzle: Puzzle) -> Lookahead {
   if puzzle.clues.all(clue => clue is none) { return Lookahead.blind(puzzle.grid) }
-  Lookahead.ignoring(puzzle, [])
+  var lookahead = Lookahead.ignoring(puzzle, [])
+  remove_short_loops(edit lookahead.windows, puzzle.grid)
+  lookahead
 }
 
 // Allows every step.
@@ -26,6 +29,7 @@ pub fn Lookahead.blind(grid: Grid) -> Lookahead { Lookahead { grid, windows: [] 
 pub fn Lookahead.breaking(puzzle: Puzzle, cell: Int) -> Lookahead {
   var lookahead = Lookahead.ignoring(puzzle, [cell])
   lookahead.apply(puzzle, [cell], are_met: false)
+  remove_short_loops(edit lookahead.windows, puzzle.grid)
   lookahead
 }
 
@@ -141,6 +145,7 @@ pub fn Variants.of(puzzle: Puzzle, cells: [Int]) -> Variants {
 fn Variants.add(edit self, puzzle: Puzzle, cells: [Int], first: Int, take lookahead: Lookahead) {
   if cells.size == 1 {
     lookahead.apply(puzzle, cells, are_met: false)
+    remove_short_loops(edit lookahead.windows, puzzle.grid)
     @record(lookahead.windows, u64(1) << first)
     return
   }

@@ -5,7 +5,7 @@
 // window, so windows that overlap use the same bits for the cells that they share.
 pub type Ways = [u64; 8]
 
-const no_ways: Ways = [0; 8]
+pub const no_ways: Ways = [0; 8]
 
 // For a line and a place from -3 on.
 pub inline fn bit_of(line: Int, place: Int) -> Int { 3 * modulo_3(line) + modulo_3(place) }
