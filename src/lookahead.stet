@@ -9,7 +9,7 @@
 import ./frontier { Dot, Frontier, is_inside, is_occupied, owes }
 import ./grid { Grid }
 import ./puzzle { Puzzle }
-import ./short_loops { remove_short_loops }
+import ./short_loops
 import ./way_sets { Ways, bit_of, by_side, make_agree, narrow, overlap, where_side, with_sides }
 
 // The windows are in the order of the sweep.
@@ -18,23 +18,28 @@ pub type Lookahead { grid: Grid, windows: List<Ways> }
 pub fn Lookahead.of(puzzle: Puzzle) -> Lookahead {
   if puzzle.clues.all(clue => clue is none) { return Lookahead.blind(puzzle.grid) }
   var lookahead = Lookahead.ignoring(puzzle, [])
-  remove_short_loops(edit lookahead.windows, puzzle.grid)
+  lookahead.remove_short_loops()
   lookahead
 }
 
 // Allows every step.
 pub fn Lookahead.blind(grid: Grid) -> Lookahead { Lookahead { grid, windows: [] } }
 
-// Holds for the loops that break the clue in a cell, and no other.
-pub fn Lookahead.breaking(puzzle: Puzzle, cell: Int) -> Lookahead {
-  var lookahead = Lookahead.ignoring(puzzle, [cell])
-  lookahead.apply(puzzle, [cell], are_met: false)
-  remove_short_loops(edit lookahead.windows, puzzle.grid)
-  lookahead
+// Given a lookahead that ignores these cells, returns one for the loops that break the clue in one
+// of them, and no other.
+pub fn Lookahead.breaking(take self, puzzle: Puzzle, cells: [Int], broken: Int) -> Lookahead {
+  @apply(puzzle, cells.filter(cell => cell != broken), are_met: true)
+  @apply(puzzle, [broken], are_met: false)
+  self
+}
+
+// This takes a while, and is only worth it before a large sweep.
+pub fn Lookahead.remove_short_loops(edit self) {
+  short_loops.remove_short_loops(edit @windows, @grid)
 }
 
 // Holds for loops that meet every clue but those in these cells, and all but one of those.
-fn Lookahead.ignoring(puzzle: Puzzle, cells: [Int]) -> Lookahead {
+pub fn Lookahead.ignoring(puzzle: Puzzle, cells: [Int]) -> Lookahead {
   (width, length) = (puzzle.grid.width(), puzzle.grid.length())
 
   // Four sides of a cell are a whole loop, which only touches five cells.
@@ -145,7 +150,7 @@ pub fn Variants.of(puzzle: Puzzle, cells: [Int]) -> Variants {
 fn Variants.add(edit self, puzzle: Puzzle, cells: [Int], first: Int, take lookahead: Lookahead) {
   if cells.size == 1 {
     lookahead.apply(puzzle, cells, are_met: false)
-    remove_short_loops(edit lookahead.windows, puzzle.grid)
+    lookahead.remove_short_loops()
     @record(lookahead.windows, u64(1) << first)
     return
   }

@@ -3,6 +3,7 @@
 //
 // If there are rivals, there's nearly always one that stays close to the loop. So the first sweeps
 // only keep the frontiers that differ from the loop's own in a few slots, which are far fewer.
+import parallel
 import ./crossing { Menu, Recent, Steps, block_size }
 import ./drawing { Drawing }
 import ./frontier { Dot, Frontier, kind_count }
@@ -29,13 +30,25 @@ pub fn Guides.of(solution: Drawing, grid: Grid) -> Guides {
   Guides { by_turn }
 }
 
-// A quick search, which may miss a rival.
-pub fn has_close_rival(puzzle: Puzzle, cell: Int, guides: Guides) -> Bool {
-  Hunt.new(puzzle, cell, :same).search(guides, 2).outcome == :found
+// Returns the cells for which a quick search finds no rival. It may have missed one.
+pub fn without_close_rivals(puzzle: Puzzle, cells: [Int], guides: Guides) -> List<Int> {
+  shared = Lookahead.ignoring(puzzle, cells)
+  kept = parallel.map(cells, cell => {
+    var hunt = Hunt { turn: :same, puzzle, cell, lookahead: shared.breaking(puzzle, cells, cell) }
+    var outcome = hunt.search(guides, 2).outcome
+    if outcome == :gave_up {
+      hunt.lookahead.remove_short_loops()
+      outcome = hunt.search(guides, 4).outcome
+    }
+
+    if outcome == :found { none } else { cell }
+  })
+
+  kept.filter_map(cell => cell)
 }
 
 // A search that keeps more frontiers than this is worth trying from the other sides.
-const usual_large_search = 4000
+const usual_large_search = 15_000
 
 pub fn has_rival(
   puzzle: Puzzle,
@@ -43,8 +56,7 @@ pub fn has_rival(
   guides: Guides,
   large_search: Int = usual_large_search,
 ) -> Bool {
-  var hunt = Hunt.new(puzzle, cell, :same), best = hunt.search(guides, 2)
-  if best.outcome == :gave_up { best = hunt.search(guides, 4) }
+  var hunt = Hunt.new(puzzle, cell, :same), best = hunt.search(guides, 4)
   if best.outcome == :gave_up and best.size > large_search {
     for turn in Turn.all[1..] {
       other = Hunt.new(puzzle, cell, turn)
@@ -64,7 +76,9 @@ type Hunt { turn: Turn, puzzle: Puzzle, cell: Int, lookahead: Lookahead }
 
 fn Hunt.new(puzzle: Puzzle, cell: Int, turn: Turn) -> Hunt {
   (turned, target) = (turn.apply(puzzle), turn.target(puzzle.grid, cell))
-  Hunt { turn, lookahead: Lookahead.breaking(turned, target), puzzle: turned, cell: target }
+  var lookahead = Lookahead.ignoring(turned, [target]).breaking(turned, [target], target)
+  lookahead.remove_short_loops()
+  Hunt { turn, lookahead, puzzle: turned, cell: target }
 }
 
 // `size` is the number of frontiers that were kept.

@@ -9,11 +9,12 @@ test "a clue has a rival just if taking it out raises the count" (
   puzzle = plain.Draft { ..draft, stray: none }.puzzle()
   loops = plain.Loops.of(puzzle)
   guides = Guides.of(Drawing.of(puzzle.grid, loops.loop_at(Nat.zero())), puzzle.grid)
+  unsure = without_close_rivals(puzzle, puzzle.cells_with_clues(), guides)
   for cell in puzzle.cells_with_clues() {
     expected = plain.count(puzzle.with_clue(cell, none)) != loops.count()
     expect has_rival(puzzle, cell, guides, if tries_turns { 0 } else { usual_large_search })
       == expected
-    expect expected or not has_close_rival(puzzle, cell, guides)
+    expect expected or unsure.has(cell)
     hunt = Hunt.new(puzzle, cell, Turn.all[cell % 4])
     expect hunt.search(guides, max_width + 1).outcome == if expected { :found } else { :ruled_out }
   }

@@ -7,7 +7,7 @@ import ./counting
 import ./drawing { Drawing }
 import ./puzzle { Clue, Impossible, Puzzle }
 import ./remaining { Remaining }
-import ./rivals { Guides, has_close_rival, has_rival }
+import ./rivals { Guides, has_rival, without_close_rivals }
 import ./sweep { sweep }
 import ./weighing { Weight, weigh }
 
@@ -87,9 +87,7 @@ fn with_every_clue(puzzle: Puzzle, drawing: Drawing) -> Puzzle {
 fn drop_spare_clues(take puzzle: Puzzle, order: [Int], solution: Drawing) -> Puzzle {
   guides = Guides.of(solution, puzzle.grid)
   for batch in order.chunks(screened_at_once) {
-    cells = parallel
-      .map(batch, cell => if has_close_rival(puzzle, cell, guides) { none } else { cell })
-      .filter_map(cell => cell)
+    cells = without_close_rivals(puzzle, batch, guides)
 
     // Most of the others can go, so each core guesses that those before its own clue will.
     var tried = 0
