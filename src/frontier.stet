@@ -125,6 +125,28 @@ pub inline fn Dot.kind_of(self, onward: Bool, after: Frontier) -> Int {
 pub type Join = simple | openings | closings | same_path
 
 pub inline fn Dot.step(self, frontier: Frontier, onward: Bool) -> Step? {
+  // No line branches or stops at this dot, and none leaves the grid or follows a closed loop.
+  claim if result is not none {
+    lines_into(frontier, @place) + Int(onward) + Int(@has_end(frontier) != onward) is 0 | 2
+      and not (onward and (@is_in_last_line or frontier & closed != 0))
+      and not (@has_end(frontier) != onward and @ends_line)
+  }
+
+  // The next frontier has just those lines: the onward one in this slot, and the along one in the
+  // next, which can't have had two already.
+  claim if result is some(step) { lines_into(frontier ^ step.flips, @place) == Int(onward) } by bits
+  claim if result is some(step) and not @ends_line and lines_into(frontier, @place + 1) < 2 {
+    lines_into(frontier ^ step.flips, @place + 1)
+      == lines_into(frontier, @place + 1) + Int(@has_end(frontier) != onward)
+  } by bits
+
+  // It only offers to close the loop by joining an opening end to the closing one beside it.
+  claim if result is some(step) {
+    step.flips & closed == 0
+      and (step.join != :same_path
+        or (not onward and (frontier >> (2 * @place)) & 0b1111 == 0b10_01))
+  } by bits
+
   here = slot(frontier, @place)
   along = @has_end(frontier) != onward
   if onward and (here == full or @is_in_last_line or frontier & closed != 0) { return none }
@@ -154,6 +176,8 @@ inline fn join_of(carried: u64, ahead: u64) -> Join {
 
 // Returns the debts that this dot changes, or none if its edges break a clue.
 inline fn Dot.debt_flips(self, frontier: Frontier, onward: Bool, along: Bool) -> u64? {
+  claim if result is some(changed) { changed & (slot_bits | closed) == 0 }
+
   var flips: u64 = 0
   if @settles_debt and owes(frontier, @place) != along { return none }
   if along and @settles_debt != @starts_clue { flips |= debt(@place) }
@@ -169,6 +193,11 @@ inline fn Dot.debt_flips(self, frontier: Frontier, onward: Bool, along: Bool) ->
 
 // Returns the frontier after the dot at a place, or none if it would have a stray piece.
 pub inline fn Step.apply(self, frontier: Frontier, place: Place) -> Frontier? {
+  // The loop only closes when its two ends have met, and there's no other piece.
+  claim if result is some(after) and after & closed != (frontier ^ @flips) & closed {
+    @join == :same_path and after & slot_bits == u64(0b11) << (2 * place + 2)
+  }
+
   next = frontier ^ @flips
   match @join {
     :simple => next
@@ -176,6 +205,10 @@ pub inline fn Step.apply(self, frontier: Frontier, place: Place) -> Frontier? {
     :closings => turn_around(next, opening_partner(next, place + 1))
     :same_path => if next & slot_bits == full << (2 * place + 2) { next | closed } else { none }
   }
+}
+
+spec fn lines_into(frontier: Frontier, index: Int) -> Int {
+  Int((frontier >> (2 * index)) & 1) + Int((frontier >> (2 * index + 1)) & 1)
 }
 
 inline fn slot(frontier: Frontier, index: Int) -> u64 {

@@ -142,7 +142,7 @@ type Weigher {
 }
 
 fn Weigher.cross(edit self, dot: Dot, clue: Int?, reached: Reached, edit next: Reached) -> Stage {
-  if 2 * reached.size() > max_number / 4 { fail TooMany {} }
+  if kind_count * reached.size() > max_number { fail TooMany {} }
   @menu.forget()
   @effects.clear()
   @recent.restart(dot, reached.size())
