@@ -6,7 +6,6 @@
 // the same one are close together, and a small table of recent ones finds nearly every repeat. One
 // that it misses only costs a spare node, and gets another chance at the next dot. The branches of
 // a layer also come out almost in order, so that every later pass reads memory in sequence.
-import hint
 import ./diagram { Branches, Node, dead_end }
 import ./frontier { Dot, Frontier, Step, kind_count, nearby_count }
 import ./grid { max_width }
@@ -50,10 +49,7 @@ pub inline fn Menu.sort(edit self, dot: Dot, block: [Frontier], choose: fn(Front
   for i, before in block {
     nearby = dot.nearby(before)
     var entry = @entries[nearby]
-    if entry == 0 {
-      hint.cold_path()
-      entry = @add(nearby, choose(before))
-    }
+    if entry == 0 { entry = @add(nearby, choose(before)) }
 
     @block_entries[i] = entry
     for kind in 0..kind_count { @takers[kind][(counts >> (16 * kind)) & 0xffff] = u8(i) }

@@ -5,7 +5,6 @@
 // over it only needs values for two layers at a time. An entry in a layer decides the dot's onward
 // edge, and stands for its along edge too, which never has a choice. If it can't draw the onward
 // edge, it only carries its parents' branches past that edge, and isn't counted as a node.
-import hint
 import ./grid { Grid }
 import ./numbering { Numbering }
 
@@ -195,8 +194,6 @@ fn merge_firsts(
   edit crowded: List<Node>,
 ) -> Int {
   require numbers.size >= layer.size
-
-  hint.no_inline()
 
   var size = Node(1)
   for node, before in layer {

@@ -1,6 +1,5 @@
 // Builds the diagram of a puzzle's loops, with a node for each frontier that can be reached and
 // isn't ruled out by looking ahead.
-import hint
 import parallel
 import ./crossing { Menu, Recent, Steps, block_size, provisional, settle, write_nodes }
 import ./diagram { Branches, Diagram, Layer, Node, dead_end, done, no_branches }
@@ -212,7 +211,6 @@ fn take_steps(
   known: Int,
   edit targets: [Node; block_size],
 ) -> Int {
-  hint.no_inline()
   var count = u32(known)
   menu.each_step(dot, block, kind, (i, _, after) => {
     position = recent.position(after, count)
