@@ -17,9 +17,13 @@ import ./diagram { Branches, Diagram, Node, dead_end, root }
 pub fn shares(loops: Diagram, counts: [Counts], cells: [Int]) -> List<[F64; 5]> {
   dots = loops.grid.width() + 1
   var by_line = List.filled(loops.line_count(), List<(Int, Int)>())
+  var needs = List.filled(loops.layers.size, Needs {})
   for i, cell in cells {
     (line, place) = loops.grid.line_and_place(cell)
     by_line[line + 1].push((i, place))
+    first = line * dots + place
+    for dot in first..=first + dots { needs[dot].draws = true }
+    for dot in [first, first + 1, first + dots] { needs[dot].walk = true }
   }
 
   // A cell's shares are ready when the walk has passed the line that has its last side.
@@ -31,7 +35,7 @@ pub fn shares(loops: Diagram, counts: [Counts], cells: [Int]) -> List<[F64; 5]> 
     if line >= 2 { levels.remove_range(0, dots) }
     line_draws = draws.take()
     (_, draws) = parallel.both_complete(
-      () => walk_line(loops, line, line_draws, edit arrivals, edit levels),
+      () => walk_line(loops, line, needs, line_draws, edit arrivals, edit levels),
       () => {
         if line == last_line { return List<List<F64>>() }
         counting.draw_chances(loops.line(line + 1), counts[line + 2])
@@ -49,11 +53,19 @@ pub fn shares(loops: Diagram, counts: [Counts], cells: [Int]) -> List<[F64; 5]> 
 }
 
 // The nodes of a layer in the order of their first paths, and the chance of coming to each node.
-type Arrivals { order: List<Node>, visits: List<F64> }
+type Arrivals { order: List<Node> = [], visits: List<F64> = [] }
 
 // What a walk does at one dot. `exits[2 * node + 1]` is the chance that it goes on to a node of the
 // next layer by the along edge, and `exits[2 * node]` that it does so without.
-type Level { dot: Int, arrivals: Arrivals, draws: List<F64>, exits: List<F64> }
+type Level {
+  dot: Int,
+  arrivals: Arrivals = Arrivals {},
+  draws: List<F64> = [],
+  exits: List<F64> = [],
+}
+
+// The parts of a level that some cell will read. The others are left empty, to save memory.
+data Needs { draws: Bool = false, walk: Bool = false }
 
 inline fn skip_exit(branches: Branches) -> Int {
   2 * Int(branches.skip()) + Int(branches.has_end())
@@ -66,6 +78,7 @@ inline fn draw_exit(branches: Branches) -> Int {
 fn walk_line(
   loops: Diagram,
   line: Int,
+  needs: [Needs],
   take draws: List<List<F64>>,
   edit arrivals: Arrivals,
   edit levels: List<Level>,
@@ -73,12 +86,11 @@ fn walk_line(
   for place in 0..draws.size {
     dot = line * draws.size + place
     (exits, next) = walk(loops.layers[dot].nodes(), draws[place], arrivals, loops.size_at(dot + 1))
-    levels.push(Level {
-      dot,
-      arrivals: replace(edit arrivals, next),
-      draws: draws[place].take(),
-      exits,
-    })
+    before = replace(edit arrivals, next)
+    var level = Level { dot }
+    if needs[dot].draws { level.draws = draws[place].take() }
+    if needs[dot].walk { (level.arrivals, level.exits) = (before, exits) }
+    levels.push(level)
   }
 }
 
