@@ -53,10 +53,10 @@ pub fn Counts.keep(edit self, numbers: [Node]) {
 
 // Returns numbers that are roughly in proportion to the counts, and are only 0 if those are.
 pub fn Counts.proportions(self) -> List<F64> {
-  // Each limb that's passed scales those before it down, but not so far that they vanish.
   var top = @limbs_each - 1
   while top > 0 and @limbs.chunks(@limbs_each).all(count => count[top] == 0) { top -= 1 }
   @limbs.chunks(@limbs_each).map(count => {
+    // Each limb scales those below it down, but not so far that they vanish.
     var value = 0.0
     for limb in count[..=top] {
       value = (if value > 1e-200 { value / limb_base } else { value }) + F64(limb)

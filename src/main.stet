@@ -20,7 +20,7 @@ data Choices {
   seed: Int?,  // pick the same loop as an earlier run did
 }
 
-// A longer blank grid has more edges than a diagram can have nodes.
+// A longer blank grid has more edges than 32 bits can number.
 type Side = Int where 1 <= it < 1 << 31
 
 // A fresh seed is short enough to type again.

@@ -50,19 +50,11 @@ pub fn Remaining.add_clue(edit self, cell: Int, clue: Clue) {
   dots = @loops.grid.width() + 1
   first = line * dots + place
   for offset in 0..=dots {
-    next_size = @loops.size_at(first + offset + 1)
-    side = if offset == 0 {
-      Sides.first_two
-    } else if offset == 1 {
-      :third
-    } else if offset == dots {
-      :last
-    } else {
-      :none_here
-    }
+    (dot, sides) = (first + offset, Sides.decided_at(offset, dots))
 
-    if side == :none_here and side.needs_before(clue) == (0, 0) { continue }
-    @loops.layers[first + offset] = with_needs(@loops.layers[first + offset], next_size, side, clue)
+    // A 0 never owes a side, so the layers between its third side and its last stay as they are.
+    if sides == :none_here and clue == 0 { continue }
+    @loops.layers[dot] = with_needs(@loops.layers[dot], @loops.size_at(dot + 1), sides, clue)
   }
 
   @recount(line, line + 2)
@@ -83,12 +75,16 @@ fn needs(clue: Clue, sides_left: Int) -> (Int, Int) {
   (max(clue - (4 - sides_left), 0), min(clue, sides_left))
 }
 
-fn Sides.needs_before(self, clue: Clue) -> (Int, Int) { needs(clue, @left_before) }
+// `offset` is the number of dots since the cell's first corner, and `dots` the number in a line.
+fn Sides.decided_at(offset: Int, dots: Int) -> Sides {
+  if offset == dots { return :last }
+  if offset == 0 { :first_two } else if offset == 1 { :third } else { :none_here }
+}
 
 // Returns a copy of the layer for each number of sides that a clue can still need, one after
 // another. Their branches lead to the copies of the next layer.
 fn with_needs(layer: Layer, next_size: Int, sides: Sides, clue: Clue) -> Layer {
-  (fewest, most) = sides.needs_before(clue)
+  (fewest, most) = needs(clue, sides.left_before)
   (next_fewest, next_most) = needs(clue, sides.left_after)
   if (next_most - next_fewest + 1) * next_size > max_number { fail TooMany {} }
   nodes = layer.nodes()
