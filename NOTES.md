@@ -20,4 +20,4 @@
 - A 1 by 1 grid has only one loop, so its finished puzzle has no clues.
 - `count` and `weigh` succeed on a puzzle with no loops, and print 0.
 - Rows and columns are counted from 1 in the output.
-- Nodes have 32-bit numbers. A diagram that needs more is refused with exit code 1, and `make` refuses a side of 2^31 or more.
+- Each dot's nodes are numbered within a 32-bit word. A diagram that needs about 2^31 at one dot (2^29 for `weigh` and `finish`) is refused with exit code 1, and `make` refuses a side of 2^31 or more.

@@ -51,24 +51,32 @@ A puzzle has a line for each row, with a digit from 0 to 4 for a clue and a peri
 It exits with 1 if the puzzle can't be solved or finished, with 2 for bad input, and with 3 if output was lost.
 
 ## How large a grid
-Time and memory grow about threefold with each cell across the grid's narrow side. These are for blank grids, on four cores.
+Time and memory grow about threefold with each cell across the grid's narrow side. These are for blank grids, on four cores. They took over twice as long when the machine was busy.
 
 | Grid | Loops | Nodes | `count` | `make` |
 |-|-|-|-|-|
-| 7 by 7 | 603,841,648,931 | 22,273 | under 0.1 s | under 0.1 s |
-| 10 by 10 | 9.9 × 10^23 | 807,479 | 0.2 s | 0.3 s, 55 MB |
-| 12 by 12 | 3.7 × 10^34 | 8.4 million | 0.6 s, 150 MB | 5 s, 470 MB |
-| 13 by 13 | 3.8 × 10^40 | 27 million | 3 s, 450 MB | 20 s, 1.8 GB |
-| 15 by 15 | 1.2 × 10^54 | 269 million | 35 s, 4.5 GB | not tried |
+| 7 by 7 | 603,841,648,931 | 22,273 | 0.001 s | 0.003 s |
+| 10 by 10 | 9.9 × 10^23 | 807,479 | 0.006 s | 0.02 s, 12 MB |
+| 12 by 12 | 3.7 × 10^34 | 8.4 million | 0.05 s, 19 MB | 0.26 s, 70 MB |
+| 13 by 13 | 3.8 × 10^40 | 27 million | 0.15 s, 51 MB | 0.8 s, 170 MB |
+| 15 by 15 | 1.2 × 10^54 | 269 million | 1.5 s, 390 MB | 12 s, 1.5 GB |
 
-The narrow side can be up to 20 cells, which is as many as fit in the sweep's word. Near that size, only a puzzle with plenty of clues is practical: one of 20 by 20 with clues in 45% of its cells was counted in 2 s. Nothing stops a blank one from running until memory is gone.
+If two of the first clues tie, `make` takes about half as much time and memory again.
+
+The narrow side can be up to 20 cells, which is as many as fit in the sweep's word. Near that size, only a puzzle with plenty of clues is practical, and the time depends on where its gaps are. Nothing stops a blank one from running until memory is gone. These are the ranges for several drafts of each size, with clues in half of their cells.
+
+| Draft | Command | Time | Most memory |
+|-|-|-|-|
+| 15 by 15, 14 by 24 | `weigh` | 0.007 to 0.16 s | 80 MB |
+| 15 by 15, 14 by 24 | `finish` | 0.03 to 0.3 s | 180 MB |
+| 17 by 17, 20 by 20 | `count`, `solve` | 0.003 to 0.13 s | 140 MB |
 
 ## What's proved
-- A step of the sweep leaves its dot with two lines or none, counting those that the frontier (the word of loose ends) brings to it.
-- A step only closes a loop if the frontier holds that path's two ends and nothing else.
-- Each addition of one word of a count is exact, with its carry.
+- A step of the sweep leaves its dot with two lines or none, counting those that the frontier (the word of loose ends) brings to it. It draws none off the grid, and starts none once the loop is closed.
+- A step only closes a loop by joining an opening end to the closing end beside it, and only if no other end is left.
+- Each addition of one word of a count is exact, with its carry. The shared sweep in `weigh` has its own sums, which are only tested.
 
-Those are about single steps. That the frontier stays true to the drawing, that no good step is refused and that the steps add up to the right count are only tested.
+Those are about single steps. A sweep works out each step once and reuses it for frontiers that look the same near the dot. That this is safe, that the frontier stays true to the drawing, that no good step is refused and that the steps add up to the right count are only tested.
 
 ## What's checked on every run
 - A loop that's picked or drawn is walked, to see that it's one closed loop that meets the clues.
@@ -76,6 +84,7 @@ Those are about single steps. That the frontier stays true to the drawing, that 
 
 ## What's only tested
 - The diagram holds every loop once, and nothing else. It's compared with a plain search on grids of up to 4 by 4, and its counts with the published ones up to 11 by 11.
+- The shortcuts change no answer. Counts, nodes, weights and finished puzzles are compared with those of a plain sweep (src/plain.tests) on generated puzzles, and with saved outputs for a few large ones.
 - Adding a clue never raises the count.
 - Each clue that's added is the most telling, and a seed repeats its puzzle.
 
@@ -83,9 +92,14 @@ Those are about single steps. That the frontier stays true to the drawing, that 
 | File in src/ | What it has |
 |-|-|
 | frontier.stet | The pairing of loose ends and what the clues still need, in one word, and the step across a dot |
-| sweep.stet, diagram.stet, numbering.stet | The sweep, the diagram that it builds, and the hash table that merges for both |
+| crossing.stet, sweep.stet | Taking many frontiers across a dot, and the sweep that builds a diagram that way |
+| lookahead.stet, way_sets.stet, short_loops.stet | Ruling out steps that the clues ahead won't allow |
+| diagram.stet, numbering.stet | The diagram, which is stored as a layer for each dot, and merging its nodes |
 | counting.stet | Exact counts, and finding a loop by its rank |
-| odds.stet | How telling each clue would be, without a sweep for each |
-| setter.stet | Picking a loop, and adding, dropping and weighing clues |
+| weighing.stet, turning.stet | Weighing many clues in one sweep, from the puzzle's easiest side |
+| setter.stet | Picking a loop, and adding and dropping clues |
+| remaining.stet, boundary.stet | Editing the diagram as clues are added |
+| screening.stet, estimates.stet, odds.stet | Finding the most telling clue: bounds, then quick estimates, then the sums that settle a tie |
+| rivals.stet | Whether a clue is spare |
 | grid.stet, puzzle.stet, drawing.stet | Geometry, puzzles as text, and pictures |
 | main.stet, report.stet | The command line and the output |
