@@ -19,6 +19,8 @@
 import ./grid { max_width }
 import ./puzzle { Clue, Puzzle }
 
+part proofs/nearby
+
 pub type Frontier = u64
 
 // Nothing has been drawn.
@@ -43,7 +45,7 @@ type Place = Int where 0 <= it <= max_width
 
 // What the grid and the clues ask of one dot.
 pub data Dot {
-  line: Int,
+  line: Size,
   place: Place,
   ends_line: Bool,
   is_in_last_line: Bool,
@@ -54,7 +56,9 @@ pub data Dot {
   precedes_debt: Bool,   // whether the next dot settles a debt
 }
   where place < max_width or (ends_line and not starts_clue and not settles_debt),
-    place > 0 or third_side_of is none
+    place > 0 or third_side_of is none,
+    place > 1 or not follows_debt,
+    place < max_width - 1 or not precedes_debt
 
 pub fn Dot.of(puzzle: Puzzle, line: Int, place: Place) -> Dot {
   Dot {

@@ -87,7 +87,6 @@ fn Lookahead.apply(edit self, puzzle: Puzzle, cells: [Int], are_met: Bool) {
 // The ways that fit a step, in the windows of the cells on either side of its dot's onward edge.
 data Fitting { behind: Ways, ahead: Ways }
 
-// Only reads the bits that are in `Dot.nearby`.
 inline fn Fitting.of(dot: Dot, before: Frontier, onward: Bool, after: Frontier) -> Fitting {
   (line, place) = (dot.line, dot.place)
 
@@ -114,6 +113,17 @@ inline fn Fitting.of(dot: Dot, before: Frontier, onward: Bool, after: Frontier) 
   }
 
   Fitting { behind, ahead }
+}
+
+// What a lookahead says of a step depends only on the nearby bits, so it can be reused with the
+// step.
+pub proof fn a_lookahead_is_local(dot: Dot, a: Frontier, b: Frontier, onward: Bool, flips: u64) {
+  require dot.nearby(a) == dot.nearby(b)
+  claim Fitting.of(dot, a, onward, a ^ flips) == Fitting.of(dot, b, onward, b ^ flips)
+
+  frontier.nearby_bits_agree(dot, a, b)
+  frontier.flips_keep_them_alike(dot, a, b, flips)
+  frontier.nearby_bits_agree(dot, a ^ flips, b ^ flips)
 }
 
 // Returns false if no solution takes this step.
