@@ -19,7 +19,7 @@
 import ./grid { max_width }
 import ./puzzle { Clue, Puzzle }
 
-part proofs/nearby
+part proofs/nearby, proofs/steps, proofs/searches
 
 pub type Frontier = u64
 
@@ -77,8 +77,16 @@ pub fn Dot.of(puzzle: Puzzle, line: Int, place: Place) -> Dot {
 // Decides a dot's onward edge. That decides its along edge too, since a dot has two lines or none.
 // Returns none if no solution goes on this way.
 pub inline fn Dot.cross(self, frontier: Frontier, onward: Bool) -> Frontier? {
+  claim result == crossed(self, frontier, onward)
+
   step = try @step(frontier, onward)
   step.apply(frontier, @place)
+}
+
+pub spec fn crossed(dot: Dot, frontier: Frontier, onward: Bool) -> Frontier? {
+  opaque
+  step = dot.step(frontier, onward) else return none
+  joined(frontier ^ step.flips, step.join, dot.place)
 }
 
 // Whether a path ends at this dot. If so, the along edge is drawn just if the onward edge isn't.
@@ -104,6 +112,8 @@ pub inline fn distance(a: Frontier, b: Frontier) -> Int {
 }
 
 pub inline fn is_inside(frontier: Frontier) -> Bool { frontier & inside != 0 }
+
+pub spec fn is_closed(frontier: Frontier) -> Bool { frontier & closed != 0 }
 
 // Whether any line comes into a slot, which may be off the grid.
 pub inline fn is_occupied(frontier: Frontier, index: Int) -> Bool {
@@ -180,7 +190,7 @@ inline fn join_of(carried: u64, ahead: u64) -> Join {
 
 // Returns the debts that this dot changes, or none if its edges break a clue.
 inline fn Dot.debt_flips(self, frontier: Frontier, onward: Bool, along: Bool) -> u64? {
-  claim if result is some(changed) { changed & (slot_bits | closed) == 0 }
+  claim if result is some(changed) { changed & (slot_bits | inside | closed) == 0 }
 
   var flips: u64 = 0
   if @settles_debt and owes(frontier, @place) != along { return none }
@@ -202,11 +212,23 @@ pub inline fn Step.apply(self, frontier: Frontier, place: Place) -> Frontier? {
     @join == :same_path and after & slot_bits == u64(0b11) << (2 * place + 2)
   }
 
+  claim result == joined(frontier ^ @flips, @join, place)
+
   next = frontier ^ @flips
   match @join {
     :simple => next
     :openings => turn_around(next, closing_partner(next, place + 1))
     :closings => turn_around(next, opening_partner(next, place + 1))
+    :same_path => if next & slot_bits == full << (2 * place + 2) { next | closed } else { none }
+  }
+}
+
+// Unlike `apply`, this has a value even if the ends aren't paired.
+pub spec fn joined(next: Frontier, join: Join, place: Place) -> Frontier? {
+  match join {
+    :simple => next
+    :openings => turn_around(next, search_up(next, 2 * place + 4, 1))
+    :closings => turn_around(next, search_down(next, 2 * place + 2, 1))
     :same_path => if next & slot_bits == full << (2 * place + 2) { next | closed } else { none }
   }
 }
@@ -271,12 +293,17 @@ inline fn turn_around(frontier: Frontier, index: Int) -> Frontier {
 inline fn closing_partner(frontier: Frontier, index: Int) -> Int {
   require 0 <= index < slot_count
   claim index < result < slot_count
+  claim result == search_up(frontier, 2 * index + 2, 1)
 
   var ends = frontier & slot_bits & (~u64(0) <<% (2 * index + 2)), depth = 1
+  spec var from = 2 * index + 2
   while ends != 0 {
-    invariant ends <= slot_bits and ends & ((u64(1) << (2 * index + 2)) - 1) == 0
+    invariant 2 * index + 2 <= from <= first_debt_bit and ends == bits_from(frontier, from)
+    invariant search_up(frontier, from, depth) == search_up(frontier, 2 * index + 2, 1)
 
     bit = ends.trailing_zeros()
+    proof jumping_up(frontier, from, depth)
+    spec from = bit + 1
     depth += 1 - 2 * (bit & 1)
     if depth == 0 { return bit / 2 }
     ends &= ends - 1
@@ -289,12 +316,17 @@ inline fn closing_partner(frontier: Frontier, index: Int) -> Int {
 inline fn opening_partner(frontier: Frontier, index: Int) -> Int {
   require 0 <= index < slot_count
   claim 0 <= result < index
+  claim result == search_down(frontier, 2 * index, 1)
 
   var ends = frontier & ((u64(1) << (2 * index)) - 1), depth = 1
+  spec var below = 2 * index
   while ends != 0 {
-    invariant ends < u64(1) << (2 * index)
+    invariant 0 <= below <= 2 * index and ends == bits_below(frontier, below)
+    invariant search_down(frontier, below, depth) == search_down(frontier, 2 * index, 1)
 
     bit = ends.bit_width() - 1
+    proof jumping_down(frontier, below, depth)
+    spec below = bit
     depth += 2 * (bit & 1) - 1
     if depth == 0 { return bit / 2 }
     ends ^= u64(1) << bit
