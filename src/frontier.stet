@@ -19,7 +19,7 @@
 import ./grid { max_width }
 import ./puzzle { Clue, Puzzle }
 
-part proofs/nearby, proofs/steps, proofs/searches
+part proofs/nearby, proofs/steps, proofs/searches, proofs/pairing
 
 pub type Frontier = u64
 
