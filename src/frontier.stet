@@ -18,8 +18,11 @@
 // whether the second side was.
 import ./grid { max_width }
 import ./puzzle { Clue, Puzzle }
+import ./rules {
+  clue_of, dot_count, goes_along, goes_onward, is_smooth_at, line_size, meets_clue, sides_drawn,
+}
 
-part proofs/nearby, proofs/steps, proofs/searches, proofs/pairing
+part proofs/nearby, proofs/steps, proofs/searches, proofs/pairing, proofs/lines
 
 pub type Frontier = u64
 
