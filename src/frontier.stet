@@ -19,10 +19,11 @@
 import ./grid { max_width }
 import ./puzzle { Clue, Puzzle }
 import ./rules {
-  clue_of, dot_count, goes_along, goes_onward, is_smooth_at, line_size, meets_clue, sides_drawn,
+  clue_of, degree, piece, dot_count, goes_along, goes_onward, is_smooth_at, line_size, meets_clue,
+  sides_drawn,
 }
 
-part proofs/nearby, proofs/steps, proofs/searches, proofs/pairing, proofs/lines
+part proofs/nearby, proofs/steps, proofs/searches, proofs/pairing, proofs/lines, proofs/pieces
 
 pub type Frontier = u64
 
