@@ -19,11 +19,17 @@
 import ./grid { max_width }
 import ./puzzle { Clue, Puzzle }
 import ./rules {
-  clue_of, degree, piece, dot_count, goes_along, goes_onward, is_smooth_at, line_size, meets_clue,
-  sides_drawn,
+  clue_of, is_solution, is_one_piece, degree, piece, dot_count, goes_along, goes_onward,
+  is_smooth_at, line_size, meets_clue, sides_drawn,
 }
 
-part proofs/nearby, proofs/steps, proofs/searches, proofs/pairing, proofs/lines, proofs/pieces
+part proofs/nearby
+part proofs/steps
+part proofs/searches
+part proofs/pairing
+part proofs/lines
+part proofs/pieces
+part proofs/loops
 
 pub type Frontier = u64
 
@@ -91,6 +97,31 @@ pub spec fn crossed(dot: Dot, frontier: Frontier, onward: Bool) -> Frontier? {
   opaque
   step = dot.step(frontier, onward) else return none
   joined(frontier ^ step.flips, step.join, dot.place)
+}
+
+// The frontier that a drawing's own edges bring to the dot `at`, or none if one of them is refused.
+pub spec fn frontier_at(puzzle: Puzzle, drawing: [Bool], at: Int) -> Frontier? {
+  decreases at
+
+  if not (0 < at <= dot_count(puzzle)) { return start }
+  before = frontier_at(puzzle, drawing, at - 1) else return none
+  dot = dot_at(puzzle, at - 1)
+  if not has_implied_edge(dot, before, drawing, at - 1) { return none }
+  crossed(dot, before, goes_onward(drawing, at - 1))
+}
+
+pub spec fn is_accepted(puzzle: Puzzle, drawing: [Bool]) -> Bool {
+  frontier_at(puzzle, drawing, dot_count(puzzle)) is some(last) and is_closed(last)
+}
+
+// A drawing's steps are all allowed, and end with a closed frontier, just if it's one closed loop
+// with no branches or stray pieces that meets every clue.
+pub proof fn the_steps_accept_just_the_solutions(puzzle: Puzzle, drawing: [Bool]) {
+  require drawing.size == 2 * dot_count(puzzle)
+  claim is_accepted(puzzle, drawing) == is_solution(puzzle, drawing)
+
+  if is_solution(puzzle, drawing) { a_solution_ends_closed(puzzle, drawing) }
+  if is_accepted(puzzle, drawing) { only_a_solution_ends_closed(puzzle, drawing) }
 }
 
 // Whether a path ends at this dot. If so, the along edge is drawn just if the onward edge isn't.
