@@ -16,6 +16,7 @@
 // The next bits are debts, one for each place in the line. Once three sides of a cell with a clue
 // are decided, its debt says whether the fourth has to be drawn. For one dot before that, it says
 // whether the second side was.
+import ./enclosure { locating_a_dot }
 import ./grid { max_width }
 import ./puzzle { Clue, Puzzle }
 import ./rules {

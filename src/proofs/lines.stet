@@ -17,19 +17,6 @@ pub spec fn dot_at(puzzle: Puzzle, at: Int) -> Dot {
   Dot.of(puzzle, at / line_size(puzzle), at % line_size(puzzle))
 }
 
-// Goes between a dot's number and its line and place.
-pub proof fn numbering_a_dot(puzzle: Puzzle, line: Int, place: Int) {
-  require 0 <= line <= puzzle.grid.length(), 0 <= place < line_size(puzzle)
-
-  spec at = line * line_size(puzzle) + place
-  claim 0 <= at < dot_count(puzzle)
-  claim at / line_size(puzzle) == line and at % line_size(puzzle) == place
-  claim place_of(puzzle, at) == place
-  claim clue_of(puzzle, at) == puzzle.clue_at(line, place)
-  claim dot_at(puzzle, at) == Dot.of(puzzle, line, place)
-  claim (at + line_size(puzzle) >= dot_count(puzzle)) == (line == puzzle.grid.length())
-}
-
 proof fn what_a_dot_asks(puzzle: Puzzle, at: Int) {
   require 0 <= at < dot_count(puzzle)
 
@@ -47,12 +34,12 @@ proof fn what_a_dot_asks(puzzle: Puzzle, at: Int) {
 
   (line, place) = (at / dots, at % dots)
   prove at == line * dots + place and line <= puzzle.grid.length()
-  numbering_a_dot(puzzle, line, place)
-  if line > 0 { numbering_a_dot(puzzle, line - 1, place) }
+  locating_a_dot(puzzle, line, place)
+  if line > 0 { locating_a_dot(puzzle, line - 1, place) }
   if place > 0 {
-    numbering_a_dot(puzzle, line, place - 1)
+    locating_a_dot(puzzle, line, place - 1)
   } else if line > 0 {
-    numbering_a_dot(puzzle, line - 1, dots - 1)
+    locating_a_dot(puzzle, line - 1, dots - 1)
   }
 }
 

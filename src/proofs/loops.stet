@@ -152,7 +152,7 @@ proof fn no_line_is_off_the_grid(puzzle: Puzzle, drawing: [Bool], dot: Int) {
   claim degree(drawing, line_size(puzzle), dot) == 0
 
   (dots, end) = (line_size(puzzle), dot_count(puzzle))
-  numbering_a_dot(puzzle, puzzle.grid.length(), dots - 1)
+  locating_a_dot(puzzle, puzzle.grid.length(), dots - 1)
   prove is_smooth_at(puzzle, drawing, end - 1)
   prove dot - dots >= end or is_smooth_at(puzzle, drawing, dot - dots)
 }
