@@ -4,6 +4,9 @@
 // A drawing has a Bool for each edge. Dots and edges are numbered as in grid.stet.
 import ./puzzle { Clue, Puzzle }
 
+// For a claim about every drawing, however large.
+pub spec data Lines { drawing: List<Bool> }
+
 // The number of dots in a line.
 pub spec fn line_size(puzzle: Puzzle) -> Int { puzzle.grid.width() + 1 }
 

@@ -1,4 +1,9 @@
 // Sets of the ways to divide a window of 3 by 3 cells into those inside a loop and those outside.
+import ./enclosure { is_enclosed, lines_divide_the_cells }
+import ./puzzle { Clue, Puzzle }
+import ./rules { Lines, is_solution, line_size }
+
+part proofs/ways
 
 // A set of the 512 ways to divide a window. A way has a bit for each cell, which is set if it's
 // inside. That bit is chosen by the cell's line and place modulo 3, and not by where it is in the
@@ -6,6 +11,13 @@
 pub type Ways = [u64; 8]
 
 pub const no_ways: Ways = [0; 8]
+
+pub type Way = Int where 0 <= it < 512
+pub type Bit = Int where 0 <= it < 9
+
+pub fn has_way(ways: Ways, way: Way) -> Bool { (ways[way / 64] >> (way % 64)) & 1 != 0 }
+
+pub fn is_inside(way: Way, bit: Bit) -> Bool { (way >> bit) & 1 != 0 }
 
 // For a line and a place from -3 on.
 pub inline fn bit_of(line: Int, place: Int) -> Int { 3 * modulo_3(line) + modulo_3(place) }
@@ -48,41 +60,104 @@ fn sides_drawn(way: Int, line: Int, place: Int) -> Int? {
 }
 
 // Returns the ways in which a cell has a number of sides drawn that passes a test.
-pub inline fn with_sides(line: Int, place: Int, test: fn(Int) -> Bool) -> Ways {
+pub inline fn with_sides(line: Size, place: Size, test: fn(Int) -> Bool) -> Ways {
+  claim every way in 0..512 {
+    every sides in 0..=4 {
+      if has_sides(way, line, place, sides) and test(sides) { has_way(result, way) }
+    }
+  }
+
   var ways = no_ways
-  for sides in 0..=4 {
-    if not test(sides) { continue }
-    for k in 0..8 {
-      ways[k] |= by_sides_drawn[5 * bit_of(line, place) + sides][k]
+  for sides in 0..5 {
+    invariant every way in 0..512 {
+      every fewer in 0..sides {
+        if has_sides(way, line, place, fewer) and test(fewer) { has_way(ways, way) }
+      }
+    }
+
+    if test(sides) {
+      ways = union(ways, by_sides_drawn[5 * bit_of(line, place) + sides])
     }
   }
 
   ways
 }
 
+pub spec fn has_sides(way: Way, line: Size, place: Size, sides: Clue) -> Bool {
+  opaque
+  has_way(by_sides_drawn[5 * bit_of(line, place) + sides], way)
+}
+
+inline fn union(a: Ways, b: Ways) -> Ways {
+  claim every way in 0..512 { has_way(result, way) == (has_way(a, way) or has_way(b, way)) }
+
+  var both = no_ways
+  for k in 0..8 { both[k] = a[k] | b[k] }
+  both
+}
+
+// Each window has the way that this drawing divides it.
+pub spec fn fits(windows: [Ways], width: Int, drawing: [Bool]) -> Bool {
+  opaque
+  width > 0 and every cell, ways in windows {
+    has_way(ways, way_at(drawing, width + 1, cell / width, cell % width))
+  }
+}
+
+pub spec fn are_on_grid(cells: [(Int, Int)], width: Int) -> Bool {
+  every cell in cells { 0 <= cell.0 and 0 <= cell.1 < width }
+}
+
 // Removes each way that a neighboring window has no match for, until there are none. `pending` has
 // the line and place of each window that has changed.
 pub simd fn make_agree(edit windows: [Ways], width: Int, take pending: Deque<(Int, Int)>) {
+  spec is_on_grid = are_on_grid((old pending).items(), width)
+  claim every lines: Lines {
+    if is_on_grid and fits(old windows, width, lines.drawing) {
+      fits(windows, width, lines.drawing)
+    }
+  }
+
   length = windows.size / width
   var is_pending = List.filled(windows.size, false)
   for (line, place) in pending { is_pending[line * width + place] = true }
   while pending.pop_front() is some((line, place)) {
+    invariant if is_on_grid { are_on_grid(pending.items(), width) }
+    invariant if is_on_grid { keeps_drawings(old windows, windows, width) }
+
     is_pending[line * width + place] = false
     ways = windows[line * width + place]
+    proof if is_on_grid {
+      a_window_has_its_drawings(old windows, windows, width, line, place)
+    }
+
     for step in [-1, 1] {
+      invariant if is_on_grid { are_on_grid(pending.items(), width) }
+      invariant if is_on_grid { keeps_drawings(old windows, windows, width) }
+
       if 0 <= line + step < length {
         at = (line + step) * width + place
         allowed = without_line(ways, modulo_3(line - step))
+        spec before = windows
         if narrow(edit windows[at], allowed) and not replace(edit is_pending[at], true) {
           pending.push_back((line + step, place))
+        }
+
+        proof if is_on_grid {
+          agreeing(old windows, before, windows, width, ways, (line, place), (step, 0))
         }
       }
 
       if 0 <= place + step < width {
         at = line * width + place + step
         allowed = without_place(ways, modulo_3(place - step))
+        spec before = windows
         if narrow(edit windows[at], allowed) and not replace(edit is_pending[at], true) {
           pending.push_back((line, place + step))
+        }
+
+        proof if is_on_grid {
+          agreeing(old windows, before, windows, width, ways, (line, place), (0, step))
         }
       }
     }
@@ -91,6 +166,10 @@ pub simd fn make_agree(edit windows: [Ways], width: Int, take pending: Deque<(In
 
 // Returns whether any ways were removed.
 pub inline fn narrow(edit ways: Ways, allowed: Ways) -> Bool {
+  claim every way in 0..512 {
+    has_way(ways, way) == (has_way(old ways, way) and has_way(allowed, way))
+  }
+
   var removed: u64 = 0
   for k in 0..8 { removed |= ways[k] & ~allowed[k] }
   for k in 0..8 { ways[k] &= allowed[k] }
@@ -115,7 +194,16 @@ inline fn without_place(ways: Ways, place: Int) -> Ways {
 }
 
 // A way's low six bits choose a bit of a word, and the other three choose the word.
-inline fn without_cell(ways: Ways, bit: Int) -> Ways {
+inline fn without_cell(ways: Ways, bit: Bit) -> Ways {
+  claim every k in 0..8 {
+    result[k]
+      == if bit >= 6 {
+        ways[k] | ways[k ^ (1 << (bit - 6))]
+      } else {
+        spread(ways[k], by_side[2 * bit][0], bit)
+      }
+  }
+
   var either = no_ways
   if bit >= 6 {
     for k in 0..8 { either[k] = ways[k] | ways[k ^ (1 << (bit - 6))] }
@@ -130,6 +218,12 @@ inline fn without_cell(ways: Ways, bit: Int) -> Ways {
 }
 
 pub inline fn where_side(ways: Ways, line: Int, place: Int, inside: Bool) -> Ways {
+  claim every way in 0..512 {
+    has_way(result, way) == (has_way(ways, way) and is_inside(way, bit_of(line, place)) == inside)
+  } by {
+    reading_by_side(bit_of(line, place), inside, way)
+  }
+
   var kept = no_ways
   for k in 0..8 {
     kept[k] = ways[k] & by_side[2 * bit_of(line, place) + Int(inside)][k]
@@ -139,6 +233,10 @@ pub inline fn where_side(ways: Ways, line: Int, place: Int, inside: Bool) -> Way
 }
 
 pub inline fn overlap(a: Ways, b: Ways) -> Bool {
+  claim every way in 0..512 {
+    if has_way(a, way) and has_way(b, way) { result }
+  }
+
   var common: u64 = 0
   for k in 0..8 { common |= a[k] & b[k] }
   common != 0
