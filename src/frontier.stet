@@ -16,12 +16,12 @@
 // The next bits are debts, one for each place in the line. Once three sides of a cell with a clue
 // are decided, its debt says whether the fourth has to be drawn. For one dot before that, it says
 // whether the second side was.
-import ./enclosure { locating_a_dot }
+import ./enclosure { is_enclosed, locating_a_dot, the_border_is_outside }
 import ./grid { max_width }
 import ./puzzle { Clue, Puzzle }
 import ./rules {
-  clue_of, is_solution, is_one_piece, degree, piece, dot_count, goes_along, goes_onward,
-  is_smooth_at, line_size, meets_clue, sides_drawn,
+  clue_of, degree, dot_count, goes_along, goes_onward, is_one_piece, is_smooth_at, is_solution,
+  line_size, meets_clue, piece, sides_drawn,
 }
 
 part proofs/nearby
@@ -31,6 +31,7 @@ part proofs/pairing
 part proofs/lines
 part proofs/pieces
 part proofs/loops
+part proofs/sides
 
 pub type Frontier = u64
 

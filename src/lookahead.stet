@@ -6,14 +6,35 @@
 // agree where they overlap, which removes more and more ways. A step is then refused if what it
 // knows about the nearby cells isn't in their windows. Only ways that no solution has are removed,
 // so the diagram's loops are the same with or without any of this.
-import ./frontier { Dot, Frontier, is_inside, is_occupied, owes }
+import ./enclosure { is_enclosed, lines_divide_the_cells }
+import ./frontier { Dot, Frontier, Step, is_inside, is_occupied, owes, shows_the_lines }
 import ./grid { Grid }
-import ./puzzle { Puzzle }
+import ./puzzle { Clue, Puzzle }
+import ./rules { Lines, goes_onward, is_solution, line_size }
 import ./short_loops
-import ./way_sets { Ways, bit_of, by_side, make_agree, narrow, overlap, where_side, with_sides }
+import ./way_sets {
+  Way, Ways, all_ways, bit_of, fits, has_sides, has_way, make_agree, narrow, overlap, puts_inside,
+  way_at, where_side, with_sides,
+}
+
+part proofs/windows
 
 // The windows are in the order of the sweep.
 pub type Lookahead { grid: Grid, windows: List<Ways> }
+
+// It has ruled out nothing that a solution does.
+pub spec fn Lookahead.is_safe_for(self, puzzle: Puzzle) -> Bool {
+  @grid == puzzle.grid
+    and @windows.size == @grid.length() * @grid.width()
+    and fit_every_solution(@windows, puzzle)
+}
+
+spec fn fit_every_solution(windows: [Ways], puzzle: Puzzle) -> Bool {
+  opaque
+  every lines: Lines {
+    if is_solution(puzzle, lines.drawing) { fits(windows, puzzle.grid.width(), lines.drawing) }
+  }
+}
 
 pub fn Lookahead.of(puzzle: Puzzle) -> Lookahead {
   if puzzle.clues.all(clue => clue is none) { return Lookahead.blind(puzzle.grid) }
@@ -40,25 +61,33 @@ pub fn Lookahead.remove_short_loops(edit self) {
 
 // Holds for loops that meet every clue but those in these cells, and all but one of those.
 pub fn Lookahead.ignoring(puzzle: Puzzle, cells: [Int]) -> Lookahead {
+  claim if cells.is_empty() { result.is_safe_for(puzzle) }
+
   (width, length) = (puzzle.grid.width(), puzzle.grid.length())
 
   // Four sides of a cell are a whole loop, which only touches five cells.
   may_be_one_cell = puzzle.clues.count(clue => (clue else 0) > 0) <= 5 + min(cells.size, 1)
   var clues = copy puzzle.clues, windows = List<Ways>(), pending = Deque<(Int, Int)>()
-  for cell in cells { clues[cell] = none }
+  for cell in cells {
+    invariant if cells.is_empty() { clues == puzzle.clues }
+
+    clues[cell] = none
+  }
+
   for line in 0..length {
+    invariant windows.size == line * width and way_sets.are_on_grid(pending.items(), width)
+    invariant if cells.is_empty() { fit_every_solution(windows, puzzle) }
+
     for place in 0..width {
+      invariant windows.size == line * width + place
+        and way_sets.are_on_grid(pending.items(), width)
+      invariant if cells.is_empty() { fit_every_solution(windows, puzzle) }
+
       clue = clues[puzzle.grid.cell_at(line, place)]
-      var ways = with_sides(line, place, sides => {
-        (sides < 4 or may_be_one_cell) and sides == (clue else sides)
-      })
-
-      for across in -1..=1 {
-        if line == 0 { ways = where_side(ways, -1, place + across, false) }
-        if line == length - 1 { ways = where_side(ways, length, place + across, false) }
-
-        if place == 0 { ways = where_side(ways, line + across, -1, false) }
-        if place == width - 1 { ways = where_side(ways, line + across, width, false) }
+      prove if cells.is_empty() { clue == puzzle.clue_at(line, place) }
+      ways = first_window(puzzle.grid, line, place, clue, may_be_one_cell)
+      proof if cells.is_empty() {
+        adding_a_window(puzzle, windows, line, place, may_be_one_cell, ways)
       }
 
       windows.push(ways)
@@ -68,6 +97,43 @@ pub fn Lookahead.ignoring(puzzle: Puzzle, cells: [Int]) -> Lookahead {
 
   make_agree(edit windows, width, pending)
   Lookahead { grid: puzzle.grid, windows }
+}
+
+// Returns the ways that meet a cell's clue, and have no cell inside that's off the grid.
+inline fn first_window(
+  grid: Grid,
+  line: Size,
+  place: Size,
+  clue: Clue?,
+  may_be_one_cell: Bool,
+) -> Ways {
+  claim every way in 0..512 {
+    every sides in 0..=4 {
+      is_met = (sides < 4 or may_be_one_cell) and sides == (clue else sides)
+      if has_sides(way, line, place, sides) and is_met and stays_on_grid(grid, line, place, way) {
+        has_way(result, way)
+      }
+    }
+  }
+
+  var ways = with_sides(line, place, sides => {
+    (sides < 4 or may_be_one_cell) and sides == (clue else sides)
+  })
+
+  spec met = ways
+  for across in -1..2 {
+    invariant every way in 0..512 {
+      if has_way(met, way) and stays_on_grid(grid, line, place, way) { has_way(ways, way) }
+    }
+
+    if line == 0 { ways = where_side(ways, -1, place + across, false) }
+    if line == grid.length() - 1 { ways = where_side(ways, line + 1, place + across, false) }
+
+    if place == 0 { ways = where_side(ways, line + across, -1, false) }
+    if place == grid.width() - 1 { ways = where_side(ways, line + across, place + 1, false) }
+  }
+
+  ways
 }
 
 // Narrows this to the loops that meet the clues in these cells, or else to those that break them.
@@ -88,6 +154,13 @@ fn Lookahead.apply(edit self, puzzle: Puzzle, cells: [Int], are_met: Bool) {
 data Fitting { behind: Ways, ahead: Ways }
 
 inline fn Fitting.of(dot: Dot, before: Frontier, onward: Bool, after: Frontier) -> Fitting {
+  claim every way in 0..512 {
+    if agrees_on_both(way, dot, before, onward, after) {
+      (has_way(result.behind, way) or not agrees_behind(way, dot, before, after))
+        and (has_way(result.ahead, way) or not agrees_ahead(way, dot, before, after))
+    }
+  }
+
   (line, place) = (dot.line, dot.place)
 
   // A line between two cells puts them on different sides.
@@ -96,10 +169,15 @@ inline fn Fitting.of(dot: Dot, before: Frontier, onward: Bool, after: Frontier) 
   above = here != (dot.has_end(before) != onward)
   above_next = above != is_occupied(before, place + 1)
 
-  var shared = where_side(by_side[2 * bit_of(line, place) + Int(here)], line, place - 1, back)
+  prove every way in 0..512 { has_way(all_ways, way) }
+  var shared = where_side(where_side(all_ways, line, place, here), line, place - 1, back)
   shared = where_side(shared, line - 1, place, above)
   if dot.third_side_of is not none {
     shared = where_side(shared, line + 1, place - 1, back != owes(after, place - 1))
+  }
+
+  prove every way in 0..512 {
+    if agrees_on_both(way, dot, before, onward, after) { has_way(shared, way) }
   }
 
   var behind = where_side(shared, line, place - 2, two_back)

@@ -1,6 +1,7 @@
 import ./grid { Grid }
 import ./model
 import ./plain
+import ./way_sets { by_side }
 
 // Follows a loop's own edges across every dot.
 fn allows_loop(puzzle: Puzzle, edges: [Int]) -> Bool {

@@ -11,13 +11,19 @@ part proofs/ways
 pub type Ways = [u64; 8]
 
 pub const no_ways: Ways = [0; 8]
+pub const all_ways: Ways = [u64.max_value(); 8]
 
 pub type Way = Int where 0 <= it < 512
 pub type Bit = Int where 0 <= it < 9
 
 pub fn has_way(ways: Ways, way: Way) -> Bool { (ways[way / 64] >> (way % 64)) & 1 != 0 }
 
-pub fn is_inside(way: Way, bit: Bit) -> Bool { (way >> bit) & 1 != 0 }
+fn is_inside(way: Way, bit: Bit) -> Bool { (way >> bit) & 1 != 0 }
+
+pub spec fn puts_inside(way: Way, line: Int, place: Int) -> Bool {
+  opaque
+  is_inside(way, 3 * line.floor_mod(3) + place.floor_mod(3))
+}
 
 // For a line and a place from -3 on.
 pub inline fn bit_of(line: Int, place: Int) -> Int { 3 * modulo_3(line) + modulo_3(place) }
@@ -219,7 +225,7 @@ inline fn without_cell(ways: Ways, bit: Bit) -> Ways {
 
 pub inline fn where_side(ways: Ways, line: Int, place: Int, inside: Bool) -> Ways {
   claim every way in 0..512 {
-    has_way(result, way) == (has_way(ways, way) and is_inside(way, bit_of(line, place)) == inside)
+    has_way(result, way) == (has_way(ways, way) and puts_inside(way, line, place) == inside)
   } by {
     reading_by_side(bit_of(line, place), inside, way)
   }

@@ -50,7 +50,7 @@ pub proof fn reading_a_cell(
   across: Int,
 ) {
   require -1 <= down <= 1, -1 <= across <= 1
-  claim is_inside(way_at(drawing, dots, line, place), bit_of(line + down, place + across))
+  claim puts_inside(way_at(drawing, dots, line, place), line + down, place + across)
     == is_enclosed(drawing, dots, line + down, place + across)
 
   bit = bit_of(line + down, place + across)
