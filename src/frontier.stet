@@ -112,17 +112,13 @@ pub spec fn frontier_at(puzzle: Puzzle, drawing: [Bool], at: Int) -> Frontier? {
   crossed(dot, before, goes_onward(drawing, at - 1))
 }
 
-pub spec fn is_accepted(puzzle: Puzzle, drawing: [Bool]) -> Bool {
-  frontier_at(puzzle, drawing, dot_count(puzzle)) is some(last) and is_closed(last)
-}
-
 // A drawing's steps are all allowed, and end with a closed frontier, just if it's one closed loop
 // with no branches or stray pieces that meets every clue.
 pub proof fn the_steps_accept_just_the_solutions(puzzle: Puzzle, drawing: [Bool]) {
   require drawing.size == 2 * dot_count(puzzle)
-  claim is_accepted(puzzle, drawing) == is_solution(puzzle, drawing)
+  claim (frontier_at(puzzle, drawing, dot_count(puzzle)) == closed) == is_solution(puzzle, drawing)
 
-  if is_solution(puzzle, drawing) { a_solution_ends_closed(puzzle, drawing) }
+  if is_solution(puzzle, drawing) { a_solution_leaves_no_bits(puzzle, drawing) }
   if is_accepted(puzzle, drawing) { only_a_solution_ends_closed(puzzle, drawing) }
 }
 

@@ -195,13 +195,25 @@ inline fn Fitting.of(dot: Dot, before: Frontier, onward: Bool, after: Frontier) 
 
 // What a lookahead says of a step depends only on the nearby bits, so it can be reused with the
 // step.
-pub proof fn a_lookahead_is_local(dot: Dot, a: Frontier, b: Frontier, onward: Bool, flips: u64) {
-  require dot.nearby(a) == dot.nearby(b)
+pub proof fn a_lookahead_is_local(
+  lookahead: Lookahead,
+  dot: Dot,
+  a: Frontier,
+  b: Frontier,
+  onward: Bool,
+  flips: u64,
+) {
+  require dot.nearby(a) == dot.nearby(b), lookahead.has_windows_for(dot)
   claim Fitting.of(dot, a, onward, a ^ flips) == Fitting.of(dot, b, onward, b ^ flips)
+  claim lookahead.allows(dot, a, onward, a ^ flips) == lookahead.allows(dot, b, onward, b ^ flips)
 
   frontier.nearby_bits_agree(dot, a, b)
   frontier.flips_keep_them_alike(dot, a, b, flips)
   frontier.nearby_bits_agree(dot, a ^ flips, b ^ flips)
+}
+
+pub spec fn Lookahead.has_windows_for(self, dot: Dot) -> Bool {
+  dot.is_in_last_line or dot.line * @grid.width() + dot.place < @windows.size + Int(dot.ends_line)
 }
 
 // Returns false if no solution takes this step.

@@ -212,6 +212,10 @@ proof fn a_solution_takes_its_step(visit: Visit) {
   }
 }
 
+spec fn is_accepted(puzzle: Puzzle, drawing: [Bool]) -> Bool {
+  frontier_at(puzzle, drawing, dot_count(puzzle)) is some(last) and is_closed(last)
+}
+
 proof fn only_a_solution_ends_closed(puzzle: Puzzle, drawing: [Bool]) {
   require is_accepted(puzzle, drawing), drawing.size == 2 * dot_count(puzzle)
   claim is_solution(puzzle, drawing)

@@ -122,3 +122,29 @@ proof fn a_debt_is_paid(
   reading_a_place(before ^ step.flips, index)
   prove meets_clue(puzzle, drawing, corner)
 }
+
+proof fn a_solution_leaves_no_bits(puzzle: Puzzle, drawing: [Bool]) {
+  require is_solution(puzzle, drawing)
+  claim frontier_at(puzzle, drawing, dot_count(puzzle)) == closed
+
+  (dots, end) = (line_size(puzzle), dot_count(puzzle))
+  last = visit_at(puzzle, drawing, end).frontier
+  a_solution_ends_closed(puzzle, drawing)
+  the_frontier_stays_true(puzzle, drawing, end)
+  the_inside_flag_is_true(puzzle, drawing, puzzle.grid.length(), dots)
+  the_border_is_outside(puzzle, drawing, puzzle.grid.length(), dots - 1)
+  prove place_of(puzzle, end) == 0
+  prove every i in 0..slot_count { slot_at(last, i) == empty and not debt_at(last, i) } by {
+    true_at_a_place(puzzle, drawing, end, last, i)
+    no_line_is_off_the_grid(puzzle, drawing, end + i)
+    if i < dots { what_a_dot_asks(puzzle, end - dots + i) }
+  }
+
+  only_the_flag_is_left(last)
+}
+
+proof fn only_the_flag_is_left(last: Frontier) {
+  require is_closed(last), not is_inside(last)
+  require every i in 0..21 { slot_at(last, i) == empty and not debt_at(last, i) }
+  claim last == closed by bits
+}
