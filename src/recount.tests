@@ -3,6 +3,7 @@ import ./capped { too_large }
 import ./grid { Grid }
 import ./model
 import ./plain
+import ./wide
 
 test "it counts as many loops as a search lists" (sample: model.Sample) {
   puzzle = sample.puzzle()
@@ -12,6 +13,11 @@ test "it counts as many loops as a search lists" (sample: model.Sample) {
 test "and as many as the plain sweep" (draft: plain.Draft) {
   puzzle = draft.puzzle()
   expect plain.count(puzzle).to_u64() == recount(puzzle)
+}
+
+test "even on a wide grid, where that needs most of the clues" (width: wide.Width, seed: Int) {
+  puzzle = wide.draft(width, 45 + 5 * width / 2, seed)
+  expect recount(puzzle) >= 1 and plain.count(puzzle).to_u64() == recount(puzzle)
 }
 
 test "no lines, two loops and a figure of eight aren't solutions" {

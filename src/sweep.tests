@@ -1,9 +1,12 @@
+import ./capped { too_large }
 import ./counting
 import ./diagram { root }
 import ./grid { Edge, Grid, along_edge, onward_edge }
 import ./model
 import ./plain
 import ./puzzle { Clue }
+import ./recount { recount }
+import ./wide
 
 fn sets_below(loops: Diagram, dot: Int, node: Node) -> List<List<Edge>> {
   if node == dead_end { return [] }
@@ -109,4 +112,11 @@ test "blank lines share their layers, before, between and after clues" (
 test "it has as many nodes as the plain version's diagram" (draft: plain.Draft) {
   puzzle = draft.puzzle()
   expect sweep(puzzle).node_count() == plain.Loops.of(puzzle).node_count()
+}
+
+test "a wide puzzle has the proved count, before and after merging" (width: wide.Width, seed: Int) {
+  puzzle = wide.draft(width, 3 * width, seed)
+  loops = sweep(puzzle, min_part_size: 100)
+  expect (counting.count(loops).to_u64() else too_large) == recount(puzzle)
+  expect counting.count(loops.merged()) == counting.count(loops)
 }

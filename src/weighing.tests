@@ -1,6 +1,8 @@
 import ./grid { Grid }
 import ./model
 import ./plain
+import ./recount { recount }
+import ./wide
 
 fn weights_of(puzzle: Puzzle) -> List<Weight> { weigh(puzzle).weights }
 
@@ -40,4 +42,25 @@ test "there can be many full batches" {
   weights =
     weights_of(Puzzle.parse("0...".repeat(256))).map(weight => weight.loops_without.to_u64())
   expect weights == [258 + 5] + List<u64?>.filled(254, 258 + 13) + [258 + 17]
+}
+
+// A stray clue usually leaves no loop, and then only it and a few others have any weight.
+test "a wide puzzle's weights are the proved counts" (
+  width: wide.Width,
+  seed: Int,
+  stray: (u16, Clue)?,
+) {
+  var puzzle = wide.draft(width, 25 + 2 * width, seed)
+  if stray is some((cell, clue)) {
+    puzzle = puzzle.with_clue(Int(cell) % puzzle.clues.size, clue)
+  }
+
+  weighed = weigh(puzzle)
+  expect (weighed.total.to_u64() else too_large) == recount(puzzle)
+  expect weighed.weights.map(weight => weight.cell) == puzzle.cells_with_clues()
+  for weight in weighed.weights {
+    expect puzzle.clues[weight.cell] == weight.clue
+    expect (weight.loops_without.to_u64() else too_large)
+      == recount(puzzle.with_clue(weight.cell, none))
+  }
 }
