@@ -6,11 +6,20 @@ import ./frontier { Dot, Frontier, Step, crossed, dot_at, frontier_at, nearby_co
 import ./lookahead { Lookahead, a_lookahead_is_local, a_solution_is_allowed }
 import ./puzzle { Puzzle }
 import ./rules { Lines, dot_count, is_solution, loop_count, solutions_from }
+import ./turning
 
 part proofs/endings
 
 pub fn recount(puzzle: Puzzle) -> u64 {
   // It's the number of drawings that solve the puzzle, unless that's too large for a word.
+  claim if succeeds { result == capped(loop_count(puzzle)) }
+
+  // The tuned code only chooses the side. A finished puzzle can be 300 times slower from its worst.
+  (turn, _) = turning.easiest(puzzle)
+  count_forward(turn.apply(puzzle))
+}
+
+fn count_forward(puzzle: Puzzle) -> u64 {
   claim result == capped(loop_count(puzzle))
 
   lookahead = Lookahead.ignoring(puzzle, [])

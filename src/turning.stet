@@ -3,9 +3,16 @@
 import big { Nat }
 import ./counting
 import ./drawing { Drawing }
+import ./enclosure { locating_a_dot }
 import ./grid { Grid }
-import ./puzzle { Puzzle }
+import ./puzzle { Clue, Puzzle }
+import ./rules {
+  Lines, clue_of, degree, dot_count, goes_along, goes_onward, is_drawn, is_one_piece, is_smooth_at,
+  is_solution, line_size, loop_count, meets_clue, piece, sides_drawn, solutions_from,
+}
 import ./sweep { Sweeper }
+
+part proofs/symmetry
 
 // The ways to turn a puzzle over. Only a square one can have its lines and places swapped, and
 // mirroring it matters less than that.
@@ -46,10 +53,15 @@ pub fn Turn.apply_to_drawing(self, drawing: Drawing, grid: Grid) -> Drawing {
 }
 
 pub fn Turn.apply(self, puzzle: Puzzle) -> Puzzle {
-  Puzzle {
-    ..puzzle,
-    clues: List.filled_by(puzzle.clues.size, cell => puzzle.clues[@source(puzzle.grid, cell)]),
+  claim loop_count(result) == loop_count(puzzle) by {
+    turning_keeps_the_count(self, puzzle, result)
   }
+
+  Puzzle { ..puzzle, clues: List.filled_by(puzzle.clues.size, cell => @clue_for(puzzle, cell)) }
+}
+
+fn Turn.clue_for(self, puzzle: Puzzle, cell: Int) -> Clue? {
+  puzzle.clues[@source(puzzle.grid, cell)]
 }
 
 // Every sweep goes on until it has this many nodes, and then half as many again, and so on.
