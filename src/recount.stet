@@ -19,7 +19,8 @@ pub fn recount(puzzle: Puzzle) -> u64 {
   count_forward(turn.apply(puzzle))
 }
 
-fn count_forward(puzzle: Puzzle) -> u64 {
+// The same without a race, which is quicker if the clues are spread evenly.
+pub fn count_forward(puzzle: Puzzle) -> u64 {
   claim result == capped(loop_count(puzzle))
 
   lookahead = Lookahead.ignoring(puzzle, [])

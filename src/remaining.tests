@@ -2,6 +2,8 @@ import random
 import ./drawing { Drawing }
 import ./grid { Grid }
 import ./plain
+import ./recount { count_forward }
+import ./wide
 
 // The clues go in any order, and include those that leave every loop.
 test "adding clues one at a time leaves the loops that a new sweep finds" (draft: plain.Draft) {
@@ -41,4 +43,25 @@ test "the most telling clue is found where the estimates can't be trusted" {
   var remaining = Remaining.of_puzzle(puzzle)
   expect remaining.screen.contenders(remaining.loops, remaining.boundaries, clues).size == 418
   expect remaining.most_telling(clues) == best
+}
+
+test "each clue that's chosen for a wide puzzle leaves the fewest loops" (
+  width: wide.Width,
+  seed: Int,
+) {
+  set_time_limit(120s)
+  var puzzle = wide.draft(width, 30 + 2 * width, seed), remaining = Remaining.of_puzzle(puzzle)
+  solution = Drawing.of(puzzle.grid, remaining.loop_at(remaining.total().shr(1)))
+  while remaining.total().to_u64() != 1 {
+    var clues = List<Clue?>.filled(puzzle.clues.size, none), left = List<u64>()
+    for cell in puzzle.cells_without_clues() {
+      clues[cell] = solution.clue_at(cell)
+      left.push(count_forward(puzzle.with_clue(cell, clues[cell])))
+    }
+
+    chosen = remaining.most_telling(clues)
+    remaining.add_clue(chosen, solution.clue_at(chosen))
+    puzzle = puzzle.with_clue(chosen, clues[chosen])
+    expect left.min() == count_forward(puzzle) and remaining.total().to_u64() == left.min()
+  }
 }

@@ -6,8 +6,10 @@ import random
 import ./counting
 import ./drawing { Drawing }
 import ./puzzle { Clue, Impossible, Puzzle }
+import ./recount { recount }
 import ./remaining { Remaining }
 import ./rivals { Guides, has_rival, without_close_rivals }
+import ./rules { loop_count }
 import ./sweep { sweep }
 import ./weighing { Weight, weigh }
 
@@ -24,7 +26,7 @@ pub data Finished {
 
 pub fn finish(start: Puzzle, seed: Int) -> Finished {
   claim if succeeds {
-    is_counted_as_one(result.puzzle) and result.solution.solves(result.puzzle)
+    loop_count(result.puzzle) == 1 and result.solution.solves(result.puzzle)
   }
 
   var loops = Remaining.of_puzzle(start), draft = copy start, additions = List<Addition>()
@@ -42,7 +44,7 @@ pub fn finish(start: Puzzle, seed: Int) -> Finished {
 
   // The setter's own clues are tried last, so that more of them are kept.
   order = additions.map(addition => addition.cell) + start.cells_with_clues()
-  puzzle = drop_spare_clues(draft, order, solution)
+  puzzle = drop_spare_clues(draft, order, proposed: keep_clues_with_rivals(draft, order, solution))
   weighed = weigh(puzzle)
   weights = weighed.weights
   if weighed.total.to_u64() != 1 or not solution.solves(puzzle) {
@@ -83,8 +85,24 @@ fn with_every_clue(puzzle: Puzzle, drawing: Drawing) -> Puzzle {
 }
 
 // Tries the cells in order. One pass is enough, since dropping a clue never lowers a count, so a
-// clue that's needed stays needed. That also lets most of a batch be ruled out together.
-fn drop_spare_clues(take puzzle: Puzzle, order: [Int], solution: Drawing) -> Puzzle {
+// clue that's needed stays needed. A count for each clue is slow, and a quick search has already
+// proposed the result. So they're only tried here if that has let another loop in.
+fn drop_spare_clues(take puzzle: Puzzle, order: [Int], take proposed: Puzzle) -> Puzzle {
+  claim if succeeds { loop_count(result) == 1 }
+
+  if recount(proposed) == 1 { return proposed }
+  if recount(puzzle) != 1 { panic("the added clues don't leave just one loop") }
+  for cell in order {
+    fewer = puzzle.with_clue(cell, none)
+    if recount(fewer) == 1 { puzzle = fewer }
+  }
+
+  puzzle
+}
+
+// The quick search, which isn't proved. A clue that's needed stays needed, so most of a batch can
+// be ruled out together.
+fn keep_clues_with_rivals(take puzzle: Puzzle, order: [Int], solution: Drawing) -> Puzzle {
   guides = Guides.of(solution, puzzle.grid)
   for batch in order.chunks(screened_at_once) {
     cells = without_close_rivals(puzzle, batch, guides)
@@ -115,7 +133,3 @@ fn without_clues(take puzzle: Puzzle, cells: [Int]) -> Puzzle {
 }
 
 fn has_one_loop(puzzle: Puzzle) -> Bool { counting.count(sweep(puzzle)).to_u64() == 1 }
-
-spec fn is_counted_as_one(puzzle: Puzzle) -> Bool {
-  (weigh(puzzle).total.to_u64() == 1) catch _ { false }
-}

@@ -1,6 +1,8 @@
+import ./capped { too_large }
 import ./grid { Grid }
 import ./model { Loop }
 import ./plain
+import ./wide
 
 fn clues_of(found: Loop, grid: Grid) -> List<Int> {
   List.filled_by(grid.cell_count(), cell => found.sides_used(grid, cell))
@@ -62,6 +64,19 @@ test "a single cell needs no clue" {
   expect finish(Puzzle.parse(each(".", "4")), 1).puzzle == Puzzle.parse(".")
 }
 
+// Returns the puzzle before any clue was dropped, and the order in which they were tried.
+fn before_dropping(start: Puzzle, finished: Finished) -> (Puzzle, List<Int>) {
+  var draft = copy start
+  for addition in finished.additions { draft.clues[addition.cell] = addition.clue }
+  (draft, finished.additions.map(addition => addition.cell) + start.cells_with_clues())
+}
+
+// A wrong proposal would only make `finish` slow, so the tests look at it themselves.
+fn proposal_for(start: Puzzle, finished: Finished) -> Puzzle {
+  (draft, order) = before_dropping(start, finished)
+  keep_clues_with_rivals(draft, order, finished.solution)
+}
+
 fn expect_same_puzzle_as_plain(start: Puzzle, seed: Int) {
   (additions, puzzle) = plain.finish(start, seed) catch Impossible(expected) {
     _ = finish(start, seed) catch Impossible(reason) {
@@ -74,7 +89,7 @@ fn expect_same_puzzle_as_plain(start: Puzzle, seed: Int) {
 
   finished = finish(start, seed)
   expect finished.additions.map(addition => (addition.cell, addition.loops_left)) == additions
-  expect finished.puzzle == puzzle
+  expect finished.puzzle == puzzle and proposal_for(start, finished) == puzzle
 }
 
 test "it sets the same puzzle as the plain version" (draft: plain.Draft, seed: Int) {
@@ -83,4 +98,49 @@ test "it sets the same puzzle as the plain version" (draft: plain.Draft, seed: I
 
 test "so it does on a grid whose counts have several limbs" {
   expect_same_puzzle_as_plain(Puzzle.blank(Grid.of(2, 56)), 1)
+}
+
+test "a search that has missed a rival doesn't get an ambiguous puzzle through" {
+  draft = Puzzle.parse("231\n320")
+  expect model.solutions(draft).size == 1
+  kept = drop_spare_clues(draft, draft.cells_with_clues(), proposed: Puzzle.parse("...\n..0"))
+  expect model.solutions(kept).size == 1
+  expect kept.cells_with_clues().all(cell => model.solutions(kept.with_clue(cell, none)).size > 1)
+}
+
+test "a wide puzzle is finished as the proved counts say it should be" (
+  width: wide.Width,
+  seed: Int,
+) {
+  set_time_limit(120s)
+  start = wide.draft(width, 25 + 2 * width, seed)
+  finished = finish(start, seed)
+  expect (finished.loops_at_start.to_u64() else too_large) == recount(start)
+  expect finished.solution.solves(start)
+  var puzzle = copy start
+  for addition in finished.additions {
+    before = recount(puzzle)
+    puzzle = puzzle.with_clue(addition.cell, addition.clue)
+    left = recount(puzzle)
+    expect (addition.loops_left.to_u64() else too_large) == left
+    expect left < before or left == too_large
+  }
+
+  // A count for every clue would take too long, so the seed chooses about a dozen.
+  order = before_dropping(start, finished).1
+  stride = order.size / 12 + 1
+  for i, cell in order {
+    (fewer, is_dropped) = (puzzle.with_clue(cell, none), finished.puzzle.clues[cell] is none)
+    if i % stride == seed.floor_mod(stride) {
+      expect is_dropped == (recount(fewer) == 1)
+      if finished.weights.first_where(kept => kept.cell == cell) is some(weight) {
+        expect (weight.loops_without.to_u64() else too_large)
+          == recount(finished.puzzle.with_clue(cell, none))
+      }
+    }
+
+    if is_dropped { puzzle = fewer }
+  }
+
+  expect finished.puzzle == puzzle and proposal_for(start, finished) == puzzle
 }

@@ -1,7 +1,7 @@
 import ./grid { Grid }
 import ./model
 import ./plain
-import ./recount { recount }
+import ./recount { count_forward }
 import ./wide
 
 fn weights_of(puzzle: Puzzle) -> List<Weight> { weigh(puzzle).weights }
@@ -56,11 +56,11 @@ test "a wide puzzle's weights are the proved counts" (
   }
 
   weighed = weigh(puzzle)
-  expect (weighed.total.to_u64() else too_large) == recount(puzzle)
+  expect (weighed.total.to_u64() else too_large) == count_forward(puzzle)
   expect weighed.weights.map(weight => weight.cell) == puzzle.cells_with_clues()
   for weight in weighed.weights {
     expect puzzle.clues[weight.cell] == weight.clue
     expect (weight.loops_without.to_u64() else too_large)
-      == recount(puzzle.with_clue(weight.cell, none))
+      == count_forward(puzzle.with_clue(weight.cell, none))
   }
 }
