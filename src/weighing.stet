@@ -9,6 +9,7 @@
 // clue's own lookahead can tell. It's dropped when it has none left.
 import big { Nat }
 import parallel
+import ./capped { capped, too_large }
 import ./counting
 import ./crossing { Menu, Recent, Steps, block_size, moved, provisional, settle, write_nodes }
 import ./diagram { Branches, Node, dead_end, no_branches }
@@ -18,6 +19,8 @@ import ./numbering { TooMany, max_number }
 import ./puzzle { Clue, Puzzle }
 import ./sweep { sweep }
 import ./turning
+
+part proofs/weights
 
 // How much a clue matters: the number of loops that there would be if it alone were removed.
 pub data Weight { cell: Int, clue: Clue, loops_without: Nat }
@@ -49,10 +52,8 @@ pub fn weigh(puzzle: Puzzle) -> Weighed {
   Weighed { total, weights: weights.sorted_by(weight => weight.cell) }
 }
 
-// The shared sweep counts in a word, and this stands for any number that's too large for one. If a
-// clue's answer comes to that, the clue gets a sweep of its own.
-const too_large = u64.max_value()
-
+// The shared sweep counts in a word. If a clue's answer is too large for one, it gets a sweep of
+// its own.
 fn counts_without(puzzle: Puzzle, total: Nat, cells: [Int]) -> List<Nat> {
   breaking = if total.to_u64() is none {
     List.filled(cells.size, too_large)
@@ -90,11 +91,49 @@ fn count_breaking(puzzle: Puzzle, cells: [Int]) -> List<u64> {
     }
   }
 
-  var endings: List<u64> = [0], earlier = List<u64>(), found = List.filled(cells.size, u64(0))
-  for word in reached.words.flatten() { endings.push(u64(word == frontier.closed)) }
-  while stages.pop() is some(stage) {
-    if stage.clue is some(clue) { found[clue] = loops_through(stage.breaks, endings) }
+  var last: List<u64> = [0]
+  for word in reached.words.flatten() { last.push(u64(word == frontier.closed)) }
+  var found = List.filled(cells.size, u64(0))
+  for at, loops in add_up(stages, last) {
+    if stages[at].clue is some(clue) { found[clue] = loops }
+  }
+
+  found
+}
+
+// The ways to end from a node of one stage. `last` has them for the nodes after the last stage.
+spec fn ways_to_end(stages: [Stage], last: [u64], at: Int, node: Int) -> Int {
+  decreases stages.size - at
+  claim result >= 0
+
+  stage = stages.get(at) else return last.get(node) else 0
+  branches = stage.nodes.get(node) else return 0
+  ways_to_end(stages, last, at + 1, branches.skip())
+    + ways_to_end(stages, last, at + 1, branches.draw)
+}
+
+spec fn loops_breaking(stages: [Stage], last: [u64], at: Int) -> Int {
+  opaque
+  stage = stages.get(at) else return 0
+  stage.breaks.sum(step => step.ways * ways_to_end(stages, last, at + 1, step.target))
+}
+
+// Returns the number of loops that break a clue at each stage.
+fn add_up(stages: [Stage], last: [u64]) -> List<u64> {
+  claim result.size == stages.size
+  claim every at, loops in result { loops == capped(loops_breaking(stages, last, at)) }
+
+  var endings = copy last, earlier = List<u64>(), found = List.filled(stages.size, u64(0))
+  for at, stage in reverse stages {
+    invariant are_endings(endings, stages, last, at) and found.size == stages.size
+    invariant every later in at..stages.size {
+      found[later] == capped(loops_breaking(stages, last, later))
+    }
+
+    found[at] = loops_through(stage.breaks, endings)
+    proof capping_the_endings(stages, last, at, endings)
     earlier.grow_to(stage.nodes.size, 0)
+    earlier.truncate(stage.nodes.size)
     add_endings(stage.nodes, endings, edit earlier)
     swap(edit endings, edit earlier)
   }
@@ -103,16 +142,25 @@ fn count_breaking(puzzle: Puzzle, cells: [Int]) -> List<u64> {
 }
 
 fn add_endings(nodes: [Branches], later: [u64], edit sums: [u64]) {
-  require sums.size >= nodes.size
+  require sums.size == nodes.size
+  claim every node, branches in nodes { is_sum_for(branches, later, sums[node]) }
 
   for node, branches in nodes {
+    invariant every done in 0..node { is_sum_for(nodes[done], later, sums[done]) }
+
     sums[node] = later[branches.skip()].saturating_add(later[branches.draw])
   }
 }
 
 fn loops_through(breaks: [Break], endings: [u64]) -> u64 {
+  claim every step in breaks { step.target < endings.size }
+  claim result == capped(breaks.sum(step => loops_by(step, endings)))
+
   var loops: u64 = 0
-  for step in breaks {
+  for i, step in breaks {
+    invariant every done in 0..i { breaks[done].target < endings.size }
+    invariant loops == capped(breaks[..i].sum(done => loops_by(done, endings)))
+
     loops = loops.saturating_add(step.ways.saturating_mul(endings[step.target]))
   }
 
@@ -195,12 +243,21 @@ inline fn Weigher.take_steps(
   edit next: Reached,
   edit targets: [Node; block_size],
 ) {
+  // Each frontier gains the ways of just those that now have a branch to it.
+  claim every position, load in next.loads[kind] {
+    has_gained((old next.loads)[kind], position, load, loads, kind, old targets, targets)
+  }
+
   var count = u32(next.words[kind].size)
   next.words[kind].grow_by(@menu.step_count(kind), 0)
   next.loads[kind].grow_by(@menu.step_count(kind), Load { clues: 0, ways: 0 })
   edit words = next.words[kind][..]
   edit next_loads = next.loads[kind][..words.size]
   @menu.each_step(dot, block, kind, (i, choice, after) => {
+    invariant every at, load in next_loads {
+      has_gained((old next.loads)[kind], at, load, loads, kind, old targets, targets)
+    }
+
     effect = @effects[choice][kind]
     position = @recent.position(after, count)
     words[count] = after
@@ -211,12 +268,28 @@ inline fn Weigher.take_steps(
       @breaks[kind / 2].push(Break { target: provisional(position, kind), ways: loads[i].ways })
     } else {
       load.ways = load.ways.saturating_add(loads[i].ways)
-      targets[i] = provisional(position, kind)
+      add_branch(edit targets, i, provisional(position, kind))
     }
   })
 
   next.words[kind].truncate(count)
   next.loads[kind].truncate(count)
+}
+
+inline fn add_branch(edit targets: [Node; block_size], i: Int, target: Node) {
+  require targets[i] == dead_end
+  claim every loads: List<Load> {
+    every node: Int {
+      if node != dead_end and i < loads.size {
+        ways_into(node, targets, loads)
+          == ways_into(node, old targets, loads) + if node == target { loads[i].ways } else { 0 }
+      }
+    }
+  } by {
+    adding_a_branch(node, old targets, targets, loads, i)
+  }
+
+  targets[i] = target
 }
 
 // A step breaks a clue just if it's one that another clue in that cell would allow.
