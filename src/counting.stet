@@ -1,23 +1,41 @@
 // Counts a diagram's sets exactly, without listing them. A node's count is the sum of its two
 // branches' counts. Counts soon outgrow a word, so each has as many limbs of 64 bits as the largest
 // in its line could need.
-import big { Nat }
-import ./diagram { Branches, Diagram, Layer, Node, dead_end, root }
+import big { Nat, limbs_value }
+import ./diagram { Branches, Diagram, Layer, Node, dead_end, path_count, root }
 import ./grid { Edge, along_edge, onward_edge }
+
+part proofs/limbs
 
 const limb_base = F64(2).powi(64)
 
 // The count of each node in one layer, lowest limb first.
-pub type Counts { limbs_each: Int, limbs: List<u64> }
+pub type Counts { limbs_each: LimbCount, limbs: List<u64> }
+
+type LimbCount = Int where it >= 1
 
 // The counts after the last layer.
 pub fn Counts.at_end() -> Counts { Counts { limbs_each: 1, limbs: [0, 1] } }
 
-pub fn Counts.at(self, node: Node) -> Nat { Nat.from_limbs(@limbs.chunk(node, @limbs_each)) }
+pub fn Counts.at(self, node: Node) -> Nat {
+  claim count_in(@limbs, @limbs_each, node) == result.value()
+
+  Nat.from_limbs(@limbs.chunk(node, @limbs_each))
+}
 
 pub fn count(loops: Diagram) -> Nat {
+  require loops.layers.size == loops.line_count() * (loops.grid.width() + 1)
+
+  // It's exact, however large it is.
+  claim result.value() == path_count(loops.layers, 0, root)
+
   var counts = Counts.at_end(), spare = Counts.at_end()
-  for line in reverse 0..loops.line_count() { counts.move_back(loops.line(line), edit spare) }
+  for line in reverse 0..loops.line_count() {
+    invariant counts.are_exact(loops.layers, line * (loops.grid.width() + 1))
+
+    counts.move_back(loops, line, edit spare)
+  }
+
   counts.at(root)
 }
 
@@ -32,7 +50,7 @@ pub fn by_line(loops: Diagram) -> List<Counts> {
 pub fn recount(loops: Diagram, end: Int, edit all: [Counts]) {
   var counts = copy all[end], spare = Counts.at_end()
   for line in reverse 0..end {
-    counts.move_back(loops.line(line), edit spare)
+    counts.move_back(loops, line, edit spare)
     all[line] = copy counts
   }
 }
@@ -67,10 +85,17 @@ pub fn Counts.proportions(self) -> List<F64> {
 }
 
 // Changes the counts after a line to those at its start.
-fn Counts.move_back(edit self, line: [Layer], edit spare: Counts) {
-  @make_room(line.size)
-  for layer in reverse line {
-    spare.add_up(layer.nodes(), self)
+fn Counts.move_back(edit self, loops: Diagram, line: Int, edit spare: Counts) {
+  spec were_exact = (old self).are_exact(loops.layers, (line + 1) * (loops.grid.width() + 1))
+  claim if were_exact { @are_exact(loops.layers, line * (loops.grid.width() + 1)) }
+
+  dots = loops.grid.width() + 1
+  @make_room(dots)
+  for dot in reverse line * dots..(line + 1) * dots {
+    invariant if were_exact { @are_exact(loops.layers, dot) }
+
+    spare.add_up(loops.layers[dot].nodes(), self)
+    proof if were_exact { adding_a_layer(spare, self, loops.layers, dot) }
     swap(edit self, edit spare)
   }
 }
@@ -112,13 +137,26 @@ inline fn leading(count: [u64], top: Int) -> F64 {
 
 // Adds a limb, unless every count can be doubled this many times without one.
 fn Counts.make_room(edit self, doublings: Int) {
+  claim every node: Node {
+    if count_in(@limbs, @limbs_each, node) is some(count) {
+      count_in(old @limbs, old @limbs_each, node) == count
+    }
+  }
+
   var top_bits: u64 = 0
   for count in @limbs.chunks(@limbs_each) { top_bits |= count[count.size - 1] }
   if top_bits.leading_zeros() >= doublings { return }
   var wider = List<u64>()
-  for count in @limbs.chunks(@limbs_each) {
-    wider.extend(count)
+  for node in 0..@limbs.size / @limbs_each {
+    invariant wider.size == node * (@limbs_each + 1)
+    invariant every done in 0..node {
+      count_in(wider, @limbs_each + 1, done) == count_in(@limbs, @limbs_each, done)
+    }
+
+    spec before = wider
+    wider.extend(@limbs_of(node))
     wider.push(0)
+    proof widening_a_count(@limbs, @limbs_each, node, before, wider)
   }
 
   self = Counts { limbs_each: @limbs_each + 1, limbs: wider }
@@ -126,6 +164,8 @@ fn Counts.make_room(edit self, doublings: Int) {
 
 // Replaces these counts with those of a layer, given those of the next.
 fn Counts.add_up(edit self, nodes: [Branches], later: Counts) {
+  claim @are_sums(nodes, later)
+
   @limbs_each = later.limbs_each
   @limbs.grow_to(nodes.size * @limbs_each, 0)
   @limbs.truncate(nodes.size * @limbs_each)
@@ -141,19 +181,43 @@ fn Counts.add_up(edit self, nodes: [Branches], later: Counts) {
   }
 }
 
-inline fn add_branches(nodes: [Branches], later: [u64], limbs_each: Int, edit sums: [u64]) {
+inline fn add_branches(nodes: [Branches], later: [u64], limbs_each: LimbCount, edit sums: [u64]) {
+  claim every node, branches in nodes {
+    is_added(branches, later, limbs_each, count_in(sums, limbs_each, node))
+  }
+
   for node, branches in nodes {
-    skipped = later.chunk(branches.skip(), limbs_each)
-    drawn = later.chunk(branches.draw, limbs_each)
-    edit sum = sums.chunk(node, limbs_each)
-    var carry = false
-    for k in 0..limbs_each - 1 {
-      (sum[k], carry) = add_with_carry(skipped[k], drawn[k], carry)
+    invariant every done in 0..node {
+      is_added(nodes[done], later, limbs_each, count_in(sums, limbs_each, done))
     }
 
-    top = limbs_each - 1
-    sum[top] = skipped[top] + drawn[top] + u64(carry)
+    skipped = later.chunk(branches.skip(), limbs_each)
+    drawn = later.chunk(branches.draw, limbs_each)
+    spec before = sums
+    add_limbs(skipped, drawn, edit sums.chunk(node, limbs_each))
+    proof writing_later_limbs(before, sums, limbs_each, node)
   }
+}
+
+// `make_room` sees that the top limb can't overflow. If it ever did, that would be a panic.
+inline fn add_limbs(a: [u64], b: [u64], edit sum: [u64]) {
+  require a.size == sum.size, b.size == sum.size, sum.size >= 1
+  claim limbs_value(sum) == limbs_value(a) + limbs_value(b)
+
+  top = sum.size - 1
+  var carry = false
+  for k in 0..top {
+    invariant is_partly_added(a, b, sum, k, carry)
+
+    spec before = sum
+    spec carried = carry
+    (sum[k], carry) = add_with_carry(a[k], b[k], carry)
+    proof adding_a_limb(a, b, before, sum, k, (carried, carry))
+  }
+
+  spec before = sum
+  sum[top] = a[top] + b[top] + u64(carry)
+  proof adding_a_limb(a, b, before, sum, top, (carry, false))
 }
 
 inline fn add_with_carry(a: u64, b: u64, carry: Bool) -> (u64, Bool) {

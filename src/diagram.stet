@@ -64,6 +64,15 @@ pub fn Layer.mark_children(self, marks: [Bool], edit next: [Bool]) {
 // `widened` has the dots whose layers may have nodes that no branch leads to.
 pub data Diagram { grid: Grid, layers: List<Layer>, widened: Set<Int> = Set() }
 
+// The number of paths to `done` from a node in one dot's layer.
+pub spec fn path_count(layers: [Layer], dot: Int, node: Int) -> Int {
+  decreases layers.size - dot
+
+  layer = layers.get(dot) else return Int(node == done)
+  branches = layer.nodes().get(node) else return 0
+  path_count(layers, dot + 1, branches.skip()) + path_count(layers, dot + 1, branches.draw)
+}
+
 // The grid has one more line of dots than it has of cells.
 pub fn Diagram.line_count(self) -> Int { @grid.length() + 1 }
 
