@@ -1,8 +1,10 @@
 // Lines drawn on a grid.
+import ./frontier
 import ./grid { Edge, Grid, Position }
 import ./puzzle { Clue, Puzzle }
+import ./rules { is_solution }
 
-pub type Drawing { grid: Grid, is_drawn: List<Bool> }
+pub type Drawing { grid: Grid, pub readonly is_drawn: List<Bool> }
 
 pub fn Drawing.of(grid: Grid, edges: [Edge]) -> Drawing {
   var is_drawn = List.filled(grid.edge_count(), false)
@@ -12,7 +14,7 @@ pub fn Drawing.of(grid: Grid, edges: [Edge]) -> Drawing {
 
 // For edges that came from a puzzle's diagram. A wrong loop is a bug, and is never shown or used.
 pub fn Drawing.of_solution(puzzle: Puzzle, edges: [Edge]) -> Drawing {
-  claim result.solves(puzzle)
+  claim result.solves(puzzle) and is_solution(puzzle, result.is_drawn)
 
   drawing = Drawing.of(puzzle.grid, edges)
   if not drawing.solves(puzzle) { panic("the diagram holds a drawing that isn't a solution") }
@@ -45,6 +47,13 @@ pub fn Drawing.has(self, edge: Edge) -> Bool { @is_drawn[edge] }
 pub fn Drawing.clue_at(self, cell: Int) -> Clue { @grid.sides(cell).count(side => @is_drawn[side]) }
 
 pub fn Drawing.solves(self, puzzle: Puzzle) -> Bool {
+  claim if result { is_solution(puzzle, @is_drawn) }
+
+  @passes_a_walk(puzzle) and frontier.accepts(puzzle, @is_drawn)
+}
+
+// This is only tested, but it doesn't depend on how rules.stet has put the rules.
+fn Drawing.passes_a_walk(self, puzzle: Puzzle) -> Bool {
   @grid == puzzle.grid
     and @is_one_loop()
     and puzzle.cells_with_clues().all(cell => puzzle.clues[cell] == @clue_at(cell))

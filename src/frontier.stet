@@ -122,6 +122,31 @@ pub proof fn the_steps_accept_just_the_solutions(puzzle: Puzzle, drawing: [Bool]
   if is_accepted(puzzle, drawing) { only_a_solution_ends_closed(puzzle, drawing) }
 }
 
+// Follows a drawing, which has a Bool for each edge, across every dot.
+pub fn accepts(puzzle: Puzzle, drawing: [Bool]) -> Bool {
+  require drawing.size == puzzle.grid.edge_count()
+  claim result == is_solution(puzzle, drawing)
+
+  dots = puzzle.grid.width() + 1
+  var frontier: Frontier? = start
+  prove drawing.size == 2 * dot_count(puzzle)
+  for at in 0..drawing.size / 2 {
+    invariant frontier == frontier_at(puzzle, drawing, at)
+
+    before = frontier else continue
+    (dot, onward, along) =
+      (Dot.of(puzzle, at / dots, at % dots), drawing[2 * at], drawing[2 * at + 1])
+    frontier = if along == (dot.has_end(before) != onward) {
+      dot.cross(before, onward)
+    } else {
+      none
+    }
+  }
+
+  proof the_steps_accept_just_the_solutions(puzzle, drawing)
+  frontier == closed
+}
+
 // Whether a path ends at this dot. If so, the along edge is drawn just if the onward edge isn't.
 // Otherwise it's drawn just if the onward edge is.
 pub inline fn Dot.has_end(self, frontier: Frontier) -> Bool {
