@@ -46,6 +46,7 @@ pub fn Remaining.loop_at(self, rank: Nat) -> List<Edge> { counting.loop_at(@loop
 
 // Keeps the loops that meet a clue. There has to be one.
 pub fn Remaining.add_clue(edit self, cell: Int, clue: Clue) {
+  before = @total()
   (line, place) = @loops.grid.line_and_place(cell)
   dots = @loops.grid.width() + 1
   first = line * dots + place
@@ -60,6 +61,7 @@ pub fn Remaining.add_clue(edit self, cell: Int, clue: Clue) {
   @recount(line, line + 2)
   @screen.widen(@loops.grid, @boundaries, line)
   @drop_unused(line)
+  if @total().compare(before) > 0 { panic("a clue has raised the count") }
 }
 
 // The sides of a cell that a dot decides, and how many are still to come before and after it.
