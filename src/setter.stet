@@ -9,7 +9,7 @@ import ./puzzle { Clue, Impossible, Puzzle }
 import ./recount { recount }
 import ./remaining { Remaining }
 import ./rivals { Guides, has_rival, without_close_rivals }
-import ./rules { loop_count }
+import ./rules { is_solution, loop_count }
 import ./sweep { sweep }
 import ./weighing { Weight, weigh }
 
@@ -26,7 +26,9 @@ pub data Finished {
 
 pub fn finish(start: Puzzle, seed: Int) -> Finished {
   claim if succeeds {
-    loop_count(result.puzzle) == 1 and result.solution.solves(result.puzzle)
+    loop_count(result.puzzle) == 1
+      and result.solution.solves(result.puzzle)
+      and is_solution(result.puzzle, result.solution.is_drawn)
   }
 
   var loops = Remaining.of_puzzle(start), draft = copy start, additions = List<Addition>()
