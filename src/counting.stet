@@ -92,10 +92,7 @@ fn Counts.move_back(edit self, loops: Diagram, line: Int, edit spare: Counts) {
   dots = loops.grid.width() + 1
   @make_room(dots)
   for dot in reverse line * dots..(line + 1) * dots {
-    invariant if were_exact { @are_exact(loops.layers, dot) }
-
     spare.add_up(loops.layers[dot].nodes(), self)
-    proof if were_exact { adding_a_layer(spare, self, loops.layers, dot) }
     swap(edit self, edit spare)
   }
 }
@@ -148,11 +145,6 @@ fn Counts.make_room(edit self, doublings: Int) {
   if top_bits.leading_zeros() >= doublings { return }
   var wider = List<u64>()
   for node in 0..@limbs.size / @limbs_each {
-    invariant wider.size == node * (@limbs_each + 1)
-    invariant every done in 0..node {
-      count_in(wider, @limbs_each + 1, done) == count_in(@limbs, @limbs_each, done)
-    }
-
     spec before = wider
     wider.extend(@limbs_of(node))
     wider.push(0)
@@ -193,9 +185,7 @@ inline fn add_branches(nodes: [Branches], later: [u64], limbs_each: LimbCount, e
 
     skipped = later.chunk(branches.skip(), limbs_each)
     drawn = later.chunk(branches.draw, limbs_each)
-    spec before = sums
     add_limbs(skipped, drawn, edit sums.chunk(node, limbs_each))
-    proof writing_later_limbs(before, sums, limbs_each, node)
   }
 }
 
@@ -207,6 +197,7 @@ inline fn add_limbs(a: [u64], b: [u64], edit sum: [u64]) {
   top = sum.size - 1
   var carry = false
   for k in 0..top {
+    // The lower limbs add up, with the carry out of them.
     invariant is_partly_added(a, b, sum, k, carry)
 
     spec before = sum

@@ -42,13 +42,11 @@ pub proof fn lines_divide_the_cells(puzzle: Puzzle, drawing: [Bool], line: Int, 
   claim goes_onward(drawing, at - dots) == (above != across)
   claim not (here != back and here != above and here == across)
 
-  locating_a_dot(puzzle, line, place)
   prove is_smooth_at(puzzle, drawing, at)
   if place > 0 {
     lines_divide_the_cells(puzzle, drawing, line, place - 1)
   } else if line > 0 {
     locating_a_dot(puzzle, line - 1, dots - 1)
-    prove is_smooth_at(puzzle, drawing, at - 1)
   }
 }
 
@@ -62,9 +60,7 @@ pub proof fn the_border_is_outside(puzzle: Puzzle, drawing: [Bool], line: Int, p
   claim not is_enclosed(drawing, width + 1, line, place)
 
   if line < 0 or place < 0 { return }
-  locating_a_dot(puzzle, line, place)
   lines_divide_the_cells(puzzle, drawing, line, place)
-  prove is_smooth_at(puzzle, drawing, line * line_size(puzzle) + place)
   if place == width {
     the_border_is_outside(puzzle, drawing, line - 1, place)
   } else {
@@ -114,13 +110,10 @@ proof fn a_box_is_the_whole_loop(puzzle: Puzzle, drawing: [Bool], corner: Int, d
   claim goes_along(drawing, dot) == (dot == corner or dot == corner + dots)
 
   prove is_smooth_at(puzzle, drawing, corner) and is_smooth_at(puzzle, drawing, corner + 1)
-  prove is_smooth_at(puzzle, drawing, corner + dots)
-  prove is_smooth_at(puzzle, drawing, corner + dots + 1)
   a_box_is_a_whole_piece(drawing, dots, corner, 2 * end, dot)
   a_box_is_a_whole_piece(drawing, dots, corner, 2 * end, corner)
   if goes_onward(drawing, dot) or goes_along(drawing, dot) {
     prove is_one_piece(drawing, dots, end) and dot < end
-    prove piece(drawing, dots, 2 * end, dot) == piece(drawing, dots, 2 * end, corner)
   }
 }
 
@@ -147,11 +140,6 @@ proof fn every_cell_has_a_corner(puzzle: Puzzle, cell: Int) {
 
   (row, column) = (cell / puzzle.grid.columns, cell % puzzle.grid.columns)
   prove cell == row * puzzle.grid.columns + column and row < puzzle.grid.rows
-  if puzzle.grid.columns > puzzle.grid.rows {
-    locating_a_dot(puzzle, column, row)
-  } else {
-    locating_a_dot(puzzle, row, column)
-  }
 }
 
 // Four sides of a cell are a whole loop, which only touches five cells.
@@ -194,6 +182,4 @@ proof fn counting_touched_cells(clues: [Clue?], touched: [Int], end: Int) {
 
   if end == 0 { return }
   counting_touched_cells(clues, touched, end - 1)
-  prove touched.count(cell => cell < end)
-    == touched.count(cell => cell < end - 1) + touched.count(cell => cell == end - 1)
 }

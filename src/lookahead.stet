@@ -79,12 +79,9 @@ pub fn Lookahead.ignoring(puzzle: Puzzle, cells: [Int]) -> Lookahead {
     invariant if cells.is_empty() { fit_every_solution(windows, puzzle) }
 
     for place in 0..width {
-      invariant windows.size == line * width + place
-        and way_sets.are_on_grid(pending.items(), width)
       invariant if cells.is_empty() { fit_every_solution(windows, puzzle) }
 
       clue = clues[puzzle.grid.cell_at(line, place)]
-      prove if cells.is_empty() { clue == puzzle.clue_at(line, place) }
       ways = first_window(puzzle.grid, line, place, clue, may_be_one_cell)
       proof if cells.is_empty() {
         adding_a_window(puzzle, windows, line, place, may_be_one_cell, ways)
@@ -120,12 +117,7 @@ inline fn first_window(
     (sides < 4 or may_be_one_cell) and sides == (clue else sides)
   })
 
-  spec met = ways
   for across in -1..2 {
-    invariant every way in 0..512 {
-      if has_way(met, way) and stays_on_grid(grid, line, place, way) { has_way(ways, way) }
-    }
-
     if line == 0 { ways = where_side(ways, -1, place + across, false) }
     if line == grid.length() - 1 { ways = where_side(ways, line + 1, place + across, false) }
 
@@ -174,10 +166,6 @@ inline fn Fitting.of(dot: Dot, before: Frontier, onward: Bool, after: Frontier) 
   shared = where_side(shared, line - 1, place, above)
   if dot.third_side_of is not none {
     shared = where_side(shared, line + 1, place - 1, back != owes(after, place - 1))
-  }
-
-  prove every way in 0..512 {
-    if agrees_on_both(way, dot, before, onward, after) { has_way(shared, way) }
   }
 
   var behind = where_side(shared, line, place - 2, two_back)

@@ -28,6 +28,7 @@ pub fn count_forward(puzzle: Puzzle) -> u64 {
   reached[frontier.start] = 1
   proof starting(puzzle)
   for at in 0..puzzle.grid.dot_count() {
+    // The lookahead is only known to be right about frontiers that some drawing reaches.
     invariant are_fair(choices, puzzle) and are_reachable(reached, puzzle, at)
     invariant capped(loops_through(reached, puzzle, at)) == capped(loop_count(puzzle))
 
@@ -91,7 +92,6 @@ inline fn choose(
     skip = allowed_step(puzzle, lookahead, at, dot, before, false)
     draw = allowed_step(puzzle, lookahead, at, dot, before, true)
     choices[nearby] = Choice { at, skip, draw }
-    prove choices[nearby].is_fair_to_all(puzzle, nearby)
   }
 
   prove choices[nearby].is_fair_to_all(puzzle, nearby)

@@ -124,9 +124,6 @@ proof fn more_clues_leave_fewer(more: Puzzle, fewer: Puzzle, begun: [Bool]) {
   } else if is_solution(more, begun) {
     prove every corner in 0..dot_count(fewer) { meets_clue(fewer, begun, corner) } by {
       prove meets_clue(more, begun, corner)
-      prove clue_of(fewer, corner) is none or clue_of(fewer, corner) == clue_of(more, corner)
     }
-
-    prove is_solution(fewer, begun)
   }
 }

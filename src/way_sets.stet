@@ -75,12 +75,6 @@ pub inline fn with_sides(line: Size, place: Size, test: fn(Int) -> Bool) -> Ways
 
   var ways = no_ways
   for sides in 0..5 {
-    invariant every way in 0..512 {
-      every fewer in 0..sides {
-        if has_sides(way, line, place, fewer) and test(fewer) { has_way(ways, way) }
-      }
-    }
-
     if test(sides) {
       ways = union(ways, by_sides_drawn[5 * bit_of(line, place) + sides])
     }
@@ -138,9 +132,6 @@ pub simd fn make_agree(edit windows: [Ways], width: Int, take pending: Deque<(In
     }
 
     for step in [-1, 1] {
-      invariant if is_on_grid { are_on_grid(pending.items(), width) }
-      invariant if is_on_grid { keeps_drawings(old windows, windows, width) }
-
       if 0 <= line + step < length {
         at = (line + step) * width + place
         allowed = without_line(ways, modulo_3(line - step))

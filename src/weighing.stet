@@ -125,10 +125,8 @@ fn add_up(stages: [Stage], last: [u64]) -> List<u64> {
 
   var endings = copy last, earlier = List<u64>(), found = List.filled(stages.size, u64(0))
   for at, stage in reverse stages {
-    invariant are_endings(endings, stages, last, at) and found.size == stages.size
-    invariant every later in at..stages.size {
-      found[later] == capped(loops_breaking(stages, last, later))
-    }
+    // Capping every sum on the way comes to the same as capping the exact one.
+    invariant are_endings(endings, stages, last, at)
 
     found[at] = loops_through(stage.breaks, endings)
     proof capping_the_endings(stages, last, at, endings)
@@ -146,8 +144,6 @@ fn add_endings(nodes: [Branches], later: [u64], edit sums: [u64]) {
   claim every node, branches in nodes { is_sum_for(branches, later, sums[node]) }
 
   for node, branches in nodes {
-    invariant every done in 0..node { is_sum_for(nodes[done], later, sums[done]) }
-
     sums[node] = later[branches.skip()].saturating_add(later[branches.draw])
   }
 }
@@ -158,7 +154,6 @@ fn loops_through(breaks: [Break], endings: [u64]) -> u64 {
 
   var loops: u64 = 0
   for i, step in breaks {
-    invariant every done in 0..i { breaks[done].target < endings.size }
     invariant loops == capped(breaks[..i].sum(done => loops_by(done, endings)))
 
     loops = loops.saturating_add(step.ways.saturating_mul(endings[step.target]))

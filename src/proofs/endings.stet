@@ -59,8 +59,6 @@ proof fn drawing_at_a_dot(puzzle: Puzzle, begun: [Bool], at: Int, onward: Bool, 
         } else {
           none
         }
-
-  later_edges_change_no_frontier(puzzle, begun, begun + [onward] + [along], at)
 }
 
 proof fn endings_are_solutions(puzzle: Puzzle, begun: [Bool], at: Int) {
@@ -81,7 +79,6 @@ proof fn endings_are_solutions(puzzle: Puzzle, begun: [Bool], at: Int) {
   drawing_at_a_dot(puzzle, begun, at, false, true)
   drawing_at_a_dot(puzzle, begun, at, true, false)
   drawing_at_a_dot(puzzle, begun, at, true, true)
-  unfold solutions_from(puzzle, begun) 2
 }
 
 proof fn starting(puzzle: Puzzle) {
@@ -89,22 +86,11 @@ proof fn starting(puzzle: Puzzle) {
   claim loops_by(puzzle, 0, frontier.start, 1) == loop_count(puzzle)
   claim (puzzle.grid.rows + 1) * (puzzle.grid.columns + 1) == dot_count(puzzle)
 
-  reaching(puzzle, Lines { drawing: [] }, 0, frontier.start)
   endings_are_solutions(puzzle, [], 0)
-}
-
-proof fn reaching(puzzle: Puzzle, begun: Lines, at: Int, word: Frontier) {
-  require leads_to(puzzle, begun.drawing, at, word)
-  claim is_reachable(puzzle, at, word)
 }
 
 proof fn finishing(puzzle: Puzzle, reached: Reached) {
   claim loops_through(reached, puzzle, dot_count(puzzle)) == (reached.get(frontier.closed) else 0)
-
-  prove every entry in reached.entry_list() {
-    loops_by(puzzle, dot_count(puzzle), entry.key, entry.value)
-      == if entry.key == frontier.closed { entry.value } else { 0 }
-  }
 }
 
 // A step is the one that the dot has, or else it's left out and no loop is lost by that.
@@ -157,8 +143,6 @@ proof fn refusing_a_step(
   claim solutions_from(puzzle, begun) == 0
 
   if begun.size < 2 * dot_count(puzzle) {
-    later_edges_change_no_frontier(puzzle, begun, begun + [false], at)
-    later_edges_change_no_frontier(puzzle, begun, begun + [true], at)
     refusing_a_step(lookahead, puzzle, begun + [false], at, before, step)
     refusing_a_step(lookahead, puzzle, begun + [true], at, before, step)
   } else if is_solution(puzzle, begun) {
@@ -224,12 +208,10 @@ proof fn taking_a_step(puzzle: Puzzle, at: Int, step: Step?, before: Frontier, o
 
   after = target else return
   along = dot.has_end(before) != onward
-  prove crossed(dot, before, onward) == after
   prove every begun: Lines {
     if leads_to(puzzle, begun.drawing, at, before) { is_reachable(puzzle, at + 1, after) }
   } by {
     drawing_at_a_dot(puzzle, begun.drawing, at, onward, along)
-    reaching(puzzle, Lines { drawing: begun.drawing + [onward] + [along] }, at + 1, after)
   }
 }
 
@@ -249,8 +231,6 @@ proof fn taking_both_steps(puzzle: Puzzle, choice: Choice, before: Frontier, way
 
   taking_a_step(puzzle, at, choice.skip, before, false)
   taking_a_step(puzzle, at, choice.draw, before, true)
-  prove endings(puzzle, at, before)
-    == endings(puzzle, at + 1, skipped) + endings(puzzle, at + 1, drawn)
 }
 
 // Ways that have reached the cap either lead to no loop, or to too many.

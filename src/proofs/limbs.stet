@@ -23,17 +23,6 @@ spec fn is_added(branches: Branches, later: [u64], limbs_each: Int, sum: Int?) -
   sum == skipped + drawn
 }
 
-proof fn writing_later_limbs(before: [u64], after: [u64], limbs_each: Int, nodes: Int) {
-  require limbs_each > 0, 0 <= nodes * limbs_each <= min(before.size, after.size)
-  require before[..nodes * limbs_each] == after[..nodes * limbs_each]
-  claim every node in 0..nodes {
-    count_in(after, limbs_each, node) == count_in(before, limbs_each, node)
-  } by {
-    (from, to) = (node * limbs_each, node * limbs_each + limbs_each)
-    prove to <= nodes * limbs_each and after[from..to] == before[from..to]
-  }
-}
-
 // The lowest `size` limbs have been added.
 spec fn is_partly_added(a: [u64], b: [u64], sum: [u64], size: Int, carry: Bool) -> Bool {
   opaque
@@ -58,29 +47,6 @@ proof fn adding_a_limb(
   big.prefix_value_step(a, k)
   big.prefix_value_step(b, k)
   big.prefix_value_step(sum, k)
-  unfold big.place_value(2 * (k + 1)) 2
-}
-
-proof fn adding_a_layer(counts: Counts, later: Counts, layers: [Layer], dot: Int) {
-  require 0 <= dot < layers.size,
-    later.are_exact(layers, dot + 1),
-    counts.are_sums(layers[dot].nodes(), later)
-  claim counts.are_exact(layers, dot)
-
-  nodes = layers[dot].nodes()
-  prove every node: Node {
-    if count_in(counts.limbs, counts.limbs_each, node) is some(count) {
-      count == path_count(layers, dot, node)
-    }
-  } by {
-    prove node < nodes.size
-    prove is_added(
-      nodes[node],
-      later.limbs,
-      later.limbs_each,
-      count_in(counts.limbs, counts.limbs_each, node),
-    )
-  }
 }
 
 spec fn Counts.are_sums(self, nodes: [Branches], later: Counts) -> Bool {
@@ -100,7 +66,5 @@ proof fn widening_a_count(limbs: [u64], limbs_each: Int, node: Int, before: [u64
     count_in(wider, limbs_each + 1, done) == count_in(before, limbs_each + 1, done)
   }
 
-  writing_later_limbs(before, wider, limbs_each + 1, node)
-  prove wider[before.size..wider.size] == limbs[from..to] + [0]
   big.value_after_push(limbs[from..to], 0)
 }

@@ -36,11 +36,7 @@ proof fn what_a_dot_asks(puzzle: Puzzle, at: Int) {
   prove at == line * dots + place and line <= puzzle.grid.length()
   locating_a_dot(puzzle, line, place)
   if line > 0 { locating_a_dot(puzzle, line - 1, place) }
-  if place > 0 {
-    locating_a_dot(puzzle, line, place - 1)
-  } else if line > 0 {
-    locating_a_dot(puzzle, line - 1, dots - 1)
-  }
+  if place > 0 { locating_a_dot(puzzle, line, place - 1) }
 }
 
 // How many lines come into a slot from the dots before `at`.

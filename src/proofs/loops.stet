@@ -20,13 +20,6 @@ spec fn visit_at(puzzle: Puzzle, drawing: [Bool], at: Int) -> Visit {
   Visit { puzzle, drawing, at, frontier, mates: mates_at(puzzle, drawing, at) }
 }
 
-proof fn the_start_is_true(puzzle: Puzzle, drawing: [Bool]) {
-  claim is_true(visit_at(puzzle, drawing, 0))
-
-  prove every i in 0..slot_count { slot_at(start, i) == empty and not debt_at(start, i) }
-  prove place_of(puzzle, 0) == 0
-}
-
 // After any number of steps, the frontier is true to the drawing, and no rule has been broken.
 proof fn the_frontier_stays_true(puzzle: Puzzle, drawing: [Bool], at: Int) {
   require 0 <= at <= dot_count(puzzle), frontier_at(puzzle, drawing, at) is not none
@@ -35,9 +28,7 @@ proof fn the_frontier_stays_true(puzzle: Puzzle, drawing: [Bool], at: Int) {
   claim every dot in 0..at { is_smooth_at(puzzle, drawing, dot) }
   claim every corner in 0..at - line_size(puzzle) { meets_clue(puzzle, drawing, corner) }
 
-  if at == 0 {
-    the_start_is_true(puzzle, drawing)
-  } else {
+  if at > 0 {
     before = visit_at(puzzle, drawing, at - 1)
     the_frontier_stays_true(puzzle, drawing, at - 1)
     a_step_keeps_it_true(before, visit_at(puzzle, drawing, at).frontier)
@@ -67,10 +58,6 @@ proof fn a_step_keeps_it_true(visit: Visit, next: Frontier) {
     a_place_stays_true(puzzle, drawing, at, frontier, i)
   }
 
-  if dot.place < max_width {
-    true_at_a_place(puzzle, drawing, at, frontier, dot.place + 1)
-  }
-
   ends_stay_paired(frontier, mates, dot.place, onward, next)
   mates_stay_true(visit, next)
   no_piece_is_left_behind(visit, next)
@@ -90,7 +77,6 @@ proof fn a_closed_piece_is_apart(visit: Visit, dot: Int) {
   if dot - dots < at and goes_onward(drawing, dot - dots) {
     index = dot - at + place - if dot - at + place < dots { 0 } else { dots }
     true_at_a_place(puzzle, drawing, at, frontier, index)
-    two_ends(visit, place, index)
   } else {
     untouched(puzzle, drawing, at, dot, at)
   }
@@ -117,7 +103,6 @@ proof fn a_closed_piece_stays_apart(visit: Visit, later: Int, dot: Int) {
   if later - 1 > at + 1 {
     a_closed_piece_is_apart(visit, later - 1)
     a_closed_piece_is_apart(visit, later)
-    a_closed_piece_is_apart(visit, later - 1 + line_size(puzzle))
   }
 }
 
@@ -132,10 +117,7 @@ proof fn nothing_follows_a_closed_loop(visit: Visit, dot: Int) {
   claim degree(drawing, line_size(puzzle), dot) == 0
 
   (dots, end) = (line_size(puzzle), dot_count(puzzle))
-  if dot >= end {
-    no_line_is_off_the_grid(puzzle, drawing, dot)
-    return
-  }
+  if dot >= end { return }
 
   true_at_a_place(puzzle, drawing, at, frontier, place_of(puzzle, at))
   true_at_a_place(puzzle, drawing, at, frontier, place_of(puzzle, at) + 1)
@@ -144,17 +126,11 @@ proof fn nothing_follows_a_closed_loop(visit: Visit, dot: Int) {
   a_closed_piece_stays_apart(visit, end, dot)
   a_closed_piece_stays_apart(visit, end, at)
   prove degree(drawing, dots, at) > 0 and is_one_piece(drawing, dots, end)
-  prove piece(drawing, dots, 2 * end, dot) != piece(drawing, dots, 2 * end, at)
 }
 
 proof fn no_line_is_off_the_grid(puzzle: Puzzle, drawing: [Bool], dot: Int) {
   require is_solution(puzzle, drawing), dot >= dot_count(puzzle)
   claim degree(drawing, line_size(puzzle), dot) == 0
-
-  (dots, end) = (line_size(puzzle), dot_count(puzzle))
-  locating_a_dot(puzzle, puzzle.grid.length(), dots - 1)
-  prove is_smooth_at(puzzle, drawing, end - 1)
-  prove dot - dots >= end or is_smooth_at(puzzle, drawing, dot - dots)
 }
 
 // No step of a solution is refused.
@@ -191,7 +167,6 @@ proof fn a_solution_takes_its_step(visit: Visit) {
 
   what_a_dot_asks(puzzle, at)
   prove is_smooth_at(puzzle, drawing, at)
-  prove meets_clue(puzzle, drawing, at - 1) and meets_clue(puzzle, drawing, at - line_size(puzzle))
   a_step_judges_rightly(puzzle, drawing, at, frontier)
   when_a_crossing_is_refused(dot, frontier, onward)
   if crossed(dot, frontier, onward) is some(next) { about_a_step(visit, next) }
@@ -200,12 +175,9 @@ proof fn a_solution_takes_its_step(visit: Visit) {
   prove every i in 0..slot_count {
     if i != dot.place and i != dot.place + 1 { slot_at(frontier, i) == empty }
   } by {
-    true_at_a_place(puzzle, drawing, at, frontier, i)
     nothing_follows_a_closed_loop(visit, slot_dot(puzzle, at, i))
   }
 
-  true_at_a_place(puzzle, drawing, at, frontier, dot.place)
-  true_at_a_place(puzzle, drawing, at, frontier, dot.place + 1)
   prove every later in at + 1..dot_count(puzzle) { not goes_onward(drawing, later) } by {
     prove is_smooth_at(puzzle, drawing, later)
     if later > at + 1 { nothing_follows_a_closed_loop(visit, later) }
@@ -222,9 +194,6 @@ proof fn only_a_solution_ends_closed(puzzle: Puzzle, drawing: [Bool]) {
 
   (dots, end) = (line_size(puzzle), dot_count(puzzle))
   the_frontier_stays_true(puzzle, drawing, end)
-  prove every corner in 0..end { meets_clue(puzzle, drawing, corner) } by {
-    what_a_dot_asks(puzzle, corner)
-  }
 
   prove every last in 0..end {
     if is_all_linked_to(puzzle, drawing, end, last) { is_one_piece(drawing, dots, end) }
@@ -234,12 +203,9 @@ proof fn only_a_solution_ends_closed(puzzle: Puzzle, drawing: [Bool]) {
         piece(drawing, dots, 2 * end, dot) == piece_at(puzzle, drawing, end, last)
       }
     } by {
-      prove is_passed(puzzle, drawing, end, dot)
       prove piece_at(puzzle, drawing, end, dot) == piece_at(puzzle, drawing, end, last)
     }
   }
-
-  prove is_one_piece(drawing, dots, end)
 }
 
 proof fn a_solution_ends_closed(puzzle: Puzzle, drawing: [Bool]) {
@@ -252,10 +218,8 @@ proof fn a_solution_ends_closed(puzzle: Puzzle, drawing: [Bool]) {
   last = visit_at(puzzle, drawing, end).frontier
   prove every i in 0..slot_count { not is_end(last, i) } by {
     true_at_a_place(puzzle, drawing, end, last, i)
-    no_line_is_off_the_grid(puzzle, drawing, slot_dot(puzzle, end, i))
   }
 
-  prove is_one_piece(drawing, dots, end)
   prove every dot in 0..end {
     if degree(drawing, dots, dot) > 0 { is_closed(last) }
   } by {

@@ -10,10 +10,6 @@ pub proof fn a_step_is_local(dot: Dot, a: Frontier, b: Frontier, onward: Bool) {
   }
 
   nearby_bits_agree(dot, a, b)
-  if dot.step(a, onward) is some(step) {
-    flips_keep_them_alike(dot, a, b, step.flips)
-    nearby_bits_agree(dot, a ^ step.flips, b ^ step.flips)
-  }
 }
 
 pub proof fn flips_keep_them_alike(dot: Dot, a: Frontier, b: Frontier, flips: u64) {

@@ -45,8 +45,6 @@ proof fn searching_one_slot(frontier: Frontier, index: Place, depth: Int) {
 
   prove slot_at(frontier, index)
     == Int(is_set(frontier, 2 * index)) + 2 * Int(is_set(frontier, 2 * index + 1)) by bits
-  unfold search_up(frontier, 2 * index, depth) 2
-  unfold search_down(frontier, 2 * index + 2, depth) 2
 }
 
 // A search passes over balanced slots, in any word that has the same ones there.
@@ -123,7 +121,6 @@ proof fn a_join_finds_the_mate(
   claim if carried == closing and ahead == closing { search_down(word, 2 * place + 2, 1) == turned }
 
   if carried == opening and ahead == opening {
-    prove has_mate(frontier, mates, place + 1)
     passing_over(frontier, mates, word, place + 2, turned, 1)
     searching_one_slot(word, turned, 1)
   } else if carried == closing and ahead == closing {
@@ -206,8 +203,6 @@ proof fn pairing_far_ends(
   prove if is_end(frontier, place + 1) { has_mate(frontier, mates, place + 1) }
   prove every i in 0..slot_count {
     if is_end(next, i) { has_mate(next, later, i) }
-  } by {
-    prove if is_end(frontier, i) { has_mate(frontier, mates, i) }
   }
 }
 
@@ -277,10 +272,7 @@ proof fn what_a_crossing_does(
     prove next == turn_around(word, turned) and is_end(word, turned)
     what_turning_changes(word, turned, index)
   } else if step.join == :same_path {
-    prove next == word | closed
     what_closing_changes(word, index)
-  } else {
-    prove next == word
   }
 }
 

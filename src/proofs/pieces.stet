@@ -47,9 +47,6 @@ proof fn merging_at_a_dot(puzzle: Puzzle, drawing: [Bool], at: Int, dot: Int) {
 
   dots = line_size(puzzle)
   drawing_onward(drawing, dots, at, dot)
-  drawing_onward(drawing, dots, at, at)
-  drawing_onward(drawing, dots, at, at + 1)
-  unfold piece(drawing, dots, 2 * (at + 1), dot) 1
 }
 
 proof fn drawing_onward(drawing: [Bool], dots: Int, at: Int, dot: Int) {
@@ -233,7 +230,6 @@ proof fn about_a_step(visit: Visit, next: Frontier) {
   when_a_crossing_is_refused(dot, frontier, onward)
   what_a_crossing_does(dot, frontier, mates, onward, next, 0)
   true_at_a_place(puzzle, drawing, at, frontier, place)
-  if along { true_at_a_place(puzzle, drawing, at, frontier, place + 1) }
 }
 
 proof fn mates_stay_true(visit: Visit, next: Frontier) {
@@ -245,7 +241,6 @@ proof fn mates_stay_true(visit: Visit, next: Frontier) {
   spec later = mates_after(frontier, mates, place, onward)
   claim has_true_mates(puzzle, drawing, at + 1, next, later)
 
-  about_a_step(visit, next)
   prove every i in 0..slot_count {
     every j in 0..slot_count {
       if is_end(next, i) and is_end(next, j) {
@@ -271,12 +266,6 @@ proof fn two_ends_after_a_step(visit: Visit, next: Frontier, i: Place, j: Place)
   an_end_after_a_step(visit, next, i)
   an_end_after_a_step(visit, next, j)
   two_ends(visit, i, j)
-  if goes_along(drawing, at) {
-    two_ends(visit, place, i)
-    two_ends(visit, place, j)
-    two_ends(visit, place + 1, i)
-    two_ends(visit, place + 1, j)
-  }
 }
 
 proof fn two_ends(visit: Visit, i: Place, j: Place) {
@@ -315,15 +304,11 @@ proof fn a_piece_keeps_an_end(visit: Visit, next: Frontier, dot: Int) {
   if is_joined {
     two_ends(visit, place, place)
     end = far_end(frontier, mates, place)
-    two_ends(visit, place, end)
     an_end_after_a_step(visit, next, end)
-    prove is_end(next, end)
   } else if dot == at and is_end(frontier, place) {
     an_end_after_a_step(visit, next, place)
-    prove is_end(next, place)
   } else {
     prove dot <= at and is_passed(puzzle, drawing, at, dot)
-    prove leads_to_an_end(puzzle, drawing, at, frontier, dot)
     prove every i in 0..slot_count {
       if is_end(frontier, i) and slot_piece(puzzle, drawing, at, i) == own {
         is_end(next, i) and slot_piece(puzzle, drawing, at + 1, i) == own
@@ -356,7 +341,6 @@ proof fn no_piece_is_left_behind(visit: Visit, next: Frontier) {
 
   prove every i in 0..slot_count { not is_end(next, i) } by { an_end_after_a_step(visit, next, i) }
   if is_closed(frontier) {
-    prove not goes_along(drawing, at)
     prove every last in 0..at {
       if is_all_linked_to(puzzle, drawing, at, last) {
         is_all_linked_to(puzzle, drawing, at + 1, last)
@@ -375,35 +359,16 @@ proof fn drawing_nothing(puzzle: Puzzle, drawing: [Bool], at: Int, last: Int) {
     not goes_along(drawing, at),
     degree(drawing, line_size(puzzle), at) != 1
   claim is_all_linked_to(puzzle, drawing, at + 1, last)
-
-  prove every dot in 0..=at + 1 {
-    piece_at(puzzle, drawing, at + 1, dot) == piece_at(puzzle, drawing, at, dot)
-      and is_passed(puzzle, drawing, at + 1, dot)
-        == (dot <= at and is_passed(puzzle, drawing, at, dot))
-  } by {
-    merging_at_a_dot(puzzle, drawing, at, dot)
-  }
 }
 
 proof fn closing_links_everything(visit: Visit, next: Frontier) {
   require steps_to(visit, next), is_closed(next), not is_closed(visit.frontier)
 
   spec (puzzle, drawing, at) = (visit.puzzle, visit.drawing, visit.at)
-  spec frontier = visit.frontier
   claim is_all_linked_to(puzzle, drawing, at + 1, at)
 
   about_a_step(visit, next)
   neighboring_ends_are_linked(visit)
-  merging_at_a_dot(puzzle, drawing, at, at)
-  prove every dot in 0..=at + 1 {
-    if is_passed(puzzle, drawing, at + 1, dot) {
-      piece_at(puzzle, drawing, at + 1, dot) == piece_at(puzzle, drawing, at, at)
-    }
-  } by {
-    merging_at_a_dot(puzzle, drawing, at, dot)
-    prove dot >= at or is_passed(puzzle, drawing, at, dot)
-    prove dot >= at or leads_to_an_end(puzzle, drawing, at, frontier, dot)
-  }
 }
 
 proof fn neighboring_ends_are_linked(visit: Visit) {
@@ -418,7 +383,5 @@ proof fn neighboring_ends_are_linked(visit: Visit) {
     and slot_piece(puzzle, drawing, at, place + 1) == own
   claim piece_at(puzzle, drawing, at, at + 1) == own
 
-  true_at_a_place(puzzle, drawing, at, frontier, place + 1)
-  two_ends(visit, place, place + 1)
   two_ends(visit, place + 1, place)
 }

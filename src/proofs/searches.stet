@@ -66,7 +66,6 @@ proof fn jumping_down(frontier: Frontier, below: Int, depth: Int) {
   claim search_down(frontier, bit + 1, depth) == search_down(frontier, below, depth)
 
   prove every skipped in 0..42 { not (bit < skipped < below and is_set(frontier, skipped)) } by bits
-  prove 0 <= bit < below by bits
   prove every next in bit + 1..=below {
     search_down(frontier, next, depth) == search_down(frontier, bit + 1, depth)
   }

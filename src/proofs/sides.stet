@@ -12,7 +12,6 @@ proof fn the_inside_flag_is_true(puzzle: Puzzle, drawing: [Bool], line: Int, pla
 
   if place > 0 {
     at = line * dots + place - 1
-    locating_a_dot(puzzle, line, place - 1)
     the_inside_flag_is_true(puzzle, drawing, line, place - 1)
     a_solution_is_followed(puzzle, drawing, at + 1)
     the_frontier_stays_true(puzzle, drawing, at)
@@ -119,8 +118,6 @@ proof fn a_debt_is_paid(
   when_a_step_is_refused(dot, before, onward)
   a_place_stays_true(puzzle, drawing, at, before, index)
   what_a_step_owes(dot, before, onward, step, index)
-  reading_a_place(before ^ step.flips, index)
-  prove meets_clue(puzzle, drawing, corner)
 }
 
 proof fn a_solution_leaves_no_bits(puzzle: Puzzle, drawing: [Bool]) {

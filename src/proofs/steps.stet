@@ -115,8 +115,6 @@ proof fn what_a_step_owes(dot: Dot, frontier: Frontier, onward: Bool, step: Step
   is_changed = debt_after(dot, frontier, onward, dot.place - 1) != debt_at(frontier, dot.place - 1)
   behind: u64 = if dot.place > 0 and is_changed { debt(dot.place - 1) } else { 0 }
   prove debts == own | behind
-  prove debt_at(own | behind, index)
-    == ((index == dot.place and own != 0) or (index == dot.place - 1 and behind != 0)) by bits
 }
 
 proof fn what_a_step_joins(dot: Dot, frontier: Frontier, onward: Bool, step: Step) {

@@ -121,7 +121,6 @@ proof fn from_a_dot(puzzle: Puzzle, dot: Int) {
   claim clue_in(puzzle, spot.moved(1, 1)) == clue_of(puzzle, dot)
 
   (line, place) = (dot / line_size(puzzle), dot % line_size(puzzle))
-  prove dot == line * line_size(puzzle) + place and line <= puzzle.grid.length()
   prove spot == Spot { y: 2 * line, x: 2 * place }
   locating_a_dot(puzzle, line, place)
 }
@@ -132,8 +131,6 @@ proof fn from_a_spot(puzzle: Puzzle, spot: Spot) {
   spec dot = spot.dot(puzzle.grid)
   claim 0 <= dot < dot_count(puzzle)
     and spot_of(puzzle.grid, dot).moved(spot.y % 2, spot.x % 2) == spot
-
-  locating_a_dot(puzzle, spot.y / 2, spot.x / 2)
 }
 
 // The drawing has no edge that's off the grid.
@@ -171,15 +168,10 @@ proof fn counting_around(puzzle: Puzzle, drawing: [Bool], dot: Int) {
   from_a_dot(puzzle, dot)
   prove stays_on_at(puzzle, drawing, dot)
   prove has_line(grid, drawing, spot.moved(-1, 0)) == goes_onward(drawing, dot - dots)
-  if spot.x == 0 and spot.y > 0 {
-    from_a_spot(puzzle, spot.moved(-2, 2 * grid.width()))
-    prove spot.moved(-2, 2 * grid.width()).dot(grid) == dot - 1
-    prove stays_on_at(puzzle, drawing, dot - 1)
-  }
+  if spot.x == 0 and spot.y > 0 { prove stays_on_at(puzzle, drawing, dot - 1) }
 
   prove has_line(grid, drawing, spot.moved(0, -1)) == goes_along(drawing, dot - 1)
   if spot.moved(1, 1).is_on(grid) {
-    prove has_line(grid, drawing, spot.moved(1, 2)) == goes_onward(drawing, dot + 1)
     prove has_line(grid, drawing, spot.moved(2, 1)) == goes_along(drawing, dot + dots)
   }
 }
@@ -231,7 +223,6 @@ proof fn turning_a_dot(symmetry: Symmetry, puzzle: Puzzle, drawing: [Bool], dot:
   spot = spot_of(puzzle.grid, dot)
   from_a_dot(puzzle, dot)
   from_a_spot(puzzle, symmetry.source(puzzle.grid, spot))
-  prove spot_of(puzzle.grid, source) == symmetry.source(puzzle.grid, spot)
   turning_stays_on_grid(symmetry, puzzle, drawing)
   turning_four_lines(symmetry, puzzle, drawing, spot)
   counting_around(puzzle, turned(symmetry, puzzle, drawing), dot)
@@ -296,8 +287,6 @@ proof fn a_line_links_its_spots(puzzle: Puzzle, drawing: [Bool], middle: Spot, a
   spec (dots, edges) = (line_size(puzzle), 2 * dot_count(puzzle))
   claim piece(drawing, dots, edges, a.dot(grid)) == piece(drawing, dots, edges, b.dot(grid))
 
-  from_a_spot(puzzle, middle)
-  from_a_dot(puzzle, middle.dot(grid))
   edge = 2 * middle.dot(grid) + across
   prove first.dot(grid) == edge / 2 and last.dot(grid) == far_dot(dots, edge)
   a_line_links_its_dots(drawing, dots, edges, edge)
@@ -390,7 +379,6 @@ proof fn turning_back(symmetry: Symmetry, puzzle: Puzzle, drawing: [Bool]) {
   } by {
     middle = spot_of(puzzle.grid, edge / 2).moved(1 - edge % 2, edge % 2)
     prove stays_on_at(puzzle, drawing, edge / 2)
-    prove symmetry.source(puzzle.grid, back.source(puzzle.grid, middle)) == middle
     turning_a_line(symmetry, puzzle, drawing, back.source(puzzle.grid, middle))
   }
 }
@@ -402,7 +390,6 @@ proof fn turning_a_solution(symmetry: Symmetry, puzzle: Puzzle, other: Puzzle, d
   claim is_solution(other, after)
 
   a_solution_stays_on_grid(puzzle, drawing)
-  turning_stays_on_grid(symmetry, puzzle, drawing)
   prove every dot in 0..dot_count(other) { is_smooth_at(other, after, dot) } by {
     from_a_dot(puzzle, dot)
     turning_a_dot(symmetry, puzzle, drawing, dot)
@@ -505,9 +492,6 @@ proof fn turning_keeps_the_count(turn: Turn, puzzle: Puzzle, other: Puzzle) {
   claim loop_count(other) == loop_count(puzzle)
 
   (symmetry, back) = (turn.symmetry(puzzle.grid), turn.symmetry(puzzle.grid).inverse())
-  prove every spot: Spot { has_turned_clue(symmetry, puzzle, other, spot) } by {
-    a_turn_moves_a_clue(turn, puzzle, other, spot)
-  }
 
   prove every spot: Spot { has_turned_clue(back, other, puzzle, spot) } by {
     a_turn_moves_a_clue(turn, puzzle, other, back.source(puzzle.grid, spot))

@@ -36,9 +36,7 @@ pub spec fn way_at(drawing: [Bool], dots: Int, line: Int, place: Int) -> Int {
 
 proof fn reading_a_bit(drawing: [Bool], dots: Int, line: Int, place: Int, bit: Bit) {
   claim is_inside(way_at(drawing, dots, line, place), bit)
-      == cell_bit(drawing, dots, line, place, bit) by {
-    cases bit
-  }
+    == cell_bit(drawing, dots, line, place, bit)
 }
 
 pub proof fn reading_a_cell(
@@ -55,7 +53,6 @@ pub proof fn reading_a_cell(
 
   bit = bit_of(line + down, place + across)
   reading_a_bit(drawing, dots, line, place, bit)
-  prove nearest(line, bit / 3) == line + down and nearest(place, bit % 3) == place + across
 }
 
 // A solution's way is listed under the number of sides that it draws around the cell.
@@ -75,7 +72,6 @@ pub proof fn counting_a_ways_sides(puzzle: Puzzle, drawing: [Bool], line: Size, 
     }
   } by {
     reading_a_cell(drawing, dots, line, place, down, across)
-    prove bit_of(row + down, column + across) == bit_of(line + down, place + across)
   }
 
   lines_divide_the_cells(puzzle, drawing, line, place)
@@ -84,9 +80,6 @@ pub proof fn counting_a_ways_sides(puzzle: Puzzle, drawing: [Bool], line: Size, 
   lines_divide_the_cells(puzzle, drawing, line + 1, place + 1)
   prove sides_of(way, row, column) == sides
   every_way_is_listed(way)
-  i = 15 * row + 5 * column + sides
-  prove i / 15 == row and i / 5 % 3 == column and i % 5 == sides
-  prove has_way(by_sides_drawn[i], way)
 }
 
 // This checks the table's own entries.
@@ -143,9 +136,7 @@ proof fn ignoring_three_cells(ways: Ways, a: Bit, b: Bit, c: Bit, known: Way, ot
   (first, second) =
     (with_bit_of(known, other, a), with_bit_of(with_bit_of(known, other, a), other, b))
   prove with_bit_of(second, other, c) == other by bits
-  ignoring_a_cell(ways, a, known, other)
   ignoring_a_cell(without_cell(ways, a), b, first, other)
-  ignoring_a_cell(without_cell(without_cell(ways, a), b), c, second, other)
 }
 
 spec fn with_bit_of(way: Way, other: Way, bit: Bit) -> Int {
@@ -165,7 +156,6 @@ proof fn ignoring_a_cell(ways: Ways, bit: Bit, known: Way, other: Way) {
   } else {
     outside = with_bit_of(known % 64, 0, bit)
     prove wanted / 64 == known / 64 and outside < 64 and not is_inside(outside, bit) by bits
-    reading_by_side(bit, false, outside)
     spreading_in_a_word(ways[known / 64], by_side[2 * bit][0], bit, known, other)
   }
 }
@@ -206,7 +196,6 @@ proof fn matching_the_next_line(
   } by {
     reading_a_bit(drawing, dots, line, place, bit)
     reading_a_bit(drawing, dots, line + step, place, bit)
-    prove bit / 3 == left or nearest(line, bit / 3) == nearest(line + step, bit / 3)
   }
 
   ignoring_three_cells(ways, 3 * left, 3 * left + 1, 3 * left + 2, known, other)
@@ -233,7 +222,6 @@ proof fn matching_the_next_place(
   } by {
     reading_a_bit(drawing, dots, line, place, bit)
     reading_a_bit(drawing, dots, line, place + step, bit)
-    prove bit % 3 == left or nearest(place, bit % 3) == nearest(place + step, bit % 3)
   }
 
   ignoring_three_cells(ways, left, left + 3, left + 6, known, other)
@@ -256,8 +244,6 @@ pub proof fn narrowing_a_window(
   require has_way(after[cell], way_at(drawing, width + 1, line, place))
 
   claim fits(after, width, drawing)
-
-  prove cell / width == line and cell % width == place
 }
 
 pub proof fn reading_a_window(windows: [Ways], width: Int, drawing: [Bool], line: Int, place: Int) {
@@ -266,8 +252,6 @@ pub proof fn reading_a_window(windows: [Ways], width: Int, drawing: [Bool], line
   require fits(windows, width, drawing), 0 <= line, 0 <= place < width, cell < windows.size
 
   claim has_way(windows[cell], way_at(drawing, width + 1, line, place))
-
-  prove cell / width == line and cell % width == place
 }
 
 spec fn keeps_drawings(first: [Ways], now: [Ways], width: Int) -> Bool {
@@ -292,14 +276,6 @@ proof fn a_window_has_its_drawings(first: [Ways], now: [Ways], width: Int, line:
   require keeps_drawings(first, now, width), 0 <= line, 0 <= place < width, cell < now.size
 
   claim has_drawings(first, width, now[cell], line, place)
-
-  prove every lines: Lines {
-    if fits(first, width, lines.drawing) {
-      has_way(now[cell], way_at(lines.drawing, width + 1, line, place))
-    }
-  } by {
-    reading_a_window(now, width, lines.drawing, line, place)
-  }
 }
 
 // The window that's one step from a cell has been narrowed to agree with that cell's ways.
@@ -342,6 +318,5 @@ proof fn agreeing(
     }
 
     reading_a_window(before, width, lines.drawing, line, place)
-    narrowing_a_window(before, after, width, lines.drawing, line, place)
   }
 }

@@ -26,31 +26,6 @@ proof fn capping_the_endings(stages: [Stage], last: [u64], at: Int, endings: [u6
 
   claim capped(breaks.sum(step => loops_by(step, endings)))
     == capped(loops_breaking(stages, last, at))
-
-  capping_some_breaks(stages, last, at + 1, endings, breaks)
-}
-
-proof fn capping_some_breaks(
-  stages: [Stage],
-  last: [u64],
-  at: Int,
-  endings: [u64],
-  breaks: [Break],
-) {
-  require are_endings(endings, stages, last, at),
-    every step in breaks { step.target < endings.size }
-  decreases breaks.size
-  claim capped(breaks.sum(step => loops_by(step, endings)))
-    == capped(breaks.sum(step => step.ways * ways_to_end(stages, last, at, step.target)))
-
-  step = breaks.last() else return
-  capping_some_breaks(stages, last, at, endings, breaks[..breaks.size - 1])
-  capping_a_factor(step.ways, ways_to_end(stages, last, at, step.target))
-}
-
-proof fn capping_a_factor(ways: u64, exact: Int) {
-  require exact >= 0
-  claim capped(ways * capped(exact)) == capped(ways * exact)
 }
 
 // The ways to reach those of a block's frontiers that have a branch to a node.

@@ -35,7 +35,6 @@ proof fn a_window_starts_out_fitting(
     enclosure.a_box_meets_five_clues_at_most(puzzle, drawing, corner)
   }
 
-  prove rules.meets_clue(puzzle, drawing, corner)
   reading_the_window(drawing, dots, line, place)
   prove every row in line - 1..=line + 1 {
     every column in place - 1..=place + 1 {
@@ -44,8 +43,6 @@ proof fn a_window_starts_out_fitting(
   } by {
     enclosure.the_border_is_outside(puzzle, drawing, row, column)
   }
-
-  prove stays_on_grid(puzzle.grid, line, place, way)
 }
 
 spec fn is_on_grid(grid: Grid, line: Int, place: Int) -> Bool {
@@ -79,11 +76,9 @@ proof fn adding_a_window(
 
   claim fit_every_solution(windows + [ways], puzzle)
 
-  prove windows.size / width == line and windows.size % width == place
   prove every lines: Lines {
     if is_solution(puzzle, lines.drawing) { fits(windows + [ways], width, lines.drawing) }
   } by {
-    prove fits(windows, width, lines.drawing)
     a_window_starts_out_fitting(puzzle, lines.drawing, line, place, may_be_one_cell)
   }
 }
@@ -147,7 +142,6 @@ proof fn fitting_behind(
   if place > 1 { lines_divide_the_cells(puzzle, drawing, line + 1, place - 2) }
   way = way_at(drawing, dots, line, place - 1)
   prove agrees_on_both(way, dot, before, goes_onward(drawing, line * dots + place), after)
-  prove agrees_behind(way, dot, before, after)
 }
 
 proof fn fitting_ahead(
@@ -196,8 +190,6 @@ pub proof fn a_solution_is_allowed(
   (dots, after) = (line_size(puzzle), before ^ step.flips)
   frontier.a_step_shows_the_lines(puzzle, drawing, at, before, step)
   prove at == dot.line * dots + dot.place and dot.line <= puzzle.grid.length() and dot.place < dots
-  prove dot.ends_line == (dot.place == dots - 1)
-    and dot.is_in_last_line == (dot.line == puzzle.grid.length())
   if dot.is_in_last_line { return }
   if dot.place > 0 {
     fitting_behind(puzzle, drawing, dot, before, after)
