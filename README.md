@@ -72,21 +72,31 @@ The narrow side can be up to 20 cells, which is as many as fit in the sweep's wo
 | 17 by 17, 20 by 20 | `count`, `solve` | 0.003 to 0.13 s | 140 MB |
 
 ## What's proved
-- A step of the sweep leaves its dot with two lines or none, counting those that the frontier (the word of loose ends) brings to it. It draws none off the grid, and starts none once the loop is closed.
-- A step only closes a loop by joining an opening end to the closing end beside it, and only if no other end is left.
-- Each addition of one word of a count is exact, with its carry. The shared sweep in `weigh` has its own sums, which are only tested.
+The proofs go by src/rules.stet, which says what a solution is: one closed loop, with no branches or stray pieces, that meets every clue. A puzzle's true count is the number of all possible drawings that are solutions. The proofs cover every size of grid, and the calls that return. They don't rule out a panic.
 
-Those are about single steps. A sweep works out each step once and reuses it for frontiers that look the same near the dot. That this is safe, that the frontier stays true to the drawing, that no good step is refused and that the steps add up to the right count are only tested.
+- **A finished puzzle has exactly one solution,** and it's the one in the picture. Dropping spare clues leaves the true count at one. This holds because it's checked on every run, by the counter below: a quick search proposes which clues to drop, and if it has let another loop in, they're dropped one at a time instead. That a puzzle does get finished is only tested.
+- **That counter, `recount`, gives the true count,** or 2^64 - 1 if the count is larger. It isn't the one whose numbers are printed.
+- **The steps across the dots accept every solution, and nothing else.** The frontier (the word of loose ends) stays true to the drawing: its slots have the lines that were drawn, its debts have what the clues still need, and two ends are paired just if a path links them.
+- **A step depends only on the bits near its dot,** and so does what a puzzle's lookahead says about it.
+- **The lookahead that `recount` uses never refuses a step of a solution.** That leaves out the ruling out of short loops, and the lookaheads for loops that break a clue.
+- **Adding a clue never raises the true count,** and turning a puzzle over doesn't change it.
+- **A diagram's paths are counted exactly,** however many there are, for `count` and for the total in `weigh`. `solve`, `make` and `finish` use the same proved step from one line to the next, but how they store and reuse its results is only tested.
+- **The sums in the shared sweep of `weigh` are exact,** unless they reach 2^64 - 1, and then the clue gets a sweep of its own. Going back, that's proved for the whole pass. Going forward, it's proved that a block of steps adds to each frontier just the ways of those that branch to it. That the branches are the right ones, and the handing over to another sweep, are only tested.
 
 ## What's checked on every run
-- A loop that's picked or drawn is walked, to see that it's one closed loop that meets the clues.
-- A finished puzzle is counted again, as it is and without each clue. It's only printed if the first count is 1 and the others are higher.
+- A loop that's picked or drawn has to be a solution. It's followed by the proved steps, and also walked by code that doesn't use them.
+- A finished puzzle is only printed if `recount` finds one loop, and `weigh` finds more without each clue. That second half rests on `weigh`, so it isn't proved that a puzzle has no spare clue.
+- The count mustn't rise as `make` or `finish` adds a clue.
 
 ## What's only tested
-- The diagram holds every loop once, and nothing else. It's compared with a plain search on grids of up to 4 by 4, and its counts with the published ones up to 11 by 11.
-- The shortcuts change no answer. Counts, nodes, weights and finished puzzles are compared with those of a plain sweep (src/plain.tests) on generated puzzles, and with saved outputs for a few large ones.
-- Adding a clue never raises the count.
+- **The tuned sweep's diagram holds every loop once, and nothing else,** so that the printed counts and weights are the true ones. Its tables of steps, its merging, its shared blank lines and the rest of the lookahead aren't proved. It's compared with:
+  - a plain search, on grids of up to 4 by 4, and the published counts up to 11 by 11;
+  - a plain sweep (src/plain.tests), on generated puzzles of up to about 6 by 6;
+  - `recount`, on generated puzzles 7 to 20 wide (src/wide.tests): their counts, every weight, each clue that's added, and about a dozen of the clues that `finish` keeps or drops;
+  - saved outputs, for a few large puzzles.
 - Each clue that's added is the most telling, and a seed repeats its puzzle.
+- src/rules.stet has the rules of Slitherlink. The code that's proved to follow it agrees with the plain search on every drawing of a few small grids, and with the plain sweep on puzzles up to 20 wide.
+- Reading a puzzle, and printing puzzles, pictures and numbers.
 
 ## The code
 | File in src/ | What it has |
@@ -103,3 +113,6 @@ Those are about single steps. A sweep works out each step once and reuses it for
 | rivals.stet | Whether a clue is spare |
 | grid.stet, puzzle.stet, drawing.stet | Geometry, puzzles as text, and pictures |
 | main.stet, report.stet | The command line and the output |
+| recount.stet, capped.stet | The small, proved counter that confirms a finished puzzle, and counting in one word |
+| rules.stet, enclosure.stet | For proofs only: what a solution is, and how it divides the cells |
+| proofs/ | The lemmas. Each file is a part of the module that it names |
