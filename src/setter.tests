@@ -60,6 +60,13 @@ test "a puzzle that can't be finished is refused" {
   expect finish(Puzzle.parse("23\n32"), each(0..4)) fails Impossible.only_twins
 }
 
+// This seed lands in a long run of loops that all have twins.
+test "a draft with a diagonal of 2s is finished" {
+  var start = Puzzle.blank(Grid.of(8, 8))
+  for i in 0..8 { start = start.with_clue(9 * i, 2) }
+  expect finish(start, 2).solution.solves(start)
+}
+
 test "a single cell needs no clue" {
   expect finish(Puzzle.parse(each(".", "4")), 1).puzzle == Puzzle.parse(".")
 }
