@@ -2,6 +2,7 @@ import ./capped { too_large }
 import ./grid { Grid }
 import ./model { Loop }
 import ./plain
+import ./turning { Turn }
 import ./wide
 
 fn clues_of(found: Loop, grid: Grid) -> List<Int> {
@@ -60,11 +61,40 @@ test "a puzzle that can't be finished is refused" {
   expect finish(Puzzle.parse("23\n32"), each(0..4)) fails Impossible.only_twins
 }
 
+// Returns a square draft with a diagonal of 2s, and a 3 beside each step that `steps` has a bit
+// for. If the side is even, a loop that zigzags all the way down the diagonal has a twin, which
+// passes each 2 on the other side. Each 3 forces a part of that zigzag.
+fn staircase(side: Int, steps: u16) -> Puzzle {
+  var puzzle = Puzzle.blank(Grid.of(side, side))
+  for i in 0..side {
+    cell = i * (side + 1)
+    puzzle.clues[cell] = 2
+    if i + 1 < side and (steps >> i) & 1 == 1 {
+      puzzle.clues[cell + if i % 2 == 0 { side } else { 1 }] = 3
+    }
+  }
+
+  puzzle
+}
+
+const every_step = u16.max_value()
+
 // This seed lands in a long run of loops that all have twins.
 test "a draft with a diagonal of 2s is finished" {
-  var start = Puzzle.blank(Grid.of(8, 8))
-  for i in 0..8 { start = start.with_clue(9 * i, 2) }
+  start = staircase(8, steps: 0)
   expect finish(start, 2).solution.solves(start)
+}
+
+// These drafts have far too many twins to list, so code that did so would run out of time.
+test "a draft is finished however many of its loops have twins" (seed: Int) {
+  start = each(Turn.all).apply(staircase(10, every_step <<% each(1..=3)))
+  finished = finish(start, seed)
+  expect finished.solution.solves(start) and recount(finished.puzzle) == 1
+}
+
+test "and it's refused if they all do" (turn: Turn, seed: Int) {
+  start = turn.apply(staircase(each(4, 6, 8, 10, 12), every_step))
+  expect finish(start, seed) fails Impossible.only_twins
 }
 
 test "a single cell needs no clue" {
@@ -105,6 +135,10 @@ test "it sets the same puzzle as the plain version" (draft: plain.Draft, seed: I
 
 test "so it does on a grid whose counts have several limbs" {
   expect_same_puzzle_as_plain(Puzzle.blank(Grid.of(2, 56)), 1)
+}
+
+test "and on a draft that's full of twins" (steps: u16, turn: Turn, seed: Int) {
+  expect_same_puzzle_as_plain(turn.apply(staircase(each(4, 6), steps)), seed)
 }
 
 test "a search that has missed a rival doesn't get an ambiguous puzzle through" {
