@@ -30,6 +30,10 @@ pub inline fn Branches.skip(self) -> Node { @skip_and_end >> 1 }
 // Whether a path ends at the dot, so that skipping the onward edge draws the along edge.
 pub inline fn Branches.has_end(self) -> Bool { @skip_and_end & 1 != 0 }
 
+pub inline fn Branches.branch(self, onward: Bool) -> Node {
+  if onward { @draw } else { @skip() }
+}
+
 // The branch that draws the along edge.
 pub inline fn Branches.along(self) -> Node {
   if @has_end() { @skip() } else { @draw }
@@ -52,6 +56,11 @@ pub type Layer { stored: Frozen<List<Branches>> }
 pub fn Layer.of(take nodes: List<Branches>) -> Layer { Layer { stored: Frozen.of(nodes) } }
 
 pub inline fn Layer.nodes(self) -> [Branches] { @stored.value }
+
+// Follows the next layer's nodes to their new numbers.
+pub fn Layer.renumber(edit self, numbers: [Node]) {
+  self = Layer.of(@nodes().map(branches => branches.renumbered(numbers)))
+}
 
 // Marks the nodes of the next layer that this one's marked nodes lead to.
 pub fn Layer.mark_children(self, marks: [Bool], edit next: [Bool]) {

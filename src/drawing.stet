@@ -46,6 +46,11 @@ pub fn Drawing.has(self, edge: Edge) -> Bool { @is_drawn[edge] }
 // Returns the clue that's true of this drawing in a cell.
 pub fn Drawing.clue_at(self, cell: Int) -> Clue { @grid.sides(cell).count(side => @is_drawn[side]) }
 
+// Returns the puzzle that has this drawing's clue in every cell.
+pub fn Drawing.with_every_clue(self) -> Puzzle {
+  Puzzle { grid: @grid, clues: List<Clue?>.filled_by(@grid.cell_count(), cell => @clue_at(cell)) }
+}
+
 pub fn Drawing.solves(self, puzzle: Puzzle) -> Bool {
   claim if result { is_solution(puzzle, @is_drawn) }
 

@@ -14,7 +14,7 @@ import ./sweep { sweep }
 
 // `counts` and `boundaries` are for the start of each line, and for the end of the last.
 pub type Remaining {
-  loops: Diagram,
+  pub readonly loops: Diagram,
   counts: List<Counts>,
   boundaries: List<Boundary>,
   screen: Screen,

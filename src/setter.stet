@@ -3,14 +3,13 @@
 import big { Nat }
 import parallel
 import random
-import ./counting
 import ./drawing { Drawing }
 import ./puzzle { Clue, Impossible, Puzzle }
 import ./recount { recount }
 import ./remaining { Remaining }
 import ./rivals { Guides, has_rival, without_close_rivals }
 import ./rules { is_solution, loop_count }
-import ./sweep { sweep }
+import ./twins { first_without_twin }
 import ./weighing { Weight, weigh }
 
 pub data Addition { cell: Int, clue: Clue, loops_left: Nat }
@@ -34,7 +33,7 @@ pub fn finish(start: Puzzle, seed: Int) -> Finished {
   var loops = Remaining.of_puzzle(start), draft = copy start, additions = List<Addition>()
   loops_at_start = loops.total()
   solution = pick(start, loops, seed)
-  var unused = with_every_clue(start, solution).clues
+  var unused = solution.with_every_clue().clues
   for cell in start.cells_with_clues() { unused[cell] = none }
   while loops.total().to_u64() != 1 {
     cell = loops.most_telling(unused)
@@ -62,28 +61,14 @@ pub fn finish(start: Puzzle, seed: Int) -> Finished {
 
 // Picks a loop at random. A few loops have a twin with the same clue in every cell, so no puzzle
 // has them as its only solution. The next loop by rank stands in for one of those.
-fn pick(puzzle: Puzzle, loops: Remaining, seed: Int) -> Drawing {
-  total = loops.total()
+fn pick(puzzle: Puzzle, remaining: Remaining, seed: Int) -> Drawing {
+  total = remaining.total()
   var rng = random.new(seed)
 
   // With 8 bytes to spare, the remainder's bias is too small to observe.
   noise = Nat.from_bytes(rng.bytes(total.bytes().size + 8))
-  first = (noise.div_rem(total) else fail Impossible.no_loop).remainder
-  var rank = copy first
-  loop {
-    drawing = Drawing.of_solution(puzzle, loops.loop_at(rank))
-    if has_one_loop(with_every_clue(puzzle, drawing)) { return drawing }
-    rank = rank.add(Nat.from_u64(1))
-    if rank == total { rank = Nat.zero() }
-    if rank == first { fail Impossible.only_twins }
-  }
-}
-
-fn with_every_clue(puzzle: Puzzle, drawing: Drawing) -> Puzzle {
-  Puzzle {
-    ..puzzle,
-    clues: List<Clue?>.filled_by(puzzle.clues.size, cell => drawing.clue_at(cell)),
-  }
+  rank = (noise.div_rem(total) else fail Impossible.no_loop).remainder
+  first_without_twin(puzzle, remaining.loops, remaining.loop_at(rank))
 }
 
 // Tries the cells in order. One pass is enough, since dropping a clue never lowers a count, so a
@@ -133,5 +118,3 @@ fn without_clues(take puzzle: Puzzle, cells: [Int]) -> Puzzle {
   for cell in cells { puzzle.clues[cell] = none }
   puzzle
 }
-
-fn has_one_loop(puzzle: Puzzle) -> Bool { counting.count(sweep(puzzle)).to_u64() == 1 }

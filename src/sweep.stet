@@ -81,9 +81,7 @@ fn blank_run(puzzle: Puzzle, first: Int) -> Int {
 
 // Makes the latest layer lead to these nodes, one for each frontier.
 fn Sweeper.renumber(edit self, targets: [Node]) {
-  numbers = [dead_end] + targets
-  edit last = @layers[@layers.size - 1]
-  last = Layer.of(last.nodes().map(branches => branches.renumbered(numbers)))
+  @layers[@layers.size - 1].renumber([dead_end] + targets)
 }
 
 fn Sweeper.cross_blindly(edit self, line: Int) {
