@@ -27,6 +27,11 @@ pub fn Puzzle.clue_at(self, line: Int, place: Int) -> Clue? {
 
 // Returns a copy in which one cell's clue is set, or removed.
 pub fn Puzzle.with_clue(self, cell: Int, clue: Clue?) -> Puzzle {
+  claim result.grid == @grid
+  claim every other, had in @clues {
+    result.clues[other] == if other == cell { clue } else { had }
+  }
+
   var clues = copy @clues
   clues[cell] = clue
   Puzzle { grid: @grid, clues }

@@ -43,6 +43,25 @@ pub spec fn clue_of(puzzle: Puzzle, corner: Int) -> Clue? {
   puzzle.clue_at(corner / line_size(puzzle), corner % line_size(puzzle))
 }
 
+// The rules find a clue with the same helpers as the code, so a slip in those would change both.
+// This says which clue they have to find, for each row and column.
+pub proof fn each_clue_is_in_its_own_cell(puzzle: Puzzle, row: Int, column: Int) {
+  spec rows = puzzle.grid.rows
+  spec columns = puzzle.grid.columns
+
+  require 0 <= row < rows, 0 <= column < columns
+
+  spec corner = if columns > rows {
+    column * (rows + 1) + row
+  } else {
+    row * (columns + 1) + column
+  }
+
+  claim line_size(puzzle) == min(rows, columns) + 1
+  claim dot_count(puzzle) == (rows + 1) * (columns + 1)
+  claim clue_of(puzzle, corner) == puzzle.clues[row * columns + column]
+}
+
 // Names the piece that a dot belongs to, if only the first `edges` edges are looked at. Each dot
 // starts as a piece of its own, and a line merges the pieces at its two ends.
 pub spec fn piece(drawing: [Bool], dots: Int, edges: Int, dot: Int) -> Int {

@@ -30,6 +30,11 @@ pub fn finish(start: Puzzle, seed: Int) -> Finished {
       and is_solution(result.puzzle, result.solution.is_drawn)
   }
 
+  // That loop is one of the draft's own, so it meets even the given clues that were dropped.
+  claim if succeeds {
+    result.puzzle.grid == start.grid and is_solution(start, result.solution.is_drawn)
+  }
+
   var loops = Remaining.of_puzzle(start), draft = copy start, additions = List<Addition>()
   loops_at_start = loops.total()
   solution = pick(start, loops, seed)

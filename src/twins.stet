@@ -11,11 +11,16 @@ import ./drawing { Drawing }
 import ./grid { Edge, Grid, along_edge, max_width, onward_edge }
 import ./numbering { TooMany, max_number }
 import ./puzzle { Impossible, Puzzle }
+import ./rules { is_solution }
 import ./sweep { sweep }
 
 // Returns the first loop that has no twin, going by rank from `picked`, and then from the start.
 // `loops` is the puzzle's diagram.
 pub fn first_without_twin(puzzle: Puzzle, loops: Diagram, picked: [Edge]) -> Drawing {
+  claim if succeeds {
+    result.solves(puzzle) and is_solution(puzzle, result.is_drawn)
+  }
+
   var drawing = Drawing.of_solution(puzzle, picked), candidates = copy loops
   while twin_of(drawing) is some(twin) {
     candidates = without_twins(candidates, loops, differences(drawing, twin))
