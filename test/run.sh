@@ -44,6 +44,20 @@ check_make 11 11 2
 check_make 4 60 3
 check_make 18 10 4
 
+# A diagonal of 2s with a 3 beside each step has far too many loops to list, and all are twins.
+awk -v side=16 'BEGIN {
+  for (r = 0; r < side; r++) {
+    for (c = 0; c < side; c++) printf (r == c ? "2" : r % 2 && (r - c) ^ 2 == 1 ? "3" : ".")
+    print ""
+  }
+}' > twins
+status=0
+"$PROGRAM" finish twins --seed 1 2> refusal || status=$?
+[ $status = 1 ] && grep -q 'no clues can leave just one' refusal || {
+  echo "a draft that has only twins wasn't refused"
+  exit 1
+}
+
 # These checksums are of what the program printed before it was tuned.
 expect_output() {
   expected=$1
