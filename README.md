@@ -48,7 +48,7 @@ A puzzle has a line for each row, with a digit from 0 to 4 for a clue and a peri
     printf '3...\n..0.\n....\n' | tmp/loops finish
     tmp/loops make 7 7 | tmp/loops solve
 
-It exits with 1 if the puzzle can't be solved or finished, with 2 for bad input, and with 3 if output was lost.
+It exits with 1 if the puzzle can't be solved or finished, with 2 for bad input, and with 3 if output was lost. It exits with 141 if a pipe's reader goes away, and with 102 if the system refuses it memory.
 
 ## How large a grid
 Time and memory grow about threefold with each cell across the grid's narrow side. These are for blank grids, on four cores. They took over twice as long when the machine was busy.
@@ -71,10 +71,14 @@ The narrow side can be up to 20 cells, which is as many as fit in the sweep's wo
 | 15 by 15, 14 by 24 | `finish` | 0.03 to 0.3 s | 180 MB |
 | 17 by 17, 20 by 20 | `count`, `solve` | 0.003 to 0.13 s | 140 MB |
 
-## What's proved
-The proofs go by src/rules.stet, which says what a solution is: one closed loop, with no branches or stray pieces, that meets every clue. A puzzle's true count is the number of all possible drawings that are solutions. The proofs cover every size of grid, and the calls that return. They don't rule out a panic.
+For `finish`, the gaps that count include those left by the clues that it drops. A small loop in a field of zeros takes 8 s and 1 GB at 14 by 14, even with a clue in every cell, and isn't practical at 20 by 20. If the picked loop has a twin (another loop with the same clue in every cell), `finish` can take about five times as long as usual.
 
-- **A finished puzzle has exactly one solution,** and it's the one in the picture. Dropping spare clues leaves the true count at one. This holds because it's checked on every run, by the counter below: a quick search proposes which clues to drop, and if it has let another loop in, they're dropped one at a time instead. That a puzzle does get finished is only tested.
+On a very long grid, the time for `weigh`, `finish` and `make` grows with the square of the length. So does the memory for `solve`, if there are few clues.
+
+## What's proved
+The proofs go by src/rules.stet, which says what a solution is: one closed loop, with no branches or stray pieces, that meets every clue. A puzzle's true count is the number of all possible drawings that are solutions. The rules are proved to read each clue from its own row and column. The proofs cover every size of grid, and the calls that return. They don't rule out a panic.
+
+- **A finished puzzle has exactly one solution,** and it's the loop that's handed to the code for the picture. It's on the draft's grid, and meets all of the draft's clues, even those that were dropped. Dropping spare clues leaves the true count at one. This holds because it's checked on every run, by the counter below: a quick search proposes which clues to drop, and if it has let another loop in, they're dropped one at a time instead. That a puzzle does get finished is only tested.
 - **That counter, `recount`, gives the true count,** or 2^64 - 1 if the count is larger. It isn't the one whose numbers are printed.
 - **The steps across the dots accept every solution, and nothing else.** The frontier (the word of loose ends) stays true to the drawing: its slots have the lines that were drawn, its debts have what the clues still need, and two ends are paired just if a path links them.
 - **A step depends only on the bits near its dot,** and so does what a puzzle's lookahead says about it.
@@ -95,6 +99,7 @@ The proofs go by src/rules.stet, which says what a solution is: one closed loop,
   - `recount`, on generated puzzles 7 to 20 wide (src/wide.tests): their counts, every weight, each clue that's added, and about a dozen of the clues that `finish` keeps or drops;
   - saved outputs, for a few large puzzles.
 - Each clue that's added is the most telling, and a seed repeats its puzzle.
+- Just the loops that have twins are passed over, and a draft that has loops is only refused if they all have twins.
 - src/rules.stet has the rules of Slitherlink. The code that's proved to follow it agrees with the plain search on every drawing of a few small grids, and with the plain sweep on puzzles up to 20 wide.
 - Reading a puzzle, and printing puzzles, pictures and numbers.
 
@@ -108,6 +113,7 @@ The proofs go by src/rules.stet, which says what a solution is: one closed loop,
 | counting.stet | Exact counts, and finding a loop by its rank |
 | weighing.stet, turning.stet | Weighing many clues in one sweep, from the puzzle's easiest side |
 | setter.stet | Picking a loop, and adding and dropping clues |
+| twins.stet | Passing over the loops that no clues can single out |
 | remaining.stet, boundary.stet | Editing the diagram as clues are added |
 | screening.stet, estimates.stet, odds.stet | Finding the most telling clue: bounds, then quick estimates, then the sums that settle a tie |
 | rivals.stet | Whether a clue is spare |

@@ -20,7 +20,7 @@ data Choices {
   seed: Int?,  // pick the same loop as an earlier run did
 }
 
-// A longer blank grid has more edges than 32 bits can number.
+// This keeps a grid's sizes well within an Int. Memory runs out long before it.
 type Side = Int where 1 <= it < 1 << 31
 
 // A fresh seed is short enough to type again.
