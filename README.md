@@ -71,7 +71,7 @@ The narrow side can be up to 20 cells, which is as many as fit in the sweep's wo
 | 15 by 15, 14 by 24 | `finish` | 0.03 to 0.3 s | 180 MB |
 | 17 by 17, 20 by 20 | `count`, `solve` | 0.003 to 0.13 s | 140 MB |
 
-For `finish`, the gaps that count include those left by the clues that it drops. A small loop in a field of zeros takes 8 s and 1 GB at 14 by 14, even with a clue in every cell, and isn't practical at 20 by 20. If the picked loop has a twin (another loop with the same clue in every cell), `finish` can take about five times as long as usual.
+For `finish`, the gaps that count include those left by the clues that it drops. A small loop in a field of zeros takes 8 s and 1 GB at 14 by 14, even with a clue in every cell, and isn't practical at 20 by 20. If the picked loop has a twin (another loop with the same clue in every cell), `finish` can take five to ten times as long as usual.
 
 On a very long grid, the time for `weigh`, `finish` and `make` grows with the square of the length. So does the memory for `solve`, if there are few clues.
 
