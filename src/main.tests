@@ -39,6 +39,16 @@ test "weigh shows how much each clue matters" with scenarios {
   })
 }
 
+test "a byte-order mark at the start is ignored" with scenarios {
+  with_tool(() => {
+    draft = "\u{feff}3.\r\n..\r\n"
+    scenarios.write_file("draft.txt", draft)
+    stdout = "loops: 4\nrow  column  clue  loops without it\n  1       1     3                13\n"
+    expect run_command("weigh draft.txt") == CommandResult { stdout }
+    expect run_command("weigh", input: draft) == CommandResult { stdout }
+  })
+}
+
 test "make prints a puzzle that the other commands read" with scenarios {
   with_tool(() => {
     made = run_command("make 2 3 --seed 1").stdout
