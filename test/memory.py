@@ -6,7 +6,7 @@ import tempfile
 import time
 from collections import namedtuple
 
-DEFAULT_BUDGET = 4096
+MIN_BUDGET, DEFAULT_BUDGET, MAX_BUDGET = 64, 4096, 1048576
 
 # The budget and the peak are in megabytes.
 Run = namedtuple("Run", "command budget code output errors peak")
@@ -18,14 +18,15 @@ def resident(pid):
 
 
 # Fails if the run holds more than its budget allows. It's killed then, to spare the machine.
-def run(command, budget=None, puzzle=""):
+def run(command, budget=None, puzzle="", cores=4):
     args = [os.environ["PROGRAM"], *command.split()] + (["--memory", str(budget)] if budget else [])
+    env = {**os.environ, "STET_CORES": str(cores)}
     budget = budget or DEFAULT_BUDGET
     ceiling = 2 * budget + 100
     with tempfile.TemporaryFile("w+") as stdin, tempfile.TemporaryFile() as stdout:
         stdin.write(puzzle)
         stdin.seek(0)
-        child = subprocess.Popen(args, stdin=stdin, stdout=stdout, stderr=subprocess.PIPE)
+        child = subprocess.Popen(args, env=env, stdin=stdin, stdout=stdout, stderr=subprocess.PIPE)
         while True:
             has_ended, status, usage = os.wait4(child.pid, os.WNOHANG)
             if has_ended:
@@ -49,6 +50,20 @@ def expect_refusal(result):
     assert (result.code, result.output, result.errors) == (1, "", message), result
 
 
+# Under any budget, a run gives its usual answer or is refused, and only if it needs half of that.
+def check_budgets(command, puzzle=""):
+    usual = run(command, MAX_BUDGET, puzzle)
+    assert usual.code == 0, usual
+    ample = int(2 * usual.peak) + 1
+    for budget in {max(size, MIN_BUDGET) for size in (0, int(usual.peak), ample)}:
+        for cores in (1, 4):
+            result = run(command, budget, puzzle, cores)
+            if result.code == 0 or budget >= ample:
+                assert (result.code, result.output, result.errors) == (0, usual.output, ""), result
+            else:
+                expect_refusal(result)
+
+
 def grid(rows, columns, clues={}):
     return "".join(
         "".join(clues.get((row, column), ".") for column in range(columns)) + "\n"
@@ -60,3 +75,19 @@ expect_refusal(run("make 20 20"))
 expect_refusal(run("make 20 20 --seed 1", 200))
 expect_refusal(run("make 1 2000000000 --seed 1", 200))
 expect_refusal(run("weigh", 128, grid(20, 20, {(0, 5): "4"})))
+
+# Every command is refused, whether it's the width, the length or the input itself that's too much.
+for cores in (1, 4):
+    for size in ("20 20", "14 1000", "2 300000", "1 50000000", "20 2147483647", "2147483647 20"):
+        expect_refusal(run(f"make {size}", MIN_BUDGET, cores=cores))
+    for command in ("count", "solve", "weigh", "finish"):
+        for puzzle in (grid(20, 20), grid(19, 30, {(9, 9): "2"}), "0" * 5_000_000):
+            expect_refusal(run(command, MIN_BUDGET, puzzle, cores))
+        expect_refusal(run(f"{command} /dev/zero", MIN_BUDGET, cores=cores))
+
+# These need 70 to 140 MB, and reach that at different stages of their work.
+check_budgets("count", grid(14, 14))
+check_budgets("solve", grid(3, 8000))
+check_budgets("weigh", grid(12, 12, {(5, 5): "2"}))
+check_budgets("finish --seed 1", grid(12, 12, {(5, 5): "2"}))
+check_budgets("make 12 12 --seed 4")
