@@ -1,7 +1,7 @@
 # Notes
 
 ## Open questions about the spec
-- **Should a puzzle that's too large for memory be refused?** The spec has no limit, so `make 20 20` or `make 1 2000000000` runs until memory is gone. A budget would stop those cleanly, but would need a size or an option.
+None.
 
 ## What must always hold
 1. Every drawing that's counted is one closed loop, with no branches or stray pieces, that meets every clue.
@@ -9,7 +9,9 @@
 3. Adding a clue never raises the count.
 4. A finished puzzle has exactly one loop.
 5. A finished puzzle has no spare clue: removing any of them raises the count.
-6. The same seed gives the same puzzle.
+6. The same input and seed give the same output, on any number of cores.
+7. The memory budget decides only whether an answer is given, never what it is. A refused run prints no part of one.
+8. A run that needs under half of its budget is never refused, and none holds more than twice its budget, plus 100 MB.
 
 ## Other rules
 - The most telling clue is the one that leaves the fewest loops, of those that are true of the picked loop.
@@ -21,4 +23,5 @@
 - `count` and `weigh` succeed on a puzzle with no loops, and print 0.
 - A byte-order mark at the start of a puzzle is ignored. Anywhere else outside a comment, it's a bad cell.
 - Rows and columns are counted from 1 in the output.
+- The budget counts all that the process has resident, including its input. More cores can hold more at once, so a run that's near its budget may be answered one time and refused another.
 - Each dot's nodes are numbered within a 32-bit word. A diagram that needs about 2^31 at one dot (2^29 for `weigh` and `finish`) is refused with exit code 1, and `make` refuses a side of 2^31 or more.

@@ -48,7 +48,15 @@ A puzzle has a line for each row, with a digit from 0 to 4 for a clue and a peri
     printf '3...\n..0.\n....\n' | tmp/loops finish
     tmp/loops make 7 7 | tmp/loops solve
 
-It exits with 1 if the puzzle can't be solved or finished, with 2 for bad input, and with 3 if output was lost. It exits with 141 if a pipe's reader goes away, and with 102 if the system refuses it memory.
+It exits with 1 if the puzzle can't be solved or finished, or outgrows the memory budget, with 2 for bad input, and with 3 if output was lost. It exits with 141 if a pipe's reader goes away, and with 102 if the system refuses it memory.
+
+## The memory budget
+Every command takes `--memory N`, a budget of 64 to 1048576 megabytes (of 2^20 bytes). The default is 4096. A run that outgrows it prints nothing on standard output, and exits with 1:
+
+    tmp/loops make 20 20 --memory 200
+    loops: this needs more than 200 MB of memory. Try more clues, a smaller grid or a larger --memory
+
+A second thread looks at the process's resident memory every millisecond, so a run overshoots a little. With budgets of 64 to 4096, over all five commands, the most that was measured is 8 MB over. It was 25 MB with up to 32 runs competing for four cores. A budget that's more than the machine has doesn't protect it.
 
 ## How large a grid
 Time and memory grow about threefold with each cell across the grid's narrow side. These are for blank grids, on four cores. They took over twice as long when the machine was busy.
@@ -63,7 +71,7 @@ Time and memory grow about threefold with each cell across the grid's narrow sid
 
 If two of the first clues tie, `make` takes about half as much time and memory again.
 
-The narrow side can be up to 20 cells, which is as many as fit in the sweep's word. Near that size, only a puzzle with plenty of clues is practical, and the time depends on where its gaps are. Nothing stops a blank one from running until memory is gone. These are the ranges for several drafts of each size, with clues in half of their cells.
+The narrow side can be up to 20 cells, which is as many as fit in the sweep's word. Near that size, only a puzzle with plenty of clues is practical, and the time depends on where its gaps are. These are the ranges for several drafts of each size, with clues in half of their cells.
 
 | Draft | Command | Time | Most memory |
 |-|-|-|-|
@@ -101,6 +109,7 @@ The proofs go by src/rules.stet, which says what a solution is: one closed loop,
 - Each clue that's added is the most telling, and a seed repeats its puzzle.
 - Just the loops that have twins are passed over, and a draft that has loops is only refused if they all have twins.
 - src/rules.stet has the rules of Slitherlink. The code that's proved to follow it agrees with the plain search on every drawing of a few small grids, and with the plain sweep on puzzles up to 20 wide.
+- A run keeps to its memory budget, and gives either its usual answer or just the refusal.
 - Reading a puzzle, and printing puzzles, pictures and numbers.
 
 ## The code
@@ -119,6 +128,7 @@ The proofs go by src/rules.stet, which says what a solution is: one closed loop,
 | rivals.stet | Whether a clue is spare |
 | grid.stet, puzzle.stet, drawing.stet | Geometry, puzzles as text, and pictures |
 | main.stet, report.stet | The command line and the output |
+| budget.stet | Watching a run's memory |
 | recount.stet, capped.stet | The small, proved counter that confirms a finished puzzle, and counting in one word |
 | rules.stet, enclosure.stet | For proofs only: what a solution is, and how it divides the cells |
 | proofs/ | The lemmas. Each file is a part of the module that it names |

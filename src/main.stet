@@ -2,6 +2,7 @@
 import cli
 import io
 import system
+import ./budget { Megabytes }
 import ./grid { Grid, TooWide, max_width }
 import ./numbering { TooMany }
 import ./puzzle { Impossible, ParseError, Puzzle }
@@ -9,6 +10,11 @@ import ./report
 
 // Counts and sets Slitherlink puzzles. In a puzzle's file, each line is a row, with a digit for a
 // clue and a period for a cell that has none. With no file, standard input is read.
+data Options {
+  command: Command,
+  memory: Megabytes = 4096,  // give up if it takes more than N megabytes
+}
+
 type Command =
   | make(rows: Side, columns: Side, Choices)  // set a puzzle on a blank grid
   | finish(file: cli.File?, Choices)  // set a puzzle, starting from your own clues
@@ -26,7 +32,12 @@ type Side = Int where 1 <= it < 1 << 31
 // A fresh seed is short enough to type again.
 const fresh_seeds = 1_000_000_000
 
-Command is cli.Cli
+// `make` needs several times this for each cell, even on a grid that's one cell wide.
+const min_bytes_per_cell = 100
+
+type OverBudget {}
+
+Options is cli.Cli { command as "COMMAND", memory as "--memory N" }
 Choices is cli.Cli
 
 fn Choices.seed_or_fresh(self) -> Int { @seed else Random.below(fresh_seeds) }
@@ -35,10 +46,20 @@ fn read_puzzle(file: cli.File?) -> Puzzle {
   Puzzle.parse(io.reader_or_stdin(file?.path()).read_all().utf8_lossy())
 }
 
-fn run(command: Command) -> Text {
-  match command {
+// The cells are asked for all at once, which the system could refuse before the watcher saw them.
+fn blank_puzzle(grid: Grid, memory: Megabytes) -> Puzzle {
+  if budget.is_over(grid.cell_count() * min_bytes_per_cell, memory) { fail OverBudget {} }
+  Puzzle.blank(grid)
+}
+
+fn run(options: Options) -> Text {
+  // A run can be refused at any point in here, so it mustn't have printed anything.
+  claim never uses Stdout
+  claim never uses Console
+
+  match options.command {
     :make(rows, columns, choices) => {
-      report.finish(Puzzle.blank(Grid.of(rows, columns)), choices.seed_or_fresh())
+      report.finish(blank_puzzle(Grid.of(rows, columns), options.memory), choices.seed_or_fresh())
     }
     :finish(file, choices) => report.finish(read_puzzle(file), choices.seed_or_fresh())
     :count(file) => report.count(read_puzzle(file))
@@ -60,14 +81,24 @@ fn report_error(exit_code: u8, message: Str) -> u8 {
   io.report(exit_code, "loops: {system.unquoted_line(message)}")
 }
 
+fn refuse(memory: Megabytes) -> u8 {
+  advice = "Try more clues, a smaller grid or a larger --memory"
+  report_error(1, "this needs more than {memory} MB of memory. {advice}")
+}
+
 fn main() -> u8 {
-  command = cli.read<Command>("loops") catch e { return cli.report(e) }
-  output = run(command) catch e {
+  options = cli.read<Options>("loops") catch e { return cli.report(e) }
+  output = budget.run_within(
+    options.memory,
+    () => run(options),
+    () => refuse(options.memory),
+  ) catch e {
     return match e {
       io.Error(reason) => report_error(2, "{reason}")
       ParseError(mistake) => report_error(2, describe(mistake))
       TooWide(_) => report_error(2, "a grid can't have over {max_width} cells in both directions")
       Impossible(reason) => report_error(1, reason.message)
+      OverBudget(_) => refuse(options.memory)
       TooMany(_) => report_error(1, "the diagram needs more nodes than fit in 32 bits")
     }
   }

@@ -1,5 +1,18 @@
 // These tests run the real main on a simulated machine.
+import tasks
 import server/scenarios { CommandResult, run_command, start_command }
+import ./budget { Memory }
+
+// A simulated machine has no memory to measure. test/memory.py tests the real thing.
+locked type FakeMemory { bytes: Int = 0 }
+
+fn FakeMemory.hold(edit self, bytes: Int) { @bytes = bytes }
+
+FakeMemory is Memory {
+  fn bytes_held(self) -> Int { @bytes }
+}
+
+with Memory = FakeMemory {}
 
 fn with_tool(scene: fn()) {
   scenarios.run(main, autostart: false, files: [("blank", "....\n....\n....\n....\n")], scene)
@@ -121,6 +134,106 @@ test "bad input is refused with 2" with scenarios {
       == refusal(2, "a grid can't have over 20 cells in both directions")
     expect run_command("make 0 3") == refusal(2, "ROWS must be 1 to 2147483647 (see --help)")
     expect run_command("").exit_code == 2
+  })
+}
+
+test "every command takes a budget, which doesn't change its answer" with scenarios {
+  with_tool(() => {
+    command = each(
+      "make 3 3 --seed 1",
+      "finish blank --seed 1",
+      "count blank",
+      "solve blank",
+      "weigh blank",
+    )
+    stdout = run_command(command).stdout
+    for memory in [64, 1_048_576] {
+      expect run_command("{command} --memory {memory}") == CommandResult { stdout }
+    }
+
+    for memory in ["63", "1048577", "0", "-64", "64.5", "1G", "99999999999999999999", ""] {
+      refused = run_command("{command} --memory {memory}")
+      expect refused.exit_code == 2 and refused.stdout == "" and refused.stderr.contains("--memory")
+    }
+  })
+}
+
+test "a small grid is set within the smallest budget" with scenarios {
+  with_tool(() => {
+    expect run_command("make 4 4 --seed 3 --memory 64").stdout == """
+      # seed: 3
+      # loops at first: 9,349
+      #
+      # row  column  clue  loops left  loops without it
+      #   1       4     0       1,534                24
+      #   2       4     2         358                 4
+      #   4       4     1          80                 6
+      #   4       1     3          22                 4
+      #   1       1     3           6                 5
+      #   1       3     2           2                 3
+      #   2       1     2           1                 2
+      #
+      # ┌───────┐   ·   ·
+      # │ 3     │ 2   0
+      # └───┐   └───┐   ·
+      #   2 │       │ 2
+      # ·   │   ·   └───┐
+      #     │           │
+      # ┌───┘   ┌───────┘
+      # │ 3     │     1
+      # └───────┘   ·   ·
+
+      3 . 2 0
+      2 . . 2
+      . . . .
+      3 . . 1
+
+      """
+  })
+}
+
+fn over_budget(megabytes: Int) -> CommandResult {
+  advice = "Try more clues, a smaller grid or a larger --memory"
+  refusal(1, "this needs more than {megabytes} MB of memory. {advice}")
+}
+
+test "a run is refused just if it holds more than its budget" with scenarios {
+  with_tool(() => {
+    (command, megabytes) = each(("weigh blank", 4096), ("weigh blank --memory 64", 64))
+    Memory.hold(megabytes << 20)
+    expect run_command(command) == CommandResult { stdout: "loops: 9,349\n" }
+    Memory.hold((megabytes << 20) + 1)
+    expect run_command(command) == over_budget(megabytes)
+  })
+}
+
+test "a grid whose cells alone are over the budget is refused" with scenarios {
+  with_tool(() => {
+    expect run_command("make 1 2000000000") == over_budget(4096)
+    expect run_command("make 20 2147483647 --memory 1048576") == over_budget(1_048_576)
+  })
+}
+
+test "a run that outgrows its budget as it ends gives a whole answer or none" with scenarios {
+  with_tool(() => {
+    scenarios.write_file("unsolvable", "4.4")
+    command = each("solve blank", "solve unsolvable")
+    usual = run_command(command)
+    var results = List<CommandResult>()
+    for delay in 0..60 {
+      Memory.hold(0)
+      (outcome, _) = tasks.all(
+        () => run_command(command),
+        () => {
+          _ = tasks.sleep(500us * delay)
+          Memory.hold(1 << 40)
+        },
+      )
+
+      results.push_unique(outcome)
+    }
+
+    expect results == [over_budget(4096), usual]
   })
 }
 

@@ -1,0 +1,76 @@
+// Keeps a run within its budget of memory. A second thread watches what the whole process holds, so
+// the work doesn't know of the budget, and its answer can't depend on it.
+//
+// A limit on `tasks.isolated` wouldn't do: it logs a trace, and keeps parallel loops to one core.
+import cores
+import runtime
+import tasks
+
+pub type Megabytes = Int where 64 <= it <= 1_048_576
+
+// Four cores only fill a few megabytes in this time.
+const check_interval = 1ms
+
+pub port Memory {
+  bytes_held() readonly -> Int
+}
+
+pub data ResidentMemory {}
+
+pub ResidentMemory is Memory {
+  fn bytes_held(self) -> Int {
+    runtime.read(:resident) else panic("a native program knows its resident memory")
+  }
+}
+
+default Memory = ResidentMemory {}
+
+const work_ended = tasks.Notify.new()
+
+type Progress { is_done: Bool = false }
+
+fn Progress.has_ended(self) -> Bool { @is_done }
+
+fn Progress.end(edit self) {
+  @is_done = true
+  work_ended.wake_all()
+}
+
+locked port Work = Progress { has_ended, end }
+locked port Watchers = cores.Crew<Megabytes>
+
+pub fn is_over(bytes: Int, budget: Megabytes) -> Bool { bytes > budget << 20 }
+
+// Returns the work's result, unless the process outgrows the budget first. Then it calls `refuse`,
+// and exits with that code. The watcher has ended before this returns or fails, so nothing that the
+// caller goes on to print can be cut short by a refusal.
+pub fn run_within<R: Copy + Owned, E: Copy>(
+  budget: Megabytes,
+  work: concurrent fn() -> R fails E,
+  refuse: concurrent fn() -> u8,
+) -> R fails E {
+  with Work = Progress {}, Watchers = cores.Crew<Megabytes>.new() {
+    cores.with_threads(
+      Watchers,
+      () => {
+        if not Watchers.start(budget) { panic("the system has no thread to watch memory with") }
+        answer = work()
+        Work.end()
+        answer
+      },
+      limit => {
+        if is_outgrown(limit) { tasks.quit(refuse()) }
+      },
+    )
+  }
+}
+
+// Waits until the process holds too much, or the work has ended. If that fails, this is canceled.
+fn is_outgrown(budget: Megabytes) -> Bool {
+  while not work_ended.wait_until(check_interval, () => Work.has_ended())
+      and not tasks.is_canceled() {
+    if is_over(Memory.bytes_held(), budget) { return true }
+  }
+
+  false
+}
