@@ -50,6 +50,12 @@ def expect_refusal(result):
     assert (result.code, result.output, result.errors) == (1, "", message), result
 
 
+def answer(command, puzzle, budget=None, cores=4):
+    result = run(command, budget, puzzle, cores)
+    assert (result.code, result.errors) == (0, ""), result
+    return result.output
+
+
 # Under any budget, a run gives its usual answer or is refused, and only if it needs half of that.
 def check_budgets(command, puzzle=""):
     usual = run(command, MAX_BUDGET, puzzle)
@@ -91,3 +97,40 @@ check_budgets("solve", grid(3, 8000))
 check_budgets("weigh", grid(12, 12, {(5, 5): "2"}))
 check_budgets("finish --seed 1", grid(12, 12, {(5, 5): "2"}))
 check_budgets("make 12 12 --seed 4")
+
+# From the top, this takes over 7 GB, and from the left 0.8 GB.
+LOPSIDED = """\
+22.12....3.2.32..21.
+..3....1.2..1.22..2.
+3.2.1........3.1.1.2
+..2..2.1...2...22..2
+..1..31.31....311.1.
+.2..1..1.2.1112..3.2
+..222..3.....22.2...
+.12.......3.232...32
+2...10..2..2.111..2.
+.2...02.132..1.22...
+2.......1.....2....2
+..0...2.12..1..221..
+2...22...........2.3
+.........222.22..2.2
+23..23..1..3..3..2.3
+...2312.....322....2
+.2.11...31.2..233..1
+......102113....2.22
+.....22.12.223......
+..2.3.12.23.3....1.2
+"""
+
+for command in ("count", "solve", "finish --seed 1"):
+    assert " 3,088,300,016,957,678,056,792" in answer(command, LOPSIDED)
+
+lone_four = grid(20, 20, {(19, 5): "4"})
+assert answer("count", lone_four) == "loops: 1\nnodes: 4\n"
+assert answer("solve", lone_four) == (
+    "The only loop:\n"
+    + ("·   " * 20 + "·\n\n") * 19
+    + ("·   " * 5 + "┌───┐" + "   ·" * 14 + "\n")
+    + ("    " * 5 + "│ 4 │\n")
+    + ("·   " * 5 + "└───┘" + "   ·" * 14 + "\n")
+)
