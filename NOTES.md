@@ -12,6 +12,7 @@ None.
 6. The same input and seed give the same output, on any number of cores.
 7. The memory budget decides only whether an answer is given, never what it is. A refused run prints no part of one.
 8. A run that needs under half of its budget is never refused, and none holds more than twice its budget, plus 100 MB.
+9. Whichever way round the work is done, the loop that's drawn meets the draft's clues as they were given.
 
 ## Other rules
 - The most telling clue is the one that leaves the fewest loops, of those that are true of the picked loop.

@@ -81,6 +81,12 @@ The narrow side can be up to 20 cells, which is as many as fit in the sweep's wo
 
 For `finish`, the gaps that count include those left by the clues that it drops. A small loop in a field of zeros takes 8 s and 1 GB at 14 by 14, even with a clue in every cell, and isn't practical at 20 by 20. If the picked loop has a twin (another loop with the same clue in every cell), `finish` can take five to ten times as long as usual.
 
+A draft can be ten or a hundred times easier from one side than from another. If it has clues and is over 12 cells wide, `count`, `solve` and `finish` estimate the work from each side, and turn it if that looks worthwhile. Everything is printed the way round that it was given, but the number of nodes, the loop that's drawn and a seed's puzzle depend on the side. The same draft always gets the same one.
+- The first draft in test/sides.py, which is 20 by 20, takes over 7 GB from the top. It's answered in 0.5 to 0.9 GB and under 2 s, whichever way round it lies.
+- The best side isn't always found. Of 120 generated drafts, 20 took under half the memory for being turned, and the worst took a quarter more. One that was built to mislead the estimates took twice the time.
+- The estimates take up to 0.06 s, and about 0.2 s more in a sweep of a second or so. The quickest drafts skip them.
+- A grid that isn't square is only swept from one of its two narrow ends. And some drafts have no easy side, such as a lone 4 in the middle of a 20 by 20 grid.
+
 On a very long grid, the time for `weigh`, `finish` and `make` grows with the square of the length. So does the memory for `solve`, if there are few clues.
 
 ## What's proved
@@ -92,11 +98,12 @@ The proofs go by src/rules.stet, which says what a solution is: one closed loop,
 - **A step depends only on the bits near its dot,** and so does what a puzzle's lookahead says about it.
 - **The lookahead that `recount` uses never refuses a step of a solution.** That leaves out the ruling out of short loops, and the lookaheads for loops that break a clue.
 - **Adding a clue never raises the true count,** and turning a puzzle over doesn't change it.
+- **If a puzzle has no clues, or is at most 12 cells wide, no turn is chosen** for `count`, `solve` or picking a loop. What they then print is only tested.
 - **A diagram's paths are counted exactly,** however many there are, for `count` and for the total in `weigh`. `solve`, `make` and `finish` use the same proved step from one line to the next, but how they store and reuse its results is only tested.
 - **The sums in the shared sweep of `weigh` are exact,** unless they reach 2^64 - 1, and then the clue gets a sweep of its own. Going back, that's proved for the whole pass. Going forward, it's proved that a block of steps adds to each frontier just the ways of those that branch to it. That the branches are the right ones, and the handing over to another sweep, are only tested.
 
 ## What's checked on every run
-- A loop that's picked or drawn has to be a solution. It's followed by the proved steps, and also walked by code that doesn't use them.
+- A loop that's picked or drawn has to be a solution. If the draft was turned, the loop is checked once it's turned back, against the clues as they were given. It's followed by the proved steps, and also walked by code that doesn't use them.
 - A finished puzzle is only printed if `recount` finds one loop, and `weigh` finds more without each clue. That second half rests on `weigh`, so it isn't proved that a puzzle has no spare clue.
 - The count mustn't rise as `make` or `finish` adds a clue.
 
@@ -109,6 +116,7 @@ The proofs go by src/rules.stet, which says what a solution is: one closed loop,
 - Each clue that's added is the most telling, and a seed repeats its puzzle.
 - Just the loops that have twins are passed over, and a draft that has loops is only refused if they all have twins.
 - src/rules.stet has the rules of Slitherlink. The code that's proved to follow it agrees with the plain search on every drawing of a few small grids, and with the plain sweep on puzzles up to 20 wide.
+- A good side is chosen, the same one on any number of cores, and added clues are listed in the draft's own rows and columns.
 - A run keeps to its memory budget, and gives either its usual answer or just the refusal.
 - Reading a puzzle, and printing puzzles, pictures and numbers.
 
@@ -120,7 +128,8 @@ The proofs go by src/rules.stet, which says what a solution is: one closed loop,
 | lookahead.stet, way_sets.stet, short_loops.stet | Ruling out steps that the clues ahead won't allow |
 | diagram.stet, numbering.stet | The diagram, which is stored as a layer for each dot, and merging its nodes |
 | counting.stet | Exact counts, and finding a loop by its rank |
-| weighing.stet, turning.stet | Weighing many clues in one sweep, from the puzzle's easiest side |
+| weighing.stet | Weighing many clues in one sweep |
+| turning.stet | Choosing the side to sweep a puzzle from |
 | setter.stet | Picking a loop, and adding and dropping clues |
 | twins.stet | Passing over the loops that no clues can single out |
 | remaining.stet, boundary.stet | Editing the diagram as clues are added |

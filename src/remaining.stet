@@ -8,9 +8,8 @@ import ./diagram { Branches, Diagram, Layer, Node, dead_end, no_branches, root }
 import ./grid { Edge }
 import ./numbering { TooMany, max_number }
 import ./odds
-import ./puzzle { Clue, Puzzle }
+import ./puzzle { Clue }
 import ./screening { Screen }
-import ./sweep { sweep }
 
 // `counts` and `boundaries` are for the start of each line, and for the end of the last.
 pub type Remaining {
@@ -24,12 +23,9 @@ pub type Remaining {
 const unused_ratio = 4
 
 // With clues, most of a sweep's nodes can be merged away. Blank lines are better left shared.
-pub fn Remaining.of_puzzle(puzzle: Puzzle) -> Remaining {
-  loops = sweep(puzzle)
-  Remaining.of(
-    if loops.widened.is_empty() { loops.merged() } else { loops },
-    Screen.new(puzzle.grid),
-  )
+pub fn Remaining.of_sweep(take loops: Diagram) -> Remaining {
+  screen = Screen.new(loops.grid)
+  Remaining.of(if loops.widened.is_empty() { loops.merged() } else { loops }, screen)
 }
 
 fn Remaining.of(take loops: Diagram, take screen: Screen) -> Remaining {

@@ -2,14 +2,16 @@ import random
 import ./drawing { Drawing }
 import ./grid { Grid }
 import ./plain
+import ./puzzle { Puzzle }
 import ./recount { count_forward }
+import ./sweep { sweep }
 import ./wide
 
 // The clues go in any order, and include those that leave every loop.
 test "adding clues one at a time leaves the loops that a new sweep finds" (draft: plain.Draft) {
   puzzle = plain.Draft { ..draft, stray: none }.puzzle()
   var so_far = Puzzle.blank(puzzle.grid), cells = puzzle.cells_with_clues()
-  var remaining = Remaining.of_puzzle(so_far), rng = random.new(draft.seed)
+  var remaining = Remaining.of_sweep(sweep(so_far)), rng = random.new(draft.seed)
   rng.shuffle(edit cells)
   for cell in cells {
     clue = puzzle.clues[cell] else panic("the cell has a clue")
@@ -24,7 +26,7 @@ test "adding clues one at a time leaves the loops that a new sweep finds" (draft
 
 test "a clue of 4 leaves just its own cell's loop" {
   grid = Grid.of(3, 4)
-  var remaining = Remaining.of_puzzle(Puzzle.blank(grid))
+  var remaining = Remaining.of_sweep(sweep(Puzzle.blank(grid)))
   remaining.add_clue(5, 4)
   expect remaining.total().to_u64() == 1 and remaining.loop_at(Nat.zero()) == grid.sides(5)[..]
 }
@@ -40,7 +42,7 @@ test "the most telling clue is found where the estimates can't be trusted" {
   for cell in puzzle.cells_without_clues() { clues[cell] = solution.clue_at(cell) }
   shares = expected.shares(puzzle.grid)
   best = puzzle.cells_without_clues().min_by(cell => shares[cell][solution.clue_at(cell)])
-  var remaining = Remaining.of_puzzle(puzzle)
+  var remaining = Remaining.of_sweep(sweep(puzzle))
   expect remaining.screen.contenders(remaining.loops, remaining.boundaries, clues).size == 418
   expect remaining.most_telling(clues) == best
 }
@@ -50,7 +52,8 @@ test "each clue that's chosen for a wide puzzle leaves the fewest loops" (
   seed: Int,
 ) {
   set_time_limit(120s)
-  var puzzle = wide.draft(width, 30 + 2 * width, seed), remaining = Remaining.of_puzzle(puzzle)
+  var puzzle = wide.draft(width, 30 + 2 * width, seed)
+  var remaining = Remaining.of_sweep(sweep(puzzle))
   solution = Drawing.of(puzzle.grid, remaining.loop_at(remaining.total().shr(1)))
   while remaining.total().to_u64() != 1 {
     var clues = List<Clue?>.filled(puzzle.clues.size, none), left = List<u64>()

@@ -7,22 +7,29 @@ import ./diagram { root }
 import ./drawing { Drawing }
 import ./grid { Grid }
 import ./puzzle { Clue, Impossible, Puzzle }
+import ./rules { is_solution }
 import ./setter { Finished }
-import ./sweep { sweep }
+import ./turning { Swept, sweep_from_easy_side }
 import ./weighing
 
 pub fn count(puzzle: Puzzle) -> Text {
-  loops = sweep(puzzle)
+  loops = sweep_from_easy_side(puzzle).loops
   (total, nodes) = parallel.both_complete(() => counting.count(loops), () => loops.node_count())
   "loops: {number(total)}\nnodes: {nodes.with_commas()}\n"
 }
 
 pub fn solve(puzzle: Puzzle) -> Text {
-  loops = sweep(puzzle)
+  // Whichever way round it was swept, the loop that's drawn meets the clues as they were given.
+  claim before Drawing.picture(drawn, among) {
+    among == puzzle and is_solution(puzzle, drawn.is_drawn)
+  }
+
+  Swept { turn, loops } = sweep_from_easy_side(puzzle)
   counts = counting.by_line(loops)
   total = counts[0].at(root)
   if total.is_zero() { fail Impossible.no_loop }
-  drawing = Drawing.of_solution(puzzle, counting.loop_at(loops, counts, Nat.zero()))
+  first = Drawing.of(puzzle.grid, counting.loop_at(loops, counts, Nat.zero()))
+  drawing = turn.restore(first, puzzle)
   caption = if total.to_u64() == 1 { "The only loop" } else { "One of {number(total)} loops" }
   "{caption}:\n{drawing.picture(puzzle)}"
 }

@@ -9,6 +9,7 @@ import ./recount { recount }
 import ./remaining { Remaining }
 import ./rivals { Guides, has_rival, without_close_rivals }
 import ./rules { is_solution, loop_count }
+import ./turning { Swept, sweep_from_easy_side }
 import ./twins { first_without_twin }
 import ./weighing { Weight, weigh }
 
@@ -35,18 +36,10 @@ pub fn finish(start: Puzzle, seed: Int) -> Finished {
     result.puzzle.grid == start.grid and is_solution(start, result.solution.is_drawn)
   }
 
-  var loops = Remaining.of_puzzle(start), draft = copy start, additions = List<Addition>()
-  loops_at_start = loops.total()
-  solution = pick(start, loops, seed)
-  var unused = solution.with_every_clue().clues
-  for cell in start.cells_with_clues() { unused[cell] = none }
-  while loops.total().to_u64() != 1 {
-    cell = loops.most_telling(unused)
-    clue = unused[cell].take() else panic("only an unused clue is chosen")
-    loops.add_clue(cell, clue)
-    draft.clues[cell] = clue
-    additions.push(Addition { cell, clue, loops_left: loops.total() })
-  }
+  Singled { loops_at_start, solution, additions } =
+    single_out(start, sweep_from_easy_side(start), seed)
+  var draft = copy start
+  for addition in additions { draft.clues[addition.cell] = addition.clue }
 
   // The setter's own clues are tried last, so that more of them are kept.
   order = additions.map(addition => addition.cell) + start.cells_with_clues()
@@ -62,6 +55,35 @@ pub fn finish(start: Puzzle, seed: Int) -> Finished {
   }
 
   Finished { loops_at_start, solution, additions, puzzle, weights }
+}
+
+data Singled { loops_at_start: Nat, solution: Drawing, additions: List<Addition> }
+
+// Picks a loop, and adds clues until it's the only one. That's done in the turned puzzle's diagram,
+// but the loop and the cells that are returned are those of the puzzle as it was given.
+fn single_out(start: Puzzle, take swept: Swept, seed: Int) -> Singled {
+  claim if succeeds {
+    result.solution.solves(start) and is_solution(start, result.solution.is_drawn)
+  }
+
+  (turn, turned) = (swept.turn, swept.turn.apply(start))
+  var loops = Remaining.of_sweep(take swept.loops), additions = List<Addition>()
+  loops_at_start = loops.total()
+  picked = pick(turned, loops, seed)
+  var unused = picked.with_every_clue().clues
+  for cell in turned.cells_with_clues() { unused[cell] = none }
+  while loops.total().to_u64() != 1 {
+    cell = loops.most_telling(unused)
+    clue = unused[cell].take() else panic("only an unused clue is chosen")
+    loops.add_clue(cell, clue)
+    additions.push(Addition {
+      cell: turn.source(start.grid, cell),
+      clue,
+      loops_left: loops.total(),
+    })
+  }
+
+  Singled { loops_at_start, solution: turn.restore(picked, start), additions }
 }
 
 // Picks a loop at random. A few loops have a twin with the same clue in every cell, so no puzzle

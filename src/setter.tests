@@ -2,6 +2,7 @@ import ./capped { too_large }
 import ./grid { Grid }
 import ./model { Loop }
 import ./plain
+import ./sweep { sweep }
 import ./turning { Turn }
 import ./wide
 
@@ -29,15 +30,13 @@ test "a finished puzzle has one loop, and needs every clue" (sample: model.Sampl
   }
 }
 
-test "each clue that's added leaves the fewest loops" (sample: model.Sample, seed: Int) {
-  start = sample.puzzle()
-  finished = finish(start, seed) catch Impossible(_) { return }
+fn expect_most_telling(start: Puzzle, singled: Singled) {
   var left = model.solutions(start).map(found => clues_of(found, start.grid))
-  expect finished.loops_at_start.to_u64() == u64(left.size)
-  for addition in finished.additions {
+  expect singled.loops_at_start.to_u64() == u64(left.size)
+  for addition in singled.additions {
     fewest = List
       .filled_by(start.clues.size, cell => {
-        left.count(clues => clues[cell] == finished.solution.clue_at(cell))
+        left.count(clues => clues[cell] == singled.solution.clue_at(cell))
       })
       .min()
     expect fewest != left.size
@@ -46,6 +45,24 @@ test "each clue that's added leaves the fewest loops" (sample: model.Sample, see
   }
 
   expect left.size == 1
+}
+
+test "each clue that's added leaves the fewest loops" (sample: model.Sample, seed: Int) {
+  start = sample.puzzle()
+  Finished { loops_at_start, solution, additions, .. } = finish(start, seed) catch Impossible(_) {
+    return
+  }
+
+  expect_most_telling(start, Singled { loops_at_start, solution, additions })
+}
+
+test "so it does from any side, in the draft's own rows and columns" (
+  sample: model.Sample,
+  seed: Int,
+) {
+  (start, turn) = (sample.puzzle(), each(Turn.all))
+  swept = Swept { turn, loops: sweep(turn.apply(start)) }
+  expect_most_telling(start, single_out(start, swept, seed) catch Impossible(_) { return })
 }
 
 // The four loops around three cells are two pairs of twins.

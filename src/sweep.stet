@@ -41,6 +41,8 @@ pub fn Sweeper.new(take puzzle: Puzzle, min_part_size: Int = usual_part_size) ->
 
 pub fn Sweeper.is_finished(self) -> Bool { @layers.size == @puzzle.grid.dot_count() }
 
+pub fn Sweeper.frontier_count(self) -> Int { @frontiers.size }
+
 // Goes on until it's finished, or has this many nodes.
 pub fn Sweeper.advance(edit self, limit: Int) {
   lookahead = @lookahead.take() else Lookahead.of(@puzzle)
@@ -68,12 +70,64 @@ pub fn Sweeper.finish(take self) -> Diagram {
   Diagram { grid: @puzzle.grid, layers: take @layers, widened: take @widened }
 }
 
+// A sample that's too large is cut into this many runs, and every other one is kept. Frontiers stay
+// with their neighbors, because those are the ones that they'll merge with.
+const sample_runs = 16
+
+// A line that shares its layers takes no memory, and only has to be counted.
+const shared_line_cost = 0.25
+
+// Guesses how many nodes a sweep would make, from a sample of its frontiers. It's only fit for
+// comparing one side of a puzzle with another, and is better the more of them the sample holds.
+pub fn estimated_cost(puzzle: Puzzle, sample_size: Int) -> F64 {
+  require sample_size >= sample_runs * sample_runs
+
+  (lookahead, dots) = (Lookahead.of(puzzle), puzzle.grid.width() + 1)
+
+  // Each frontier in the sample stands for `weight` of them. That fades over about two lines, since
+  // those that were kept come to reach most of what the others would have.
+  var sweeper = Sweeper.new(puzzle, min_part_size: sample_size), weight = 1.0, cost = 0.0
+  fading = 1.0 - 1.0 / F64(2 * dots)
+  for line in 0..=puzzle.grid.length() {
+    is_shared = line >= 2 and [line - 2, line - 1, line].all(near => is_blank(puzzle, near))
+    for place in 0..dots {
+      sweeper.cross(Dot.of(puzzle, line, place), lookahead)
+      sweeper.layers.clear()
+      weight = weight.pow(fading)
+      cost += F64(sweeper.frontiers.size) * weight * if is_shared { shared_line_cost } else { 1.0 }
+      if sweeper.frontiers.size > sample_size {
+        sweeper.frontiers = halved(sweeper.frontiers, first: (line + place) % 2)
+        weight *= 2.0
+      }
+    }
+  }
+
+  cost
+}
+
+fn halved(frontiers: [Frontier], first: Int) -> List<Frontier> {
+  run_size = frontiers.size.ceil_div(sample_runs)
+  var kept = List<Frontier>()
+  for run in first..sample_runs by 2 { kept.extend(frontiers.chunk_up_to(run, run_size)) }
+
+  // The frontier that has drawn nothing may be the only one to get past a wall of zeros.
+  if frontiers.has(frontier.start) { kept.push_unique(frontier.start) }
+  kept
+}
+
+// Whether a line of cells has no clues.
+fn is_blank(puzzle: Puzzle, line: Int) -> Bool {
+  for place in 0..puzzle.grid.width() {
+    if puzzle.clue_at(line, place) is not none { return false }
+  }
+
+  true
+}
+
 // Returns how many lines of dots from this one on touch no clue, apart from the last line.
 fn blank_run(puzzle: Puzzle, first: Int) -> Int {
   for line in first - 1..puzzle.grid.length() {
-    for place in 0..puzzle.grid.width() {
-      if puzzle.clue_at(line, place) is not none { return max(line - first, 0) }
-    }
+    if not is_blank(puzzle, line) { return max(line - first, 0) }
   }
 
   puzzle.grid.length() - first

@@ -1,7 +1,10 @@
 // Finds the easiest side to sweep a puzzle from. Its counts are the same from any side, but the
-// work can differ tenfold, so it's worth a race before a puzzle is swept many times.
+// work can differ tenfold, so it's worth a race before a puzzle is swept many times. An even race
+// costs four sweeps, so for a single one, estimates pick a favorite.
 import big { Nat }
+import parallel
 import ./counting
+import ./diagram { Diagram }
 import ./drawing { Drawing }
 import ./enclosure { locating_a_dot }
 import ./grid { Grid }
@@ -10,7 +13,7 @@ import ./rules {
   Lines, clue_of, degree, dot_count, goes_along, goes_onward, is_drawn, is_one_piece, is_smooth_at,
   is_solution, line_size, loop_count, meets_clue, piece, sides_drawn, solutions_from,
 }
-import ./sweep { Sweeper }
+import ./sweep { Sweeper, estimated_cost, sweep }
 
 part proofs/symmetry
 
@@ -52,6 +55,20 @@ pub fn Turn.apply_to_drawing(self, drawing: Drawing, grid: Grid) -> Drawing {
   Drawing.around(grid, List.filled_by(is_inside.size, cell => is_inside[@source(grid, cell)]))
 }
 
+// Turns a loop of the turned puzzle back, to fit the puzzle as it was given.
+pub fn Turn.restore(self, take drawing: Drawing, puzzle: Puzzle) -> Drawing {
+  claim result.solves(puzzle) and is_solution(puzzle, result.is_drawn)
+
+  if self != :same {
+    (grid, is_inside) = (puzzle.grid, drawing.inside_cells())
+    drawing =
+      Drawing.around(grid, List.filled_by(is_inside.size, cell => is_inside[@target(grid, cell)]))
+  }
+
+  if not drawing.solves(puzzle) { panic("a loop that was turned back isn't a solution") }
+  drawing
+}
+
 pub fn Turn.apply(self, puzzle: Puzzle) -> Puzzle {
   claim loop_count(result) == loop_count(puzzle) by {
     turning_keeps_the_count(self, puzzle, result)
@@ -80,4 +97,82 @@ pub fn easiest(puzzle: Puzzle, first_lap: Int = usual_first_lap) -> (Turn, Nat) 
   winner =
     racers.find_min_by(racer => (not racer.is_finished(), racer.size)) else panic("there are four")
   (Turn.all[winner], counting.count(racers.swap_remove(winner).finish()))
+}
+
+// A narrower puzzle is never turned, so that it keeps its nodes, its loops' ranks and its seeds.
+const min_turned_width = 13
+
+// The sides are compared when a sweep first has this many frontiers, so that the estimates take
+// little of its time. A small sample can misjudge a very large sweep, which gets a second look.
+table Comparison | frontiers: Int | sample_size: Int {
+  quick          | 50_000         | 8192
+  careful        | 2_000_000      | 65_536
+}
+
+// Estimates are rough. A sweep is only given up if it looks `min_gain` times as costly as another,
+// and a side is only ruled out if it looks `max_error` times as costly.
+const min_gain = 1.5
+const max_error = 10.0
+
+// The diagram of a puzzle's loops, once it has been turned.
+pub data Swept { turn: Turn, loops: Diagram }
+
+// The side depends only on the puzzle, and never on the clock, the cores or the budget.
+pub fn sweep_from_easy_side(puzzle: Puzzle) -> Swept {
+  spec is_blank = puzzle.clues.all(clue => clue is none)
+  claim if succeeds and (is_blank or min(puzzle.grid.rows, puzzle.grid.columns) <= 12) {
+    result.turn == :same
+  }
+
+  may_turn = puzzle.grid.width() >= min_turned_width and puzzle.clues.any(clue => clue is not none)
+  if not may_turn { return Swept { turn: :same, loops: sweep(puzzle) } }
+  var race = Race.of(puzzle), contenders: List<Turn> = copy Turn.all
+  for comparison in Comparison.all {
+    race.advance(comparison.frontiers)
+    if race.winner() is not none or contenders.size == 1 { break }
+    contenders = likely_easiest(puzzle, contenders, race.favorite, comparison.sample_size)
+    race.favorite = contenders[0]
+  }
+
+  race.advance(Int.max_value())
+  race.finish()
+}
+
+// Returns the turns that aren't ruled out, beginning with the one to go on with.
+fn likely_easiest(puzzle: Puzzle, turns: [Turn], current: Turn, sample_size: Int) -> List<Turn> {
+  var costs = parallel.map(turns, turn => {
+    cost = estimated_cost(turn.apply(puzzle), sample_size)
+    (turn, if turn == current { cost / min_gain } else { cost })
+  })
+
+  costs.sort_by(((_, cost)) => cost)
+  (_, least) = costs[0]
+  costs.filter_map(((turn, cost)) => if cost <= max_error * least { turn } else { none })
+}
+
+// A sweep for each turn, of which only the favorite runs at full speed. In case that's a bad
+// choice, the puzzle as it lies gets one node for every `handicap` of the favorite's.
+type Race { sweepers: List<Sweeper>, favorite: Turn = :same }
+
+const handicap = 8
+
+fn Race.of(puzzle: Puzzle) -> Race {
+  Race { sweepers: Turn.all.map(turn => Sweeper.new(turn.apply(puzzle))) }
+}
+
+fn Race.winner(self) -> Int? { @sweepers.find_where(sweeper => sweeper.is_finished()) }
+
+// Goes on until there's a winner, or the favorite has this many frontiers.
+fn Race.advance(edit self, frontiers: Int) {
+  (lead, as_given) = (Int(@favorite), Int(Turn.same))
+  while @winner() is none and @sweepers[lead].frontier_count() < frontiers {
+    size = @sweepers[lead].size
+    @sweepers[lead].advance(size + 1)
+    @sweepers[as_given].advance(size / handicap)
+  }
+}
+
+fn Race.finish(take self) -> Swept {
+  winner = @winner() else panic("the race has been run")
+  Swept { turn: Turn.all[winner], loops: @sweepers.swap_remove(winner).finish() }
 }

@@ -99,7 +99,11 @@ def check_every_way(draft, commands, budget):
     assert len(counts) == 1, counts
 
 
-# Its clues thin out toward the bottom. It needs 400 times the nodes from there as from the left.
+# A small sample misjudges one of these.
+for puzzle in all_eight_ways(LOPSIDED):
+    assert answer("count", puzzle, 2048).startswith("loops: 3,088,300,016,957,678,056,792\n")
+
+# Its clues thin out toward the bottom. It needs 240 times as many nodes from the top as the left.
 THINNING = """\
 3.1.023...210000.0..
 ..333...31231.1.1...
