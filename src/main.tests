@@ -210,7 +210,7 @@ test "a run is refused just if it holds more than its budget" with scenarios {
 test "a grid whose cells alone are over the budget is refused" with scenarios {
   with_tool(() => {
     expect run_command("make 1 2000000000") == over_budget(4096)
-    expect run_command("make 20 2147483647 --memory 1048576") == over_budget(1_048_576)
+    expect run_command("make 20 2147483647 --memory 200") == over_budget(200)
   })
 }
 

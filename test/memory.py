@@ -28,6 +28,7 @@ def check_budgets(command, puzzle=""):
 expect_refusal(run("make 20 20"))
 expect_refusal(run("make 20 20 --seed 1", 200))
 expect_refusal(run("make 1 2000000000 --seed 1", 200))
+expect_refusal(run("make 20 2147483647", MAX_BUDGET))
 expect_refusal(run("weigh", 128, grid(20, 20, {(0, 5): "4"})))
 
 # Every command is refused, whether it's the width, the length or the input itself that's too much.
