@@ -13,6 +13,9 @@ None.
 7. The memory budget decides only whether an answer is given, never what it is. A refused run prints no part of one.
 8. A run that needs under half of its budget is never refused, and none holds more than twice its budget, plus 100 MB.
 9. Whichever way round the work is done, the loop that's drawn meets the draft's clues as they were given.
+10. Every mark that solving by hand keeps is true of the puzzle's loop.
+11. An eased puzzle has all of the given clues and the same single loop. It succeeds at the depth that was asked for, and needs each added clue for that.
+12. Turning or mirroring a puzzle never changes its grade.
 
 ## Other rules
 - The most telling clue is the one that leaves the fewest loops, of those that are true of the picked loop.
@@ -22,6 +25,8 @@ None.
 - Clues are ranked in floating point. If two would leave the same share of the loops, to within rounding, either may be added, though always the same one for a given seed. Printed counts are never rounded.
 - A 1 by 1 grid has only one loop, so its finished puzzle has no clues.
 - `count` and `weigh` succeed on a puzzle with no loops, and print 0.
+- `--depth` has no upper limit, even if it's too large for a word.
+- `ease` suggests a larger `--depth` whenever a clue in every cell isn't enough. It doesn't find out whether a larger one would be.
 - A byte-order mark at the start of a puzzle is ignored. Anywhere else outside a comment, it's a bad cell.
 - Rows and columns are counted from 1 in the output.
 - The budget counts all that the process has resident, including its input. More cores can hold more at once, so a run that's near its budget may be answered one time and refused another.
