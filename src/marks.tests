@@ -1,0 +1,62 @@
+import random
+import ./by_hand { Ink, Sheet }
+import ./model
+
+table ink_of(mark: Mark?) -> Ink {
+  none         => :open
+  some(:line)  => :line
+  some(:cross) => :cross
+}
+
+fn expect_same(marks: Marks, sheet: Sheet) {
+  expect sheet.edges.map(edge => ink_of(marks.at(sheet.number(edge))))
+    == sheet.edges.filter_map(edge => sheet.at(edge))
+  expect marks.open_count() == sheet.edges.count(edge => sheet.at(edge) == :open)
+}
+
+// The marks mostly follow one loop, so that they get as far as closing it. It's often a false one.
+test "marks and rounds do just what the plain ones do" (sample: model.Sample, seed: Int) {
+  puzzle = sample.puzzle()
+  all = model.all_loops(puzzle.grid)
+  solutions = all.filter(found => found.meets(puzzle))
+  var rng = random.new(seed)
+  for attempt in 0..20 {
+    loops = if attempt % 2 == 0 or solutions.is_empty() { all[..] } else { solutions[..] }
+    lines = loops[rng.below(loops.size)].edges(puzzle.grid)
+    compare_marking(puzzle, lines, marks_per_round: 1 + attempt, edit rng)
+  }
+}
+
+fn compare_marking(puzzle: Puzzle, lines: [Edge], marks_per_round: Int, edit rng: random.Rng) {
+  var marks = Marks.of(puzzle), sheet = Sheet.of(puzzle)
+  while not marks.is_broken() {
+    expect_same(marks, sheet)
+    open = sheet.edges.filter(edge => sheet.at(edge) == :open)
+    edge = rng.choice(open) else return
+    if rng.below(marks_per_round + 1) == 0 {
+      marks.make_round()
+      expect sheet.survives(1) != marks.is_broken()
+    } else {
+      is_slip = rng.below(30) == 0
+      mark: Mark = if lines.has(sheet.number(edge)) != is_slip { :line } else { :cross }
+      marks.put(sheet.number(edge), mark)
+      sheet.write(edge, ink_of(mark))
+      expect sheet.is_broken() == marks.is_broken()
+    }
+  }
+}
+
+fn settled(text: Str) -> Marks {
+  var marks = Marks.of(Puzzle.parse(text))
+  marks.settle()
+  marks
+}
+
+test "a closed loop crosses every other edge" {
+  marks = settled("4...\n....\n....\n....")
+  expect marks.open_count() == 0 and not marks.is_broken()
+}
+
+test "marks break on a false loop, on a branch, and if there's no line at all" {
+  expect settled(each("4..4", "4...\n....\n...1", "44", "4.\n.4", "0", "00\n00")).is_broken()
+}
