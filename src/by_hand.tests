@@ -1,7 +1,10 @@
 // Solving by hand in the plainest way, for tests. Every round looks at the whole sheet afresh, and
 // every trial is made on a copy of it.
-import ./grid { Edge }
+import random
+import ./grid { Edge, Grid }
+import ./plain { Side }
 import ./puzzle { Puzzle }
+import ./setter
 
 // A row and a column, in half cells. Both are even at a dot, and both are odd in a cell.
 pub type Point = (Int, Int)
@@ -162,6 +165,22 @@ pub fn solved(puzzle: Puzzle, depth: Int) -> Sheet {
 }
 
 pub fn left_open(puzzle: Puzzle, depth: Int) -> Int { solved(puzzle, depth).total(:open) }
+
+// A puzzle with just one loop, for a test to generate: a finished one, with a few clues to spare.
+pub data Single { rows: Side, columns: Side, seed: u32, spare_clues: Spares }
+
+pub type Spares = Int where 0 <= it <= 3
+
+pub fn Single.puzzle(self) -> Puzzle {
+  finished = setter.finish(Puzzle.blank(Grid.of(@rows, @columns)), @seed)
+  var puzzle = copy finished.puzzle, rng = random.new(@seed)
+  for _ in 0..@spare_clues {
+    cell = rng.below(puzzle.clues.size)
+    puzzle.clues[cell] = finished.solution.clue_at(cell)
+  }
+
+  puzzle
+}
 
 test "the plain solver leaves open what the setter's tables say" {
   (text, depth, open) = each(

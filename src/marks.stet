@@ -69,6 +69,10 @@ pub type Marks {
   // The marks that have been forced. The next round makes those from `next_due` on.
   due: List<(Edge, Mark)> = [],
   next_due: Int = 0,
+
+  // What a trial has to undo: the edges that it marked, and the far ends that it replaced.
+  marked: List<Edge> = [],
+  old_ends: List<(Int, Int)> = [],
 }
 
 pub fn Marks.of(puzzle: Puzzle) -> Marks {
@@ -122,6 +126,33 @@ pub fn Marks.is_broken(self) -> Bool { @summary.is_broken }
 // Makes rounds until the marks break or stop changing.
 pub fn Marks.settle(edit self) { _ = @make_rounds(Int.max_value()) }
 
+// Supposes a mark, and makes up to `depth` rounds. Returns how many it took to break the marks, if
+// they broke, and leaves them as they were.
+pub fn Marks.trial(edit self, edge: Edge, mark: Mark, depth: Int) -> Int? {
+  require @due.is_empty()
+
+  summary = copy @summary
+  @marked.clear()
+  @old_ends.clear()
+  @put(edge, mark)
+  rounds = @make_rounds(depth)
+  has_broken = @is_broken()
+  @rub_out_trial()
+  @summary = summary
+  if has_broken { rounds } else { none }
+}
+
+fn Marks.rub_out_trial(edit self) {
+  while @old_ends.pop() is some((dot, far_end)) { @far_ends[dot] = far_end }
+  while @marked.pop() is some(edge) {
+    was_line = @by_edge[edge].take() == :line
+    for spot in @spots_at[edge].items() {
+      @spots[spot].lines -= Int(was_line)
+      @spots[spot].open += 1
+    }
+  }
+}
+
 // Returns how many it made. Any marks that are still due at the limit are forgotten.
 fn Marks.make_rounds(edit self, limit: Int) -> Int {
   var rounds = 0
@@ -149,6 +180,7 @@ pub fn Marks.put(edit self, edge: Edge, mark: Mark) {
   require @at(edge) is none, not @is_broken()
 
   @by_edge[edge] = mark
+  @marked.push(edge)
   @summary.open -= 1
   nearby = copy @spots_at[edge]
   for spot in nearby.items() {
@@ -195,8 +227,8 @@ fn Marks.join_paths(edit self, line: Edge) {
     // The loop that could have been closed would leave this line out.
     if @summary.closing_edge.take() is some(edge) { @due.push((edge, :cross)) }
     @summary.paths += 1 - Int(first != from) - Int(last != to)
-    @far_ends[first] = last
-    @far_ends[last] = first
+    @old_ends.push((first, replace(edit @far_ends[first], last)))
+    @old_ends.push((last, replace(edit @far_ends[last], first)))
     @judge_gap(first, last)
   }
 }

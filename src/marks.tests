@@ -8,7 +8,7 @@ table ink_of(mark: Mark?) -> Ink {
   some(:cross) => :cross
 }
 
-fn expect_same(marks: Marks, sheet: Sheet) {
+pub fn expect_same(marks: Marks, sheet: Sheet) {
   expect sheet.edges.map(edge => ink_of(marks.at(sheet.number(edge))))
     == sheet.edges.filter_map(edge => sheet.at(edge))
   expect marks.open_count() == sheet.edges.count(edge => sheet.at(edge) == :open)
@@ -59,4 +59,25 @@ test "a closed loop crosses every other edge" {
 
 test "marks break on a false loop, on a branch, and if there's no line at all" {
   expect settled(each("4..4", "4...\n....\n...1", "44", "4.\n.4", "0", "00\n00")).is_broken()
+}
+
+test "a trial breaks in the same round as a plain one, and leaves no trace" (sample: model.Sample) {
+  var marks = Marks.of(sample.puzzle()), sheet = Sheet.of(sample.puzzle())
+  marks.settle()
+  expect sheet.survives(by_hand.unlimited) != marks.is_broken()
+  if marks.is_broken() { return }
+  before = Marks { ..marks, marked: [], old_ends: [] }
+  for edge in sheet.edges.filter(edge => sheet.at(edge) == :open) {
+    for mark in Mark.all {
+      rounds = marks.trial(sheet.number(edge), mark, by_hand.unlimited)
+      expect marks == before
+      for depth in [0, 1, 2, 3, 4, 5, 6, by_hand.unlimited] {
+        var supposing = copy sheet
+        supposing.write(edge, ink_of(mark))
+        breaks = not supposing.survives(depth)
+        expect breaks == (rounds is some(needed) and needed <= depth)
+        expect marks.trial(sheet.number(edge), mark, depth) == if breaks { rounds } else { none }
+      }
+    }
+  }
 }
