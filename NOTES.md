@@ -29,5 +29,6 @@ None.
 - `ease` suggests a larger `--depth` whenever a clue in every cell isn't enough. It doesn't find out whether a larger one would be.
 - A byte-order mark at the start of a puzzle is ignored. Anywhere else outside a comment, it's a bad cell.
 - Rows and columns are counted from 1 in the output.
+- A number of open edges has commas, as other counts do. A depth has none, so that it can be given to `--depth`.
 - The budget counts all that the process has resident, including its input. More cores can hold more at once, so a run that's near its budget may be answered one time and refused another.
 - Each dot's nodes are numbered within a 32-bit word. A diagram that needs about 2^31 at one dot (2^29 for `weigh` and `finish`) is refused with exit code 1, and `make` refuses a side of 2^31 or more.

@@ -21,6 +21,7 @@ type Command =
   | count(file: cli.File?)  // count a puzzle's loops, and the nodes of their diagram
   | solve(file: cli.File?)  // draw one of a puzzle's loops
   | weigh(file: cli.File?)  // count the loops that there would be without each clue
+  | grade(file: cli.File?)  // say how hard a puzzle is to solve by hand
 
 data Choices {
   seed: Int?,  // pick the same loop as an earlier run did
@@ -65,6 +66,7 @@ fn run(options: Options) -> Text {
     :count(file) => report.count(read_puzzle(file))
     :solve(file) => report.solve(read_puzzle(file))
     :weigh(file) => report.weigh(read_puzzle(file))
+    :grade(file) => report.grade(read_puzzle(file))
   }
 }
 

@@ -9,9 +9,10 @@ pub data Puzzle { grid: Grid, clues: List<Clue?> } where clues.size == grid.rows
 
 pub type ParseError = no_rows | unknown_symbol(line: Int) | uneven_row(line: Int)
 
-// Why a puzzle can't be solved, or can't be finished.
+// Why a puzzle can't be solved, finished or graded.
 pub table Impossible | message: Str {
   no_loop            | "no loop meets these clues"
+  many_loops         | "more than one loop meets these clues"
   only_twins         | "no clues can leave just one of this puzzle's loops"
 }
 

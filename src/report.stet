@@ -5,6 +5,7 @@ import unicode
 import ./counting
 import ./diagram { root }
 import ./drawing { Drawing }
+import ./grading
 import ./grid { Grid }
 import ./puzzle { Clue, Impossible, Puzzle }
 import ./rules { is_solution }
@@ -71,6 +72,14 @@ fn history_row(finished: Finished, cell: Int, clue: Clue, loops_left: Text) -> L
   clue_row(finished.puzzle.grid, cell, clue) + [loops_left, loops_without]
 }
 
+pub fn grade(puzzle: Puzzle) -> Text {
+  graded = grading.grade(puzzle)
+  var rows = List<List<Text>>()
+  for depth, open in graded.open_by_depth { rows.push(["{depth}", open.with_commas()]) }
+  least = if graded.depth() is some(depth) { "{depth}" } else { "none" }
+  "depth: {least}\n{aligned(["depth", "open edges"], rows)}"
+}
+
 // People count rows and columns from 1.
 fn clue_row(grid: Grid, cell: Int, clue: Clue) -> List<Text> {
   position = grid.position_of(cell)
@@ -82,6 +91,10 @@ fn clue_table(headings: List<Text>, rows: List<List<Text>>) -> Text {
   if rows.is_empty() { return "" }
   var header: List<Text> = ["row", "column", "clue"]
   header.extend(headings)
+  aligned(header, rows)
+}
+
+fn aligned(header: List<Text>, rows: List<List<Text>>) -> Text {
   unicode.format_table([header] + rows, header.map(_ => unicode.Align.right))
 }
 

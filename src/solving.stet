@@ -23,3 +23,16 @@ pub fn solve(edit marks: Marks, depth: Int) {
     if marks.open_count() == open { return }
   }
 }
+
+// Returns the least depth at which some trial would break these marks, or none if none would.
+pub fn next_depth(edit marks: Marks) -> Int? {
+  var least: Int? = none
+  for edge in 0..marks.grid.edge_count() {
+    if marks.at(edge) is not none { continue }
+    for mark in Mark.all {
+      least = marks.trial(edge, mark, least else Int.max_value()) else least
+    }
+  }
+
+  least
+}

@@ -1,0 +1,58 @@
+// Says how hard a puzzle is to solve by hand.
+import big { Nat }
+import ./counting
+import ./drawing { Drawing }
+import ./grid { Edge }
+import ./marks { Marks }
+import ./puzzle { Impossible, Puzzle }
+import ./solving { next_depth, solve }
+import ./turning { Swept, sweep_from_easy_side }
+
+// The edges left open go from depth 0 to the first depth that no greater one improves on.
+pub data Grade { open_by_depth: List<Int>, solution: Drawing }
+
+// Returns none if no depth succeeds.
+pub fn Grade.depth(self) -> Int? { @open_by_depth.find(0) }
+
+// Fails unless the puzzle has exactly one loop.
+pub fn grade(puzzle: Puzzle) -> Grade {
+  var marks = Marks.of(puzzle), open_by_depth = List<Int>(), depth = 0
+  loop {
+    // The depths that are passed over change nothing.
+    open_by_depth.grow_to(depth, marks.open_count())
+    solve(edit marks, depth)
+    if marks.is_broken() { fail Impossible.no_loop }
+    open_by_depth.push(marks.open_count())
+    depth = next_depth(edit marks) else break
+  }
+
+  Grade { open_by_depth, solution: only_loop(puzzle, marks) }
+}
+
+// The marks are true of every loop, so there's no need for a sweep if they leave nothing open. That
+// matters: a lone 4 is solved at a glance, but a sweep of a large grid around it takes gigabytes.
+fn only_loop(puzzle: Puzzle, marks: Marks) -> Drawing {
+  if marks.open_count() == 0 { return Drawing.of_solution(puzzle, lines_of(marks)) }
+  Swept { turn, loops } = sweep_from_easy_side(with_implied_clues(puzzle, marks))
+  total = counting.count(loops)
+  if total.is_zero() { fail Impossible.no_loop }
+  if total.to_u64() != 1 { fail Impossible.many_loops }
+  edges = counting.loop_at(loops, counting.by_line(loops), Nat.zero())
+  turn.restore(Drawing.of(puzzle.grid, edges), puzzle)
+}
+
+fn lines_of(marks: Marks) -> List<Edge> {
+  List.filled_by(marks.grid.edge_count(), edge => edge).filter(edge => marks.at(edge) == :line)
+}
+
+// Adds a clue to each cell whose sides are all marked, which leaves a sweep less to try.
+fn with_implied_clues(take puzzle: Puzzle, marks: Marks) -> Puzzle {
+  for cell in puzzle.cells_without_clues() {
+    sides = puzzle.grid.sides(cell)
+    if sides.all(side => marks.at(side) is not none) {
+      puzzle.clues[cell] = sides.count(side => marks.at(side) == :line)
+    }
+  }
+
+  puzzle
+}
