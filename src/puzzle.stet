@@ -9,11 +9,12 @@ pub data Puzzle { grid: Grid, clues: List<Clue?> } where clues.size == grid.rows
 
 pub type ParseError = no_rows | unknown_symbol(line: Int) | uneven_row(line: Int)
 
-// Why a puzzle can't be solved, finished or graded.
+// Why a puzzle can't be solved, finished, graded or eased.
 pub table Impossible | message: Str {
   no_loop            | "no loop meets these clues"
   many_loops         | "more than one loop meets these clues"
   only_twins         | "no clues can leave just one of this puzzle's loops"
+  too_hard           | "even a clue in every cell isn't enough. Try a larger --depth"
 }
 
 pub fn Puzzle.blank(grid: Grid) -> Puzzle {

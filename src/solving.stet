@@ -4,6 +4,13 @@
 // of the trials doesn't matter, and solving can go on from the marks that were left by a smaller
 // depth, or by fewer clues.
 import ./marks { Mark, Marks }
+import ./puzzle { Puzzle }
+
+pub fn solved(puzzle: Puzzle, depth: Int) -> Marks {
+  var marks = Marks.of(puzzle)
+  solve(edit marks, depth)
+  marks
+}
 
 // Repeats rounds and trials until nothing changes. The marks only break if there's no loop.
 pub fn solve(edit marks: Marks, depth: Int) {

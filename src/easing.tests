@@ -1,0 +1,67 @@
+import big { Nat }
+import ./by_hand { Single }
+import ./grid { Grid }
+import ./plain
+import ./recount { recount }
+import ./setter
+
+// Follows the rule step by step, and solves each puzzle from nothing with the plain solver.
+fn plainly_eased(start: Puzzle, depth: Int) -> Eased? {
+  solution = Drawing.of(start.grid, plain.Loops.of(start).loop_at(Nat.zero()))
+  var puzzle = copy start, added = List<Int>()
+  while by_hand.left_open(puzzle, depth) > 0 {
+    choices = puzzle.cells_without_clues().map(cell => {
+      (by_hand.left_open(puzzle.with_clue(cell, solution.clue_at(cell)), depth), cell)
+    })
+
+    (_, best) = try choices.min()
+    puzzle.clues[best] = solution.clue_at(best)
+    added.push(best)
+  }
+
+  for cell in added {
+    if by_hand.left_open(puzzle.with_clue(cell, none), depth) == 0 { puzzle.clues[cell] = none }
+  }
+
+  hints = added.filter(cell => puzzle.clues[cell] is not none).map(cell => {
+    open_without = by_hand.left_open(puzzle.with_clue(cell, none), depth)
+    Hint { cell, clue: solution.clue_at(cell), open_without }
+  })
+
+  var least = 0
+  while by_hand.left_open(puzzle, least) > 0 { least += 1 }
+  Eased { puzzle, depth: least, hints }
+}
+
+fn expect_plain_easing(start: Puzzle, depth: Int) {
+  match plainly_eased(start, depth) {
+    some(expected) => expect ease(start, depth) == expected
+    none => expect ease(start, depth) fails Impossible.too_hard
+  }
+}
+
+test "easing adds and drops the same clues as the plain way" (single: Single) {
+  for depth in 0..=2 { expect_plain_easing(single.puzzle(), depth) }
+}
+
+test "a larger eased puzzle has the same loop, is easy enough and needs its hints" (seed: Int) {
+  (rows, columns) = each((7, 9), (9, 6))
+  finished = setter.finish(Puzzle.blank(Grid.of(rows, columns)), seed)
+  for depth in [1, 3] {
+    eased = ease(finished.puzzle, depth) catch Impossible(reason) {
+      expect reason == :too_hard
+      expect by_hand.left_open(finished.solution.with_every_clue(), depth) > 0
+      continue
+    }
+
+    expect recount(eased.puzzle) == 1 and finished.solution.solves(eased.puzzle)
+    expect eased.depth <= depth and by_hand.left_open(eased.puzzle, eased.depth) == 0
+    var given = copy eased.puzzle
+    for hint in eased.hints {
+      expect given.clues[hint.cell].take() == hint.clue
+      expect by_hand.left_open(eased.puzzle.with_clue(hint.cell, none), depth) > 0
+    }
+
+    expect given == finished.puzzle
+  }
+}
