@@ -22,9 +22,34 @@ type Command =
   | solve(file: cli.File?)  // draw one of a puzzle's loops
   | weigh(file: cli.File?)  // count the loops that there would be without each clue
   | grade(file: cli.File?)  // say how hard a puzzle is to solve by hand
+  | ease(file: cli.File?, Goal)  // add clues until a puzzle is easy enough to solve by hand
 
 data Choices {
   seed: Int?,  // pick the same loop as an earlier run did
+}
+
+data Goal {
+  depth: Depth,  // the most rounds that a guess may take to go wrong
+}
+
+data Depth { rounds: Int } where rounds >= 0
+
+Depth is Shown {
+  fn text(self) -> Text { "{@rounds}" }
+}
+
+Depth is FromText {
+  misfit = "must be a whole number, 0 or more"
+
+  // Each round marks an edge, so a depth that's too large for an Int does the same as the largest.
+  fn read(text: Str) -> Depth? {
+    is_digits = not text.is_empty() and text.bytes.all(byte => byte.is_digit())
+    match text.to_int() {
+      some(rounds) if rounds >= 0 => Depth { rounds }
+      none if is_digits => Depth { rounds: Int.max_value() }
+      else => none
+    }
+  }
 }
 
 // This keeps a grid's sizes well within an Int. Memory runs out long before it.
@@ -40,6 +65,7 @@ type OverBudget {}
 
 Options is cli.Cli { command as "COMMAND", memory as "--memory N" }
 Choices is cli.Cli
+Goal is cli.Cli { depth as "--depth D" }
 
 fn Choices.seed_or_fresh(self) -> Int { @seed else Random.below(fresh_seeds) }
 
@@ -67,6 +93,7 @@ fn run(options: Options) -> Text {
     :solve(file) => report.solve(read_puzzle(file))
     :weigh(file) => report.weigh(read_puzzle(file))
     :grade(file) => report.grade(read_puzzle(file))
+    :ease(file, goal) => report.ease(read_puzzle(file), goal.depth.rounds)
   }
 }
 

@@ -5,6 +5,7 @@ import unicode
 import ./counting
 import ./diagram { root }
 import ./drawing { Drawing }
+import ./easing
 import ./grading
 import ./grid { Grid }
 import ./puzzle { Clue, Impossible, Puzzle }
@@ -44,7 +45,6 @@ pub fn weigh(puzzle: Puzzle) -> Text {
   "loops: {number(weighed.total)}\n{clue_table(["loops without it"], rows)}"
 }
 
-// All but the puzzle is in comments, so that the other commands can read the whole output.
 pub fn finish(start: Puzzle, seed: Int) -> Text {
   finished = setter.finish(start, seed)
   var rows = List<List<Text>>()
@@ -62,8 +62,13 @@ pub fn finish(start: Puzzle, seed: Int) -> Text {
   }
 
   paragraphs.push(finished.solution.picture(finished.puzzle))
+  with_comments(paragraphs, finished.puzzle)
+}
+
+// All but the puzzle is in comments, so that the other commands can read the whole output.
+fn with_comments(paragraphs: [Text], puzzle: Puzzle) -> Text {
   comments = paragraphs.join("\n").lines().map(line => "{"# {line}".trim_end()}\n")
-  "{comments.join("")}\n{finished.puzzle.text()}"
+  "{comments.join("")}\n{puzzle.text()}"
 }
 
 fn history_row(finished: Finished, cell: Int, clue: Clue, loops_left: Text) -> List<Text> {
@@ -78,6 +83,17 @@ pub fn grade(puzzle: Puzzle) -> Text {
   for depth, open in graded.open_by_depth { rows.push(["{depth}", open.with_commas()]) }
   least = if graded.depth() is some(depth) { "{depth}" } else { "none" }
   "depth: {least}\n{aligned(["depth", "open edges"], rows)}"
+}
+
+pub fn ease(start: Puzzle, depth: Int) -> Text {
+  eased = easing.ease(start, depth)
+  rows = eased.hints.map(hint => {
+    clue_row(start.grid, hint.cell, hint.clue) + [hint.open_without.with_commas()]
+  })
+
+  var paragraphs: List<Text> = ["depth: {eased.depth}\n"]
+  if not rows.is_empty() { paragraphs.push(clue_table(["open without it"], rows)) }
+  with_comments(paragraphs, eased.puzzle)
 }
 
 // People count rows and columns from 1.
