@@ -4,39 +4,61 @@ import ./drawing { Drawing }
 import ./grading { grade }
 import ./marks { Marks }
 import ./puzzle { Clue, Impossible, Puzzle }
+import ./rules { has_clues_of, is_solution, loop_count, more_clues_leave_fewer }
 import ./solving { solve, solved }
 
 pub data Hint { cell: Int, clue: Clue, open_without: Int }
 
 // The depth is the eased puzzle's own. The hints are its new clues, in the order they were added.
-pub data Eased { puzzle: Puzzle, depth: Int, hints: List<Hint> }
+pub data Eased { puzzle: Puzzle, depth: Int, hints: List<Hint>, solution: Drawing }
 
 pub fn ease(start: Puzzle, depth: Int) -> Eased {
-  solution = grade(start).solution
-  if left_open(solution.with_every_clue(), depth) > 0 { fail Impossible.too_hard }
-  added = most_helpful_cells(start, solution, depth)
-  var puzzle = copy start
-  for cell in added { puzzle.clues[cell] = solution.clue_at(cell) }
-
-  // One pass is enough, since a clue that's needed stays needed as others are dropped.
-  for cell in added {
-    fewer = puzzle.with_clue(cell, none)
-    if left_open(fewer, depth) == 0 { puzzle = fewer }
+  // The given clues all stay, and so does the loop. No other loop gets in.
+  claim if succeeds {
+    has_clues_of(result.puzzle, start)
+      and is_solution(start, result.solution.is_drawn)
+      and is_solution(result.puzzle, result.solution.is_drawn)
   }
 
-  hints = added.filter_map(cell => {
-    clue = try puzzle.clues[cell]
-    Hint { cell, clue, open_without: left_open(puzzle.with_clue(cell, none), depth) }
+  claim if succeeds { loop_count(result.puzzle) <= loop_count(start) } by {
+    more_clues_leave_fewer(result.puzzle, start, [])
+  }
+
+  // The hints are just the clues that the setter didn't give.
+  claim if succeeds {
+    every hint in result.hints {
+      start.clues[hint.cell] is none and result.puzzle.clues[hint.cell] == hint.clue
+    }
+  }
+
+  claim if succeeds {
+    every cell, given in start.clues {
+      result.puzzle.clues[cell] == given or any hint in result.hints { hint.cell == cell }
+    }
+  }
+
+  solution = grade(start).solution
+  if left_open(solution.with_every_clue(), depth) > 0 { fail Impossible.too_hard }
+  cells = without_spare_cells(start, solution, depth, most_helpful_cells(start, solution, depth))
+  puzzle = with_clues(start, cells, solution)
+  hints = cells.map(cell => {
+    open_without = left_open(puzzle.with_clue(cell, none), depth)
+    Hint { cell, clue: solution.clue_at(cell), open_without }
   })
 
   own_depth = grade(puzzle).depth() else panic("an eased puzzle can be solved by hand")
-  Eased { puzzle, depth: own_depth, hints }
+  if own_depth > depth { panic("an eased puzzle is still too hard") }
+  if hints.any(hint => hint.open_without == 0) { panic("an eased puzzle has a spare hint") }
+  if not solution.solves(puzzle) { panic("an eased puzzle has lost its loop") }
+  Eased { puzzle, depth: own_depth, hints, solution }
 }
 
 fn left_open(puzzle: Puzzle, depth: Int) -> Int { solved(puzzle, depth).open_count() }
 
 // Keeps choosing the empty cell whose clue leaves the fewest edges open, until none is open.
 fn most_helpful_cells(start: Puzzle, solution: Drawing, depth: Int) -> List<Int> {
+  claim every cell in result { 0 <= cell < start.clues.size and start.clues[cell] is none }
+
   var marks = solved(start, depth), empty = start.cells_without_clues(), chosen = List<Int>()
   while marks.open_count() > 0 {
     open = parallel.map(empty, cell => solved_with(marks, cell, solution, depth).open_count())
@@ -52,4 +74,28 @@ fn solved_with(take marks: Marks, cell: Int, solution: Drawing, depth: Int) -> M
   marks.add_clue(cell, solution.clue_at(cell))
   solve(edit marks, depth)
   marks
+}
+
+// Tries the cells in order. One pass is enough, since a clue that's needed stays needed as others
+// are dropped.
+fn without_spare_cells(start: Puzzle, solution: Drawing, depth: Int, cells: [Int]) -> List<Int> {
+  claim every cell in result { cells.has(cell) }
+
+  var kept = List<Int>()
+  for at, cell in cells {
+    others = (copy kept) + cells[at + 1..]
+    if left_open(with_clues(start, others, solution), depth) > 0 { kept.push(cell) }
+  }
+
+  kept
+}
+
+fn with_clues(start: Puzzle, cells: [Int], solution: Drawing) -> Puzzle {
+  claim result.grid == start.grid
+  claim every cell in cells { result.clues[cell] == solution.clue_at(cell) }
+  claim every cell, given in start.clues { result.clues[cell] == given or cells.has(cell) }
+
+  var puzzle = copy start
+  for cell in cells { puzzle.clues[cell] = solution.clue_at(cell) }
+  puzzle
 }

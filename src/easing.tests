@@ -30,7 +30,7 @@ fn plainly_eased(start: Puzzle, depth: Int) -> Eased? {
 
   var least = 0
   while by_hand.left_open(puzzle, least) > 0 { least += 1 }
-  Eased { puzzle, depth: least, hints }
+  Eased { puzzle, depth: least, hints, solution }
 }
 
 fn expect_plain_easing(start: Puzzle, depth: Int) {

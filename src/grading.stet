@@ -5,6 +5,7 @@ import ./drawing { Drawing }
 import ./grid { Edge }
 import ./marks { Marks }
 import ./puzzle { Impossible, Puzzle }
+import ./rules { is_solution }
 import ./solving { next_depth, solve }
 import ./turning { Swept, sweep_from_easy_side }
 
@@ -16,6 +17,8 @@ pub fn Grade.depth(self) -> Int? { @open_by_depth.find(0) }
 
 // Fails unless the puzzle has exactly one loop.
 pub fn grade(puzzle: Puzzle) -> Grade {
+  claim if succeeds { is_solution(puzzle, result.solution.is_drawn) }
+
   var marks = Marks.of(puzzle), open_by_depth = List<Int>(), depth = 0
   loop {
     // The depths that are passed over change nothing.
@@ -26,7 +29,14 @@ pub fn grade(puzzle: Puzzle) -> Grade {
     depth = next_depth(edit marks) else break
   }
 
-  Grade { open_by_depth, solution: only_loop(puzzle, marks) }
+  solution = only_loop(puzzle, marks)
+  for edge, is_line in solution.is_drawn {
+    if marks.at(edge) is some(mark) and (mark == :line) != is_line {
+      panic("a mark that was kept isn't true of the loop")
+    }
+  }
+
+  Grade { open_by_depth, solution }
 }
 
 // The marks are true of every loop, so there's no need for a sweep if they leave nothing open. That

@@ -29,6 +29,23 @@ fn judge_clue(clue: Clue, lines: Int, open: Int) -> Verdict {
   if lines == clue { :all(:cross) } else if lines + open == clue { :all(:line) } else { :undecided }
 }
 
+// Whether a verdict fits a loop that goes on to use `used` of the open edges.
+spec fn fits(verdict: Verdict, open: Int, used: Int) -> Bool {
+  match verdict {
+    :undecided => true
+    :all(:line) => used == open
+    :all(:cross) => used == 0
+    :broken => false
+  }
+}
+
+// If the marks so far are true of a solution, no dot or clue forces a wrong one, or breaks.
+pub proof fn no_verdict_rules_out_a_solution(clue: Clue, lines: Int, open: Int, used: Int) {
+  require lines >= 0, 0 <= used <= open, lines + open <= 4
+  claim if lines + used is 0 | 2 { fits(judge_dot(lines, open), open, used) }
+  claim if lines + used == clue { fits(judge_clue(clue, lines, open), open, used) }
+}
+
 // A list of up to four numbers, which is copied without allocating.
 type Few { numbers: [Int; 4] = [0; 4], size: Int = 0 }
 

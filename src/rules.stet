@@ -127,12 +127,12 @@ pub proof fn a_clue_never_raises_the_count(puzzle: Puzzle, cell: Int, clue: Clue
   more_clues_leave_fewer(puzzle.with_clue(cell, clue), puzzle, [])
 }
 
-spec fn has_clues_of(more: Puzzle, fewer: Puzzle) -> Bool {
+pub spec fn has_clues_of(more: Puzzle, fewer: Puzzle) -> Bool {
   more.grid == fewer.grid
     and every cell, clue in fewer.clues { clue is none or more.clues[cell] == clue }
 }
 
-proof fn more_clues_leave_fewer(more: Puzzle, fewer: Puzzle, begun: [Bool]) {
+pub proof fn more_clues_leave_fewer(more: Puzzle, fewer: Puzzle, begun: [Bool]) {
   require has_clues_of(more, fewer)
   decreases 2 * dot_count(more) - begun.size
   claim solutions_from(more, begun) <= solutions_from(fewer, begun)
