@@ -1,4 +1,5 @@
-# Runs the built program, $PROGRAM, and measures the memory that it holds.
+# Runs the built program, $PROGRAM, and measures the memory that it holds. It also has the helpers
+# for puzzles that the scripts share.
 import os
 import subprocess
 import tempfile
@@ -52,3 +53,20 @@ def grid(rows, columns, clues={}):
         "".join(clues.get((row, column), ".") for column in range(columns)) + "\n"
         for row in range(rows)
     )
+
+
+def all_eight_ways(puzzle):
+    rows = puzzle.split()
+    for _ in range(4):
+        rows = ["".join(column) for column in zip(*reversed(rows))]
+        yield "\n".join(rows)
+        yield "\n".join(reversed(rows))
+
+
+def clues_of(rows):
+    return {
+        (row, column): int(clue)
+        for row, cells in enumerate(rows)
+        for column, clue in enumerate(cells)
+        if clue != "."
+    }

@@ -35,7 +35,7 @@ expect_refusal(run("weigh", 128, grid(20, 20, {(0, 5): "4"})))
 for cores in (1, 4):
     for size in ("20 20", "14 1000", "2 300000", "1 50000000", "20 2147483647", "2147483647 20"):
         expect_refusal(run(f"make {size}", MIN_BUDGET, cores=cores))
-    for command in ("count", "solve", "weigh", "finish"):
+    for command in ("count", "solve", "weigh", "finish", "grade", "ease --depth 1"):
         for puzzle in (grid(20, 20), grid(19, 30, {(9, 9): "2"}), "0" * 5_000_000):
             expect_refusal(run(command, MIN_BUDGET, puzzle, cores))
         expect_refusal(run(f"{command} /dev/zero", MIN_BUDGET, cores=cores))
@@ -46,3 +46,5 @@ check_budgets("solve", grid(3, 8000))
 check_budgets("weigh", grid(12, 12, {(5, 5): "2"}))
 check_budgets("finish --seed 1", grid(12, 12, {(5, 5): "2"}))
 check_budgets("make 12 12 --seed 4")
+check_budgets("grade", "3" + "." * 200_000 + "3")
+check_budgets("ease --depth 1", "3" + "." * 150_000 + "3")

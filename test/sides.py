@@ -2,7 +2,7 @@
 # A draft is answered whichever way round it lies, and is printed that way round.
 import re
 
-from measuring import answer, grid
+from measuring import all_eight_ways, answer, clues_of, grid
 
 # From the top, this takes over 7 GB, and from the left 0.8 GB.
 LOPSIDED = """\
@@ -40,23 +40,6 @@ assert answer("solve", lone_four) == (
     + ("    " * 5 + "│ 4 │\n")
     + ("·   " * 5 + "└───┘" + "   ·" * 14 + "\n")
 )
-
-
-def all_eight_ways(puzzle):
-    rows = puzzle.split()
-    for _ in range(4):
-        rows = ["".join(column) for column in zip(*reversed(rows))]
-        yield "\n".join(rows)
-        yield "\n".join(reversed(rows))
-
-
-def clues_of(rows):
-    return {
-        (row, column): int(clue)
-        for row, cells in enumerate(rows)
-        for column, clue in enumerate(cells)
-        if clue != "."
-    }
 
 
 def expect_loop_meets(picture, clues):
