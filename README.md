@@ -1,6 +1,6 @@
 # Every Loop on the Grid
 
-`loops` counts and sets Slitherlink puzzles. A solution is one closed loop along the grid's lines, and a clue says how many of its cell's sides the loop uses. The command stores all of a puzzle's loops in one zero-suppressed decision diagram, so it counts them exactly without listing them. To set a puzzle, it picks a loop, keeps adding the clue that leaves the fewest loops, and then drops any clue that has become spare.
+`loops` counts and sets Slitherlink puzzles. A solution is one closed loop along the grid's lines, and a clue says how many of its cell's sides the loop uses. The command stores all of a puzzle's loops in one zero-suppressed decision diagram, so it counts them exactly without listing them. To set a puzzle, it picks a loop, keeps adding the clue that leaves the fewest loops, and then drops any clue that has become spare. It can also say how hard a puzzle is to solve by hand, and ease it.
 
     stet build -o tmp/loops
     tmp/loops make 4 4 --seed 3
@@ -41,6 +41,8 @@ The table has the clues in the order that they were added. "Loops left" is the c
 | `count [FILE]` | Counts a puzzle's loops, and the nodes of their diagram |
 | `solve [FILE]` | Draws one of its loops |
 | `weigh [FILE]` | Counts the loops that there would be without each clue |
+| `grade [FILE]` | Says how hard a puzzle is to solve by hand |
+| `ease [FILE] --depth D` | Adds clues until it's no harder than that |
 
 A puzzle has a line for each row, with a digit from 0 to 4 for a clue and a period for a cell that has none. Spaces and blank lines are ignored, and `#` starts a comment. With no file, standard input is read.
 
@@ -48,7 +50,43 @@ A puzzle has a line for each row, with a digit from 0 to 4 for a clue and a peri
     printf '3...\n..0.\n....\n' | tmp/loops finish
     tmp/loops make 7 7 | tmp/loops solve
 
-It exits with 1 if the puzzle can't be solved or finished, or outgrows the memory budget, with 2 for bad input, and with 3 if output was lost. It exits with 141 if a pipe's reader goes away, and with 102 if the system refuses it memory.
+It exits with 1 if the puzzle can't be solved, finished, graded or eased, or outgrows the memory budget, with 2 for bad input, and with 3 if output was lost. It exits with 141 if a pipe's reader goes away, and with 102 if the system refuses it memory.
+
+## How hard a puzzle is
+Having one loop doesn't make a puzzle fair. `grade` solves it as a person would, by marking open edges as lines or crosses. A *round* makes all of these marks at once:
+- A clue that has all its lines crosses its other sides. One that needs all its open sides draws them.
+- A dot with two lines crosses its other edges. A dot's last open edge is drawn if the dot has one line, and crossed if it has none.
+- An edge is crossed if it would close a *false* loop: one that fails a clue, or leaves out a line.
+- Once a loop is closed, every open edge is crossed.
+
+A *trial* supposes a mark, and makes up to D rounds. If the marks break, the edge gets the other mark. They break if a clue has too many lines or crosses, a line branches or comes to a dead end, a false loop is closed, every edge is crossed, or a round marks an edge both ways. Solving *at depth D* repeats rounds and such trials until nothing changes. A puzzle's *depth* is the least D that leaves no edge open.
+
+    tmp/loops make 4 4 --seed 3 | tmp/loops grade
+
+    depth: 1
+    depth  open edges
+        0          24
+        1           0
+
+If no depth succeeds, it prints `depth: none` and exits with 0. The table then ends at the first depth that no greater one improves on.
+
+`ease` keeps adding the clue that leaves the fewest edges open at depth D (the first in reading order, if there's a tie). Then it drops any of those that it can do without, in the order that they were added. The given clues all stay, so unlike a finished puzzle, an eased one may have clues that its count doesn't need. If a clue in every cell isn't enough, it exits with 1.
+
+    tmp/loops make 4 4 --seed 3 | tmp/loops ease --depth 0
+
+    # depth: 0
+    #
+    # row  column  clue  open without it
+    #   1       2     2               18
+    #   3       1     2               10
+    #   3       4     3                7
+
+    3 2 2 0
+    2 . . 2
+    2 . . 3
+    3 . . 1
+
+The first line has the result's own depth, which may be less than D. The table has the added clues, each with the edges that are left open at depth D without it. Both commands refuse a puzzle that doesn't have exactly one loop.
 
 ## The memory budget
 Every command takes `--memory N`, a budget of 64 to 1048576 megabytes (of 2^20 bytes). The default is 4096. A run that outgrows it prints nothing on standard output, and exits with 1:
@@ -56,7 +94,7 @@ Every command takes `--memory N`, a budget of 64 to 1048576 megabytes (of 2^20 b
     tmp/loops make 20 20 --memory 200
     loops: this needs more than 200 MB of memory. Try more clues, a smaller grid or a larger --memory
 
-A second thread looks at the process's resident memory every millisecond, so a run overshoots a little. With budgets of 64 to 4096, over all five commands, the most that was measured is 8 MB over. It was 25 MB with up to 32 runs competing for four cores. A budget that's more than the machine has doesn't protect it.
+A second thread looks at the process's resident memory every millisecond, so a run overshoots a little. With budgets of 64 to 4096, over all the commands, the most that was measured is 13 MB over. It was 25 MB with up to 32 runs competing for four cores. A budget that's more than the machine has doesn't protect it.
 
 ## How large a grid
 Time and memory grow about threefold with each cell across the grid's narrow side. These are for blank grids, on four cores. They took over twice as long when the machine was busy.
@@ -89,6 +127,8 @@ A draft can be ten or a hundred times easier from one side than from another. If
 
 On a very long grid, the time for `weigh`, `finish` and `make` grows with the square of the length. So does the memory for `solve`, if there are few clues.
 
+On about a hundred finished 20 by 20 puzzles, `grade` typically took 0.02 s and `ease` 0.1 s. The slowest took 0.6 s and 0.5 GB. They only sweep a puzzle if no depth solves it, to count its loops, so a lone 4 is no trouble. On a long grid, the time for `ease` grows with the cube of the length: at depth 1, it's 1 s for a finished 10 by 100 puzzle, and 20 s for 2 by 1,000. `grade` takes 0.02 s on either, but is slower if its trials run the whole length of the grid. One draft of 2 by 3,006 took 4 s.
+
 ## What's proved
 The proofs go by src/rules.stet, which says what a solution is: one closed loop, with no branches or stray pieces, that meets every clue. A puzzle's true count is the number of all possible drawings that are solutions. The rules are proved to read each clue from its own row and column. The proofs cover every size of grid, and the calls that return. They don't rule out a panic.
 
@@ -101,11 +141,15 @@ The proofs go by src/rules.stet, which says what a solution is: one closed loop,
 - **If a puzzle has no clues, or is at most 12 cells wide, no turn is chosen** for `count`, `solve` or picking a loop. What they then print is only tested.
 - **A diagram's paths are counted exactly,** however many there are, for `count` and for the total in `weigh`. `solve`, `make` and `finish` use the same proved step from one line to the next, but how they store and reuse its results is only tested.
 - **The sums in the shared sweep of `weigh` are exact,** unless they reach 2^64 - 1, and then the clue gets a sweep of its own. Going back, that's proved for the whole pass. Going forward, it's proved that a block of steps adds to each frontier just the ways of those that branch to it. That the branches are the right ones, and the handing over to another sweep, are only tested.
+- **An eased puzzle keeps all the given clues, and has no more solutions than before.** The added clues that are handed to the code for its table are just those that weren't given. It's still solved by the loop that was found for the given puzzle, because that's checked on every run. That the given puzzle had no other loop is only tested.
+- **The hand solver's rules for a dot and for a clue never rule out a solution,** given the right numbers of lines and open edges. Keeping those numbers, the rules about closed loops, and the trials are only tested.
 
 ## What's checked on every run
 - A loop that's picked or drawn has to be a solution. If the draft was turned, the loop is checked once it's turned back, against the clues as they were given. It's followed by the proved steps, and also walked by code that doesn't use them.
 - A finished puzzle is only printed if `recount` finds one loop, and `weigh` finds more without each clue. That second half rests on `weigh`, so it isn't proved that a puzzle has no spare clue.
 - The count mustn't rise as `make` or `finish` adds a clue.
+- Every mark that's kept in grading a puzzle has to be true of its loop. `ease` grades both the given puzzle and the result.
+- An eased puzzle is only printed if its depth is at most D, and solving leaves an edge open without each added clue. That rests on the hand solver.
 
 ## What's only tested
 - **The tuned sweep's diagram holds every loop once, and nothing else,** so that the printed counts and weights are the true ones. Its tables of steps, its merging, its shared blank lines and the rest of the lookahead aren't proved. It's compared with:
@@ -117,6 +161,9 @@ The proofs go by src/rules.stet, which says what a solution is: one closed loop,
 - Just the loops that have twins are passed over, and a draft that has loops is only refused if they all have twins.
 - src/rules.stet has the rules of Slitherlink. The code that's proved to follow it agrees with the plain search on every drawing of a few small grids, and with the plain sweep on puzzles up to 20 wide.
 - A good side is chosen, the same one on any number of cores, and added clues are listed in the draft's own rows and columns.
+- **Grades and added clues follow the rules for solving by hand.** Marks, rounds, trials, tables and eased puzzles are compared with a plain solver (src/by_hand.tests), on generated puzzles of up to 6 by 6. It also confirms larger eased ones, up to 7 by 9.
+- `grade` and `ease` accept just the puzzles that have one loop. If solving by hand succeeds, they take that to show that there's no other.
+- Turning or mirroring a puzzle doesn't change its grade.
 - A run keeps to its memory budget, and gives either its usual answer or just the refusal.
 - Reading a puzzle, and printing puzzles, pictures and numbers.
 
@@ -135,6 +182,8 @@ The proofs go by src/rules.stet, which says what a solution is: one closed loop,
 | remaining.stet, boundary.stet | Editing the diagram as clues are added |
 | screening.stet, estimates.stet, odds.stet | Finding the most telling clue: bounds, then quick estimates, then the sums that settle a tie |
 | rivals.stet | Whether a clue is spare |
+| marks.stet, solving.stet | Solving by hand: marks, rounds and a trial, and then all the trials at a depth |
+| grading.stet, easing.stet | Finding a puzzle's depth, and adding clues to lower it |
 | grid.stet, puzzle.stet, drawing.stet | Geometry, puzzles as text, and pictures |
 | main.stet, report.stet | The command line and the output |
 | budget.stet | Watching a run's memory |
