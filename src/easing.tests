@@ -47,7 +47,7 @@ test "easing adds and drops the same clues as the plain way" (single: Single) {
 test "a larger eased puzzle has the same loop, is easy enough and needs its hints" (seed: Int) {
   (rows, columns) = each((7, 9), (9, 6))
   finished = setter.finish(Puzzle.blank(Grid.of(rows, columns)), seed)
-  for depth in [1, 3] {
+  for depth in [0, 1, 3] {
     eased = ease(finished.puzzle, depth) catch Impossible(reason) {
       expect reason == :too_hard
       expect by_hand.left_open(finished.solution.with_every_clue(), depth) > 0

@@ -57,6 +57,14 @@ test "a closed loop crosses every other edge" {
   expect marks.open_count() == 0 and not marks.is_broken()
 }
 
+test "a line that's left out of a closed loop breaks the marks" {
+  var marks = Marks.of(Puzzle.parse("4..."))
+  marks.make_round()
+  expect not marks.is_broken()
+  marks.put(marks.grid.edge_below(0, 4), :line)
+  expect marks.is_broken()
+}
+
 test "marks break on a false loop, on a branch, and if there's no line at all" {
   expect settled(each("4..4", "4...\n....\n...1", "44", "4.\n.4", "0", "00\n00")).is_broken()
 }
