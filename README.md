@@ -94,7 +94,7 @@ Every command takes `--memory N`, a budget of 64 to 1048576 megabytes (of 2^20 b
     tmp/loops make 20 20 --memory 200
     loops: this needs more than 200 MB of memory. Try more clues, a smaller grid or a larger --memory
 
-A second thread looks at the process's resident memory every millisecond, so a run overshoots a little. With budgets of 64 to 4096, over all the commands, the most that was measured is 13 MB over. It was 25 MB with up to 32 runs competing for four cores. A budget that's more than the machine has doesn't protect it.
+A second thread looks at the process's resident memory every millisecond, so a run overshoots a little. With budgets of 64 to 4096, over all the commands, the most that was measured is 15 MB over. It was 25 MB with up to 32 runs competing for four cores. A budget that's more than the machine has doesn't protect it.
 
 ## How large a grid
 Time and memory grow about threefold with each cell across the grid's narrow side. These are for blank grids, on four cores. They took over twice as long when the machine was busy.
