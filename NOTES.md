@@ -1,7 +1,8 @@
 # Notes
 
 ## Open questions about the spec
-None.
+- What should `make` and `finish` do if the clues that `--without` allows can't single out the seed's loop? The ticket doesn't say. A barred clue, another loop or a puzzle with several loops would each break a rule below (13, 14 and 4), so they exit with 1 and suggest another seed. They do so for a fresh seed too, and don't try more, since with some digits no seed works.
+- What should `ease` do if those clues aren't enough for the depth? It exits with 1 as well (rules 11 and 13).
 
 ## What must always hold
 1. Every drawing that's counted is one closed loop, with no branches or stray pieces, that meets every clue.
@@ -16,9 +17,11 @@ None.
 10. Every mark that solving by hand keeps is true of the puzzle's loop.
 11. An eased puzzle has all of the given clues and the same single loop. It succeeds at the depth that was asked for, and needs each added clue for that.
 12. Turning or mirroring a puzzle never changes its grade.
+13. No clue that's added has a digit that `--without` bars, not even one that's later dropped.
+14. A seed picks the same loop with `--without` as without it, from the same number of loops.
 
 ## Other rules
-- The most telling clue is the one that leaves the fewest loops, of those that are true of the picked loop.
+- The most telling clue is the one that leaves the fewest loops, of those that are true of the picked loop and aren't barred.
 - A drawing with no lines isn't a loop, so a grid of zeros has a count of 0.
 - Some loops have a twin with the same clue in every cell, and no puzzle can single those out. Each loop is equally likely to be picked, and if it has a twin, the next loop in the diagram that has none is used. `finish` exits with 1 if only twins meet its clues.
 - `finish` drops the setter's own clues too if they're spare, since rule 5 asks for that. It tries the added clues first.
@@ -26,7 +29,7 @@ None.
 - A 1 by 1 grid has only one loop, so its finished puzzle has no clues.
 - `count` and `weigh` succeed on a puzzle with no loops, and print 0.
 - `--depth` has no upper limit, even if it's too large for a word.
-- `ease` suggests a larger `--depth` whenever a clue in every cell isn't enough. It doesn't find out whether a larger one would be.
+- `ease` suggests a larger `--depth` whenever a clue in every cell isn't enough. If that would be enough, but the clues that `--without` allows aren't, it also suggests barring fewer digits. It doesn't find out whether a larger depth would do.
 - A byte-order mark at the start of a puzzle is ignored. Anywhere else outside a comment, it's a bad cell.
 - Rows and columns are counted from 1 in the output.
 - A number of open edges has commas, as other counts do. A depth has none, so that it can be given to `--depth`.
