@@ -51,6 +51,20 @@ pub fn Drawing.with_every_clue(self) -> Puzzle {
   Puzzle { grid: @grid, clues: List<Clue?>.filled_by(@grid.cell_count(), cell => @clue_at(cell)) }
 }
 
+// Returns the puzzle with this drawing's clue in each empty cell, unless that clue is barred.
+pub fn Drawing.with_allowed_clues(self, puzzle: Puzzle, barred: [Clue]) -> Puzzle {
+  clues = List<Clue?>.filled_by(puzzle.clues.size, cell => {
+    puzzle.clues[cell] else @allowed_clue_at(cell, barred)
+  })
+
+  Puzzle { grid: puzzle.grid, clues }
+}
+
+fn Drawing.allowed_clue_at(self, cell: Int, barred: [Clue]) -> Clue? {
+  clue = @clue_at(cell)
+  if barred.has(clue) { none } else { clue }
+}
+
 pub fn Drawing.solves(self, puzzle: Puzzle) -> Bool {
   claim if result { is_solution(puzzle, @is_drawn) }
 

@@ -199,13 +199,14 @@ fn Loops.cell_shares(self, visits: [F64], draws: [F64], sides: [Edge; 4]) -> [F6
 pub fn count(puzzle: Puzzle) -> Nat { Loops.of(puzzle).count() }
 
 // Returns the cell and the count after each clue that's added, and then the finished puzzle.
-pub fn finish(start: Puzzle, seed: Int) -> (List<(Int, Nat)>, Puzzle) {
+pub fn finish(start: Puzzle, seed: Int, barred: [Clue]) -> (List<(Int, Nat)>, Puzzle) {
   var puzzle = copy start, loops = Loops.of(start), additions = List<(Int, Nat)>()
   solution = pick(start, loops, seed)
   while loops.count().to_u64() != 1 {
     shares = loops.shares(start.grid)
-    cells = puzzle.cells_without_clues()
-    cell = cells.min_by(open => shares[open][solution.clue_at(open)]) else panic("it has a twin")
+    cells = puzzle.cells_without_clues().filter(open => not barred.has(solution.clue_at(open)))
+    cell = cells.min_by(open => shares[open][solution.clue_at(open)])
+      else fail Impossible.needs_barred_clues
     puzzle = puzzle.with_clue(cell, solution.clue_at(cell))
     loops = Loops.of(puzzle)
     additions.push((cell, loops.count()))

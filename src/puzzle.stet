@@ -14,6 +14,7 @@ pub table Impossible | message: Str {
   no_loop            | "no loop meets these clues"
   many_loops         | "more than one loop meets these clues"
   only_twins         | "no clues can leave just one of this puzzle's loops"
+  needs_barred_clues | "the clues that --without allows can't single out this seed's loop. Try another --seed, or fewer digits"
   too_hard           | "even a clue in every cell isn't enough. Try a larger --depth"
 }
 

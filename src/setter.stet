@@ -3,12 +3,14 @@
 import big { Nat }
 import parallel
 import random
+import ./counting
 import ./drawing { Drawing }
 import ./puzzle { Clue, Impossible, Puzzle }
 import ./recount { recount }
 import ./remaining { Remaining }
 import ./rivals { Guides, has_rival, without_close_rivals }
 import ./rules { is_solution, loop_count }
+import ./sweep { sweep }
 import ./turning { Swept, sweep_from_easy_side }
 import ./twins { first_without_twin }
 import ./weighing { Weight, weigh }
@@ -24,7 +26,8 @@ pub data Finished {
   weights: List<Weight>,
 }
 
-pub fn finish(start: Puzzle, seed: Int) -> Finished {
+// A barred clue is never added, though the draft may have some.
+pub fn finish(start: Puzzle, seed: Int, barred: [Clue] = []) -> Finished {
   claim if succeeds {
     loop_count(result.puzzle) == 1
       and result.solution.solves(result.puzzle)
@@ -37,7 +40,7 @@ pub fn finish(start: Puzzle, seed: Int) -> Finished {
   }
 
   Singled { loops_at_start, solution, additions } =
-    single_out(start, sweep_from_easy_side(start), seed)
+    single_out(start, sweep_from_easy_side(start), seed, barred)
   var draft = copy start
   for addition in additions { draft.clues[addition.cell] = addition.clue }
 
@@ -61,7 +64,7 @@ data Singled { loops_at_start: Nat, solution: Drawing, additions: List<Addition>
 
 // Picks a loop, and adds clues until it's the only one. That's done in the turned puzzle's diagram,
 // but the loop and the cells that are returned are those of the puzzle as it was given.
-fn single_out(start: Puzzle, take swept: Swept, seed: Int) -> Singled {
+fn single_out(start: Puzzle, take swept: Swept, seed: Int, barred: [Clue]) -> Singled {
   claim if succeeds {
     result.solution.solves(start) and is_solution(start, result.solution.is_drawn)
   }
@@ -70,7 +73,14 @@ fn single_out(start: Puzzle, take swept: Swept, seed: Int) -> Singled {
   var loops = Remaining.of_sweep(take swept.loops), additions = List<Addition>()
   loops_at_start = loops.total()
   picked = pick(turned, loops, seed)
-  var unused = picked.with_every_clue().clues
+  fullest = picked.with_allowed_clues(turned, barred)
+
+  // The loop has no twin, so a clue in every cell is known to be enough.
+  if fullest.clues.has(none) and counting.count(sweep(fullest)).to_u64() != 1 {
+    fail Impossible.needs_barred_clues
+  }
+
+  var unused = fullest.clues
   for cell in turned.cells_with_clues() { unused[cell] = none }
   while loops.total().to_u64() != 1 {
     cell = loops.most_telling(unused)

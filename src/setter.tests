@@ -30,14 +30,14 @@ test "a finished puzzle has one loop, and needs every clue" (sample: model.Sampl
   }
 }
 
-fn expect_most_telling(start: Puzzle, singled: Singled) {
+fn expect_most_telling(start: Puzzle, singled: Singled, barred: [Clue] = []) {
   var left = model.solutions(start).map(found => clues_of(found, start.grid))
   expect singled.loops_at_start.to_u64() == u64(left.size)
   for addition in singled.additions {
     fewest = List
-      .filled_by(start.clues.size, cell => {
-        left.count(clues => clues[cell] == singled.solution.clue_at(cell))
-      })
+      .filled_by(start.clues.size, cell => cell)
+      .filter(cell => not barred.has(singled.solution.clue_at(cell)))
+      .map(cell => left.count(clues => clues[cell] == singled.solution.clue_at(cell)))
       .min()
     expect fewest != left.size
     left.retain(clues => clues[addition.cell] == addition.clue)
@@ -62,7 +62,33 @@ test "so it does from any side, in the draft's own rows and columns" (
 ) {
   (start, turn) = (sample.puzzle(), each(Turn.all))
   swept = Swept { turn, loops: sweep(turn.apply(start)) }
-  expect_most_telling(start, single_out(start, swept, seed) catch Impossible(_) { return })
+  expect_most_telling(start, single_out(start, swept, seed, []) catch Impossible(_) { return })
+}
+
+const bars: List<List<Clue>> = [[0], [1], [2], [3], [4], [0, 3], [1, 2], [0, 1, 2, 3, 4]]
+
+test "with barred clues, the same loop is singled out just if the others can do it" (
+  sample: model.Sample,
+  turn: Turn,
+  seed: Int,
+) {
+  start = sample.puzzle()
+  swept = Swept { turn, loops: sweep(turn.apply(start)) }
+  usual = single_out(start, swept, seed, []) catch Impossible(_) { return }
+  listed = model.solutions(start).map(found => clues_of(found, start.grid))
+  for barred in bars {
+    cells = start.cells_without_clues().filter(cell => not barred.has(usual.solution.clue_at(cell)))
+    alike = listed.count(clues => cells.all(cell => clues[cell] == usual.solution.clue_at(cell)))
+    if alike > 1 {
+      expect single_out(start, swept, seed, barred) fails Impossible.needs_barred_clues
+      continue
+    }
+
+    singled = single_out(start, swept, seed, barred)
+    expect singled.solution == usual.solution
+    expect singled.additions.all(addition => not barred.has(addition.clue))
+    expect_most_telling(start, singled, barred)
+  }
 }
 
 // The four loops around three cells are two pairs of twins.
@@ -131,9 +157,9 @@ fn proposal_for(start: Puzzle, finished: Finished) -> Puzzle {
   keep_clues_with_rivals(draft, order, finished.solution)
 }
 
-fn expect_same_puzzle_as_plain(start: Puzzle, seed: Int) {
-  (additions, puzzle) = plain.finish(start, seed) catch Impossible(expected) {
-    _ = finish(start, seed) catch Impossible(reason) {
+fn expect_same_puzzle_as_plain(start: Puzzle, seed: Int, barred: [Clue] = []) {
+  (additions, puzzle) = plain.finish(start, seed, barred) catch Impossible(expected) {
+    _ = finish(start, seed, barred) catch Impossible(reason) {
       expect reason == expected
       return
     }
@@ -141,7 +167,7 @@ fn expect_same_puzzle_as_plain(start: Puzzle, seed: Int) {
     panic("it can't be finished")
   }
 
-  finished = finish(start, seed)
+  finished = finish(start, seed, barred)
   expect finished.additions.map(addition => (addition.cell, addition.loops_left)) == additions
   expect finished.puzzle == puzzle and proposal_for(start, finished) == puzzle
 }
@@ -156,6 +182,11 @@ test "so it does on a grid whose counts have several limbs" {
 
 test "and on a draft that's full of twins" (steps: u16, turn: Turn, seed: Int) {
   expect_same_puzzle_as_plain(turn.apply(staircase(each(4, 6), steps)), seed)
+}
+
+test "and with barred clues" (draft: plain.Draft, seed: Int, first: Clue, second: Clue) {
+  expect_same_puzzle_as_plain(draft.puzzle(), seed, [0])
+  expect_same_puzzle_as_plain(draft.puzzle(), seed, [first, second])
 }
 
 test "a search that has missed a rival doesn't get an ambiguous puzzle through" {
