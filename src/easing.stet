@@ -12,7 +12,8 @@ pub data Hint { cell: Int, clue: Clue, open_without: Int }
 // The depth is the eased puzzle's own. The hints are its new clues, in the order they were added.
 pub data Eased { puzzle: Puzzle, depth: Int, hints: List<Hint>, solution: Drawing }
 
-pub fn ease(start: Puzzle, depth: Int) -> Eased {
+// A barred clue is never added, though the puzzle may have some.
+pub fn ease(start: Puzzle, depth: Int, barred: [Clue] = []) -> Eased {
   // The given clues all stay, and so does the loop. No other loop gets in.
   claim if succeeds {
     has_clues_of(result.puzzle, start)
@@ -39,7 +40,14 @@ pub fn ease(start: Puzzle, depth: Int) -> Eased {
 
   solution = grade(start).solution
   if left_open(solution.with_every_clue(), depth) > 0 { fail Impossible.too_hard }
-  cells = without_spare_cells(start, solution, depth, most_helpful_cells(start, solution, depth))
+  fullest = solution.with_allowed_clues(start, barred)
+  if fullest.clues.has(none) and left_open(fullest, depth) > 0 {
+    fail Impossible.too_hard_if_barred
+  }
+
+  allowed = start.cells_without_clues().filter(cell => fullest.clues[cell] is not none)
+  chosen = most_helpful_cells(start, solution, depth, allowed)
+  cells = without_spare_cells(start, solution, depth, chosen)
   puzzle = with_clues(start, cells, solution)
   hints = cells.map(cell => {
     open_without = left_open(puzzle.with_clue(cell, none), depth)
@@ -55,14 +63,14 @@ pub fn ease(start: Puzzle, depth: Int) -> Eased {
 
 fn left_open(puzzle: Puzzle, depth: Int) -> Int { solved(puzzle, depth).open_count() }
 
-// Keeps choosing the empty cell whose clue leaves the fewest edges open, until none is open.
-fn most_helpful_cells(start: Puzzle, solution: Drawing, depth: Int) -> List<Int> {
-  claim every cell in result { 0 <= cell < start.clues.size and start.clues[cell] is none }
+// Keeps choosing the allowed cell whose clue leaves the fewest edges open, until none is open.
+fn most_helpful_cells(start: Puzzle, solution: Drawing, depth: Int, allowed: [Int]) -> List<Int> {
+  claim every cell in result { allowed.has(cell) }
 
-  var marks = solved(start, depth), empty = start.cells_without_clues(), chosen = List<Int>()
+  var marks = solved(start, depth), empty = copy allowed, chosen = List<Int>()
   while marks.open_count() > 0 {
     open = parallel.map(empty, cell => solved_with(marks, cell, solution, depth).open_count())
-    cell = empty.remove(open.find_min_by(edges => edges) else panic("every clue is enough"))
+    cell = empty.remove(open.find_min_by(edges => edges) else panic("the allowed clues are enough"))
     marks = solved_with(marks, cell, solution, depth)
     chosen.push(cell)
   }

@@ -6,11 +6,12 @@ import ./recount { recount }
 import ./setter
 
 // Follows the rule step by step, and solves each puzzle from nothing with the plain solver.
-fn plainly_eased(start: Puzzle, depth: Int) -> Eased? {
+fn plainly_eased(start: Puzzle, depth: Int, barred: [Clue]) -> Eased? {
   solution = Drawing.of(start.grid, plain.Loops.of(start).loop_at(Nat.zero()))
   var puzzle = copy start, added = List<Int>()
   while by_hand.left_open(puzzle, depth) > 0 {
-    choices = puzzle.cells_without_clues().map(cell => {
+    cells = puzzle.cells_without_clues().filter(cell => not barred.has(solution.clue_at(cell)))
+    choices = cells.map(cell => {
       (by_hand.left_open(puzzle.with_clue(cell, solution.clue_at(cell)), depth), cell)
     })
 
@@ -34,7 +35,7 @@ fn plainly_eased(start: Puzzle, depth: Int) -> Eased? {
 }
 
 fn expect_plain_easing(start: Puzzle, depth: Int) {
-  match plainly_eased(start, depth) {
+  match plainly_eased(start, depth, []) {
     some(expected) => expect ease(start, depth) == expected
     none => expect ease(start, depth) fails Impossible.too_hard
   }
@@ -42,6 +43,21 @@ fn expect_plain_easing(start: Puzzle, depth: Int) {
 
 test "easing adds and drops the same clues as the plain way" (single: Single) {
   for depth in 0..=2 { expect_plain_easing(single.puzzle(), depth) }
+}
+
+test "so it does with barred clues, or says that they were needed" (single: Single, other: Clue) {
+  start = single.puzzle()
+  for depth in 0..=1 {
+    for barred in [[0, other], [other, other]] {
+      if plainly_eased(start, depth, barred) is some(expected) {
+        expect ease(start, depth, barred) == expected
+      } else if by_hand.left_open(grade(start).solution.with_every_clue(), depth) == 0 {
+        expect ease(start, depth, barred) fails Impossible.too_hard_if_barred
+      } else {
+        expect ease(start, depth, barred) fails Impossible.too_hard
+      }
+    }
+  }
 }
 
 test "a larger eased puzzle has the same loop, is easy enough and needs its hints" (seed: Int) {

@@ -16,6 +16,7 @@ pub table Impossible | message: Str {
   only_twins         | "no clues can leave just one of this puzzle's loops"
   needs_barred_clues | "the clues that --without allows can't single out this seed's loop. Try another --seed, or fewer digits"
   too_hard           | "even a clue in every cell isn't enough. Try a larger --depth"
+  too_hard_if_barred | "the clues that --without allows aren't enough. Try a larger --depth, or fewer digits"
 }
 
 pub fn Puzzle.blank(grid: Grid) -> Puzzle {
