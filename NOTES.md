@@ -30,6 +30,7 @@
 - `count` and `weigh` succeed on a puzzle with no loops, and print 0.
 - `--depth` has no upper limit, even if it's too large for a word.
 - `ease` suggests a larger `--depth` whenever a clue in every cell isn't enough. If that would be enough, but the clues that `--without` allows aren't, it also suggests barring fewer digits. It doesn't find out whether a larger depth would do.
+- If `--without` is given more than once, all of the digits are barred.
 - A byte-order mark at the start of a puzzle is ignored. Anywhere else outside a comment, it's a bad cell.
 - Rows and columns are counted from 1 in the output.
 - A number of open edges has commas, as other counts do. A depth has none, so that it can be given to `--depth`.

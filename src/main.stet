@@ -5,7 +5,7 @@ import system
 import ./budget { Megabytes }
 import ./grid { Grid, TooWide, max_width }
 import ./numbering { TooMany }
-import ./puzzle { Impossible, ParseError, Puzzle }
+import ./puzzle { Clue, Impossible, ParseError, Puzzle }
 import ./report
 
 // Counts and sets Slitherlink puzzles. In a puzzle's file, each line is a row, with a digit for a
@@ -25,11 +25,13 @@ type Command =
   | ease(file: cli.File?, Goal)  // add clues until a puzzle is easy enough to solve by hand
 
 data Choices {
-  seed: Int?,  // pick the same loop as an earlier run did
+  seed: Int?,             // pick the same loop as an earlier run did
+  without: List<Digits>,  // add no clue that has one of these digits, such as 0 or 03
 }
 
 data Goal {
-  depth: Depth,  // the most rounds that a guess may take to go wrong
+  depth: Depth,           // the most rounds that a guess may take to go wrong
+  without: List<Digits>,  // add no clue that has one of these digits, such as 0 or 03
 }
 
 data Depth { rounds: Int } where rounds >= 0
@@ -52,6 +54,23 @@ Depth is FromText {
   }
 }
 
+data Digits { clues: List<Clue> } where not clues.is_empty()
+
+Digits is Shown {
+  fn text(self) -> Text { @clues.map(clue => "{clue}").join("") }
+}
+
+Digits is FromText {
+  misfit = "must be one or more of the digits 0 to 4, with nothing between them"
+
+  fn read(text: Str) -> Digits? {
+    if text.is_empty() { return none }
+    var clues = List<Clue>()
+    for digit in text.bytes { clues.push(try Clue.of(try digit.to_digit(10))) }
+    Digits { clues }
+  }
+}
+
 // This keeps a grid's sizes well within an Int. Memory runs out long before it.
 type Side = Int where 1 <= it < 1 << 31
 
@@ -64,10 +83,15 @@ const min_bytes_per_cell = 100
 type OverBudget {}
 
 Options is cli.Cli { command as "COMMAND", memory as "--memory N" }
-Choices is cli.Cli
-Goal is cli.Cli { depth as "--depth D" }
+Choices is cli.Cli { without as "--without DIGITS" }
+Goal is cli.Cli { depth as "--depth D", without as "--without DIGITS" }
 
 fn Choices.seed_or_fresh(self) -> Int { @seed else Random.below(fresh_seeds) }
+
+// The option may be given more than once.
+fn barred_by(without: [Digits]) -> List<Clue> {
+  Set.of(without.flat_map(digits => digits.clues)).keys()
+}
 
 fn read_puzzle(file: cli.File?) -> Puzzle {
   Puzzle.parse(io.reader_or_stdin(file?.path()).read_all().utf8_lossy())
@@ -86,14 +110,16 @@ fn run(options: Options) -> Text {
 
   match options.command {
     :make(rows, columns, choices) => {
-      report.finish(blank_puzzle(Grid.of(rows, columns), options.memory), choices.seed_or_fresh())
+      blank = blank_puzzle(Grid.of(rows, columns), options.memory)
+      report.finish(blank, choices.seed_or_fresh(), barred_by(choices.without))
     }
-    :finish(file, choices) => report.finish(read_puzzle(file), choices.seed_or_fresh())
+    :finish(file, choices) =>
+      report.finish(read_puzzle(file), choices.seed_or_fresh(), barred_by(choices.without))
     :count(file) => report.count(read_puzzle(file))
     :solve(file) => report.solve(read_puzzle(file))
     :weigh(file) => report.weigh(read_puzzle(file))
     :grade(file) => report.grade(read_puzzle(file))
-    :ease(file, goal) => report.ease(read_puzzle(file), goal.depth.rounds)
+    :ease(file, goal) => report.ease(read_puzzle(file), goal.depth.rounds, barred_by(goal.without))
   }
 }
 

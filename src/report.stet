@@ -45,8 +45,8 @@ pub fn weigh(puzzle: Puzzle) -> Text {
   "loops: {number(weighed.total)}\n{clue_table(["loops without it"], rows)}"
 }
 
-pub fn finish(start: Puzzle, seed: Int) -> Text {
-  finished = setter.finish(start, seed)
+pub fn finish(start: Puzzle, seed: Int, barred: [Clue]) -> Text {
+  finished = setter.finish(start, seed, barred)
   var rows = List<List<Text>>()
   for cell, clue in start.clues {
     if clue is some(given) { rows.push(history_row(finished, cell, given, "given")) }
@@ -85,8 +85,8 @@ pub fn grade(puzzle: Puzzle) -> Text {
   "depth: {least}\n{aligned(["depth", "open edges"], rows)}"
 }
 
-pub fn ease(start: Puzzle, depth: Int) -> Text {
-  eased = easing.ease(start, depth)
+pub fn ease(start: Puzzle, depth: Int, barred: [Clue]) -> Text {
+  eased = easing.ease(start, depth, barred)
   rows = eased.hints.map(hint => {
     clue_row(start.grid, hint.cell, hint.clue) + [hint.open_without.with_commas()]
   })
