@@ -53,6 +53,13 @@ pub fn Drawing.with_every_clue(self) -> Puzzle {
 
 // Returns the puzzle with this drawing's clue in each empty cell, unless that clue is barred.
 pub fn Drawing.with_allowed_clues(self, puzzle: Puzzle, barred: [Clue]) -> Puzzle {
+  claim result.grid == puzzle.grid
+  claim every cell, given in puzzle.clues {
+    if given is none and result.clues[cell] is some(clue) {
+      clue == @clue_at(cell) and not barred.has(clue)
+    }
+  }
+
   clues = List<Clue?>.filled_by(puzzle.clues.size, cell => {
     puzzle.clues[cell] else @allowed_clue_at(cell, barred)
   })

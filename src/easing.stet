@@ -4,7 +4,9 @@ import ./drawing { Drawing }
 import ./grading { grade }
 import ./marks { Marks }
 import ./puzzle { Clue, Impossible, Puzzle }
-import ./rules { has_clues_of, is_solution, loop_count, more_clues_leave_fewer }
+import ./rules {
+  adds_no_barred_clue, has_clues_of, is_solution, loop_count, more_clues_leave_fewer,
+}
 import ./solving { solve, solved }
 
 pub data Hint { cell: Int, clue: Clue, open_without: Int }
@@ -36,6 +38,13 @@ pub fn ease(start: Puzzle, depth: Int, barred: [Clue] = []) -> Eased {
     every cell, given in start.clues {
       result.puzzle.clues[cell] == given or any hint in result.hints { hint.cell == cell }
     }
+  }
+
+  claim if succeeds { adds_no_barred_clue(result.puzzle, start, barred) }
+
+  // Nor is a barred clue among those that may still be dropped.
+  claim before without_spare_cells(_, found, _, added) {
+    every cell in added { not barred.has(found.clue_at(cell)) }
   }
 
   solution = grade(start).solution

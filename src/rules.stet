@@ -132,6 +132,13 @@ pub spec fn has_clues_of(more: Puzzle, fewer: Puzzle) -> Bool {
     and every cell, clue in fewer.clues { clue is none or more.clues[cell] == clue }
 }
 
+// Any barred clue in a puzzle is one that was given in that cell.
+pub spec fn adds_no_barred_clue(puzzle: Puzzle, given: Puzzle, barred: [Clue]) -> Bool {
+  puzzle.grid == given.grid and every cell, clue in puzzle.clues {
+    if clue is some(sides) and barred.has(sides) { given.clues[cell] == clue }
+  }
+}
+
 pub proof fn more_clues_leave_fewer(more: Puzzle, fewer: Puzzle, begun: [Bool]) {
   require has_clues_of(more, fewer)
   decreases 2 * dot_count(more) - begun.size

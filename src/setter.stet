@@ -9,7 +9,7 @@ import ./puzzle { Clue, Impossible, Puzzle }
 import ./recount { recount }
 import ./remaining { Remaining }
 import ./rivals { Guides, has_rival, without_close_rivals }
-import ./rules { is_solution, loop_count }
+import ./rules { adds_no_barred_clue, has_clues_of, is_solution, loop_count }
 import ./sweep { sweep }
 import ./turning { Swept, sweep_from_easy_side }
 import ./twins { first_without_twin }
@@ -39,6 +39,12 @@ pub fn finish(start: Puzzle, seed: Int, barred: [Clue] = []) -> Finished {
     result.puzzle.grid == start.grid and is_solution(start, result.solution.is_drawn)
   }
 
+  claim if succeeds {
+    every addition in result.additions { not barred.has(addition.clue) }
+  }
+
+  claim if succeeds { adds_no_barred_clue(result.puzzle, start, barred) }
+
   Singled { loops_at_start, solution, additions } =
     single_out(start, sweep_from_easy_side(start), seed, barred)
   var draft = copy start
@@ -67,6 +73,10 @@ data Singled { loops_at_start: Nat, solution: Drawing, additions: List<Addition>
 fn single_out(start: Puzzle, take swept: Swept, seed: Int, barred: [Clue]) -> Singled {
   claim if succeeds {
     result.solution.solves(start) and is_solution(start, result.solution.is_drawn)
+  }
+
+  claim if succeeds {
+    every addition in result.additions { not barred.has(addition.clue) }
   }
 
   (turn, turned) = (swept.turn, swept.turn.apply(start))
@@ -113,6 +123,7 @@ fn pick(puzzle: Puzzle, remaining: Remaining, seed: Int) -> Drawing {
 // proposed the result. So they're only tried here if that has let another loop in.
 fn drop_spare_clues(take puzzle: Puzzle, order: [Int], take proposed: Puzzle) -> Puzzle {
   claim if succeeds { loop_count(result) == 1 }
+  claim if succeeds and has_clues_of(old puzzle, old proposed) { has_clues_of(old puzzle, result) }
 
   if recount(proposed) == 1 { return proposed }
   if recount(puzzle) != 1 { panic("the added clues don't leave just one loop") }
@@ -127,6 +138,8 @@ fn drop_spare_clues(take puzzle: Puzzle, order: [Int], take proposed: Puzzle) ->
 // The quick search, which isn't proved. A clue that's needed stays needed, so most of a batch can
 // be ruled out together.
 fn keep_clues_with_rivals(take puzzle: Puzzle, order: [Int], solution: Drawing) -> Puzzle {
+  claim has_clues_of(old puzzle, result)
+
   guides = Guides.of(solution, puzzle.grid)
   for batch in order.chunks(screened_at_once) {
     cells = without_close_rivals(puzzle, batch, guides)
@@ -152,6 +165,8 @@ const screened_at_once = 24
 const guesses_at_once = 4
 
 fn without_clues(take puzzle: Puzzle, cells: [Int]) -> Puzzle {
+  claim has_clues_of(old puzzle, result)
+
   for cell in cells { puzzle.clues[cell] = none }
   puzzle
 }
