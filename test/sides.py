@@ -2,7 +2,7 @@
 # A draft is answered whichever way round it lies, and is printed that way round.
 import re
 
-from measuring import all_eight_ways, answer, clues_of, grid
+from measuring import DEFAULT_BUDGET, all_eight_ways, answer, clues_of, grid
 
 # From the top, this takes over 7 GB, and from the left 0.8 GB.
 LOPSIDED = """\
@@ -116,6 +116,13 @@ THINNING = """\
 costly_to_weigh = {("finish --seed 1", 2): 1200}
 check_every_way(THINNING, ("count", "solve", "finish --seed 1"), 500, costly_to_weigh)
 check_every_way(lone_four, ("count", "solve"), 500)
+
+# From any side, the only zeros are the draft's own.
+for puzzle in all_eight_ways(THINNING):
+    output = answer("finish --seed 1 --without 0", puzzle)
+    check_finished(output, clues_of(puzzle.split()), DEFAULT_BUDGET)
+    rows = map(str.split, output.split("\n#\n")[1].splitlines()[1:])
+    assert {left for _, _, _, clue, left, _ in rows if clue == "0"} == {"given"}
 
 # A wall of zeros keeps the loop at one end of a grid that isn't square.
 walled = grid(21, 18) + "0" * 18 + "\n" + grid(2, 18) + "3.2.2.3..2.2.3.2.3\n"
