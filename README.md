@@ -36,13 +36,13 @@ The table has the clues in the order that they were added. "Loops left" is the c
 
 | Command | What it does |
 |-|-|
-| `make ROWS COLUMNS [--seed N]` | Sets a puzzle on a blank grid |
-| `finish [FILE] [--seed N]` | Sets a puzzle, starting from your own clues |
+| `make ROWS COLUMNS [--seed N] [--without DIGITS]` | Sets a puzzle on a blank grid |
+| `finish [FILE] [--seed N] [--without DIGITS]` | Sets a puzzle, starting from your own clues |
 | `count [FILE]` | Counts a puzzle's loops, and the nodes of their diagram |
 | `solve [FILE]` | Draws one of its loops |
 | `weigh [FILE]` | Counts the loops that there would be without each clue |
 | `grade [FILE]` | Says how hard a puzzle is to solve by hand |
-| `ease [FILE] --depth D` | Adds clues until it's no harder than that |
+| `ease [FILE] --depth D [--without DIGITS]` | Adds clues until it's no harder than that |
 
 A puzzle has a line for each row, with a digit from 0 to 4 for a clue and a period for a cell that has none. Spaces and blank lines are ignored, and `#` starts a comment. With no file, standard input is read.
 
@@ -87,6 +87,20 @@ If no depth succeeds, it prints `depth: none` and exits with 0. The table then e
     3 . . 1
 
 The first line has the result's own depth, which may be less than D. The table has the added clues, each with the edges that are left open at depth D without it. Both commands refuse a puzzle that doesn't have exactly one loop.
+
+## A puzzle without zeros
+With `--without DIGITS`, `make`, `finish` and `ease` never add a clue that has one of those digits, and choose among the other empty cells as usual. DIGITS is one or more of 0 to 4, as in `--without 0` or `--without 03`. A seed picks the same loop either way, and your own clues are treated as usual, whatever their digits.
+
+`make 4 5 --seed 32` ends with the puzzle on the left, and `make 4 5 --seed 32 --without 0` with the one on the right:
+
+    . . 3 . 3        3 . 3 . 3
+    3 . . . 2        3 . . . .
+    2 0 0 . .        . . . . .
+    . . . 1 .        . 1 . 1 3
+
+The other clues may not be enough to single out the seed's loop, or to reach the depth. The command then prints no puzzle, and exits with 1. For `make 10 10` with the seeds 1 to 100, that never happened without 0s. It happened 17 times without 3s, and 52 times without both.
+
+On a large grid, `make` takes about twice as long without 0s, and three times without 0s and 3s. If most digits are barred, finding that the rest aren't enough can take three times the usual memory.
 
 ## The memory budget
 Every command takes `--memory N`, a budget of 64 to 1048576 megabytes (of 2^20 bytes). The default is 4096. A run that outgrows it prints nothing on standard output, and exits with 1:
@@ -142,6 +156,7 @@ The proofs go by src/rules.stet, which says what a solution is: one closed loop,
 - **A diagram's paths are counted exactly,** however many there are, for `count` and for the total in `weigh`. `solve`, `make` and `finish` use the same proved step from one line to the next, but how they store and reuse its results is only tested.
 - **The sums in the shared sweep of `weigh` are exact,** unless they reach 2^64 - 1, and then the clue gets a sweep of its own. Going back, that's proved for the whole pass. Going forward, it's proved that a block of steps adds to each frontier just the ways of those that branch to it. That the branches are the right ones, and the handing over to another sweep, are only tested.
 - **An eased puzzle keeps all the given clues, and has no more solutions than before.** The added clues that are handed to the code for its table are just those that weren't given. It's still solved by the loop that was found for the given puzzle, because that's checked on every run. That the given puzzle had no other loop is only tested.
+- **No clue that's added has a barred digit,** not even one that's later dropped. If a finished or eased puzzle has such a clue, it was given in that cell. Reading the digits from `--without` is only tested.
 - **The hand solver's rules for a dot and for a clue never rule out a solution,** given the right numbers of lines and open edges. Keeping those numbers, the rules about closed loops, and the trials are only tested.
 
 ## What's checked on every run
@@ -157,8 +172,9 @@ The proofs go by src/rules.stet, which says what a solution is: one closed loop,
   - a plain sweep (src/plain.tests), on generated puzzles of up to about 6 by 6;
   - `recount`, on generated puzzles 7 to 20 wide (src/wide.tests): their counts, every weight, each clue that's added, and about a dozen of the clues that `finish` keeps or drops;
   - saved outputs, for a few large puzzles.
-- Each clue that's added is the most telling, and a seed repeats its puzzle.
-- Just the loops that have twins are passed over, and a draft that has loops is only refused if they all have twins.
+- Each clue that's added is the most telling of those allowed, and a seed repeats its puzzle.
+- Just the loops that have twins are passed over, and a draft that has loops is only refused if they all have twins, or the picked one needs a barred clue.
+- With `--without`, a seed picks the same loop, and the option only causes a refusal if all the allowed clues together aren't enough.
 - src/rules.stet has the rules of Slitherlink. The code that's proved to follow it agrees with the plain search on every drawing of a few small grids, and with the plain sweep on puzzles up to 20 wide.
 - A good side is chosen, the same one on any number of cores, and added clues are listed in the draft's own rows and columns.
 - **Grades and added clues follow the rules for solving by hand.** Marks, rounds, trials, tables and eased puzzles are compared with a plain solver (src/by_hand.tests), on generated puzzles of up to 6 by 6. It also confirms larger eased ones, up to 7 by 9.
