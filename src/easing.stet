@@ -42,9 +42,11 @@ pub fn ease(start: Puzzle, depth: Int, barred: [Clue] = []) -> Eased {
 
   claim if succeeds { adds_no_barred_clue(result.puzzle, start, barred) }
 
-  // Nor is a barred clue among those that may still be dropped.
+  // Even a clue that's later dropped goes in an empty cell, and isn't barred.
   claim before without_spare_cells(_, found, _, added) {
-    every cell in added { not barred.has(found.clue_at(cell)) }
+    every cell in added {
+      start.clues[cell] is none and not barred.has(found.clue_at(cell))
+    }
   }
 
   solution = grade(start).solution

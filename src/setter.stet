@@ -135,8 +135,8 @@ fn drop_spare_clues(take puzzle: Puzzle, order: [Int], take proposed: Puzzle) ->
   puzzle
 }
 
-// The quick search, which isn't proved. A clue that's needed stays needed, so most of a batch can
-// be ruled out together.
+// The quick search, which is only proved to add nothing. A clue that's needed stays needed, so most
+// of a batch can be ruled out together.
 fn keep_clues_with_rivals(take puzzle: Puzzle, order: [Int], solution: Drawing) -> Puzzle {
   claim has_clues_of(old puzzle, result)
 
