@@ -144,30 +144,37 @@ On a very long grid, the time for `weigh`, `finish` and `make` grows with the sq
 On about a hundred finished 20 by 20 puzzles, `grade` typically took 0.02 s and `ease` 0.1 s. The slowest took 0.6 s and 0.5 GB. They only sweep a puzzle if no depth solves it, to count its loops, so a lone 4 is no trouble. On a long grid, the time for `ease` grows with the cube of the length: at depth 1, it's 1 s for a finished 10 by 100 puzzle, and 20 s for 2 by 1,000. `grade` takes 0.02 s on either, but is slower if its trials run the whole length of the grid. One draft of 2 by 3,006 took 4 s.
 
 ## What's proved
-The proofs go by src/rules.stet, which says what a solution is: one closed loop, with no branches or stray pieces, that meets every clue. A puzzle's true count is the number of all possible drawings that are solutions. The rules are proved to read each clue from its own row and column. The proofs cover every size of grid, and the calls that return. They don't rule out a panic.
+A *solution* is one closed loop, with no branches or stray pieces, that meets every clue (src/rules.stet). A puzzle's *true count* is the number of its solutions.
 
-- **A finished puzzle has exactly one solution,** and it's the loop that's handed to the code for the picture. It's on the draft's grid, and meets all of the draft's clues, even those that were dropped. Dropping spare clues leaves the true count at one. This holds because it's checked on every run, by the counter below: a quick search proposes which clues to drop, and if it has let another loop in, they're dropped one at a time instead. That a puzzle does get finished is only tested.
-- **That counter, `recount`, gives the true count,** or 2^64 - 1 if the count is larger. It isn't the one whose numbers are printed.
-- **The steps across the dots accept every solution, and nothing else.** The frontier (the word of loose ends) stays true to the drawing: its slots have the lines that were drawn, its debts have what the clues still need, and two ends are paired just if a path links them.
-- **A step depends only on the bits near its dot,** and so does what a puzzle's lookahead says about it.
-- **The lookahead that `recount` uses never refuses a step of a solution.** That leaves out the ruling out of short loops, and the lookaheads for loops that break a clue.
-- **Adding a clue never raises the true count,** and turning a puzzle over doesn't change it.
-- **If a puzzle has no clues, or is at most 12 cells wide, no turn is chosen** for `count`, `solve` or picking a loop. What they then print is only tested.
-- **A diagram's paths are counted exactly,** however many there are, for `count` and for the total in `weigh`. `solve`, `make` and `finish` use the same proved step from one line to the next, but how they store and reuse its results is only tested.
-- **The sums in the shared sweep of `weigh` are exact,** unless they reach 2^64 - 1, and then the clue gets a sweep of its own. Going back, that's proved for the whole pass. Going forward, it's proved that a block of steps adds to each frontier just the ways of those that branch to it. That the branches are the right ones, and the handing over to another sweep, are only tested.
-- **An eased puzzle keeps all the given clues, and has no more solutions than before.** The added clues that are handed to the code for its table are just those that weren't given. It's still solved by the loop that was found for the given puzzle, because that's checked on every run. That the given puzzle had no other loop is only tested.
-- **No clue that's added has a barred digit,** not even one that's later dropped. If a finished or eased puzzle has such a clue, it was given in that cell. Reading the digits from `--without` is only tested.
-- **The hand solver's rules for a dot and for a clue never rule out a solution,** given the right numbers of lines and open edges. Keeping those numbers, the rules about closed loops, and the trials are only tested.
+The proofs cover every size of grid, but they all leave out three things, which are only tested:
+- **That the printed counts are the true ones.** They come from a fast sweep, which isn't proved to put just the puzzle's loops in its diagram.
+- **That you get an answer.** No proof rules out a refusal or a panic.
+- **Input and output:** reading the puzzle and the options, passing them to the proved code, and printing what it returns.
+
+These are proved:
+- **A finished puzzle has exactly one solution,** which meets all of your draft's clues, even those that were dropped. This holds because it's checked on every run, with a separate counter, `recount`.
+- **`recount` gives the true count,** or 2^64 - 1 if the count is larger.
+- **The loop that `solve` draws is a solution,** because that's checked on every run.
+- **Adding a clue never raises the true count.** Turning a puzzle to sweep it from another side doesn't change it.
+- **An eased puzzle keeps all of your clues, and gains no solution.** Its list of added clues has just the new ones. It keeps the loop that was found for your puzzle, because that's checked on every run. That your puzzle had no other loop is only tested.
+- **No clue that's added has a digit that `--without` bars,** not even one that's later dropped. If a finished or eased puzzle has such a clue, you gave it in that cell.
+
+So are these parts of jobs that are otherwise only tested:
+- **Sweeping.** The steps from dot to dot accept every solution, and nothing else. Reusing a step wherever the lines near its dot are alike is safe, and so is the looking ahead that `recount` does. The fast sweep's further shortcuts aren't proved.
+- **Counting.** A diagram's paths are added up exactly, however many there are, for `count` and for the total in `weigh`. For `solve`, `make` and `finish`, only each step from one line of dots to the next is proved.
+- **Weighing.** The sums for each clue's weight are exact, up to 2^64 - 1. It isn't proved that the right numbers are added, or that a larger weight is right.
+- **Turning.** If a puzzle has no clues, or its narrow side is at most 12 cells, no turn is chosen for `count`, `solve` or picking a loop.
+- **Solving by hand.** The rules for a dot and for a clue never rule out a solution, given the right numbers of lines and open edges. Keeping those numbers, the rules about closed loops and the trials aren't proved. So neither is a grade, or that an eased puzzle is easy enough.
 
 ## What's checked on every run
 - A loop that's picked or drawn has to be a solution. If the draft was turned, the loop is checked once it's turned back, against the clues as they were given. It's followed by the proved steps, and also walked by code that doesn't use them.
 - A finished puzzle is only printed if `recount` finds one loop, and `weigh` finds more without each clue. That second half rests on `weigh`, so it isn't proved that a puzzle has no spare clue.
 - The count mustn't rise as `make` or `finish` adds a clue.
-- Every mark that's kept in grading a puzzle has to be true of its loop. `ease` grades both the given puzzle and the result.
+- Every mark that's kept in grading a puzzle has to be true of its loop. That loop is found with the help of the marks, so this wouldn't catch a wrong mark that hid a second loop. `ease` grades both the given puzzle and the result.
 - An eased puzzle is only printed if its depth is at most D, and solving leaves an edge open without each added clue. That rests on the hand solver.
 
 ## What's only tested
-- **The tuned sweep's diagram holds every loop once, and nothing else,** so that the printed counts and weights are the true ones. Its tables of steps, its merging, its shared blank lines and the rest of the lookahead aren't proved. It's compared with:
+- **The fast sweep's diagram holds every loop once, and nothing else,** so that the printed counts and weights are the true ones. Its tables of steps, its merging, its shared blank lines and the rest of the lookahead aren't proved. It's compared with:
   - a plain search, on grids of up to 4 by 4, and the published counts up to 11 by 11;
   - a plain sweep (src/plain.tests), on generated puzzles of up to about 6 by 6;
   - `recount`, on generated puzzles 7 to 20 wide (src/wide.tests): their counts, every weight, each clue that's added, and about a dozen of the clues that `finish` keeps or drops;
