@@ -13,7 +13,7 @@ def expect_refusal(result):
 
 # Under any budget, a run gives its usual answer or is refused, and only if it needs half of that.
 def check_budgets(command, puzzle=""):
-    usual = run(command, MAX_BUDGET, puzzle)
+    usual = run(command, MAX_BUDGET, puzzle, cores=1)
     assert usual.code == 0, usual
     ample = int(2 * usual.peak) + 1
     for budget in {max(size, MIN_BUDGET) for size in (0, int(usual.peak), ample)}:

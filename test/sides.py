@@ -65,13 +65,12 @@ def check_finished(output, given, budget):
     assert answer("count", output, budget).startswith("loops: 1\n")
 
 
-# The budget is ample for the draft's best side, and far too small for its worst. An answer is
-# only promised within half of it, so `on_four_cores` has one for each run that needs more there.
-def check_every_way(draft, commands, budget, on_four_cores={}):
+# The budget is ample for the draft's best side, and far too small for its worst.
+def check_every_way(draft, commands, budget):
     counts = set()
     for way, puzzle in enumerate(all_eight_ways(draft)):
         for command in commands:
-            output = answer(command, puzzle, on_four_cores.get((command, way), budget))
+            output = answer(command, puzzle, budget)
             assert answer(command, puzzle, budget, cores=1) == output
             if command == "count":
                 counts.add(output.split()[1])
@@ -111,10 +110,9 @@ THINNING = """\
 .2.....1.2.3..2....0
 """
 
-# One way round, the seed's finished puzzle is costly to weigh from any side: 210 MB on one core,
-# and 440 to 510 MB on four. Sweeping the draft from a bad side would take over 2,200 MB.
-costly_to_weigh = {("finish --seed 1", 2): 1200}
-check_every_way(THINNING, ("count", "solve", "finish --seed 1"), 500, costly_to_weigh)
+# One way round, the seed's finished puzzle is costly to weigh from any side: 210 MB on one core.
+# Sweeping the draft from a bad side would take over 2,200 MB.
+check_every_way(THINNING, ("count", "solve", "finish --seed 1"), 500)
 check_every_way(lone_four, ("count", "solve"), 500)
 
 # From any side, the only zeros are the draft's own.
