@@ -12,7 +12,7 @@
 5. A finished puzzle has no spare clue: removing any of them raises the count.
 6. The same input and seed give the same output, on any number of cores.
 7. The memory budget decides only whether an answer is given, never what it is. A refused run prints no part of one.
-8. A run that needs under half of its budget is never refused, and none holds more than twice its budget, plus 100 MB.
+8. A run that needs under half of its budget is never refused, on any number of cores. What it needs is what it holds on one core. None holds more than twice its budget, plus 100 MB.
 9. Whichever way round the work is done, the loop that's drawn meets the draft's clues as they were given.
 10. Every mark that solving by hand keeps is true of the puzzle's loop.
 11. An eased puzzle has all of the given clues and the same single loop. It succeeds at the depth that was asked for, and needs each added clue for that.
@@ -34,5 +34,5 @@
 - A byte-order mark at the start of a puzzle is ignored. Anywhere else outside a comment, it's a bad cell.
 - Rows and columns are counted from 1 in the output.
 - A number of open edges has commas, as other counts do. A depth has none, so that it can be given to `--depth`.
-- The budget counts all that the process has resident, including its input. More cores can hold more at once, so a run that's near its budget may be answered one time and refused another.
+- The budget counts all that the process has resident, including its input. More cores can hold more at once, so a run that needs over half of its budget may be answered one time and refused another.
 - Each dot's nodes are numbered within a 32-bit word. A diagram that needs about 2^31 at one dot (2^29 for `weigh` and `finish`) is refused with exit code 1, and `make` refuses a side of 2^31 or more.

@@ -1,10 +1,12 @@
-// Keeps a run within its budget of memory. A second thread watches what the whole process holds, so
-// the work doesn't know of the budget, and its answer can't depend on it.
+// Keeps a run within its budget of memory. A second thread watches what the whole process holds.
+// The work only learns how much of it can be done at once (sharing.stet), so its answer doesn't
+// depend on the budget.
 //
 // A limit on `tasks.isolated` wouldn't do: it logs a trace, and keeps parallel loops to one core.
 import cores
 import runtime
 import tasks
+import ./sharing { FixedRoom }
 
 pub type Megabytes = Int where 64 <= it <= 1_048_576
 
@@ -40,6 +42,18 @@ locked port Work = Progress { has_ended, end }
 locked port Watchers = cores.Crew<Megabytes>
 
 pub fn is_over(bytes: Int, budget: Megabytes) -> Bool { bytes > budget << 20 }
+
+// Each core has a stack, and keeps some of the memory that it has freed.
+const megabytes_per_core = 4
+
+// A run is promised an answer if it needs under half of its budget, so the other half is spare. The
+// cores are cut down until they take at most half of that themselves.
+pub fn make_room(budget: Megabytes) -> FixedRoom {
+  spare = budget / 2
+  cores.at_most(spare / 2 / megabytes_per_core)
+  core_count = cores.count()
+  FixedRoom { spare: (spare - core_count * megabytes_per_core) << 20, core_count }
+}
 
 // Returns the work's result, unless the process outgrows the budget first. Then it calls `refuse`,
 // and exits with that code. The watcher has ended before this returns or fails, so nothing that the

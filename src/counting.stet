@@ -2,7 +2,7 @@
 // branches' counts. Counts soon outgrow a word, so each has as many limbs of 64 bits as the largest
 // in its line could need.
 import big { Nat, limbs_value }
-import ./diagram { Branches, Diagram, Layer, Node, dead_end, path_count, root }
+import ./diagram { Branches, Diagram, Layer, Node, dead_end, most_nodes, path_count, root }
 import ./grid { Edge, along_edge, onward_edge }
 
 part proofs/limbs
@@ -37,6 +37,12 @@ pub fn count(loops: Diagram) -> Nat {
   }
 
   counts.at(root)
+}
+
+// The memory that `count` takes. It has the counts of two layers, and widens a copy of one. A loop
+// is a choice of the cells inside it, so no count needs more than a bit for each cell.
+pub fn bytes_for(loops: Diagram) -> Int {
+  3 * most_nodes(loops.layers) * 8 * loops.grid.cell_count().ceil_div(64)
 }
 
 // Returns the counts at the start of each line, and after the last.

@@ -57,6 +57,12 @@ pub fn Layer.of(take nodes: List<Branches>) -> Layer { Layer { stored: Frozen.of
 
 pub inline fn Layer.nodes(self) -> [Branches] { @stored.value }
 
+pub fn most_nodes(layers: [Layer]) -> Int {
+  var most = 0
+  for layer in layers { most = max(most, layer.nodes().size) }
+  most
+}
+
 // Follows the next layer's nodes to their new numbers.
 pub fn Layer.renumber(edit self, numbers: [Node]) {
   self = Layer.of(@nodes().map(branches => branches.renumbered(numbers)))

@@ -1,5 +1,4 @@
 // Adds clues to a puzzle until it can be solved by hand at a certain depth.
-import parallel
 import ./drawing { Drawing }
 import ./grading { grade }
 import ./marks { Marks }
@@ -7,6 +6,7 @@ import ./puzzle { Clue, Impossible, Puzzle }
 import ./rules {
   adds_no_barred_clue, has_clues_of, is_solution, loop_count, more_clues_leave_fewer,
 }
+import ./sharing
 import ./solving { solve, solved }
 
 pub data Hint { cell: Int, clue: Clue, open_without: Int }
@@ -80,7 +80,11 @@ fn most_helpful_cells(start: Puzzle, solution: Drawing, depth: Int, allowed: [In
 
   var marks = solved(start, depth), empty = copy allowed, chosen = List<Int>()
   while marks.open_count() > 0 {
-    open = parallel.map(empty, cell => solved_with(marks, cell, solution, depth).open_count())
+    open = sharing.map(empty, (cell, allowance) => {
+      allowance.hold(marks.most_bytes())
+      solved_with(marks, cell, solution, depth).open_count()
+    })
+
     cell = empty.remove(open.find_min_by(edges => edges) else panic("the allowed clues are enough"))
     marks = solved_with(marks, cell, solution, depth)
     chosen.push(cell)

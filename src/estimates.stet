@@ -3,10 +3,10 @@
 // A row of cells is decided in two lines. One pass back over those adds up the ways to end from
 // each node, in a vector with a lane for each of several cells, which only counts the ways that
 // meet that cell's clue. The ways to arrive at the start of the lines then give each lane's share.
-import parallel
 import ./boundary { Boundary, move_on }
-import ./diagram { Branches, Diagram }
+import ./diagram { Branches, Diagram, most_nodes }
 import ./puzzle { Clue }
+import ./sharing
 
 // Lane 0 counts every way to end, and each of the others is for one cell. A small group has a
 // narrower vector, since a large layer's passes are limited by memory.
@@ -35,7 +35,8 @@ pub fn estimates(loops: Diagram, boundaries: [Boundary], clues: [Clue?]) -> List
     }
   }
 
-  by_group = parallel.map(groups, group => {
+  by_group = sharing.map(groups, (group, allowance) => {
+    allowance.hold(group.bytes(loops))
     if group.cells.size < fewest_lanes {
       group.shares<fewest_lanes>(loops, boundaries)
     } else {
@@ -50,6 +51,12 @@ pub fn estimates(loops: Diagram, boundaries: [Boundary], clues: [Clue?]) -> List
   }
 
   shares
+}
+
+// For each node of a layer, `shares` holds two vectors of lanes, three more F32s and three F64s.
+fn Group.bytes(self, loops: Diagram) -> Int {
+  nodes = max(most_nodes(loops.line(@line)), most_nodes(loops.line(@line + 1)))
+  nodes * (4 * (2 * most_lanes + 3) + 8 * 3)
 }
 
 fn Group.lane_of(self, place: Int) -> Int? {

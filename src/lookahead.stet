@@ -43,6 +43,10 @@ pub fn Lookahead.of(puzzle: Puzzle) -> Lookahead {
   lookahead
 }
 
+// The memory that it takes to make one: the windows, a queue of them, and a copy or two of the
+// clues.
+pub fn Lookahead.bytes_for(puzzle: Puzzle) -> Int { 128 * puzzle.clues.size }
+
 // Allows every step.
 pub fn Lookahead.blind(grid: Grid) -> Lookahead { Lookahead { grid, windows: [] } }
 
@@ -231,6 +235,11 @@ pub fn Variants.of(puzzle: Puzzle, cells: [Int]) -> Variants {
   var variants = Variants { width: puzzle.grid.width(), windows }
   variants.add(puzzle, cells, 0, Lookahead.ignoring(puzzle, cells))
   variants
+}
+
+// The most memory that it takes to make them, if no two have a window in common.
+pub fn Variants.bytes_for(puzzle: Puzzle, cells: [Int]) -> Int {
+  (cells.size + 2) * Lookahead.bytes_for(puzzle)
 }
 
 // Adds the variants for these cells, from bit `first` on, given a lookahead that ignores them. Each

@@ -7,6 +7,7 @@ import ./grid { Grid, TooWide, max_width }
 import ./numbering { TooMany }
 import ./puzzle { Clue, Impossible, ParseError, Puzzle }
 import ./report
+import ./sharing { Room }
 
 // Counts and sets Slitherlink puzzles. In a puzzle's file, each line is a row, with a digit for a
 // clue and a period for a cell that has none. With no file, standard input is read.
@@ -145,7 +146,7 @@ fn main() -> u8 {
   options = cli.read<Options>("loops") catch e { return cli.report(e) }
   output = budget.run_within(
     options.memory,
-    () => run(options),
+    () => with Room = budget.make_room(options.memory) { run(options) },
     () => refuse(options.memory),
   ) catch e {
     return match e {

@@ -116,6 +116,9 @@ pub fn Marks.of(puzzle: Puzzle) -> Marks {
   marks
 }
 
+// The most memory that they take, once every cell has a clue and every edge a mark.
+pub fn Marks.most_bytes(self) -> Int { 400 * @grid.dot_count() }
+
 // Once there are lines, the clue has to be true of the puzzle's only loop, since `closing_edge`
 // isn't judged again.
 pub fn Marks.add_clue(edit self, cell: Int, clue: Clue) {

@@ -3,13 +3,13 @@
 //
 // If there are rivals, there's nearly always one that stays close to the loop. So the first sweeps
 // only keep the frontiers that differ from the loop's own in a few slots, which are far fewer.
-import parallel
 import ./crossing { Menu, Recent, Steps, block_size }
 import ./drawing { Drawing }
 import ./frontier { Dot, Frontier, kind_count }
 import ./grid { Grid, max_width, onward_edge }
 import ./lookahead { Lookahead }
 import ./puzzle { Puzzle }
+import ./sharing { Allowance }
 import ./turning { Turn }
 
 // A puzzle's only loop: its frontier after each dot, for each way to turn it.
@@ -33,12 +33,13 @@ pub fn Guides.of(solution: Drawing, grid: Grid) -> Guides {
 // Returns the cells for which a quick search finds no rival. It may have missed one.
 pub fn without_close_rivals(puzzle: Puzzle, cells: [Int], guides: Guides) -> List<Int> {
   shared = Lookahead.ignoring(puzzle, cells)
-  kept = parallel.map(cells, cell => {
+  kept = sharing.map(cells, (cell, allowance) => {
+    allowance.hold(setup_bytes(puzzle))
     var hunt = Hunt { turn: :same, puzzle, cell, lookahead: shared.breaking(puzzle, cells, cell) }
-    var outcome = hunt.search(guides, 2).outcome
+    var outcome = hunt.search(guides, 2, allowance).outcome
     if outcome == :gave_up {
       hunt.lookahead.remove_short_loops()
-      outcome = hunt.search(guides, 4).outcome
+      outcome = hunt.search(guides, 4, allowance).outcome
     }
 
     if outcome == :found { none } else { cell }
@@ -55,19 +56,21 @@ pub fn has_rival(
   cell: Int,
   guides: Guides,
   large_search: Int = usual_large_search,
+  allowance: Allowance = sharing.alone,
 ) -> Bool {
-  var hunt = Hunt.new(puzzle, cell, :same), best = hunt.search(guides, 4)
+  allowance.hold(setup_bytes(puzzle))
+  var hunt = Hunt.new(puzzle, cell, :same), best = hunt.search(guides, 4, allowance)
   if best.outcome == :gave_up and best.size > large_search {
     for turn in Turn.all[1..] {
       other = Hunt.new(puzzle, cell, turn)
-      search = other.search(guides, 4)
+      search = other.search(guides, 4, allowance)
       if search.outcome != :gave_up { return search.outcome == :found }
       if search.size < best.size { (hunt, best) = (other, search) }
     }
   }
 
-  if best.outcome == :gave_up { best = hunt.search(guides, 6) }
-  if best.outcome == :gave_up { best = hunt.search(guides, max_width + 1) }
+  if best.outcome == :gave_up { best = hunt.search(guides, 6, allowance) }
+  if best.outcome == :gave_up { best = hunt.search(guides, max_width + 1, allowance) }
   best.outcome == :found
 }
 
@@ -81,15 +84,24 @@ fn Hunt.new(puzzle: Puzzle, cell: Int, turn: Turn) -> Hunt {
   Hunt { turn, lookahead, puzzle: turned, cell: target }
 }
 
+// There are two hunts at a time, at most.
+fn setup_bytes(puzzle: Puzzle) -> Int { 2 * Lookahead.bytes_for(puzzle) }
+
 // `size` is the number of frontiers that were kept.
 data Search { outcome: Outcome, size: Int }
 
 type Outcome = found | ruled_out | gave_up
 
-fn Hunt.search(self, guides: Guides, most_changes: Int) -> Search {
+fn Hunt.search(
+  self,
+  guides: Guides,
+  most_changes: Int,
+  allowance: Allowance = sharing.alone,
+) -> Search {
   var menu = Menu.new(), recent = Recent.new(), has_strayed = false, size = 0
   var reached: [List<Frontier>; kind_count] = [[frontier.start], [], [], []]
   var next: [List<Frontier>; kind_count] = [[], [], [], []]
+  var longest = [[0; kind_count]; 2], bytes = setup_bytes(@puzzle)
   (line, place) = @puzzle.grid.line_and_place(@cell)
   dots = @puzzle.grid.width() + 1
   for at, guide in guides.by_turn[Int(@turn)] {
@@ -120,6 +132,13 @@ fn Hunt.search(self, guides: Guides, most_changes: Int) -> Search {
       }
     }
 
+    // A list keeps the memory that it had when it was longest.
+    for kind, edit most in longest[at % 2] {
+      bytes += 8 * max(next[kind].size - most, 0)
+      most = max(most, next[kind].size)
+    }
+
+    allowance.hold(bytes)
     swap(edit reached, edit next)
   }
 

@@ -1,7 +1,6 @@
 // Finishes a puzzle: picks one of its loops, adds the most telling clues until no other is left,
 // and drops the clues that turn out to be spare.
 import big { Nat }
-import parallel
 import random
 import ./counting
 import ./drawing { Drawing }
@@ -10,6 +9,7 @@ import ./recount { recount }
 import ./remaining { Remaining }
 import ./rivals { Guides, has_rival, without_close_rivals }
 import ./rules { adds_no_barred_clue, has_clues_of, is_solution, loop_count }
+import ./sharing
 import ./sweep { sweep }
 import ./turning { Swept, sweep_from_easy_side }
 import ./twins { first_without_twin }
@@ -148,8 +148,10 @@ fn keep_clues_with_rivals(take puzzle: Puzzle, order: [Int], solution: Drawing) 
     var tried = 0
     while tried < cells.size {
       guesses = List.filled_by(min(guesses_at_once, cells.size - tried), i => tried + i)
-      needed = parallel
-        .map(guesses, i => has_rival(without_clues(puzzle, cells[tried..i]), cells[i], guides))
+      needed = sharing
+        .map(guesses, (i, allowance) => {
+          has_rival(without_clues(puzzle, cells[tried..i]), cells[i], guides, allowance: allowance)
+        })
         .find(true)
 
       end = tried + (needed else guesses.size)

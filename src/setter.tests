@@ -3,6 +3,7 @@ import ./grid { Grid }
 import ./model { Loop }
 import ./plain
 import ./sweep { sweep }
+import ./sharing { FixedRoom, Room }
 import ./turning { Turn }
 import ./wide
 
@@ -187,6 +188,12 @@ test "and on a draft that's full of twins" (steps: u16, turn: Turn, seed: Int) {
 test "and with barred clues" (draft: plain.Draft, seed: Int, first: Clue, second: Clue) {
   expect_same_puzzle_as_plain(draft.puzzle(), seed, [0])
   expect_same_puzzle_as_plain(draft.puzzle(), seed, [first, second])
+}
+
+test "and if its jobs have to take turns" (draft: plain.Draft, seed: Int, spare: u16) {
+  with Room = FixedRoom { spare, core_count: 4 } {
+    expect_same_puzzle_as_plain(draft.puzzle(), seed)
+  }
 }
 
 test "a search that has missed a rival doesn't get an ambiguous puzzle through" {

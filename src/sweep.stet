@@ -29,7 +29,8 @@ pub type Sweeper {
   min_part_size: Int,
   lookahead: Lookahead? = none,  // It's made by `advance`, which may be on another core.
   layers: List<Layer> = [],
-  pub readonly size: Int = 0,  // the nodes in those layers
+  pub readonly size: Int = 0,   // the nodes in those layers
+  pub readonly bytes: Int = 0,  // their memory
   widened: Set<Int> = Set(),
   frontiers: List<Frontier> = [frontier.start],
   parts: List<Part> = [],
@@ -47,12 +48,9 @@ pub fn Sweeper.frontier_count(self) -> Int { @frontiers.size }
 pub fn Sweeper.advance(edit self, limit: Int) {
   lookahead = @lookahead.take() else Lookahead.of(@puzzle)
   width = @puzzle.grid.width()
-  most_frontiers = frontier.count_between_lines(width)
   while not @is_finished() and @size < limit {
     (line, place) = (@layers.size / (width + 1), @layers.size % (width + 1))
-    is_nearly_full = line > 0 and place == 0 and fullness * @frontiers.size >= most_frontiers
-    run = if is_nearly_full { blank_run(@puzzle, line) } else { 0 }
-    if run >= min_blank_run {
+    if @lines_to_share() is some(run) {
       @cross_blank_lines(line, run)
     } else {
       @cross(Dot.of(@puzzle, line, place), lookahead)
@@ -60,6 +58,30 @@ pub fn Sweeper.advance(edit self, limit: Int) {
   }
 
   @lookahead = lookahead
+}
+
+// Returns how many blank lines come next, if they're to share their layers.
+fn Sweeper.lines_to_share(self) -> Int? {
+  width = @puzzle.grid.width()
+  (line, place) = (@layers.size / (width + 1), @layers.size % (width + 1))
+  is_nearly_full =
+    line > 0 and place == 0 and fullness * @frontiers.size >= frontier.count_between_lines(width)
+  run = if is_nearly_full { blank_run(@puzzle, line) } else { 0 }
+  if run >= min_blank_run { run } else { none }
+}
+
+// The memory that it will hold as it crosses the next dot, or the next lines if they're shared.
+pub fn Sweeper.bytes_for_next_step(self) -> Int {
+  width = @puzzle.grid.width()
+  (frontiers, dots) = if @lines_to_share() is none {
+    (@frontiers.size, 1)
+  } else {
+    (frontier.count_between_lines(width), width + 1)
+  }
+
+  // A layer can be twice the size of the one before, and the parts have another copy of it.
+  words = (dots + 4) * frontiers + @parts.sum(part => part.words.sum(kind => kind.size))
+  Lookahead.bytes_for(@puzzle) + @bytes + 8 * words
 }
 
 pub fn Sweeper.finish(take self) -> Diagram {
@@ -103,6 +125,12 @@ pub fn estimated_cost(puzzle: Puzzle, sample_size: Int) -> F64 {
   }
 
   cost
+}
+
+// The memory that an estimate takes. A sample can double before it's halved, and each frontier has
+// a node and a few copies.
+pub fn bytes_to_estimate(puzzle: Puzzle, sample_size: Int) -> Int {
+  Lookahead.bytes_for(puzzle) + 2 * sample_size * 48
 }
 
 fn halved(frontiers: [Frontier], first: Int) -> List<Frontier> {
@@ -198,6 +226,7 @@ fn Sweeper.cross(edit self, dot: Dot, lookahead: Lookahead) {
     })
   }
 
+  @bytes += 8 * nodes.size
   @add(Layer.of(nodes))
 }
 

@@ -2,7 +2,6 @@
 // work can differ tenfold, so it's worth a race before a puzzle is swept many times. An even race
 // costs four sweeps, so for a single one, estimates pick a favorite.
 import big { Nat }
-import parallel
 import ./counting
 import ./diagram { Diagram }
 import ./drawing { Drawing }
@@ -13,7 +12,8 @@ import ./rules {
   Lines, clue_of, degree, dot_count, goes_along, goes_onward, is_drawn, is_one_piece, is_smooth_at,
   is_solution, line_size, loop_count, meets_clue, piece, sides_drawn, solutions_from,
 }
-import ./sweep { Sweeper, estimated_cost, sweep }
+import ./sharing
+import ./sweep { Sweeper, bytes_to_estimate, estimated_cost, sweep }
 
 part proofs/symmetry
 
@@ -140,7 +140,8 @@ pub fn sweep_from_easy_side(puzzle: Puzzle) -> Swept {
 
 // Returns the turns that aren't ruled out, beginning with the one to go on with.
 fn likely_easiest(puzzle: Puzzle, turns: [Turn], current: Turn, sample_size: Int) -> List<Turn> {
-  var costs = parallel.map(turns, turn => {
+  var costs = sharing.map(turns, (turn, allowance) => {
+    allowance.hold(bytes_to_estimate(puzzle, sample_size))
     cost = estimated_cost(turn.apply(puzzle), sample_size)
     (turn, if turn == current { cost / min_gain } else { cost })
   })

@@ -8,7 +8,6 @@
 // Each frontier has a bit for each clue that a loop through it could be breaking, as far as that
 // clue's own lookahead can tell. It's dropped when it has none left.
 import big { Nat }
-import parallel
 import ./capped { capped, too_large }
 import ./counting
 import ./crossing { Menu, Recent, Steps, block_size, moved, provisional, settle, write_nodes }
@@ -17,7 +16,8 @@ import ./frontier { Dot, Frontier, kind_count }
 import ./lookahead { Variants }
 import ./numbering { TooMany, max_number }
 import ./puzzle { Clue, Puzzle }
-import ./sweep { sweep }
+import ./sharing { Allowance }
+import ./sweep { Sweeper, sweep }
 import ./turning
 
 part proofs/weights
@@ -42,7 +42,9 @@ pub fn weigh(puzzle: Puzzle) -> Weighed {
   cells = turned.cells_with_clues().sorted_by(cell => puzzle.grid.line_and_place(cell))
   batch_count = max(cells.size.ceil_div(max_batch_size), min_batches)
   batches = cells.chunks(cells.size.ceil_div(batch_count)).list()
-  counts = parallel.map(batches, batch => counts_without(turned, total, batch)).flatten()
+  counts = sharing
+    .map(batches, (batch, allowance) => counts_without(turned, total, batch, allowance))
+    .flatten()
   weights = List.filled_by(cells.size, i => Weight {
     cell: turn.source(puzzle.grid, cells[i]),
     clue: turned.clues[cells[i]] else panic("the cell has a clue"),
@@ -54,17 +56,30 @@ pub fn weigh(puzzle: Puzzle) -> Weighed {
 
 // The shared sweep counts in a word. If a clue's answer is too large for one, it gets a sweep of
 // its own.
-fn counts_without(puzzle: Puzzle, total: Nat, cells: [Int]) -> List<Nat> {
+fn counts_without(puzzle: Puzzle, total: Nat, cells: [Int], allowance: Allowance) -> List<Nat> {
   breaking = if total.to_u64() is none {
     List.filled(cells.size, too_large)
   } else {
-    count_breaking(puzzle, cells)
+    count_breaking(puzzle, cells, allowance)
   }
 
   List.filled_by(cells.size, i => {
     if breaking[i] < too_large { return total.add(Nat.from_u64(breaking[i])) }
-    counting.count(sweep(puzzle.with_clue(cells[i], none)))
+    count_within(puzzle.with_clue(cells[i], none), allowance)
   })
+}
+
+fn count_within(puzzle: Puzzle, allowance: Allowance) -> Nat {
+  var sweeper = Sweeper.new(puzzle)
+  while not sweeper.is_finished() {
+    allowance.hold(sweeper.bytes_for_next_step())
+    sweeper.advance(sweeper.size + 1)
+  }
+
+  bytes = sweeper.bytes
+  loops = sweeper.finish()
+  allowance.hold(bytes + counting.bytes_for(loops))
+  counting.count(loops)
 }
 
 // A step that breaks a clue, and the number of ways to reach it.
@@ -73,8 +88,16 @@ data Break { target: Node, ways: u64 }
 // The steps from one dot. `clue` is the position in the batch of the one that they can break.
 type Stage { nodes: List<Branches>, clue: Int?, breaks: List<Break> }
 
+// Two layers are held at once, with 24 bytes for each frontier. Their lists stay as large as they
+// have ever been, which isn't at the same dot for all of them.
+const bytes_per_frontier = 80
+
+fn Stage.bytes(self) -> Int { 64 + 8 * @nodes.size + 16 * @breaks.size }
+
 // Returns the number of loops that break just that clue, for each of these cells in sweep order.
-fn count_breaking(puzzle: Puzzle, cells: [Int]) -> List<u64> {
+fn count_breaking(puzzle: Puzzle, cells: [Int], allowance: Allowance) -> List<u64> {
+  var bytes = Variants.bytes_for(puzzle, cells), widest = 0
+  allowance.hold(bytes)
   var weigher = Weigher { variants: Variants.of(puzzle, cells) }, stages = List<Stage>()
   var reached = Reached {}, next = Reached {}, passed = 0
   reached.words[0].push(frontier.start)
@@ -87,7 +110,13 @@ fn count_breaking(puzzle: Puzzle, cells: [Int]) -> List<u64> {
       stage = weigher.cross(Dot.of(puzzle, line, place), clue, reached, edit next)
       swap(edit reached, edit next)
       passed += Int(is_at_clue)
-      if passed > 0 { stages.push(stage) }
+      if passed > 0 {
+        bytes += stage.bytes()
+        stages.push(stage)
+      }
+
+      widest = max(widest, reached.size())
+      allowance.hold(bytes + bytes_per_frontier * widest)
     }
   }
 

@@ -2,6 +2,7 @@ import ./grid { Grid }
 import ./model
 import ./plain
 import ./recount { count_forward }
+import ./sharing { FixedRoom, Room }
 import ./wide
 
 fn weights_of(puzzle: Puzzle) -> List<Weight> { weigh(puzzle).weights }
@@ -35,6 +36,14 @@ test "counts that are too large to share are still exact" {
   // The first count fits in a word and the last doesn't. Between them, only some of its parts do.
   puzzle = Puzzle.blank(Grid.of(2, each(45..=55))).with_clue(3, 2).with_clue(24, 1).with_clue(70, 3)
   expect_same_weights_as_plain(puzzle)
+}
+
+test "a batch that gives up part way doesn't change the weights" {
+  puzzle = Puzzle.blank(Grid.of(4, 26)).with_clue(3, 2).with_clue(24, 1).with_clue(70, 3)
+  usual = weigh(puzzle)
+  for spare in 0..300_000 by 10_000 {
+    with Room = FixedRoom { spare, core_count: 2 } { expect weigh(puzzle) == usual }
+  }
 }
 
 // A run of n cells that touch no 0 has n(n + 1) / 2 loops, and taking out a 0 joins two runs.

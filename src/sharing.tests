@@ -1,0 +1,24 @@
+type Cores = Int where 1 <= it <= 40
+
+// Each job holds this many bytes.
+test "every job finishes, however little room there is" (sizes: List<u8>, spare: u8, cores: Cores) {
+  with Room = FixedRoom { spare, core_count: cores } {
+    results = map(sizes, (size, allowance) => {
+      allowance.hold(size)
+      size
+    })
+
+    expect results == sizes
+  }
+}
+
+test "a job that gives up is run beside fewer others, and at last alone" {
+  with Room = FixedRoom { spare: 70, core_count: 8 } {
+    allowed = map([10, 11, 0, 70, 71, 1, 1, 1, 1], (size, allowance) => {
+      allowance.hold(size)
+      allowance.bytes
+    })
+
+    expect allowed == [10, 70, 10, 70, alone.bytes, 10, 10, 10, 10]
+  }
+}
