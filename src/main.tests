@@ -62,6 +62,28 @@ test "a byte-order mark at the start is ignored" with scenarios {
   })
 }
 
+fn second_puzzle_at(line: Int) -> CommandResult {
+  refusal(2, "line {line}: a second puzzle starts here. Give one at a time")
+}
+
+test "two saved puzzles aren't read as one" with scenarios {
+  with_tool(() => {
+    made = run_command("make 4 4 --seed 3").stdout
+    scenarios.write_file("book.txt", made.repeat(2))
+    expect run_command("count book.txt") == second_puzzle_at(27)
+    wider = run_command("ease --depth 1", input: too_deep).stdout
+    expect run_command("grade", input: made + wider) == second_puzzle_at(27)
+  })
+}
+
+test "a heading above or below all the rows is only a comment" with scenarios {
+  with_tool(() => {
+    rows = "3 . 2 0\n\n2 . . 2\n# the lower half\n. . . .\n\n3 . . 1\n"
+    expect run_command("grade", input: "# seed: 3\n# depth: 1\n{rows}# depth: 1\n")
+      == answer("depth: 1\ndepth  open edges\n    0          24\n    1           0\n")
+  })
+}
+
 test "make prints a puzzle that the other commands read" with scenarios {
   with_tool(() => {
     made = run_command("make 2 3 --seed 1").stdout
