@@ -76,6 +76,25 @@ test "two saved puzzles aren't read as one" with scenarios {
   })
 }
 
+type SmallSide = Int where 1 <= it <= 4
+
+data Saved { rows: SmallSide, columns: SmallSide, seed: Int, is_eased: Bool }
+
+fn Saved.text(self) -> Text {
+  made = report.finish(Puzzle.blank(Grid.of(@rows, @columns)), @seed, [])
+  if @is_eased { report.ease(Puzzle.parse(made), 99, []) } else { made }
+}
+
+test "whatever is saved after a puzzle is refused at its first line" (first: Saved, second: Saved) {
+  text = if each(true, false) { first.text() } else { Puzzle.parse(first.text()).text() }
+  _ = Puzzle.parse(text + second.text()) catch ParseError(mistake) {
+    expect refusal(2, describe(mistake)) == second_puzzle_at(text.lines().size + 1)
+    return
+  }
+
+  panic("two puzzles were read as one")
+}
+
 test "a heading above or below all the rows is only a comment" with scenarios {
   with_tool(() => {
     rows = "3 . 2 0\n\n2 . . 2\n# the lower half\n. . . .\n\n3 . . 1\n"
