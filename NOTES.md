@@ -32,6 +32,7 @@
 - `ease` suggests a larger `--depth` whenever a clue in every cell isn't enough. If that would be enough, but the clues that `--without` allows aren't, it also suggests barring fewer digits. It doesn't find out whether a larger depth would do.
 - If `--without` is given more than once, all of the digits are barred.
 - A byte-order mark at the start of a puzzle is ignored. Anywhere else outside a comment, it's a bad cell.
+- Only a line that begins with exactly `# seed:` or `# depth:` can start a second puzzle, so an indented one doesn't. If there are several between two rows, the refusal names the first.
 - Rows and columns are counted from 1 in the output.
 - A number of open edges has commas, as other counts do. A depth has none, so that it can be given to `--depth`.
 - The budget counts all that the process has resident, including its input. More cores can hold more at once, so a run that needs over half of its budget may be answered one time and refused another.

@@ -46,6 +46,8 @@ The table has the clues in the order that they were added. "Loops left" is the c
 
 A puzzle has a line for each row, with a digit from 0 to 4 for a clue and a period for a cell that has none. Spaces and blank lines are ignored, and `#` starts a comment. With no file, standard input is read.
 
+A file holds one puzzle. A line that begins `# seed:` or `# depth:`, as a saved puzzle does, is refused as the start of a second one if it has rows both before and after it. Puzzles that are joined without such a line can't be noticed, and nor can a lost row: they're read as a taller or a shorter puzzle.
+
     printf '3...\n..0.\n....\n' | tmp/loops weigh
     printf '3...\n..0.\n....\n' | tmp/loops finish
     tmp/loops make 7 7 | tmp/loops solve

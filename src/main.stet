@@ -129,6 +129,7 @@ fn describe(mistake: ParseError) -> Text {
     :no_rows => "the puzzle has no rows"
     :unknown_symbol(line) => "line {line}: write each cell as a digit from 0 to 4, or a period"
     :uneven_row(line) => "line {line}: this row isn't as long as the first"
+    :second_puzzle(line) => "line {line}: a second puzzle starts here. Give one at a time"
   }
 }
 

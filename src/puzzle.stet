@@ -7,7 +7,11 @@ pub type Clue = Int where 0 <= it <= 4
 // The clues are in reading order.
 pub data Puzzle { grid: Grid, clues: List<Clue?> } where clues.size == grid.rows * grid.columns
 
-pub type ParseError = no_rows | unknown_symbol(line: Int) | uneven_row(line: Int)
+pub type ParseError =
+  | no_rows
+  | unknown_symbol(line: Int)
+  | uneven_row(line: Int)
+  | second_puzzle(line: Int)
 
 // Why a puzzle can't be solved, finished, graded or eased.
 pub table Impossible | message: Str {
@@ -50,12 +54,15 @@ pub fn Puzzle.cells_without_clues(self) -> List<Int> {
 }
 
 // Reads a row from each line, with a digit for a clue and a period for a cell that has none. Spaces
-// and blank lines are ignored, and # starts a comment.
+// and blank lines are ignored, and # starts a comment. A heading between two rows is refused.
 pub fn Puzzle.parse(text: Str) -> Puzzle {
   var clues = List<Clue?>(), rows = 0, columns = 0
+  var later_heading: Int? = none
   for index, line in text.lines() {
     row = parse_row(line.cut('#').0) else fail ParseError.unknown_symbol(index + 1)
+    if rows > 0 and later_heading is none and is_heading(line) { later_heading = index + 1 }
     if row.is_empty() { continue }
+    if later_heading is some(number) { fail ParseError.second_puzzle(number) }
     if rows > 0 and row.size != columns { fail ParseError.uneven_row(index + 1) }
     rows += 1
     columns = row.size
@@ -65,6 +72,9 @@ pub fn Puzzle.parse(text: Str) -> Puzzle {
   if rows == 0 { fail ParseError.no_rows }
   Puzzle { grid: Grid.of(rows, columns), clues }
 }
+
+// Each puzzle that's printed begins with one of these.
+fn is_heading(line: Str) -> Bool { line.starts_with("# seed:") or line.starts_with("# depth:") }
 
 fn parse_row(symbols: Str) -> List<Clue?>? {
   var row = List<Clue?>()

@@ -16,6 +16,17 @@ test "a mistake is refused, with its line" {
   expect Puzzle.parse("{".".repeat(21)}\n".repeat(21)) fails TooWide {}
 }
 
+test "the first heading between two rows starts a second puzzle" {
+  expect Puzzle.parse("# seed: 1\n..\n\n# depth:\n# seed: 2\n\n...") fails ParseError.second_puzzle(
+    4
+  )
+}
+
+test "no other comment does" {
+  between = each(" # seed: 1", "\n # seed: 1", "\n#seed: 1", "\n# seeds: 1", "\n# its depth: 1")
+  expect Puzzle.parse("3.{between}\n..") == Puzzle.parse("3.\n..")
+}
+
 test "a puzzle's text reads back the same" (clues: [Clue?; 12]) {
   columns = each(1, 3, 4, 12)
   puzzle = Puzzle { grid: Grid.of(12 / columns, columns), clues: copy clues[..] }
