@@ -62,6 +62,21 @@ test "a byte-order mark at the start is ignored" with scenarios {
   })
 }
 
+test "a lone carriage return ends a line, and its comment" with scenarios {
+  with_tool(() => {
+    stdout = """
+      loops: 32
+      row  column  clue  loops without it
+        1       1     3               117
+        2       3     0               278
+
+      """
+    expect run_command("weigh", input: "3... # top\r..0.\r....\r") == answer(stdout)
+    expect run_command("count", input: "..\r\n..\r.5\n")
+      == refusal(2, "line 3: write each cell as a digit from 0 to 4, or a period")
+  })
+}
+
 fn second_puzzle_at(line: Int) -> CommandResult {
   refusal(2, "line {line}: a second puzzle starts here. Give one at a time")
 }
