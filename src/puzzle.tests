@@ -27,6 +27,39 @@ test "no other comment does" {
   expect Puzzle.parse("3.{between}\n..") == Puzzle.parse("3.\n..")
 }
 
+table Line  | symbols: Str {
+  row       | "3.."
+  commented | ". 0 2 # a row"
+  blank     | ""
+  comment   | "# a note"
+  heading   | "# seed: 1"
+  short_row | "1"
+  mistyped  | "..5"
+}
+
+table Ending | symbols: Str {
+  lf         | "\n"
+  cr_lf      | "\r\n"
+  cr         | "\r"
+}
+
+type Reading = accepted(Puzzle) | refused(ParseError)
+
+fn reading_of(text: Str) -> Reading {
+  Reading.accepted(Puzzle.parse(text)) catch ParseError(mistake) { :refused(mistake) }
+}
+
+test "line endings change neither a puzzle nor a mistake's line" (lines: List<(Line, Ending)>) {
+  var mixed = "", usual = ""
+  for (line, ending) in lines {
+    // A newline right after a carriage return is part of the same ending.
+    is_one_ending = mixed.ends_with("\r") and line == :blank and ending == :lf
+    if not is_one_ending { usual.add("{line.symbols}\n") }
+    mixed.add("{line.symbols}{ending.symbols}")
+    expect reading_of(mixed) == reading_of(usual)
+  }
+}
+
 test "a puzzle's text reads back the same" (clues: [Clue?; 12]) {
   columns = each(1, 3, 4, 12)
   puzzle = Puzzle { grid: Grid.of(12 / columns, columns), clues: copy clues[..] }
