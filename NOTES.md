@@ -19,6 +19,7 @@
 12. Turning or mirroring a puzzle never changes its grade.
 13. No clue that's added has a digit that `--without` bars, not even one that's later dropped.
 14. A seed picks the same loop with `--without` as without it, from the same number of loops.
+15. A puzzle gets the same answer with any of the three line endings, and a mistake the same line number.
 
 ## Other rules
 - The most telling clue is the one that leaves the fewest loops, of those that are true of the picked loop and aren't barred.

@@ -44,7 +44,7 @@ The table has the clues in the order that they were added. "Loops left" is the c
 | `grade [FILE]` | Says how hard a puzzle is to solve by hand |
 | `ease [FILE] --depth D [--without DIGITS]` | Adds clues until it's no harder than that |
 
-A puzzle has a line for each row, with a digit from 0 to 4 for a clue and a period for a cell that has none. Spaces and blank lines are ignored, and `#` starts a comment. With no file, standard input is read.
+A puzzle has a line for each row, with a digit from 0 to 4 for a clue and a period for a cell that has none. Spaces and blank lines are ignored, and `#` starts a comment. A line may end with a newline, a carriage return, or the two together (CR LF). With no file, standard input is read.
 
 A file holds one puzzle. A line that begins `# seed:` or `# depth:`, as a saved puzzle does, is refused as the start of a second one if it has rows both before and after it. Puzzles that are joined without such a line can't be noticed, and nor can a lost row: they're read as a taller or a shorter puzzle.
 

@@ -58,7 +58,7 @@ pub fn Puzzle.cells_without_clues(self) -> List<Int> {
 pub fn Puzzle.parse(text: Str) -> Puzzle {
   var clues = List<Clue?>(), rows = 0, columns = 0
   var later_heading: Int? = none
-  for index, line in text.lines() {
+  for index, line in lines_of(text) {
     row = parse_row(line.cut('#').0) else fail ParseError.unknown_symbol(index + 1)
     if rows > 0 and later_heading is none and is_heading(line) { later_heading = index + 1 }
     if row.is_empty() { continue }
@@ -72,6 +72,9 @@ pub fn Puzzle.parse(text: Str) -> Puzzle {
   if rows == 0 { fail ParseError.no_rows }
   Puzzle { grid: Grid.of(rows, columns), clues }
 }
+
+// A line ends with a newline, a carriage return, or a carriage return and then a newline.
+fn lines_of(text: Str) -> List<Str> { text.lines().flat_map(line => line.split('\r').list()) }
 
 // Each puzzle that's printed begins with one of these.
 fn is_heading(line: Str) -> Bool { line.starts_with("# seed:") or line.starts_with("# depth:") }
