@@ -493,11 +493,22 @@ test "barring every digit changes nothing if no clue has to be added" with scena
   })
 }
 
+fn needs_barred_clues(seed: Int) -> CommandResult {
+  reason = "the clues that --without allows can't single out this seed's loop (--seed {seed})"
+  refusal(1, "{reason}. Try another --seed, or fewer digits")
+}
+
+fn seed_in(outcome: CommandResult) -> Int {
+  words = "{outcome.stdout}{outcome.stderr}".replace(")", " ")
+  words.words().filter_map(word => word.to_int()).first() else panic("no seed is given")
+}
+
 test "a loop that needs a barred clue is refused" with scenarios {
   with_tool(() => {
-    command = each("make 4 4 --without 01234", "finish blank --seed 3 --without 123")
-    reason = "the clues that --without allows can't single out this seed's loop"
-    expect run_command(command) == refusal(1, "{reason}. Try another --seed, or fewer digits")
+    expect run_command("make 4 4 --seed 4711 --without 0123") == needs_barred_clues(4711)
+    expect run_command("finish blank --seed 3 --without 123") == needs_barred_clues(3)
+    fresh = run_command("make 4 4 --without 01234")
+    expect fresh == needs_barred_clues(seed_in(fresh))
   })
 }
 
