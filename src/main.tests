@@ -512,6 +512,19 @@ test "a loop that needs a barred clue is refused" with scenarios {
   })
 }
 
+test "whether it's answered or refused, a run gives the seed that repeats it" (
+  seed: Int?,
+  first: Clue,
+  second: Clue,
+) with scenarios {
+  with_tool(() => {
+    command = "{each("make 4 4", "finish blank")} --without {first}{second}"
+    outcome = run_command(if seed is some(given) { "{command} --seed {given}" } else { command })
+    expect seed is none or seed == seed_in(outcome)
+    expect run_command("{command} --seed {seed_in(outcome)}") == outcome
+  })
+}
+
 test "ease only blames the barred digits if they would be enough" with scenarios {
   with_tool(() => {
     reason = "the clues that --without allows aren't enough"
