@@ -154,7 +154,7 @@ fn main() -> u8 {
       io.Error(reason) => report_error(2, "{reason}")
       ParseError(mistake) => report_error(2, describe(mistake))
       TooWide(_) => report_error(2, "a grid can't have over {max_width} cells in both directions")
-      Impossible(reason) => report_error(1, reason.message)
+      Impossible(reason) => report_error(1, reason.message())
       OverBudget(_) => refuse(options.memory)
       TooMany(_) => report_error(1, "the diagram needs more nodes than fit in 32 bits")
     }

@@ -206,7 +206,7 @@ pub fn finish(start: Puzzle, seed: Int, barred: [Clue]) -> (List<(Int, Nat)>, Pu
     shares = loops.shares(start.grid)
     cells = puzzle.cells_without_clues().filter(open => not barred.has(solution.clue_at(open)))
     cell = cells.min_by(open => shares[open][solution.clue_at(open)])
-      else fail Impossible.needs_barred_clues
+      else fail Impossible.needs_barred_clues(seed)
     puzzle = puzzle.with_clue(cell, solution.clue_at(cell))
     loops = Loops.of(puzzle)
     additions.push((cell, loops.count()))

@@ -14,13 +14,26 @@ pub type ParseError =
   | second_puzzle(line: Int)
 
 // Why a puzzle can't be solved, finished, graded or eased.
-pub table Impossible | message: Str {
-  no_loop            | "no loop meets these clues"
-  many_loops         | "more than one loop meets these clues"
-  only_twins         | "no clues can leave just one of this puzzle's loops"
-  needs_barred_clues | "the clues that --without allows can't single out this seed's loop. Try another --seed, or fewer digits"
-  too_hard           | "even a clue in every cell isn't enough. Try a larger --depth"
-  too_hard_if_barred | "the clues that --without allows aren't enough. Try a larger --depth, or fewer digits"
+pub type Impossible =
+  | no_loop
+  | many_loops
+  | only_twins
+  | needs_barred_clues(seed: Int)
+  | too_hard
+  | too_hard_if_barred
+
+pub fn Impossible.message(self) -> Text {
+  match self {
+    :no_loop => "no loop meets these clues"
+    :many_loops => "more than one loop meets these clues"
+    :only_twins => "no clues can leave just one of this puzzle's loops"
+    :needs_barred_clues(seed) =>
+      "the clues that --without allows can't single out this seed's loop (--seed {seed}). "
+        + "Try another --seed, or fewer digits"
+    :too_hard => "even a clue in every cell isn't enough. Try a larger --depth"
+    :too_hard_if_barred =>
+      "the clues that --without allows aren't enough. Try a larger --depth, or fewer digits"
+  }
 }
 
 pub fn Puzzle.blank(grid: Grid) -> Puzzle {

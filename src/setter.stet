@@ -87,7 +87,7 @@ fn single_out(start: Puzzle, take swept: Swept, seed: Int, barred: [Clue]) -> Si
 
   // The loop has no twin, so a clue in every cell is known to be enough.
   if fullest.clues.has(none) and counting.count(sweep(fullest)).to_u64() != 1 {
-    fail Impossible.needs_barred_clues
+    fail Impossible.needs_barred_clues(seed)
   }
 
   var unused = fullest.clues

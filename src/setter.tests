@@ -81,7 +81,7 @@ test "with barred clues, the same loop is singled out just if the others can do 
     cells = start.cells_without_clues().filter(cell => not barred.has(usual.solution.clue_at(cell)))
     alike = listed.count(clues => cells.all(cell => clues[cell] == usual.solution.clue_at(cell)))
     if alike > 1 {
-      expect single_out(start, swept, seed, barred) fails Impossible.needs_barred_clues
+      expect single_out(start, swept, seed, barred) fails Impossible.needs_barred_clues(seed)
       continue
     }
 
