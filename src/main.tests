@@ -528,10 +528,19 @@ test "whether it's answered or refused, a run gives the seed that repeats it" (
 test "ease only blames the barred digits if they would be enough" with scenarios {
   with_tool(() => {
     reason = "the clues that --without allows aren't enough"
-    expect run_command("ease --depth 1 --without 123", input: too_deep)
+    expect run_command("ease --depth 1 --without 0123", input: deep)
       == refusal(1, "{reason}. Try a larger --depth, or fewer digits")
-    expect run_command("ease --depth 0 --without 123", input: too_deep)
+    expect run_command("ease --depth 0 --without 0", input: too_deep)
       == refusal(1, "even a clue in every cell isn't enough. Try a larger --depth")
+  })
+}
+
+test "ease doesn't suggest a larger depth if none would do" with scenarios {
+  with_tool(() => {
+    hopeless =
+      refusal(1, "no depth is enough with the clues that --without allows. Try fewer digits")
+    command = "ease --depth {each(0, 1, 999_999)} --without {each("123", "0123")}"
+    expect run_command(command, input: too_deep) == hopeless
   })
 }
 

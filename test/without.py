@@ -66,3 +66,7 @@ assert make_and_ease(13, 13, seed=1, digits="0")
 assert not make_and_ease(12, 12, seed=1, digits="03")
 assert make_and_ease(12, 12, seed=2, digits="03")
 assert make_and_ease(6, 100, seed=1, digits="0")
+
+refused = run("ease --depth 999999 --without 0123", puzzle=answer("make 10 10 --seed 5", ""))
+advice = "no depth is enough with the clues that --without allows. Try fewer digits"
+assert (refused.code, refused.output, refused.errors) == (1, "", f"loops: {advice}\n"), refused
