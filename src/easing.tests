@@ -60,6 +60,32 @@ test "so it does with barred clues, or says that they were needed" (single: Sing
   }
 }
 
+fn refusal_of(start: Puzzle, depth: Int, barred: [Clue]) -> Text? {
+  _ = ease(start, depth, barred) catch Impossible(reason) { return reason.message() }
+  none
+}
+
+fn expect_usable_advice(start: Puzzle, barred: [Clue]) {
+  is_hopeless = refusal_of(start, Int.max_value(), barred) is not none
+  for depth in 0..=2 {
+    message = refusal_of(start, depth, barred) else continue
+    expect message.contains("a larger --depth") != is_hopeless
+    expect message.contains("no depth is enough") == is_hopeless
+    expect not (message.contains("fewer digits") and barred.is_empty())
+  }
+}
+
+// A finished puzzle of this size often can't be solved at any depth as it is.
+test "a larger depth is suggested just if one would do" {
+  start = setter.finish(Puzzle.blank(Grid.of(7, 7)), each(0..12)).puzzle
+  var barred = List<Clue>()
+  expect_usable_advice(start, barred)
+  for digit in each([0, 3, 1, 2], [2, 1, 3, 0]) {
+    barred.push(digit)
+    expect_usable_advice(start, barred)
+  }
+}
+
 test "a larger eased puzzle has the same loop, is easy enough and needs its hints" (seed: Int) {
   (rows, columns) = each((7, 9), (9, 6))
   finished = setter.finish(Puzzle.blank(Grid.of(rows, columns)), seed)
