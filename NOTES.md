@@ -30,7 +30,7 @@
 - A 1 by 1 grid has only one loop, so its finished puzzle has no clues.
 - `count` and `weigh` succeed on a puzzle with no loops, and print 0.
 - `--depth` has no upper limit, even if it's too large for a word.
-- `ease` suggests a larger `--depth` whenever a clue in every cell isn't enough. If that would be enough, but the clues that `--without` allows aren't, it also suggests barring fewer digits. It doesn't find out whether a larger depth would do.
+- `ease` suggests a larger `--depth` just if some depth would do with the same digits. It then suggests fewer digits too, if a clue in every cell would do at the depth that was asked for. If no depth would do, it says "no depth is enough", and suggests fewer digits just if `--without` was given.
 - If `--without` is given more than once, all of the digits are barred.
 - A byte-order mark at the start of a puzzle is ignored. Anywhere else outside a comment, it's a bad cell.
 - Only a line that begins with exactly `# seed:` or `# depth:` can start a second puzzle, so an indented one doesn't. If there are several between two rows, the refusal names the first.

@@ -1,6 +1,6 @@
 // Adds clues to a puzzle until it can be solved by hand at a certain depth.
 import ./drawing { Drawing }
-import ./grading { grade }
+import ./grading { Grade, grade }
 import ./marks { Marks }
 import ./puzzle { Clue, Impossible, Puzzle }
 import ./rules {
@@ -49,13 +49,10 @@ pub fn ease(start: Puzzle, depth: Int, barred: [Clue] = []) -> Eased {
     }
   }
 
-  solution = grade(start).solution
-  if left_open(solution.with_every_clue(), depth) > 0 { fail Impossible.too_hard }
+  graded = grade(start)
+  solution = graded.solution
   fullest = solution.with_allowed_clues(start, barred)
-  if fullest.clues.has(none) and left_open(fullest, depth) > 0 {
-    fail Impossible.too_hard_if_barred
-  }
-
+  if left_open(fullest, depth) > 0 { fail why_too_hard(graded, fullest, depth, barred) }
   allowed = start.cells_without_clues().filter(cell => fullest.clues[cell] is not none)
   chosen = most_helpful_cells(start, solution, depth, allowed)
   cells = without_spare_cells(start, solution, depth, chosen)
@@ -73,6 +70,20 @@ pub fn ease(start: Puzzle, depth: Int, barred: [Clue] = []) -> Eased {
 }
 
 fn left_open(puzzle: Puzzle, depth: Int) -> Int { solved(puzzle, depth).open_count() }
+
+// `fullest` has every clue that's allowed, and isn't solved at this depth. More clues never make a
+// puzzle harder, so if some depth solves the one that was given, it solves that too.
+fn why_too_hard(given: Grade, fullest: Puzzle, depth: Int, barred: [Clue]) -> Impossible {
+  if given.depth() is none and left_open(fullest, Int.max_value()) > 0 {
+    return if barred.is_empty() { :no_depth } else { :no_depth_if_barred }
+  }
+
+  if barred.is_empty() or left_open(given.solution.with_every_clue(), depth) > 0 {
+    :too_hard
+  } else {
+    :too_hard_if_barred
+  }
+}
 
 // Keeps choosing the allowed cell whose clue leaves the fewest edges open, until none is open.
 fn most_helpful_cells(start: Puzzle, solution: Drawing, depth: Int, allowed: [Int]) -> List<Int> {

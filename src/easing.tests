@@ -34,41 +34,46 @@ fn plainly_eased(start: Puzzle, depth: Int, barred: [Clue]) -> Eased? {
   Eased { puzzle, depth: least, hints, solution }
 }
 
-fn expect_plain_easing(start: Puzzle, depth: Int) {
-  match plainly_eased(start, depth, []) {
-    some(expected) => expect ease(start, depth) == expected
-    none => expect ease(start, depth) fails Impossible.too_hard
+fn plain_reason(start: Puzzle, solution: Drawing, depth: Int, barred: [Clue]) -> Impossible {
+  // Each round marks an edge, so no trial lasts longer than this.
+  longest = start.grid.edge_count()
+  if by_hand.left_open(solution.with_allowed_clues(start, barred), longest) > 0 {
+    if barred.is_empty() { :no_depth } else { :no_depth_if_barred }
+  } else if by_hand.left_open(solution.with_every_clue(), depth) == 0 {
+    :too_hard_if_barred
+  } else {
+    :too_hard
+  }
+}
+
+fn refusal_of(start: Puzzle, depth: Int, barred: [Clue]) -> Impossible? {
+  _ = ease(start, depth, barred) catch Impossible(reason) { return reason }
+  none
+}
+
+fn expect_plain_easing(start: Puzzle, depth: Int, barred: [Clue]) {
+  match plainly_eased(start, depth, barred) {
+    some(expected) => expect ease(start, depth, barred) == expected
+    none => expect refusal_of(start, depth, barred)
+      == plain_reason(start, grade(start).solution, depth, barred)
   }
 }
 
 test "easing adds and drops the same clues as the plain way" (single: Single) {
-  for depth in 0..=2 { expect_plain_easing(single.puzzle(), depth) }
+  for depth in 0..=2 { expect_plain_easing(single.puzzle(), depth, []) }
 }
 
 test "so it does with barred clues, or says that they were needed" (single: Single, other: Clue) {
   start = single.puzzle()
   for depth in 0..=1 {
-    for barred in [[0, other], [other, other]] {
-      if plainly_eased(start, depth, barred) is some(expected) {
-        expect ease(start, depth, barred) == expected
-      } else if by_hand.left_open(grade(start).solution.with_every_clue(), depth) == 0 {
-        expect ease(start, depth, barred) fails Impossible.too_hard_if_barred
-      } else {
-        expect ease(start, depth, barred) fails Impossible.too_hard
-      }
-    }
+    for barred in [[0, other], [other, other]] { expect_plain_easing(start, depth, barred) }
   }
-}
-
-fn refusal_of(start: Puzzle, depth: Int, barred: [Clue]) -> Text? {
-  _ = ease(start, depth, barred) catch Impossible(reason) { return reason.message() }
-  none
 }
 
 fn expect_usable_advice(start: Puzzle, barred: [Clue]) {
   is_hopeless = refusal_of(start, Int.max_value(), barred) is not none
   for depth in 0..=2 {
-    message = refusal_of(start, depth, barred) else continue
+    message = refusal_of(start, depth, barred)?.message() else continue
     expect message.contains("a larger --depth") != is_hopeless
     expect message.contains("no depth is enough") == is_hopeless
     expect not (message.contains("fewer digits") and barred.is_empty())
@@ -91,7 +96,7 @@ test "a larger eased puzzle has the same loop, is easy enough and needs its hint
   finished = setter.finish(Puzzle.blank(Grid.of(rows, columns)), seed)
   for depth in [0, 1, 3] {
     eased = ease(finished.puzzle, depth) catch Impossible(reason) {
-      expect reason == :too_hard
+      expect reason == plain_reason(finished.puzzle, finished.solution, depth, [])
       expect by_hand.left_open(finished.solution.with_every_clue(), depth) > 0
       continue
     }

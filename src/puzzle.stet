@@ -21,6 +21,8 @@ pub type Impossible =
   | needs_barred_clues(seed: Int)
   | too_hard
   | too_hard_if_barred
+  | no_depth
+  | no_depth_if_barred
 
 pub fn Impossible.message(self) -> Text {
   match self {
@@ -33,6 +35,9 @@ pub fn Impossible.message(self) -> Text {
     :too_hard => "even a clue in every cell isn't enough. Try a larger --depth"
     :too_hard_if_barred =>
       "the clues that --without allows aren't enough. Try a larger --depth, or fewer digits"
+    :no_depth => "no depth is enough, even with a clue in every cell"
+    :no_depth_if_barred =>
+      "no depth is enough with the clues that --without allows. Try fewer digits"
   }
 }
 
