@@ -3,10 +3,12 @@
 from measuring import MAX_BUDGET, MIN_BUDGET, grid, run
 
 
-def expect_refusal(result):
+# More clues are only advice for a puzzle that has been read, and has a cell for one.
+def expect_refusal(result, has_empty_cell=True):
+    clues = "more clues, " if has_empty_cell else ""
     message = (
         f"loops: this needs more than {result.budget} MB of memory. "
-        "Try more clues, a smaller grid or a larger --memory\n"
+        f"Try {clues}a smaller grid or a larger --memory\n"
     )
     assert (result.code, result.output, result.errors) == (1, "", message), result
 
@@ -31,14 +33,25 @@ expect_refusal(run("make 1 2000000000 --seed 1", 200))
 expect_refusal(run("make 20 2147483647", MAX_BUDGET))
 expect_refusal(run("weigh", 128, grid(20, 20, {(0, 5): "4"})))
 
+FULL_ROW = "3" + "2" * 800_000 + "3"
+
+# It's written in pieces, since a child's peak is never less than this script's own.
+with open("zeros", "w") as zeros:
+    zeros.writelines("0" * 1_000_000 for _ in range(70))
+
 # Every command is refused, whether it's the width, the length or the input itself that's too much.
 for cores in (1, 4):
     for size in ("20 20", "14 1000", "2 300000", "1 50000000", "20 2147483647", "2147483647 20"):
         expect_refusal(run(f"make {size}", MIN_BUDGET, cores=cores))
     for command in ("count", "solve", "weigh", "finish", "grade", "ease --depth 1"):
-        for puzzle in (grid(20, 20), grid(19, 30, {(9, 9): "2"}), "0" * 5_000_000):
+        for puzzle in (grid(20, 20), grid(19, 30, {(9, 9): "2"}), "." + FULL_ROW):
             expect_refusal(run(command, MIN_BUDGET, puzzle, cores))
-        expect_refusal(run(f"{command} /dev/zero", MIN_BUDGET, cores=cores))
+
+        # The budget runs out in the work, in parsing, or in reading.
+        for puzzle in (FULL_ROW + " # It's full.", "0" * 5_000_000):
+            expect_refusal(run(command, MIN_BUDGET, puzzle, cores), has_empty_cell=False)
+        for file in ("zeros", "/dev/zero"):
+            expect_refusal(run(f"{command} {file}", MIN_BUDGET, cores=cores), has_empty_cell=False)
 
 # These need 70 to 140 MB, and reach that at different stages of their work.
 check_budgets("count", grid(14, 14))
