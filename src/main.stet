@@ -83,6 +83,16 @@ const min_bytes_per_cell = 100
 
 type OverBudget {}
 
+// What a refusal for memory needs to know, since that comes from the watcher's thread. Until the
+// puzzle has been read, it's only the input that can be too large, and more clues don't shrink
+// that.
+type Cells { is_any_empty: Bool }
+
+fn Cells.has_empty_cell(self) -> Bool { @is_any_empty }
+fn Cells.note_empty_cell(edit self) { @is_any_empty = true }
+
+locked port Draft = Cells { has_empty_cell, note_empty_cell }
+
 Options is cli.Cli { command as "COMMAND", memory as "--memory N" }
 Choices is cli.Cli { without as "--without DIGITS" }
 Goal is cli.Cli { depth as "--depth D", without as "--without DIGITS" }
@@ -95,7 +105,9 @@ fn barred_by(without: [Digits]) -> List<Clue> {
 }
 
 fn read_puzzle(file: cli.File?) -> Puzzle {
-  Puzzle.parse(io.reader_or_stdin(file?.path()).read_all().utf8_lossy())
+  puzzle = Puzzle.parse(io.reader_or_stdin(file?.path()).read_all().utf8_lossy())
+  if puzzle.clues.has(none) { Draft.note_empty_cell() }
+  puzzle
 }
 
 // The cells are asked for all at once, which the system could refuse before the watcher saw them.
@@ -138,24 +150,31 @@ fn report_error(exit_code: u8, message: Str) -> u8 {
   io.report(exit_code, "loops: {system.unquoted_line(message)}")
 }
 
-fn refuse(memory: Megabytes) -> u8 {
-  advice = "Try more clues, a smaller grid or a larger --memory"
+fn refuse(memory: Megabytes, has_empty_cell: Bool) -> u8 {
+  clues = if has_empty_cell { "more clues, " } else { "" }
+  advice = "Try {clues}a smaller grid or a larger --memory"
   report_error(1, "this needs more than {memory} MB of memory. {advice}")
+}
+
+fn run_within_budget(options: Options) -> Text {
+  with Draft = Cells { is_any_empty: options.command is :make(_, _, _) } {
+    budget.run_within(
+      options.memory,
+      () => with Room = budget.make_room(options.memory) { run(options) },
+      () => refuse(options.memory, Draft.has_empty_cell()),
+    )
+  }
 }
 
 fn main() -> u8 {
   options = cli.read<Options>("loops") catch e { return cli.report(e) }
-  output = budget.run_within(
-    options.memory,
-    () => with Room = budget.make_room(options.memory) { run(options) },
-    () => refuse(options.memory),
-  ) catch e {
+  output = run_within_budget(options) catch e {
     return match e {
       io.Error(reason) => report_error(2, "{reason}")
       ParseError(mistake) => report_error(2, describe(mistake))
       TooWide(_) => report_error(2, "a grid can't have over {max_width} cells in both directions")
       Impossible(reason) => report_error(1, reason.message())
-      OverBudget(_) => refuse(options.memory)
+      OverBudget(_) => refuse(options.memory, has_empty_cell: true)
       TooMany(_) => report_error(1, "the diagram needs more nodes than fit in 32 bits")
     }
   }

@@ -641,8 +641,13 @@ test "a small grid is set within the smallest budget" with scenarios {
   })
 }
 
-fn over_budget(megabytes: Int) -> CommandResult {
-  advice = "Try more clues, a smaller grid or a larger --memory"
+const advice_if_blank = "Try more clues, a smaller grid or a larger --memory"
+
+// Computing takes no simulated time, so here the watcher only looks before the puzzle has been
+// read.
+const advice_if_unread = "Try a smaller grid or a larger --memory"
+
+fn over_budget(megabytes: Int, advice: Str) -> CommandResult {
   refusal(1, "this needs more than {megabytes} MB of memory. {advice}")
 }
 
@@ -652,14 +657,14 @@ test "a run is refused just if it holds more than its budget" with scenarios {
     Memory.hold(megabytes << 20)
     expect run_command(command) == CommandResult { stdout: "loops: 9,349\n" }
     Memory.hold((megabytes << 20) + 1)
-    expect run_command(command) == over_budget(megabytes)
+    expect run_command(command) == over_budget(megabytes, advice_if_unread)
   })
 }
 
 test "a grid whose cells alone are over the budget is refused" with scenarios {
   with_tool(() => {
-    expect run_command("make 1 2000000000") == over_budget(4096)
-    expect run_command("make 20 2147483647 --memory 200") == over_budget(200)
+    expect run_command("make 1 2000000000") == over_budget(4096, advice_if_blank)
+    expect run_command("make 20 2147483647 --memory 200") == over_budget(200, advice_if_blank)
   })
 }
 
@@ -682,7 +687,7 @@ test "a run that outgrows its budget as it ends gives a whole answer or none" wi
       results.push_unique(outcome)
     }
 
-    expect results == [over_budget(4096), usual]
+    expect results == [over_budget(4096, advice_if_unread), usual]
   })
 }
 
