@@ -27,3 +27,23 @@ def short_of(reason):
 NO_THREAD = short_of("the system refused a thread to watch memory with")
 
 assert run("count", grid(4, 4), open_files=4) == (102, "", NO_THREAD)
+
+REASONS = (
+    NO_THREAD,
+    short_of("the system won't say how much memory this holds"),
+    short_of("the system won't open another file"),
+)
+
+# The runtime may print this line first.
+NOTICE = "The system's limit on open files has been reached. Raise ulimit -n. (said once an hour)\n"
+
+# These end before the watcher first looks, after that, and over the budget.
+for puzzle in (grid(4, 4), grid(11, 11), grid(20, 20)):
+    with open("puzzle", "w") as file:
+        file.write(puzzle)
+    for command in ("count", "solve puzzle", "finish --seed 1", "grade /dev/zero"):
+        usual = run(f"{command} --memory 64", puzzle)
+        for limit in range(3, 17):
+            code, output, errors = result = run(f"{command} --memory 64", puzzle, limit)
+            says_why = (code, output) == (102, "") and errors.removeprefix(NOTICE) in REASONS
+            assert result == usual or (says_why and limit < 16), (command, limit, result)
