@@ -38,4 +38,5 @@
 - A number of open edges has commas, as other counts do. A depth has none, so that it can be given to `--depth`.
 - The budget counts all that the process has resident, including its input. More cores can hold more at once, so a run that needs over half of its budget may be answered one time and refused another.
 - A refusal for memory only suggests more clues for `make`'s blank grid, or for a puzzle that has been read and has an empty cell. So it doesn't if the input itself is too large.
+- A run whose memory can't be watched exits with 102, however little it needs, and so does one that's allowed too few open files to read its puzzle.
 - Each dot's nodes are numbered within a 32-bit word. A diagram that needs about 2^31 at one dot (2^29 for `weigh` and `finish`) is refused with exit code 1, and `make` refuses a side of 2^31 or more.

@@ -14,15 +14,14 @@ pub type Megabytes = Int where 64 <= it <= 1_048_576
 const check_interval = 1ms
 
 pub port Memory {
-  bytes_held() readonly -> Int
+  // It's none if the system won't say, as when no more files can be opened.
+  bytes_held() readonly -> Int?
 }
 
 pub data ResidentMemory {}
 
 pub ResidentMemory is Memory {
-  fn bytes_held(self) -> Int {
-    runtime.read(:resident) else panic("a native program knows its resident memory")
-  }
+  fn bytes_held(self) -> Int? { runtime.read(:resident) }
 }
 
 default Memory = ResidentMemory {}
@@ -55,36 +54,40 @@ pub fn make_room(budget: Megabytes) -> FixedRoom {
   FixedRoom { spare: (spare - core_count * megabytes_per_core) << 20, core_count }
 }
 
-// Returns the work's result, unless the process outgrows the budget first. Then it calls `refuse`,
-// and exits with that code. The watcher has ended before this returns or fails, so nothing that the
-// caller goes on to print can be cut short by a refusal.
+// A run that can't be watched is refused too, since nothing would keep it to its budget.
+pub type Refusal = over_budget | no_thread | no_measurement
+
+// Returns the work's result, unless the run is refused first. Then it calls `refuse`, and exits
+// with that code. The watcher has ended before this returns or fails, so nothing that the caller
+// goes on to print can be cut short by a refusal.
 pub fn run_within<R: Copy + Owned, E: Copy>(
   budget: Megabytes,
   work: concurrent fn() -> R fails E,
-  refuse: concurrent fn() -> u8,
+  refuse: concurrent fn(Refusal) -> u8,
 ) -> R fails E {
   with Work = Progress {}, Watchers = cores.Crew<Megabytes>.new() {
     cores.with_threads(
       Watchers,
       () => {
-        if not Watchers.start(budget) { panic("the system has no thread to watch memory with") }
+        if not Watchers.start(budget) { tasks.quit(refuse(:no_thread)) }
         answer = work()
         Work.end()
         answer
       },
       limit => {
-        if is_outgrown(limit) { tasks.quit(refuse()) }
+        if watch(limit) is some(refusal) { tasks.quit(refuse(refusal)) }
       },
     )
   }
 }
 
-// Waits until the process holds too much, or the work has ended. If that fails, this is canceled.
-fn is_outgrown(budget: Megabytes) -> Bool {
+// Waits until the run has to be refused, or the work has ended. If that fails, this is canceled.
+fn watch(budget: Megabytes) -> Refusal? {
   while not work_ended.wait_until(check_interval, () => Work.has_ended())
       and not tasks.is_canceled() {
-    if is_over(Memory.bytes_held(), budget) { return true }
+    held = Memory.bytes_held() else return :no_measurement
+    if is_over(held, budget) { return :over_budget }
   }
 
-  false
+  none
 }

@@ -156,12 +156,20 @@ fn refuse(memory: Megabytes, has_empty_cell: Bool) -> u8 {
   report_error(1, "this needs more than {memory} MB of memory. {advice}")
 }
 
+fn report_system_limit(reason: Str) -> u8 {
+  report_error(102, "{reason}. Try raising the system's limits (see ulimit -a)")
+}
+
 fn run_within_budget(options: Options) -> Text {
   with Draft = Cells { is_any_empty: options.command is :make(_, _, _) } {
     budget.run_within(
       options.memory,
       () => with Room = budget.make_room(options.memory) { run(options) },
-      () => refuse(options.memory, Draft.has_empty_cell()),
+      refusal => match refusal {
+        :over_budget => refuse(options.memory, Draft.has_empty_cell())
+        :no_thread => report_system_limit("the system refused a thread to watch memory with")
+        :no_measurement => report_system_limit("the system won't say how much memory this holds")
+      },
     )
   }
 }
@@ -170,6 +178,8 @@ fn main() -> u8 {
   options = cli.read<Options>("loops") catch e { return cli.report(e) }
   output = run_within_budget(options) catch e {
     return match e {
+      io.Error { reason: :too_many, .. } =>
+        report_system_limit("the system won't open another file")
       io.Error(reason) => report_error(2, "{reason}")
       ParseError(mistake) => report_error(2, describe(mistake))
       TooWide(_) => report_error(2, "a grid can't have over {max_width} cells in both directions")

@@ -9,7 +9,7 @@ locked type FakeMemory { bytes: Int = 0 }
 fn FakeMemory.hold(edit self, bytes: Int) { @bytes = bytes }
 
 FakeMemory is Memory {
-  fn bytes_held(self) -> Int { @bytes }
+  fn bytes_held(self) -> Int? { @bytes }
 }
 
 with Memory = FakeMemory {}
