@@ -27,6 +27,12 @@ pub type Allowance { bytes: Int }
 
 pub const alone = Allowance { bytes: Int.max_value() }
 
+// One core would hold the largest job too, so only the others take from what's spare. No job gets
+// over half of that, because the jobs only know their sizes roughly.
+fn Allowance.among(jobs: Int) -> Allowance {
+  if jobs == 1 { alone } else { Allowance { bytes: Room.spare_bytes() / max(jobs - 1, 2) } }
+}
+
 pub data Cramped {}
 
 // A job calls this as it grows, with all that it holds or is about to. The system can't be asked,
@@ -46,12 +52,7 @@ pub fn map<T: Any, U: Copy + Owned, E>(
   var results = List<U?>.filled(items.size, none), pending = List.filled_by(items.size, i => i)
   var at_once = min(Room.cores(), items.size)
   while not pending.is_empty() {
-    // One core would hold the largest job too, so only the others take from what's spare.
-    allowance = if at_once == 1 {
-      alone
-    } else {
-      Allowance { bytes: Room.spare_bytes() / (at_once - 1) }
-    }
+    allowance = Allowance.among(at_once)
 
     // A parallel loop runs a job on each core. To run fewer, it has to be given fewer.
     for group in pending.chunks(if at_once == Room.cores() { pending.size } else { at_once }) {

@@ -14,11 +14,11 @@ test "every job finishes, however little room there is" (sizes: List<u8>, spare:
 
 test "a job that gives up is run beside fewer others, and at last alone" {
   with Room = FixedRoom { spare: 70, core_count: 8 } {
-    allowed = map([10, 11, 0, 70, 71, 1, 1, 1, 1], (size, allowance) => {
+    allowed = map([10, 11, 0, 35, 36, 1, 1, 1, 1], (size, allowance) => {
       allowance.hold(size)
       allowance.bytes
     })
 
-    expect allowed == [10, 70, 10, 70, alone.bytes, 10, 10, 10, 10]
+    expect allowed == [10, 35, 10, 35, alone.bytes, 10, 10, 10, 10]
   }
 }
