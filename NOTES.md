@@ -1,8 +1,7 @@
 # Notes
 
 ## Open questions about the spec
-- What should `make` and `finish` do if the clues that `--without` allows can't single out the seed's loop? The ticket doesn't say. A barred clue, another loop or a puzzle with several loops would each break a rule below (13, 14 and 4), so they exit with 1 and suggest another seed. They do so for a fresh seed too, and don't try more, since with some digits no seed works.
-- What should `ease` do if those clues aren't enough for the depth? It exits with 1 as well (rules 11 and 13).
+- Should `make` suggest "more clues" when it's refused for memory? It takes none, so the setter would have to give them to `finish`. For now it does suggest them.
 
 ## What must always hold
 1. Every drawing that's counted is one closed loop, with no branches or stray pieces, that meets every clue.
@@ -23,6 +22,8 @@
 
 ## Other rules
 - The most telling clue is the one that leaves the fewest loops, of those that are true of the picked loop and aren't barred.
+- If the clues that `--without` allows can't single out the seed's loop, `make` and `finish` exit with 1. They don't try another seed, even if that one was fresh.
+- Another seed or a larger budget may be suggested without knowing that it will succeed.
 - A drawing with no lines isn't a loop, so a grid of zeros has a count of 0.
 - Some loops have a twin with the same clue in every cell, and no puzzle can single those out. Each loop is equally likely to be picked, and if it has a twin, the next loop in the diagram that has none is used. `finish` exits with 1 if only twins meet its clues.
 - `finish` drops the setter's own clues too if they're spare, since rule 5 asks for that. It tries the added clues first.

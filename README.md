@@ -52,7 +52,7 @@ A file holds one puzzle. A line that begins `# seed:` or `# depth:`, as a saved 
     printf '3...\n..0.\n....\n' | tmp/loops finish
     tmp/loops make 7 7 | tmp/loops solve
 
-It exits with 1 if the puzzle can't be solved, finished, graded or eased, or outgrows the memory budget, with 2 for bad input, and with 3 if output was lost. It exits with 141 if a pipe's reader goes away, and with 102 if the system refuses it memory.
+It exits with 1 if the puzzle can't be solved, finished, graded or eased, or outgrows the memory budget, with 2 for bad input, and with 3 if output was lost. It exits with 141 if a pipe's reader goes away, and with 102 if the system refuses it memory, a thread or enough open files. If the system's memory runs out in the middle of the work, the message is the runtime's own, and has a trace.
 
 ## How hard a puzzle is
 Having one loop doesn't make a puzzle fair. `grade` solves it as a person would, by marking open edges as lines or crosses. A *round* makes all of these marks at once:
@@ -72,7 +72,7 @@ A *trial* supposes a mark, and makes up to D rounds. If the marks break, the edg
 
 If no depth succeeds, it prints `depth: none` and exits with 0. The table then ends at the first depth that no greater one improves on.
 
-`ease` keeps adding the clue that leaves the fewest edges open at depth D (the first in reading order, if there's a tie). Then it drops any of those that it can do without, in the order that they were added. The given clues all stay, so unlike a finished puzzle, an eased one may have clues that its count doesn't need. If a clue in every cell isn't enough, it exits with 1.
+`ease` keeps adding the clue that leaves the fewest edges open at depth D (the first in reading order, if there's a tie). Then it drops any of those that it can do without, in the order that they were added. The given clues all stay, so unlike a finished puzzle, an eased one may have clues that its count doesn't need. If a clue in every cell isn't enough, it exits with 1. It only suggests a larger depth if one would do, and otherwise says that no depth is enough.
 
     tmp/loops make 4 4 --seed 3 | tmp/loops ease --depth 0
 
@@ -100,7 +100,7 @@ With `--without DIGITS`, `make`, `finish` and `ease` never add a clue that has o
     2 0 0 . .        . . . . .
     . . . 1 .        . 1 . 1 3
 
-The other clues may not be enough to single out the seed's loop, or to reach the depth. The command then prints no puzzle, and exits with 1. For `make 10 10` with the seeds 1 to 100, that never happened without 0s. It happened 17 times without 3s, and 52 times without both.
+The other clues may not be enough to single out the seed's loop, or to reach the depth. The command then prints no puzzle, and exits with 1. `make` and `finish` give the seed, so that you can try the same loop with fewer digits barred. For `make 10 10` with the seeds 1 to 100, none was refused without 0s, 17 were without 3s, and 52 without both.
 
 On a large grid, `make` takes about twice as long without 0s, and three times without 0s and 3s. If most digits are barred, finding that the rest aren't enough can take three times the usual memory.
 
@@ -111,6 +111,8 @@ Every command takes `--memory N`, a budget of 64 to 1048576 megabytes (of 2^20 b
     loops: this needs more than 200 MB of memory. Try more clues, a smaller grid or a larger --memory
 
 A second thread looks at the process's resident memory every millisecond, so a run overshoots a little. With budgets of 64 to 4096, over all the commands, the most that was measured is 15 MB over. It was 25 MB with up to 32 runs competing for four cores. A budget that's more than the machine has doesn't protect it.
+
+What a run *needs* is what it holds on one core. If that's under half the budget, it's answered on any number of cores. Large jobs only run side by side while they fit in the other half, and one that doesn't is started again beside fewer others, or alone. So a tight budget can make a run about as slow as on one core, and a refusal slower too. On four cores, a budget of eight times the need was enough for full speed in every run that was measured.
 
 ## How large a grid
 Time and memory grow about threefold with each cell across the grid's narrow side. These are for blank grids, on four cores. They took over twice as long when the machine was busy.
@@ -132,6 +134,8 @@ The narrow side can be up to 20 cells, which is as many as fit in the sweep's wo
 | 15 by 15, 14 by 24 | `weigh` | 0.007 to 0.16 s | 80 MB |
 | 15 by 15, 14 by 24 | `finish` | 0.03 to 0.3 s | 180 MB |
 | 17 by 17, 20 by 20 | `count`, `solve` | 0.003 to 0.13 s | 140 MB |
+
+`weigh` and `finish` may outgrow the budget where `count` doesn't, even on ordinary, well-clued drafts of 17 by 17 and up. The one in test/cores.py has a clue in every cell, and is counted at once. `finish` needs 2 GB for it, and takes about 25 s, or 10 s with `--memory 16384`.
 
 For `finish`, the gaps that count include those left by the clues that it drops. A small loop in a field of zeros takes 8 s and 1 GB at 14 by 14, even with a clue in every cell, and isn't practical at 20 by 20. If the picked loop has a twin (another loop with the same clue in every cell), `finish` can take five to ten times as long as usual.
 
@@ -190,6 +194,9 @@ So are these parts of jobs that are otherwise only tested:
 - `grade` and `ease` accept just the puzzles that have one loop. If solving by hand succeeds, they take that to show that there's no other.
 - Turning or mirroring a puzzle doesn't change its grade.
 - A run keeps to its memory budget, and gives either its usual answer or just the refusal.
+- A run that needs under half its budget is answered on more cores too. That rests on each job's estimate of its own memory, and has only been tried on a machine with four.
+- A refusal gives the seed that it blames, and doesn't suggest a larger depth if none would do, or more clues if every cell has one.
+- With few open files allowed, a run ends as usual or exits with 102. Limits on address space were only tried by hand.
 - Reading a puzzle, and printing puzzles, pictures and numbers.
 
 ## The code
@@ -211,7 +218,7 @@ So are these parts of jobs that are otherwise only tested:
 | grading.stet, easing.stet | Finding a puzzle's depth, and adding clues to lower it |
 | grid.stet, puzzle.stet, drawing.stet | Geometry, puzzles as text, and pictures |
 | main.stet, report.stet | The command line and the output |
-| budget.stet | Watching a run's memory |
+| budget.stet, sharing.stet | Watching a run's memory, and running only as many jobs at once as fit in it |
 | recount.stet, capped.stet | The small, proved counter that confirms a finished puzzle, and counting in one word |
 | rules.stet, enclosure.stet | For proofs only: what a solution is, and how it divides the cells |
 | proofs/ | The lemmas. Each file is a part of the module that it names |
