@@ -27,6 +27,7 @@ test "count reads a file or standard input" with scenarios {
     expect run_command("count blank").stdout.starts_with("loops: 9,349\nnodes: ")
     expect run_command("count", input: "4 .") == CommandResult { stdout: "loops: 1\nnodes: 4\n" }
     expect run_command("count", input: "0") == CommandResult { stdout: "loops: 0\nnodes: 0\n" }
+    expect run_command("count", input: "000\n000\n") == answer("loops: 0\nnodes: 0\n")
   })
 }
 
@@ -36,6 +37,7 @@ test "solve draws a loop, and says whether there are others" with scenarios {
       == CommandResult { stdout: "The only loop:\n┌───────┐\n│ 3   3 │\n└───────┘\n" }
     expect run_command("solve blank").stdout.starts_with("One of 9,349 loops:\n")
     expect run_command("solve", input: "4.4") == refusal(1, "no loop meets these clues")
+    expect run_command("solve", input: "4..\n..4\n") == refusal(1, "no loop meets these clues")
   })
 }
 
@@ -49,6 +51,25 @@ test "weigh shows how much each clue matters" with scenarios {
 
       """
     expect run_command("weigh blank") == CommandResult { stdout: "loops: 9,349\n" }
+  })
+}
+
+test "weigh prints weights that are too large for a word" with scenarios {
+  with_tool(() => {
+    input = """
+      ...2...........................1............................
+      ..................................................3.........
+
+      """
+    stdout = """
+      loops: 6,841,950,121,383,271,039,089
+      row  column  clue                loops without it
+        1       4     2  12,278,817,083,313,117,792,411
+        1      32     1  23,359,877,894,924,254,571,743
+        2      51     3  53,154,602,630,604,446,945,085
+
+      """
+    expect run_command("weigh", input) == answer(stdout)
   })
 }
 
@@ -173,6 +194,53 @@ test "finish keeps the clues that it's given, unless they're spare" with scenari
     expect run_command("finish", input: "0") == refusal(1, "no loop meets these clues")
     expect run_command("finish", input: "23\n32")
       == refusal(1, "no clues can leave just one of this puzzle's loops")
+    expect run_command("finish --seed 1", input: "23\n32\n")
+      == refusal(1, "no clues can leave just one of this puzzle's loops")
+  })
+}
+
+test "finish only drops clues from a draft that has one in every cell" with scenarios {
+  with_tool(() => {
+    stdout = """
+      # seed: -7
+      # loops at first: 1
+      #
+      # row  column  clue  loops left  loops without it
+      #   1       1     3       given           dropped
+      #   1       2     2       given           dropped
+      #   1       3     2       given           dropped
+      #   1       4     0       given           dropped
+      #   2       1     2       given                11
+      #   2       2     1       given           dropped
+      #   2       3     2       given                 7
+      #   2       4     2       given           dropped
+      #   3       1     2       given                 3
+      #   3       2     1       given           dropped
+      #   3       3     1       given                 4
+      #   3       4     3       given           dropped
+      #   4       1     3       given                13
+      #   4       2     2       given                 2
+      #   4       3     2       given                 5
+      #   4       4     1       given                11
+      #
+      # ┌───────┐   ·   ·
+      # │       │
+      # └───┐   └───┐   ·
+      #   2 │     2 │
+      # ·   │   ·   └───┐
+      #   2 │     1     │
+      # ┌───┘   ┌───────┘
+      # │ 3   2 │ 2   1
+      # └───────┘   ·   ·
+
+      . . . .
+      2 . 2 .
+      2 . 1 .
+      3 2 2 1
+
+      """
+    input = "3 2 2 0\n2 1 2 2\n2 1 1 3\n3 2 2 1\n"
+    expect run_command("finish --seed -7", input) == answer(stdout)
   })
 }
 
@@ -485,6 +553,27 @@ test "so does ease" with scenarios {
   })
 }
 
+test "ease bars the digits of every --without, at a depth that's too large for a word"
+    with scenarios {
+  with_tool(() => {
+    stdout = """
+      # depth: 3
+      #
+      # row  column  clue  open without it
+      #   1       3     1               56
+
+      . . 1 2 .
+      . 3 1 3 .
+      1 . . . .
+      2 . 3 . 2
+      . . . . .
+
+      """
+    command = "ease --depth 99999999999999999999 --without 2 --without 3"
+    expect run_command(command, input: too_deep) == answer(stdout)
+  })
+}
+
 test "barring every digit changes nothing if no clue has to be added" with scenarios {
   with_tool(() => {
     command = each("make 1 1 --seed 1", "finish --seed 1", "ease --depth 8")
@@ -574,9 +663,13 @@ test "bad input is refused with 2" with scenarios {
       == refusal(2, "line 2: write each cell as a digit from 0 to 4, or a period")
     expect run_command("count", input: "..\n.")
       == refusal(2, "line 2: this row isn't as long as the first")
+    expect run_command("count", input: "# a draft\n3..\n\n.2\n")
+      == refusal(2, "line 4: this row isn't as long as the first")
     expect run_command("count", input: "{".".repeat(21)}\n".repeat(21))
       == refusal(2, "a grid can't have over 20 cells in both directions")
     expect run_command("make 21 21")
+      == refusal(2, "a grid can't have over 20 cells in both directions")
+    expect run_command("make 21 21 --seed 1")
       == refusal(2, "a grid can't have over 20 cells in both directions")
     expect run_command("make 0 3") == refusal(2, "ROWS must be 1 to 2147483647 (see --help)")
     expect run_command("").exit_code == 2
