@@ -4,6 +4,7 @@
 import big { Nat, limbs_value }
 import ./diagram { Branches, Diagram, Layer, Node, dead_end, most_nodes, path_count, root }
 import ./grid { Edge, along_edge, onward_edge }
+import ./sizes { word_bytes }
 
 part proofs/limbs
 
@@ -42,7 +43,8 @@ pub fn count(loops: Diagram) -> Nat {
 // The memory that `count` takes. It has the counts of two layers, and widens a copy of one. A loop
 // is a choice of the cells inside it, so no count needs more than a bit for each cell.
 pub fn bytes_for(loops: Diagram) -> Int {
-  3 * most_nodes(loops.layers) * 8 * loops.grid.cell_count().ceil_div(64)
+  (layers_held, most_limbs) = (3, loops.grid.cell_count().ceil_div(64))
+  layers_held * most_nodes(loops.layers) * most_limbs * word_bytes
 }
 
 // Returns the counts at the start of each line, and after the last.

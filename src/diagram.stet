@@ -19,6 +19,8 @@ pub const done: Node = 1      // after the last layer
 // the along edge, and the lowest bit of `skip_and_end` is set if that's the first.
 pub type Branches { skip_and_end: u32, pub readonly draw: Node }
 
+pub const branches_bytes = 8
+
 pub const no_branches = Branches { skip_and_end: 0, draw: dead_end }
 
 pub inline fn Branches.of(skip: Node, draw: Node, has_end: Bool) -> Branches {

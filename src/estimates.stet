@@ -7,6 +7,7 @@ import ./boundary { Boundary, move_on }
 import ./diagram { Branches, Diagram, most_nodes }
 import ./puzzle { Clue }
 import ./sharing
+import ./sizes { f32_bytes, word_bytes }
 
 // Lane 0 counts every way to end, and each of the others is for one cell. A small group has a
 // narrower vector, since a large layer's passes are limited by memory.
@@ -56,7 +57,7 @@ pub fn estimates(loops: Diagram, boundaries: [Boundary], clues: [Clue?]) -> List
 // For each node of a layer, `shares` holds two vectors of lanes, three more F32s and three F64s.
 fn Group.bytes(self, loops: Diagram) -> Int {
   nodes = max(most_nodes(loops.line(@line)), most_nodes(loops.line(@line + 1)))
-  nodes * (4 * (2 * most_lanes + 3) + 8 * 3)
+  nodes * ((2 * most_lanes + 3) * f32_bytes + 3 * word_bytes)
 }
 
 fn Group.lane_of(self, place: Int) -> Int? {

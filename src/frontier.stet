@@ -35,6 +35,8 @@ part proofs/sides
 
 pub type Frontier = u64
 
+pub const frontier_bytes = 8
+
 // Nothing has been drawn.
 pub const start: Frontier = 0
 

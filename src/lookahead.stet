@@ -9,12 +9,13 @@
 import ./enclosure { is_enclosed, lines_divide_the_cells }
 import ./frontier { Dot, Frontier, Step, is_inside, is_occupied, owes, shows_the_lines }
 import ./grid { Grid }
-import ./puzzle { Clue, Puzzle }
+import ./puzzle { Clue, Puzzle, optional_clue_bytes }
 import ./rules { Lines, goes_onward, is_solution, line_size }
 import ./short_loops
+import ./sizes { word_bytes }
 import ./way_sets {
   Way, Ways, all_ways, bit_of, fits, has_sides, has_way, make_agree, narrow, overlap, puts_inside,
-  way_at, where_side, with_sides,
+  way_at, ways_bytes, where_side, with_sides,
 }
 
 part proofs/windows
@@ -43,9 +44,12 @@ pub fn Lookahead.of(puzzle: Puzzle) -> Lookahead {
   lookahead
 }
 
-// The memory that it takes to make one: the windows, a queue of them, and a copy or two of the
-// clues.
-pub fn Lookahead.bytes_for(puzzle: Puzzle) -> Int { 128 * puzzle.clues.size }
+// The memory that it takes to make one. Each cell has a window, up to two copies of its clue, and
+// its line and place in a queue that may be half empty.
+pub fn Lookahead.bytes_for(puzzle: Puzzle) -> Int {
+  line_and_place = 2 * word_bytes
+  puzzle.clues.size * (ways_bytes + 2 * optional_clue_bytes + 2 * line_and_place)
+}
 
 // Allows every step.
 pub fn Lookahead.blind(grid: Grid) -> Lookahead { Lookahead { grid, windows: [] } }
@@ -237,9 +241,11 @@ pub fn Variants.of(puzzle: Puzzle, cells: [Int]) -> Variants {
   variants
 }
 
-// The most memory that it takes to make them, if no two have a window in common.
+// The most memory that it takes to make them, if no two have a window in common. That's a lookahead
+// for each, and a margin for those that `add` is still working on.
 pub fn Variants.bytes_for(puzzle: Puzzle, cells: [Int]) -> Int {
-  (cells.size + 2) * Lookahead.bytes_for(puzzle)
+  margin = 2
+  (cells.size + margin) * Lookahead.bytes_for(puzzle)
 }
 
 // Adds the variants for these cells, from bit `first` on, given a lookahead that ignores them. Each

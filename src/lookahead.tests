@@ -1,6 +1,7 @@
 import ./grid { Grid }
 import ./model
 import ./plain
+import ./sizes { item_bytes }
 import ./way_sets { by_side }
 
 // Follows a loop's own edges across every dot.
@@ -41,4 +42,9 @@ test "what a clue forces spreads to the other windows" {
   third = Lookahead.of(Puzzle.parse("0 . . .")).windows[2]
   expect not overlap(third, by_side[2 * bit_of(1, 0) + 1])
   expect overlap(third, by_side[2 * bit_of(2, 0) + 1])
+}
+
+test "a lookahead's size is added up from the true sizes of its types" {
+  expect item_bytes(all_ways) == ways_bytes
+  expect item_bytes<Clue?>(none) == optional_clue_bytes
 }

@@ -5,8 +5,11 @@
 // applying by breaking it.
 import ./grid { Edge, Grid }
 import ./puzzle { Clue, Puzzle }
+import ./sizes { word_bytes }
 
 pub type Mark = line | cross
+
+const optional_mark_bytes = 2
 
 pub fn Mark.opposite(self) -> Mark {
   if self == :line { :cross } else { :line }
@@ -49,6 +52,8 @@ pub proof fn no_verdict_rules_out_a_solution(clue: Clue, lines: Int, open: Int, 
 // A list of up to four numbers, which is copied without allocating.
 type Few { numbers: [Int; 4] = [0; 4], size: Int = 0 }
 
+const few_bytes = 40
+
 fn Few.items(self) -> [Int] { @numbers[..@size] }
 
 fn Few.push(edit self, number: Int) {
@@ -58,6 +63,8 @@ fn Few.push(edit self, number: Int) {
 
 // The edges at a dot, or around a clue.
 type Spot { clue: Clue? = none, edges: Few = Few {}, lines: Int = 0, open: Int = 0 }
+
+const spot_bytes = 72
 
 fn Spot.verdict(self) -> Verdict {
   if @clue is some(clue) { judge_clue(clue, @lines, @open) } else { judge_dot(@lines, @open) }
@@ -117,7 +124,17 @@ pub fn Marks.of(puzzle: Puzzle) -> Marks {
 }
 
 // The most memory that they take, once every cell has a clue and every edge a mark.
-pub fn Marks.most_bytes(self) -> Int { 400 * @grid.dot_count() }
+pub fn Marks.most_bytes(self) -> Int { @grid.dot_count() * (bytes_per_dot + margin_per_dot) }
+
+// An edge is in `by_edge`, `spots_at`, `due` and `marked`.
+const bytes_per_edge = optional_mark_bytes + few_bytes + 2 * word_bytes + word_bytes
+
+// A dot has two edges, a spot for itself and one for a clue, and a far end. There's at most one
+// line for each dot, which adds two pairs to `old_ends`.
+const bytes_per_dot = 2 * bytes_per_edge + 2 * spot_bytes + word_bytes + 4 * word_bytes
+
+// The lists have spare room, and an edge can be due more than once.
+const margin_per_dot = 84
 
 // Once there are lines, the clue has to be true of the puzzle's only loop, since `closing_edge`
 // isn't judged again.

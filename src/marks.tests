@@ -1,6 +1,7 @@
 import random
 import ./by_hand { Ink, Sheet }
 import ./model
+import ./sizes { item_bytes, total_bytes }
 
 table ink_of(mark: Mark?) -> Ink {
   none         => :open
@@ -88,4 +89,16 @@ test "a trial breaks in the same round as a plain one, and leaves no trace" (sam
       }
     }
   }
+}
+
+test "the marks' size is added up from the true sizes of their types" {
+  expect item_bytes<Mark?>(none) == optional_mark_bytes
+  expect item_bytes(Few {}) == few_bytes
+  expect item_bytes(Spot {}) == spot_bytes
+}
+
+test "most_bytes covers the marks of a solved puzzle that has a clue in every cell" {
+  var marks = Marks.of(Puzzle.parse("4100000000\n1000000000\n" + "0000000000\n".repeat(200)))
+  marks.settle()
+  expect marks.open_count() == 0 and total_bytes(marks) <= marks.most_bytes()
 }

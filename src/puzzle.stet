@@ -4,6 +4,8 @@ import ./grid { Grid }
 // How many of a cell's four sides the loop uses.
 pub type Clue = Int where 0 <= it <= 4
 
+pub const optional_clue_bytes = 16
+
 // The clues are in reading order.
 pub data Puzzle { grid: Grid, clues: List<Clue?> } where clues.size == grid.rows * grid.columns
 

@@ -5,7 +5,7 @@
 // only keep the frontiers that differ from the loop's own in a few slots, which are far fewer.
 import ./crossing { Menu, Recent, Steps, block_size }
 import ./drawing { Drawing }
-import ./frontier { Dot, Frontier, kind_count }
+import ./frontier { Dot, Frontier, frontier_bytes, kind_count }
 import ./grid { Grid, max_width, onward_edge }
 import ./lookahead { Lookahead }
 import ./puzzle { Puzzle }
@@ -134,7 +134,7 @@ fn Hunt.search(
 
     // A list keeps the memory that it had when it was longest.
     for kind, edit most in longest[at % 2] {
-      bytes += 8 * max(next[kind].size - most, 0)
+      bytes += frontier_bytes * max(next[kind].size - most, 0)
       most = max(most, next[kind].size)
     }
 

@@ -36,7 +36,7 @@ fn Allowance.among(jobs: Int) -> Allowance {
 pub data Cramped {}
 
 // A job calls this as it grows, with all that it holds or is about to. The system can't be asked,
-// since the jobs are pure.
+// since the jobs are pure. sizes.stet says how they work it out.
 pub fn Allowance.hold(self, bytes: Int) {
   if bytes > @bytes { fail Cramped {} }
 }

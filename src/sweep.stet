@@ -2,8 +2,8 @@
 // isn't ruled out by looking ahead.
 import parallel
 import ./crossing { Menu, Recent, Steps, block_size, provisional, settle, write_nodes }
-import ./diagram { Branches, Diagram, Layer, Node, dead_end, done, no_branches }
-import ./frontier { Dot, Frontier, kind_count }
+import ./diagram { Branches, Diagram, Layer, Node, branches_bytes, dead_end, done, no_branches }
+import ./frontier { Dot, Frontier, frontier_bytes, kind_count }
 import ./lookahead { Lookahead }
 import ./numbering { Numbering, TooMany, max_number }
 import ./puzzle { Puzzle }
@@ -80,8 +80,9 @@ pub fn Sweeper.bytes_for_next_step(self) -> Int {
   }
 
   // A layer can be twice the size of the one before, and the parts have another copy of it.
-  words = (dots + 4) * frontiers + @parts.sum(part => part.words.sum(kind => kind.size))
-  Lookahead.bytes_for(@puzzle) + @bytes + 8 * words
+  words = 2 * (2 * frontiers) + @parts.sum(part => part.words.sum(kind => kind.size))
+  new_layers = dots * frontiers * branches_bytes
+  Lookahead.bytes_for(@puzzle) + @bytes + new_layers + words * frontier_bytes
 }
 
 pub fn Sweeper.finish(take self) -> Diagram {
@@ -127,11 +128,16 @@ pub fn estimated_cost(puzzle: Puzzle, sample_size: Int) -> F64 {
   cost
 }
 
-// The memory that an estimate takes. A sample can double before it's halved, and each frontier has
-// a node and a few copies.
+// The memory that an estimate takes. A sample can double before it's halved.
 pub fn bytes_to_estimate(puzzle: Puzzle, sample_size: Int) -> Int {
-  Lookahead.bytes_for(puzzle) + 2 * sample_size * 48
+  Lookahead.bytes_for(puzzle) + 2 * sample_size * (bytes_per_sampled + margin_per_sampled)
 }
+
+// A sampled frontier has a node, and is listed by the sweeper, by one of its parts and by `halved`.
+const bytes_per_sampled = branches_bytes + 3 * frontier_bytes
+
+// Those lists have spare room.
+const margin_per_sampled = 16
 
 fn halved(frontiers: [Frontier], first: Int) -> List<Frontier> {
   run_size = frontiers.size.ceil_div(sample_runs)
@@ -226,7 +232,7 @@ fn Sweeper.cross(edit self, dot: Dot, lookahead: Lookahead) {
     })
   }
 
-  @bytes += 8 * nodes.size
+  @bytes += nodes.size * branches_bytes
   @add(Layer.of(nodes))
 }
 

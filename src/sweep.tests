@@ -6,6 +6,7 @@ import ./model
 import ./plain
 import ./puzzle { Clue }
 import ./recount { recount }
+import ./sizes { item_bytes }
 import ./wide
 
 fn sets_below(loops: Diagram, dot: Int, node: Node) -> List<List<Edge>> {
@@ -119,4 +120,9 @@ test "a wide puzzle has the proved count, before and after merging" (width: wide
   loops = sweep(puzzle, min_part_size: 100)
   expect (counting.count(loops).to_u64() else too_large) == recount(puzzle)
   expect counting.count(loops.merged()) == counting.count(loops)
+}
+
+test "a sweep's size is added up from the true sizes of its types" {
+  expect item_bytes(frontier.start) == frontier_bytes
+  expect item_bytes(no_branches) == branches_bytes
 }

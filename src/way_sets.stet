@@ -10,6 +10,8 @@ part proofs/ways
 // window, so windows that overlap use the same bits for the cells that they share.
 pub type Ways = [u64; 8]
 
+pub const ways_bytes = 64
+
 pub const no_ways: Ways = [0; 8]
 pub const all_ways: Ways = [u64.max_value(); 8]
 

@@ -11,8 +11,8 @@ import big { Nat }
 import ./capped { capped, too_large }
 import ./counting
 import ./crossing { Menu, Recent, Steps, block_size, moved, provisional, settle, write_nodes }
-import ./diagram { Branches, Node, dead_end, no_branches }
-import ./frontier { Dot, Frontier, kind_count }
+import ./diagram { Branches, Node, branches_bytes, dead_end, no_branches }
+import ./frontier { Dot, Frontier, frontier_bytes, kind_count }
 import ./lookahead { Variants }
 import ./numbering { TooMany, max_number }
 import ./puzzle { Clue, Puzzle }
@@ -85,14 +85,22 @@ fn count_within(puzzle: Puzzle, allowance: Allowance) -> Nat {
 // A step that breaks a clue, and the number of ways to reach it.
 data Break { target: Node, ways: u64 }
 
+const break_bytes = 16
+
 // The steps from one dot. `clue` is the position in the batch of the one that they can break.
 type Stage { nodes: List<Branches>, clue: Int?, breaks: List<Break> }
 
-// Two layers are held at once, with 24 bytes for each frontier. Their lists stay as large as they
-// have ever been, which isn't at the same dot for all of them.
-const bytes_per_frontier = 80
+const stage_bytes = 64
 
-fn Stage.bytes(self) -> Int { 64 + 8 * @nodes.size + 16 * @breaks.size }
+fn Stage.bytes(self) -> Int {
+  stage_bytes + @nodes.size * branches_bytes + @breaks.size * break_bytes
+}
+
+// Two layers are held at once, and each has a word and a load for every frontier.
+const bytes_per_frontier = 2 * (frontier_bytes + load_bytes)
+
+// Their lists stay as large as they have ever been, which isn't at the same dot for all of them.
+const margin_per_frontier = 32
 
 // Returns the number of loops that break just that clue, for each of these cells in sweep order.
 fn count_breaking(puzzle: Puzzle, cells: [Int], allowance: Allowance) -> List<u64> {
@@ -116,7 +124,7 @@ fn count_breaking(puzzle: Puzzle, cells: [Int], allowance: Allowance) -> List<u6
       }
 
       widest = max(widest, reached.size())
-      allowance.hold(bytes + bytes_per_frontier * widest)
+      allowance.hold(bytes + widest * (bytes_per_frontier + margin_per_frontier))
     }
   }
 
@@ -193,6 +201,8 @@ fn loops_through(breaks: [Break], endings: [u64]) -> u64 {
 
 // The clues that a frontier may be breaking, and the ways to reach it that have broken none.
 data Load { clues: u64, ways: u64 }
+
+const load_bytes = 16
 
 // A layer's frontiers, by the kind of step that led to them.
 type Reached {

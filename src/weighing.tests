@@ -3,6 +3,7 @@ import ./model
 import ./plain
 import ./recount { count_forward }
 import ./sharing { FixedRoom, Room }
+import ./sizes { item_bytes }
 import ./wide
 
 fn weights_of(puzzle: Puzzle) -> List<Weight> { weigh(puzzle).weights }
@@ -72,4 +73,10 @@ test "a wide puzzle's weights are the proved counts" (
     expect (weight.loops_without.to_u64() else too_large)
       == count_forward(puzzle.with_clue(weight.cell, none))
   }
+}
+
+test "a batch's size is added up from the true sizes of its types" {
+  expect item_bytes(Break { target: dead_end, ways: 0 }) == break_bytes
+  expect item_bytes(Stage { nodes: [], clue: none, breaks: [] }) == stage_bytes
+  expect item_bytes(Load { clues: 0, ways: 0 }) == load_bytes
 }
