@@ -34,12 +34,12 @@ pub fn Guides.of(solution: Drawing, grid: Grid) -> Guides {
 pub fn without_close_rivals(puzzle: Puzzle, cells: [Int], guides: Guides) -> List<Int> {
   shared = Lookahead.ignoring(puzzle, cells)
   kept = sharing.map(cells, (cell, allowance) => {
-    allowance.hold(setup_bytes(puzzle))
+    rest = allowance.set_aside(setup_bytes(puzzle))
     var hunt = Hunt { turn: :same, puzzle, cell, lookahead: shared.breaking(puzzle, cells, cell) }
-    var outcome = hunt.search(guides, 2, allowance).outcome
+    var outcome = hunt.search(guides, 2, rest).outcome
     if outcome == :gave_up {
       hunt.lookahead.remove_short_loops()
-      outcome = hunt.search(guides, 4, allowance).outcome
+      outcome = hunt.search(guides, 4, rest).outcome
     }
 
     if outcome == :found { none } else { cell }
@@ -58,19 +58,19 @@ pub fn has_rival(
   large_search: Int = usual_large_search,
   allowance: Allowance = sharing.alone,
 ) -> Bool {
-  allowance.hold(setup_bytes(puzzle))
-  var hunt = Hunt.new(puzzle, cell, :same), best = hunt.search(guides, 4, allowance)
+  rest = allowance.set_aside(setup_bytes(puzzle))
+  var hunt = Hunt.new(puzzle, cell, :same), best = hunt.search(guides, 4, rest)
   if best.outcome == :gave_up and best.size > large_search {
     for turn in Turn.all[1..] {
       other = Hunt.new(puzzle, cell, turn)
-      search = other.search(guides, 4, allowance)
+      search = other.search(guides, 4, rest)
       if search.outcome != :gave_up { return search.outcome == :found }
       if search.size < best.size { (hunt, best) = (other, search) }
     }
   }
 
-  if best.outcome == :gave_up { best = hunt.search(guides, 6, allowance) }
-  if best.outcome == :gave_up { best = hunt.search(guides, max_width + 1, allowance) }
+  if best.outcome == :gave_up { best = hunt.search(guides, 6, rest) }
+  if best.outcome == :gave_up { best = hunt.search(guides, max_width + 1, rest) }
   best.outcome == :found
 }
 
@@ -98,52 +98,85 @@ fn Hunt.search(
   most_changes: Int,
   allowance: Allowance = sharing.alone,
 ) -> Search {
-  var menu = Menu.new(), recent = Recent.new(), has_strayed = false, size = 0
-  var reached: [List<Frontier>; kind_count] = [[frontier.start], [], [], []]
-  var next: [List<Frontier>; kind_count] = [[], [], [], []]
-  var longest = [[0; kind_count]; 2], bytes = setup_bytes(@puzzle)
+  var searcher = Searcher { most_changes }, reached = Reached {}, next = Reached {}, size = 0
+  reached.words[0].push(frontier.start)
   (line, place) = @puzzle.grid.line_and_place(@cell)
   dots = @puzzle.grid.width() + 1
   for at, guide in guides.by_turn[Int(@turn)] {
-    count = reached.sum(words => words.size)
-    if count == 0 { break }
-    size += count
+    if reached.size() == 0 { break }
+    size += reached.size()
     dot = Dot.of(@puzzle, at / dots, at % dots)
     is_broken = dot.line == line and dot.place == place + 1
-    menu.forget()
-    recent.restart(dot, count)
-    for edit words in next { words.clear() }
-    for words in reached {
-      for block in words.chunks(block_size) {
-        menu.sort(dot, block, before => allowed_steps(dot, is_broken, @lookahead, before))
-        for kind in 0..kind_count {
-          if menu.step_count(kind) == 0 { continue }
-          has_strayed |= take_steps(
-            menu,
-            dot,
-            block,
-            kind,
-            guide,
-            most_changes,
-            edit recent,
-            edit next[kind],
-          )
-        }
-      }
-    }
-
-    // A list keeps the memory that it had when it was longest.
-    for kind, edit most in longest[at % 2] {
-      bytes += frontier_bytes * max(next[kind].size - most, 0)
-      most = max(most, next[kind].size)
-    }
-
-    allowance.hold(bytes)
+    searcher.cross(dot, is_broken, @lookahead, guide, reached, edit next)
     swap(edit reached, edit next)
+    allowance.hold(reached.bytes() + next.bytes())
   }
 
-  if reached[0].has(frontier.closed) { return Search { outcome: :found, size } }
-  Search { outcome: if has_strayed { :gave_up } else { :ruled_out }, size }
+  if reached.words[0].has(frontier.closed) { return Search { outcome: :found, size } }
+  Search { outcome: if searcher.has_strayed { :gave_up } else { :ruled_out }, size }
+}
+
+// A layer's frontiers, by the kind of step that led to them.
+type Reached {
+  words: [List<Frontier>; kind_count] = [[], [], [], []],
+  longest: [Int; kind_count] = [0; kind_count],  // the most that each list had in an earlier layer
+}
+
+fn Reached.size(self) -> Int { @words.sum(words => words.size) }
+
+fn Reached.clear(edit self) {
+  for kind in 0..kind_count {
+    @longest[kind] = @capacity(kind)
+    @words[kind].clear()
+  }
+}
+
+// A list keeps the memory that it had when it was longest.
+fn Reached.capacity(self, kind: Int) -> Int { max(@longest[kind], @words[kind].size) }
+
+fn Reached.bytes(self) -> Int {
+  var total = 0
+  for kind in 0..kind_count { total += @capacity(kind) }
+  total * frontier_bytes
+}
+
+type Searcher {
+  most_changes: Int,
+  has_strayed: Bool = false,  // whether any step has been dropped for being too far from the guide
+  menu: Menu = Menu.new(),
+  recent: Recent = Recent.new(),
+}
+
+fn Searcher.cross(
+  edit self,
+  dot: Dot,
+  is_broken: Bool,
+  lookahead: Lookahead,
+  guide: Frontier,
+  reached: Reached,
+  edit next: Reached,
+) {
+  @menu.forget()
+  @recent.restart(dot, reached.size())
+  next.clear()
+  for words in reached.words {
+    for block in words.chunks(block_size) {
+      @menu.sort(dot, block, before => allowed_steps(dot, is_broken, lookahead, before))
+      for kind in 0..kind_count {
+        if @menu.step_count(kind) == 0 { continue }
+        @has_strayed |= take_steps(
+          @menu,
+          dot,
+          block,
+          kind,
+          guide,
+          @most_changes,
+          edit @recent,
+          edit next.words[kind],
+        )
+      }
+    }
+  }
 }
 
 // Returns whether any step strayed too far from the guide.

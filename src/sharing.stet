@@ -41,6 +41,12 @@ pub fn Allowance.hold(self, bytes: Int) {
   if bytes > @bytes { fail Cramped {} }
 }
 
+// Holds memory that a job keeps from now on, and returns the allowance for the rest of its work.
+pub fn Allowance.set_aside(self, bytes: Int) -> Allowance {
+  @hold(bytes)
+  Allowance { bytes: @bytes - bytes }
+}
+
 // Giving up wastes work, so a job's next allowance is this many times as large.
 const growth = 4
 

@@ -22,3 +22,10 @@ test "a job that gives up is run beside fewer others, and at last alone" {
     expect allowed == [10, 35, 10, 35, alone.bytes, 10, 10, 10, 10]
   }
 }
+
+test "what a job sets aside counts against the rest of its allowance" {
+  allowance = Allowance { bytes: 10 }
+  expect allowance.set_aside(7).hold(3) succeeds
+  expect allowance.set_aside(7).hold(4) fails Cramped {}
+  expect allowance.set_aside(11) fails Cramped {}
+}

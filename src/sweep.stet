@@ -7,6 +7,7 @@ import ./frontier { Dot, Frontier, frontier_bytes, kind_count }
 import ./lookahead { Lookahead }
 import ./numbering { Numbering, TooMany, max_number }
 import ./puzzle { Puzzle }
+import ./sharing { Allowance }
 
 // A layer is shared among the cores if each would get this many frontiers.
 const usual_part_size = 1024
@@ -23,14 +24,28 @@ pub fn sweep(puzzle: Puzzle, min_part_size: Int = usual_part_size) -> Diagram {
   sweeper.finish()
 }
 
+// A sweep for a job that has an allowance. It also returns what the diagram leaves of that.
+pub fn sweep_within(puzzle: Puzzle, allowance: Allowance) -> (Diagram, Allowance) {
+  rest = allowance.set_aside(Lookahead.bytes_for(puzzle))
+  lookahead = Lookahead.of(puzzle)
+  var sweeper = Sweeper.new(puzzle)
+  while not sweeper.is_finished() {
+    rest.hold(sweeper.bytes_for_next_step())
+    sweeper.step(lookahead)
+  }
+
+  beside_diagram = allowance.set_aside(sweeper.bytes)
+  (sweeper.finish(), beside_diagram)
+}
+
 // A sweep that can be paused. `frontiers[i]` is that of node `i + 1` in the layer that comes next.
 pub type Sweeper {
   puzzle: Puzzle,
   min_part_size: Int,
   lookahead: Lookahead? = none,  // It's made by `advance`, which may be on another core.
   layers: List<Layer> = [],
-  pub readonly size: Int = 0,   // the nodes in those layers
-  pub readonly bytes: Int = 0,  // their memory
+  pub readonly size: Int = 0,  // the nodes in those layers
+  bytes: Int = 0,              // their memory
   widened: Set<Int> = Set(),
   frontiers: List<Frontier> = [frontier.start],
   parts: List<Part> = [],
@@ -47,17 +62,19 @@ pub fn Sweeper.frontier_count(self) -> Int { @frontiers.size }
 // Goes on until it's finished, or has this many nodes.
 pub fn Sweeper.advance(edit self, limit: Int) {
   lookahead = @lookahead.take() else Lookahead.of(@puzzle)
-  width = @puzzle.grid.width()
-  while not @is_finished() and @size < limit {
-    (line, place) = (@layers.size / (width + 1), @layers.size % (width + 1))
-    if @lines_to_share() is some(run) {
-      @cross_blank_lines(line, run)
-    } else {
-      @cross(Dot.of(@puzzle, line, place), lookahead)
-    }
-  }
-
+  while not @is_finished() and @size < limit { @step(lookahead) }
   @lookahead = lookahead
+}
+
+// Crosses the next dot, or the next lines if they're shared.
+fn Sweeper.step(edit self, lookahead: Lookahead) {
+  width = @puzzle.grid.width()
+  (line, place) = (@layers.size / (width + 1), @layers.size % (width + 1))
+  if @lines_to_share() is some(run) {
+    @cross_blank_lines(line, run)
+  } else {
+    @cross(Dot.of(@puzzle, line, place), lookahead)
+  }
 }
 
 // Returns how many blank lines come next, if they're to share their layers.
@@ -70,8 +87,8 @@ fn Sweeper.lines_to_share(self) -> Int? {
   if run >= min_blank_run { run } else { none }
 }
 
-// The memory that it will hold as it crosses the next dot, or the next lines if they're shared.
-pub fn Sweeper.bytes_for_next_step(self) -> Int {
+// The memory that it will hold during its next step, apart from the lookahead.
+fn Sweeper.bytes_for_next_step(self) -> Int {
   width = @puzzle.grid.width()
   (frontiers, dots) = if @lines_to_share() is none {
     (@frontiers.size, 1)
@@ -82,7 +99,7 @@ pub fn Sweeper.bytes_for_next_step(self) -> Int {
   // A layer can be twice the size of the one before, and the parts have another copy of it.
   words = 2 * (2 * frontiers) + @parts.sum(part => part.words.sum(kind => kind.size))
   new_layers = dots * frontiers * branches_bytes
-  Lookahead.bytes_for(@puzzle) + @bytes + new_layers + words * frontier_bytes
+  @bytes + new_layers + words * frontier_bytes
 }
 
 pub fn Sweeper.finish(take self) -> Diagram {

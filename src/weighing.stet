@@ -17,7 +17,7 @@ import ./lookahead { Variants }
 import ./numbering { TooMany, max_number }
 import ./puzzle { Clue, Puzzle }
 import ./sharing { Allowance }
-import ./sweep { Sweeper, sweep }
+import ./sweep { sweep, sweep_within }
 import ./turning
 
 part proofs/weights
@@ -70,15 +70,8 @@ fn counts_without(puzzle: Puzzle, total: Nat, cells: [Int], allowance: Allowance
 }
 
 fn count_within(puzzle: Puzzle, allowance: Allowance) -> Nat {
-  var sweeper = Sweeper.new(puzzle)
-  while not sweeper.is_finished() {
-    allowance.hold(sweeper.bytes_for_next_step())
-    sweeper.advance(sweeper.size + 1)
-  }
-
-  bytes = sweeper.bytes
-  loops = sweeper.finish()
-  allowance.hold(bytes + counting.bytes_for(loops))
+  (loops, rest) = sweep_within(puzzle, allowance)
+  rest.hold(counting.bytes_for(loops))
   counting.count(loops)
 }
 
@@ -96,6 +89,35 @@ fn Stage.bytes(self) -> Int {
   stage_bytes + @nodes.size * branches_bytes + @breaks.size * break_bytes
 }
 
+// What a batch's sweep keeps as it goes.
+type Trail {
+  reached: Reached = Reached {},
+  next: Reached = Reached {},
+  stages: List<Stage> = [],
+  bytes_in_stages: Int = 0,
+  widest: Int = 0,  // the most frontiers that any layer has had
+}
+
+fn Trail.new() -> Trail {
+  var trail = Trail {}
+  trail.reached.words[0].push(frontier.start)
+  trail.reached.loads[0].push(Load { clues: u64.max_value(), ways: 1 })
+  trail
+}
+
+// Moves on to the next layer. The stages before the first clue aren't needed.
+fn Trail.advance(edit self, take stage: Stage) {
+  swap(edit @reached, edit @next)
+  @widest = max(@widest, @reached.size())
+  if @stages.is_empty() and stage.clue is none { return }
+  @bytes_in_stages += stage.bytes()
+  @stages.push(stage)
+}
+
+fn Trail.bytes(self) -> Int {
+  @bytes_in_stages + @widest * (bytes_per_frontier + margin_per_frontier)
+}
+
 // Two layers are held at once, and each has a word and a load for every frontier.
 const bytes_per_frontier = 2 * (frontier_bytes + load_bytes)
 
@@ -104,35 +126,25 @@ const margin_per_frontier = 32
 
 // Returns the number of loops that break just that clue, for each of these cells in sweep order.
 fn count_breaking(puzzle: Puzzle, cells: [Int], allowance: Allowance) -> List<u64> {
-  var bytes = Variants.bytes_for(puzzle, cells), widest = 0
-  allowance.hold(bytes)
-  var weigher = Weigher { variants: Variants.of(puzzle, cells) }, stages = List<Stage>()
-  var reached = Reached {}, next = Reached {}, passed = 0
-  reached.words[0].push(frontier.start)
-  reached.loads[0].push(Load { clues: u64.max_value(), ways: 1 })
+  rest = allowance.set_aside(Variants.bytes_for(puzzle, cells))
+  var weigher = Weigher { variants: Variants.of(puzzle, cells) }, trail = Trail.new(), passed = 0
   for line in 0..=puzzle.grid.length() {
     for place in 0..=puzzle.grid.width() {
       is_at_clue =
         passed < cells.size and puzzle.grid.line_and_place(cells[passed]) == (line, place - 1)
       clue = if is_at_clue { passed } else { none }
-      stage = weigher.cross(Dot.of(puzzle, line, place), clue, reached, edit next)
-      swap(edit reached, edit next)
+      stage = weigher.cross(Dot.of(puzzle, line, place), clue, trail.reached, edit trail.next)
+      trail.advance(stage)
       passed += Int(is_at_clue)
-      if passed > 0 {
-        bytes += stage.bytes()
-        stages.push(stage)
-      }
-
-      widest = max(widest, reached.size())
-      allowance.hold(bytes + widest * (bytes_per_frontier + margin_per_frontier))
+      rest.hold(trail.bytes())
     }
   }
 
   var last: List<u64> = [0]
-  for word in reached.words.flatten() { last.push(u64(word == frontier.closed)) }
+  for word in trail.reached.words.flatten() { last.push(u64(word == frontier.closed)) }
   var found = List.filled(cells.size, u64(0))
-  for at, loops in add_up(stages, last) {
-    if stages[at].clue is some(clue) { found[clue] = loops }
+  for at, loops in add_up(trail.stages, last) {
+    if trail.stages[at].clue is some(clue) { found[clue] = loops }
   }
 
   found
