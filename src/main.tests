@@ -603,8 +603,8 @@ test "a loop that needs a barred clue is refused" with scenarios {
 
 test "whether it's answered or refused, a run gives the seed that repeats it" (
   seed: Int?,
-  first: Clue,
-  second: Clue,
+  first: puzzle.Clue,
+  second: puzzle.Clue,
 ) with scenarios {
   with_tool(() => {
     command = "{each("make 4 4", "finish blank")} --without {first}{second}"
