@@ -2,6 +2,9 @@
 import tasks
 import server/scenarios { CommandResult, run_command, start_command }
 import ./budget { Memory }
+import ./grid { Grid }
+import ./puzzle { Clue, Puzzle }
+import ./report
 
 // A simulated machine has no memory to measure. test/memory.py tests the real thing.
 locked type FakeMemory { bytes: Int = 0 }
@@ -603,8 +606,8 @@ test "a loop that needs a barred clue is refused" with scenarios {
 
 test "whether it's answered or refused, a run gives the seed that repeats it" (
   seed: Int?,
-  first: puzzle.Clue,
-  second: puzzle.Clue,
+  first: Clue,
+  second: Clue,
 ) with scenarios {
   with_tool(() => {
     command = "{each("make 4 4", "finish blank")} --without {first}{second}"
