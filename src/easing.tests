@@ -3,6 +3,7 @@ import ./by_hand { Single }
 import ./grid { Grid }
 import ./plain
 import ./recount { recount }
+import ./refusals
 import ./setter
 
 // Follows the rule step by step, and solves each puzzle from nothing with the plain solver.
@@ -73,7 +74,7 @@ test "so it does with barred clues, or says that they were needed" (single: Sing
 fn expect_usable_advice(start: Puzzle, barred: [Clue]) {
   is_hopeless = refusal_of(start, Int.max_value(), barred) is not none
   for depth in 0..=2 {
-    message = refusal_of(start, depth, barred)?.message() else continue
+    message = refusals.impossible(refusal_of(start, depth, barred) else continue).message
     expect message.contains("a larger --depth") != is_hopeless
     expect message.contains("no depth is enough") == is_hopeless
     expect not (message.contains("fewer digits") and barred.is_empty())

@@ -4,6 +4,7 @@ import server/scenarios { CommandResult, run_command, start_command }
 import ./budget { Memory }
 import ./grid { Grid }
 import ./puzzle { Clue, Puzzle }
+import ./refusals { Refusal }
 import ./report
 
 // A simulated machine has no memory to measure. test/memory.py tests the real thing.
@@ -127,7 +128,8 @@ fn Saved.text(self) -> Text {
 test "whatever is saved after a puzzle is refused at its first line" (first: Saved, second: Saved) {
   text = if each(true, false) { first.text() } else { Puzzle.parse(first.text()).text() }
   _ = Puzzle.parse(text + second.text()) catch ParseError(mistake) {
-    expect refusal(2, describe(mistake)) == second_puzzle_at(text.lines().size + 1)
+    Refusal { cause, message } = refusals.mistyped(mistake)
+    expect refusal(cause.exit_code, message) == second_puzzle_at(text.lines().size + 1)
     return
   }
 

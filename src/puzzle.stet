@@ -26,23 +26,6 @@ pub type Impossible =
   | no_depth
   | no_depth_if_barred
 
-pub fn Impossible.message(self) -> Text {
-  match self {
-    :no_loop => "no loop meets these clues"
-    :many_loops => "more than one loop meets these clues"
-    :only_twins => "no clues can leave just one of this puzzle's loops"
-    :needs_barred_clues(seed) =>
-      "the clues that --without allows can't single out this seed's loop (--seed {seed}). "
-        + "Try another --seed, or fewer digits"
-    :too_hard => "even a clue in every cell isn't enough. Try a larger --depth"
-    :too_hard_if_barred =>
-      "the clues that --without allows aren't enough. Try a larger --depth, or fewer digits"
-    :no_depth => "no depth is enough, even with a clue in every cell"
-    :no_depth_if_barred =>
-      "no depth is enough with the clues that --without allows. Try fewer digits"
-  }
-}
-
 pub fn Puzzle.blank(grid: Grid) -> Puzzle {
   Puzzle { grid, clues: List<Clue?>.filled(grid.cell_count(), none) }
 }
