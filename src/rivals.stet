@@ -3,14 +3,23 @@
 //
 // If there are rivals, there's nearly always one that stays close to the loop. So the first sweeps
 // only keep the frontiers that differ from the loop's own in a few slots, which are far fewer.
-import ./crossing { Menu, Recent, Steps, block_size }
+import ./crossing { Menu, Recent, block_size }
 import ./drawing { Drawing }
 import ./frontier { Dot, Frontier, frontier_bytes, kind_count }
 import ./grid { Grid, max_width, onward_edge }
 import ./lookahead { Lookahead }
+import ./moves { Aim, allowed_steps }
 import ./puzzle { Puzzle }
 import ./sharing { Allowance }
 import ./turning { Turn }
+
+// How far a search may stray: the most slots in which a frontier can differ from the loop's own.
+// Ends come in pairs, so only even limits are worth trying. Each finds more rivals than the one
+// before, and takes longer. The last allows every slot to differ, so it never gives up.
+const very_near = 2
+const near = 4
+const far = 6
+const anywhere = max_width + 1
 
 // A puzzle's only loop: its frontier after each dot, for each way to turn it.
 pub type Guides { by_turn: List<List<Frontier>> }
@@ -36,10 +45,10 @@ pub fn without_close_rivals(puzzle: Puzzle, cells: [Int], guides: Guides) -> Lis
   kept = sharing.map(cells, (cell, allowance) => {
     rest = allowance.set_aside(setup_bytes(puzzle))
     var hunt = Hunt { turn: :same, puzzle, cell, lookahead: shared.breaking(puzzle, cells, cell) }
-    var outcome = hunt.search(guides, 2, rest).outcome
+    var outcome = hunt.search(guides, very_near, rest).outcome
     if outcome == :gave_up {
       hunt.lookahead.remove_short_loops()
-      outcome = hunt.search(guides, 4, rest).outcome
+      outcome = hunt.search(guides, near, rest).outcome
     }
 
     if outcome == :found { none } else { cell }
@@ -59,18 +68,18 @@ pub fn has_rival(
   allowance: Allowance = sharing.alone,
 ) -> Bool {
   rest = allowance.set_aside(setup_bytes(puzzle))
-  var hunt = Hunt.new(puzzle, cell, :same), best = hunt.search(guides, 4, rest)
+  var hunt = Hunt.new(puzzle, cell, :same), best = hunt.search(guides, near, rest)
   if best.outcome == :gave_up and best.size > large_search {
     for turn in Turn.all[1..] {
       other = Hunt.new(puzzle, cell, turn)
-      search = other.search(guides, 4, rest)
+      search = other.search(guides, near, rest)
       if search.outcome != :gave_up { return search.outcome == :found }
       if search.size < best.size { (hunt, best) = (other, search) }
     }
   }
 
-  if best.outcome == :gave_up { best = hunt.search(guides, 6, rest) }
-  if best.outcome == :gave_up { best = hunt.search(guides, max_width + 1, rest) }
+  if best.outcome == :gave_up { best = hunt.search(guides, far, rest) }
+  if best.outcome == :gave_up { best = hunt.search(guides, anywhere, rest) }
   best.outcome == :found
 }
 
@@ -106,8 +115,8 @@ fn Hunt.search(
     if reached.size() == 0 { break }
     size += reached.size()
     dot = Dot.of(@puzzle, at / dots, at % dots)
-    is_broken = dot.line == line and dot.place == place + 1
-    searcher.cross(dot, is_broken, @lookahead, guide, reached, edit next)
+    aim: Aim = if dot.line == line and dot.place == place + 1 { :break_clue } else { :meet_clue }
+    searcher.cross(dot, aim, @lookahead, guide, reached, edit next)
     swap(edit reached, edit next)
     allowance.hold(reached.bytes() + next.bytes())
   }
@@ -150,7 +159,7 @@ type Searcher {
 fn Searcher.cross(
   edit self,
   dot: Dot,
-  is_broken: Bool,
+  aim: Aim,
   lookahead: Lookahead,
   guide: Frontier,
   reached: Reached,
@@ -161,7 +170,7 @@ fn Searcher.cross(
   next.clear()
   for words in reached.words {
     for block in words.chunks(block_size) {
-      @menu.sort(dot, block, before => allowed_steps(dot, is_broken, lookahead, before))
+      @menu.sort(dot, block, before => allowed_steps(dot, before, aim, lookahead))
       for kind in 0..kind_count {
         if @menu.step_count(kind) == 0 { continue }
         @has_strayed |= take_steps(
@@ -201,19 +210,4 @@ fn take_steps(
 
   words.truncate(count)
   has_strayed
-}
-
-fn allowed_steps(dot: Dot, is_broken: Bool, lookahead: Lookahead, before: Frontier) -> Steps {
-  var steps: Steps = [none; kind_count]
-  for sides in 0..if is_broken { 5 } else { 1 } {
-    if is_broken and dot.third_side_of == sides { continue }
-    changed = if is_broken { Dot { ..dot, third_side_of: sides } } else { dot }
-    for onward in [false, true] {
-      step = changed.step(before, onward) else continue
-      after = before ^ step.flips
-      if lookahead.allows(dot, before, onward, after) { steps[dot.kind_of(onward, after)] = step }
-    }
-  }
-
-  steps
 }

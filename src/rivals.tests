@@ -16,7 +16,7 @@ test "a clue has a rival just if taking it out raises the count" (
       == expected
     expect expected or unsure.has(cell)
     hunt = Hunt.new(puzzle, cell, Turn.all[cell % 4])
-    expect hunt.search(guides, max_width + 1).outcome == if expected { :found } else { :ruled_out }
+    expect hunt.search(guides, anywhere).outcome == if expected { :found } else { :ruled_out }
   }
 }
 

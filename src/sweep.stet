@@ -1,10 +1,11 @@
 // Builds the diagram of a puzzle's loops, with a node for each frontier that can be reached and
 // isn't ruled out by looking ahead.
 import parallel
-import ./crossing { Menu, Recent, Steps, block_size, provisional, settle, write_nodes }
+import ./crossing { Menu, Recent, block_size, provisional, settle, write_nodes }
 import ./diagram { Branches, Diagram, Layer, Node, branches_bytes, dead_end, done, no_branches }
 import ./frontier { Dot, Frontier, frontier_bytes, kind_count }
 import ./lookahead { Lookahead }
+import ./moves { allowed_steps }
 import ./numbering { Numbering, TooMany, max_number }
 import ./puzzle { Puzzle }
 import ./sharing { Allowance }
@@ -283,7 +284,7 @@ fn Part.cross(
   @counts = [0; kind_count]
   for start in 0..frontiers.size by block_size {
     block = frontiers[start..min(start + block_size, frontiers.size)]
-    @menu.sort(dot, block, before => allowed_steps(dot, lookahead, before))
+    @menu.sort(dot, block, before => allowed_steps(dot, before, :meet_clue, lookahead))
     var targets = [[dead_end; block_size]; 2]
     for kind in 0..kind_count {
       if @menu.step_count(kind) == 0 { continue }
@@ -324,15 +325,4 @@ fn take_steps(
   })
 
   count
-}
-
-fn allowed_steps(dot: Dot, lookahead: Lookahead, before: Frontier) -> Steps {
-  var steps: Steps = [none; kind_count]
-  for onward in [false, true] {
-    step = dot.step(before, onward) else continue
-    after = before ^ step.flips
-    if lookahead.allows(dot, before, onward, after) { steps[dot.kind_of(onward, after)] = step }
-  }
-
-  steps
 }

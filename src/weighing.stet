@@ -14,6 +14,7 @@ import ./crossing { Menu, Recent, Steps, block_size, moved, provisional, settle,
 import ./diagram { Branches, Node, branches_bytes, dead_end, no_branches }
 import ./frontier { Dot, Frontier, frontier_bytes, kind_count }
 import ./lookahead { Variants }
+import ./moves { Aim, steps_where }
 import ./numbering { TooMany, max_number }
 import ./puzzle { Clue, Puzzle }
 import ./sharing { Allowance }
@@ -338,7 +339,7 @@ inline fn add_branch(edit targets: [Node; block_size], i: Int, target: Node) {
   targets[i] = target
 }
 
-// A step breaks a clue just if it's one that another clue in that cell would allow.
+// Returns the steps that some variant allows, and adds their effects to the list.
 fn choose(
   variants: Variants,
   dot: Dot,
@@ -346,21 +347,15 @@ fn choose(
   before: Frontier,
   edit effects: List<[Effect; kind_count]>,
 ) -> Steps {
-  var steps: Steps = [none; kind_count], found = [Effect { clues: 0, is_break: false }; kind_count]
+  var found = [Effect { clues: 0, is_break: false }; kind_count]
   own_bit = if clue is some(position) { u64(1) << position } else { 0 }
-  for sides in 0..if clue is none { 1 } else { 5 } {
-    changed = if clue is none { dot } else { Dot { ..dot, third_side_of: sides } }
-    is_break = changed != dot
-    for onward in [false, true] {
-      step = changed.step(before, onward) else continue
-      after = before ^ step.flips
-      clues = variants.allowing(dot, before, onward, after)
-        & if is_break { own_bit } else { ~own_bit }
-      if clues == 0 { continue }
-      steps[dot.kind_of(onward, after)] = step
-      found[dot.kind_of(onward, after)] = Effect { clues, is_break }
-    }
-  }
+  aim: Aim = if clue is none { :meet_clue } else { :either }
+  steps = steps_where(dot, before, aim, move => {
+    clues = variants.allowing(dot, before, move.onward, move.after)
+      & if move.is_break { own_bit } else { ~own_bit }
+    if clues != 0 { found[move.kind] = Effect { clues, is_break: move.is_break } }
+    clues != 0
+  })
 
   effects.push(found)
   steps
