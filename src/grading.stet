@@ -1,5 +1,4 @@
 // Says how hard a puzzle is to solve by hand.
-import big { Nat }
 import ./counting
 import ./drawing { Drawing }
 import ./grid { Edge }
@@ -7,7 +6,7 @@ import ./marks { Marks }
 import ./puzzle { Impossible, Puzzle }
 import ./rules { is_solution }
 import ./solving { next_depth, solve }
-import ./turning { Swept, sweep_from_easy_side }
+import ./turning { sweep_from_easy_side }
 
 // The edges left open go from depth 0 to the first depth that no greater one improves on.
 pub data Grade { open_by_depth: List<Int>, solution: Drawing }
@@ -43,12 +42,14 @@ pub fn grade(puzzle: Puzzle) -> Grade {
 // matters: a lone 4 is solved at a glance, but a sweep of a large grid around it takes gigabytes.
 fn only_loop(puzzle: Puzzle, marks: Marks) -> Drawing {
   if marks.open_count() == 0 { return Drawing.of_solution(puzzle, lines_of(marks)) }
-  Swept { turn, loops } = sweep_from_easy_side(with_implied_clues(puzzle, marks))
-  total = counting.count(loops)
+  swept = sweep_from_easy_side(with_implied_clues(puzzle, marks))
+
+  // On a long grid, a count takes far less memory than finding a loop, so refuse before that.
+  total = counting.count(swept.loops)
   if total.is_zero() { fail Impossible.no_loop }
   if total.to_u64() != 1 { fail Impossible.many_loops }
-  edges = counting.loop_at(loops, counting.by_line(loops), Nat.zero())
-  turn.restore(Drawing.of(puzzle.grid, edges), puzzle)
+  (only, _) = swept.first_loop(puzzle)
+  only
 }
 
 fn lines_of(marks: Marks) -> List<Edge> {

@@ -3,15 +3,14 @@ import big { Nat }
 import parallel
 import unicode
 import ./counting
-import ./diagram { root }
 import ./drawing { Drawing }
 import ./easing
 import ./grading
 import ./grid { Grid }
-import ./puzzle { Clue, Impossible, Puzzle }
+import ./puzzle { Clue, Puzzle }
 import ./rules { is_solution }
 import ./setter { Finished }
-import ./turning { Swept, sweep_from_easy_side }
+import ./turning { sweep_from_easy_side }
 import ./weighing
 
 pub fn count(puzzle: Puzzle) -> Text {
@@ -26,12 +25,7 @@ pub fn solve(puzzle: Puzzle) -> Text {
     among == puzzle and is_solution(puzzle, drawn.is_drawn)
   }
 
-  Swept { turn, loops } = sweep_from_easy_side(puzzle)
-  counts = counting.by_line(loops)
-  total = counts[0].at(root)
-  if total.is_zero() { fail Impossible.no_loop }
-  first = Drawing.of(puzzle.grid, counting.loop_at(loops, counts, Nat.zero()))
-  drawing = turn.restore(first, puzzle)
+  (drawing, total) = sweep_from_easy_side(puzzle).first_loop(puzzle)
   caption = if total.to_u64() == 1 { "The only loop" } else { "One of {number(total)} loops" }
   "{caption}:\n{drawing.picture(puzzle)}"
 }

@@ -3,11 +3,11 @@
 // costs four sweeps, so for a single one, estimates pick a favorite.
 import big { Nat }
 import ./counting
-import ./diagram { Diagram }
+import ./diagram { Diagram, root }
 import ./drawing { Drawing }
 import ./enclosure { locating_a_dot }
 import ./grid { Grid }
-import ./puzzle { Clue, Puzzle }
+import ./puzzle { Clue, Impossible, Puzzle }
 import ./rules {
   Lines, clue_of, degree, dot_count, goes_along, goes_onward, is_drawn, is_one_piece, is_smooth_at,
   is_solution, line_size, loop_count, meets_clue, piece, sides_drawn, solutions_from,
@@ -116,6 +116,17 @@ const max_error = 10.0
 
 // The diagram of a puzzle's loops, once it has been turned.
 pub data Swept { turn: Turn, loops: Diagram }
+
+// Returns the first loop, turned back to fit the puzzle as it was given, and how many there are.
+pub fn Swept.first_loop(self, puzzle: Puzzle) -> (Drawing, Nat) {
+  claim if succeeds { is_solution(puzzle, result.0.is_drawn) }
+
+  counts = counting.by_line(@loops)
+  total = counts[0].at(root)
+  if total.is_zero() { fail Impossible.no_loop }
+  first = Drawing.of(puzzle.grid, counting.loop_at(@loops, counts, Nat.zero()))
+  (@turn.restore(first, puzzle), total)
+}
 
 // The side depends only on the puzzle, and never on the clock, the cores or the budget.
 pub fn sweep_from_easy_side(puzzle: Puzzle) -> Swept {
