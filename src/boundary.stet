@@ -70,7 +70,7 @@ simd fn scale(edit ways: [F64]) {
 // Returns the arrivals at the end of each line from `first` on, given those at its start.
 pub fn arrivals_after(loops: Diagram, first: Int, start: [F64]) -> List<List<F64>> {
   var all = List<List<F64>>(), arrivals = copy start, spare = List<F64>()
-  dots = loops.grid.width() + 1
+  dots = loops.grid.dots_per_line()
   for line in first..loops.line_count() {
     move_on(loops, line * dots, (line + 1) * dots, edit arrivals, edit spare)
     scale(edit arrivals)

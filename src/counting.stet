@@ -25,14 +25,14 @@ pub fn Counts.at(self, node: Node) -> Nat {
 }
 
 pub fn count(loops: Diagram) -> Nat {
-  require loops.layers.size == loops.line_count() * (loops.grid.width() + 1)
+  require loops.layers.size == loops.line_count() * loops.grid.dots_per_line()
 
   // It's exact, however large it is.
   claim result.value() == path_count(loops.layers, 0, root)
 
   var counts = Counts.at_end(), spare = Counts.at_end()
   for line in reverse 0..loops.line_count() {
-    invariant counts.are_exact(loops.layers, line * (loops.grid.width() + 1))
+    invariant counts.are_exact(loops.layers, line * loops.grid.dots_per_line())
 
     counts.move_back(loops, line, edit spare)
   }
@@ -94,10 +94,10 @@ pub fn Counts.proportions(self) -> List<F64> {
 
 // Changes the counts after a line to those at its start.
 fn Counts.move_back(edit self, loops: Diagram, line: Int, edit spare: Counts) {
-  spec were_exact = (old self).are_exact(loops.layers, (line + 1) * (loops.grid.width() + 1))
-  claim if were_exact { @are_exact(loops.layers, line * (loops.grid.width() + 1)) }
+  spec were_exact = (old self).are_exact(loops.layers, (line + 1) * loops.grid.dots_per_line())
+  claim if were_exact { @are_exact(loops.layers, line * loops.grid.dots_per_line()) }
 
-  dots = loops.grid.width() + 1
+  dots = loops.grid.dots_per_line()
   @make_room(dots)
   for dot in reverse line * dots..(line + 1) * dots {
     spare.add_up(loops.layers[dot].nodes(), self)

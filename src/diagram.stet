@@ -93,7 +93,7 @@ pub spec fn path_count(layers: [Layer], dot: Int, node: Int) -> Int {
 // The grid has one more line of dots than it has of cells.
 pub fn Diagram.line_count(self) -> Int { @grid.length() + 1 }
 
-pub fn Diagram.line(self, line: Int) -> [Layer] { @layers.chunk(line, @grid.width() + 1) }
+pub fn Diagram.line(self, line: Int) -> [Layer] { @layers.chunk(line, @grid.dots_per_line()) }
 
 // Returns the size of a dot's layer. After the last dot there's just the dead end and `done`.
 pub fn Diagram.size_at(self, dot: Int) -> Int {

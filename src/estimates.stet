@@ -66,7 +66,7 @@ fn Group.lane_of(self, place: Int) -> Int? {
 
 // Returns the share for each cell.
 fn Group.shares<lanes>(self, loops: Diagram, boundaries: [Boundary]) -> List<F64> {
-  dots = loops.grid.width() + 1
+  dots = loops.grid.dots_per_line()
   (top, bottom) = (@line * dots, (@line + 1) * dots)
   (first, last) = (@cells[0].0, @cells[@cells.size - 1].0)
 

@@ -88,6 +88,12 @@ pub fn Dot.of(puzzle: Puzzle, line: Int, place: Place) -> Dot {
   }
 }
 
+// Dots are numbered in the order of the sweep.
+pub fn Dot.numbered(puzzle: Puzzle, number: Int) -> Dot {
+  (line, place) = puzzle.grid.locate_dot(number)
+  Dot.of(puzzle, line, place)
+}
+
 // Decides a dot's onward edge. That decides its along edge too, since a dot has two lines or none.
 // Returns none if no solution goes on this way.
 pub inline fn Dot.cross(self, frontier: Frontier, onward: Bool) -> Frontier? {
@@ -129,7 +135,7 @@ pub fn accepts(puzzle: Puzzle, drawing: [Bool]) -> Bool {
   require drawing.size == puzzle.grid.edge_count()
   claim result == is_solution(puzzle, drawing)
 
-  dots = puzzle.grid.width() + 1
+  dots = puzzle.grid.dots_per_line()
   var frontier: Frontier? = start
   prove drawing.size == 2 * dot_count(puzzle)
   for at in 0..drawing.size / 2 {

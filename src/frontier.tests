@@ -9,7 +9,7 @@ fn follow(puzzle: Puzzle, at: Int, frontier: Frontier, drawn: List<Edge>) -> Lis
     return solved
   }
 
-  dot = Dot.of(puzzle, at / (puzzle.grid.width() + 1), at % (puzzle.grid.width() + 1))
+  dot = Dot.numbered(puzzle, at)
   for onward in [false, true] {
     next = dot.cross(frontier, onward) else continue
     var edges = copy drawn

@@ -29,6 +29,8 @@ pub fn Grid.of(rows: Int, columns: Int) -> Grid {
 // The number of cells between two lines of dots.
 pub fn Grid.width(self) -> Int { min(@rows, @columns) }
 
+pub fn Grid.dots_per_line(self) -> Int { @width() + 1 }
+
 // The number of lines of cells.
 pub fn Grid.length(self) -> Int { max(@rows, @columns) }
 
@@ -52,6 +54,11 @@ pub fn Grid.line_and_place(self, cell: Int) -> (Int, Int) {
 // Dots are numbered in the order of the sweep.
 pub fn Grid.dot_count(self) -> Int { (@rows + 1) * (@columns + 1) }
 
+// Returns a dot's line, and its place in that line.
+pub fn Grid.locate_dot(self, dot: Int) -> (Int, Int) {
+  (dot / @dots_per_line(), dot % @dots_per_line())
+}
+
 pub fn Grid.edge_count(self) -> Int { 2 * @dot_count() }
 
 pub fn onward_edge(dot: Int) -> Edge { 2 * dot }
@@ -71,9 +78,9 @@ pub fn Grid.edge_below(self, row: Int, column: Int) -> Edge {
 // Returns the two dots that an edge joins, or none if no edge has this number.
 pub fn Grid.ends(self, edge: Edge) -> (Int, Int)? {
   dot = edge / 2
-  line_size = @width() + 1
-  other = if edge == onward_edge(dot) { dot + line_size } else { dot + 1 }
-  leaves_line = edge == along_edge(dot) and other % line_size == 0
+  dots = @dots_per_line()
+  other = if edge == onward_edge(dot) { dot + dots } else { dot + 1 }
+  leaves_line = edge == along_edge(dot) and other % dots == 0
   if edge < 0 or other >= @dot_count() or leaves_line { none } else { (dot, other) }
 }
 
@@ -81,7 +88,7 @@ pub fn Grid.ends(self, edge: Edge) -> (Int, Int)? {
 pub fn Grid.sides(self, cell: Int) -> [Edge; 4] {
   corner = @position_of(cell)
   dot = @dot_at(corner.row, corner.column)
-  [onward_edge(dot), along_edge(dot), onward_edge(dot + 1), along_edge(dot + @width() + 1)]
+  [onward_edge(dot), along_edge(dot), onward_edge(dot + 1), along_edge(dot + @dots_per_line())]
 }
 
 fn Grid.is_wide(self) -> Bool { @columns > @rows }

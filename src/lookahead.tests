@@ -9,7 +9,7 @@ fn allows_loop(puzzle: Puzzle, edges: [Int]) -> Bool {
   lookahead = Lookahead.of(puzzle)
   var before = frontier.start
   for at in 0..puzzle.grid.dot_count() {
-    dot = Dot.of(puzzle, at / (puzzle.grid.width() + 1), at % (puzzle.grid.width() + 1))
+    dot = Dot.numbered(puzzle, at)
     onward = edges.has(2 * at)
     after = dot.cross(before, onward) else return false
     if not lookahead.allows(dot, before, onward, after) { return false }

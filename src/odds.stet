@@ -15,7 +15,7 @@ import ./diagram { Branches, Diagram, Node, dead_end, root }
 // Returns the share of the loops that each of the clues 0 to 4 would leave, in each of these cells.
 // The diagram has to be merged, and `counts` are those at the start of each line.
 pub fn shares(loops: Diagram, counts: [Counts], cells: [Int]) -> List<[F64; 5]> {
-  dots = loops.grid.width() + 1
+  dots = loops.grid.dots_per_line()
   var by_line = List.filled(loops.line_count(), List<(Int, Int)>())
   var needs = List.filled(loops.layers.size, Needs {})
   for i, cell in cells {

@@ -44,7 +44,7 @@ pub fn Remaining.loop_at(self, rank: Nat) -> List<Edge> { counting.loop_at(@loop
 pub fn Remaining.add_clue(edit self, cell: Int, clue: Clue) {
   before = @total()
   (line, place) = @loops.grid.line_and_place(cell)
-  dots = @loops.grid.width() + 1
+  dots = @loops.grid.dots_per_line()
   first = line * dots + place
   for offset in 0..=dots {
     (dot, sides) = (first + offset, Sides.decided_at(offset, dots))
@@ -145,7 +145,7 @@ fn Remaining.recount(edit self, first: Int, end: Int) {
 // Rebuilds the two lines from `changed` on, and any other in which many nodes are on no loop.
 fn Remaining.drop_unused(edit self, changed: Int) {
   numberings = parallel.map(@boundaries, start => Renumbering.of(start))
-  dots = @loops.grid.width() + 1
+  dots = @loops.grid.dots_per_line()
   @loops.layers.parallel_chunks(dots, (first, edit layers) => {
     line = first / dots
     (start, end) = (numberings[line], numberings[line + 1])

@@ -25,12 +25,12 @@ const anywhere = max_width + 1
 pub type Guides { by_turn: List<List<Frontier>> }
 
 pub fn Guides.of(solution: Drawing, grid: Grid) -> Guides {
-  (blank, dots) = (Puzzle.blank(grid), grid.width() + 1)
+  blank = Puzzle.blank(grid)
   by_turn = Turn.all.map(turn => {
     var word = frontier.start
     turned = turn.apply_to_drawing(solution, grid)
     List.filled_by(grid.dot_count(), at => {
-      word = Dot.of(blank, at / dots, at % dots).cross(word, turned.has(onward_edge(at)))
+      word = Dot.numbered(blank, at).cross(word, turned.has(onward_edge(at)))
         else panic("the solution is a loop")
       word
     })
@@ -110,11 +110,10 @@ fn Hunt.search(
   var searcher = Searcher { most_changes }, reached = Reached {}, next = Reached {}, size = 0
   reached.words[0].push(frontier.start)
   (line, place) = @puzzle.grid.line_and_place(@cell)
-  dots = @puzzle.grid.width() + 1
   for at, guide in guides.by_turn[Int(@turn)] {
     if reached.size() == 0 { break }
     size += reached.size()
-    dot = Dot.of(@puzzle, at / dots, at % dots)
+    dot = Dot.numbered(@puzzle, at)
     aim: Aim = if dot.line == line and dot.place == place + 1 { :break_clue } else { :meet_clue }
     searcher.cross(dot, aim, @lookahead, guide, reached, edit next)
     swap(edit reached, edit next)

@@ -31,7 +31,11 @@ const mid_path = -1
 
 simd fn Paths.of(windows: [Ways], grid: Grid) -> Paths {
   (width, length) = (grid.width(), grid.length())
-  var paths = Paths { dots: width + 1, mates: List.filled_by(grid.dot_count(), dot => dot) }
+  var paths = Paths {
+    dots: grid.dots_per_line(),
+    mates: List.filled_by(grid.dot_count(), dot => dot),
+  }
+
   for line in 0..=length {
     for place in 0..=width {
       (ways, dot) =

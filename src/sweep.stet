@@ -69,8 +69,7 @@ pub fn Sweeper.advance(edit self, limit: Int) {
 
 // Crosses the next dot, or the next lines if they're shared.
 fn Sweeper.step(edit self, lookahead: Lookahead) {
-  width = @puzzle.grid.width()
-  (line, place) = (@layers.size / (width + 1), @layers.size % (width + 1))
+  (line, place) = @puzzle.grid.locate_dot(@layers.size)
   if @lines_to_share() is some(run) {
     @cross_blank_lines(line, run)
   } else {
@@ -81,7 +80,7 @@ fn Sweeper.step(edit self, lookahead: Lookahead) {
 // Returns how many blank lines come next, if they're to share their layers.
 fn Sweeper.lines_to_share(self) -> Int? {
   width = @puzzle.grid.width()
-  (line, place) = (@layers.size / (width + 1), @layers.size % (width + 1))
+  (line, place) = @puzzle.grid.locate_dot(@layers.size)
   is_nearly_full =
     line > 0 and place == 0 and fullness * @frontiers.size >= frontier.count_between_lines(width)
   run = if is_nearly_full { blank_run(@puzzle, line) } else { 0 }
@@ -90,11 +89,10 @@ fn Sweeper.lines_to_share(self) -> Int? {
 
 // The memory that it will hold during its next step, apart from the lookahead.
 fn Sweeper.bytes_for_next_step(self) -> Int {
-  width = @puzzle.grid.width()
   (frontiers, dots) = if @lines_to_share() is none {
     (@frontiers.size, 1)
   } else {
-    (frontier.count_between_lines(width), width + 1)
+    (frontier.count_between_lines(@puzzle.grid.width()), @puzzle.grid.dots_per_line())
   }
 
   // A layer can be twice the size of the one before, and the parts have another copy of it.
@@ -123,7 +121,7 @@ const shared_line_cost = 0.25
 pub fn estimated_cost(puzzle: Puzzle, sample_size: Int) -> F64 {
   require sample_size >= sample_runs * sample_runs
 
-  (lookahead, dots) = (Lookahead.of(puzzle), puzzle.grid.width() + 1)
+  (lookahead, dots) = (Lookahead.of(puzzle), puzzle.grid.dots_per_line())
 
   // Each frontier in the sample stands for `weight` of them. That fades over about two lines, since
   // those that were kept come to reach most of what the others would have.
@@ -191,7 +189,7 @@ fn Sweeper.renumber(edit self, targets: [Node]) {
 }
 
 fn Sweeper.cross_blindly(edit self, line: Int) {
-  for place in 0..=@puzzle.grid.width() {
+  for place in 0..@puzzle.grid.dots_per_line() {
     @cross(Dot.of(@puzzle, line, place), Lookahead.blind(@puzzle.grid))
   }
 }
@@ -209,7 +207,7 @@ fn Sweeper.cross_blank_lines(edit self, first: Int, count: Int) {
   @cross_blindly(first)
   @renumber(numbering.number_all(@frontiers))
   @frontiers = all
-  for dot in start..start + (count - 1) * (@puzzle.grid.width() + 1) { @add(copy @layers[dot]) }
+  for dot in start..start + (count - 1) * @puzzle.grid.dots_per_line() { @add(copy @layers[dot]) }
 }
 
 fn Sweeper.cross(edit self, dot: Dot, lookahead: Lookahead) {

@@ -100,7 +100,7 @@ table gain(differs: Bool, is_drawn: Bool) -> i8 {
 // Adds the gains on a dot's two edges to the cells beside them. The twin is forgotten as soon as
 // it's ruled out, so that all such pairs at one node become one.
 fn Pair.with_gains(take self, grid: Grid, dot: Int, onward: i8, along: i8) -> Pair {
-  (line, place) = (dot / (grid.width() + 1), dot % (grid.width() + 1))
+  (line, place) = grid.locate_dot(dot)
   changes_clue = line > 0 and place < grid.width() and @gains[place] + along != 0
   if @twin == dead_end or changes_clue { return Pair { node: @node } }
   if place < grid.width() { @gains[place] = onward + along }

@@ -130,7 +130,7 @@ fn count_breaking(puzzle: Puzzle, cells: [Int], allowance: Allowance) -> List<u6
   rest = allowance.set_aside(Variants.bytes_for(puzzle, cells))
   var weigher = Weigher { variants: Variants.of(puzzle, cells) }, trail = Trail.new(), passed = 0
   for line in 0..=puzzle.grid.length() {
-    for place in 0..=puzzle.grid.width() {
+    for place in 0..puzzle.grid.dots_per_line() {
       is_at_clue =
         passed < cells.size and puzzle.grid.line_and_place(cells[passed]) == (line, place - 1)
       clue = if is_at_clue { passed } else { none }
