@@ -1,6 +1,6 @@
 // Finds the easiest side to sweep a puzzle from. Its counts are the same from any side, but the
 // work can differ tenfold, so it's worth a race before a puzzle is swept many times. An even race
-// costs four sweeps, so for a single one, estimates pick a favorite.
+// costs four sweeps, so for a single one, forecasts (forecasts.stet) pick a favorite.
 import big { Nat }
 import ./counting
 import ./diagram { Diagram, root }
@@ -13,7 +13,7 @@ import ./rules {
   is_solution, line_size, loop_count, meets_clue, piece, sides_drawn, solutions_from,
 }
 import ./sharing
-import ./sweep { Sweeper, bytes_to_estimate, estimated_cost, sweep }
+import ./sweep { Sweeper, bytes_to_forecast, forecast_cost, sweep }
 
 part proofs/symmetry
 
@@ -102,14 +102,14 @@ pub fn easiest(puzzle: Puzzle, first_lap: Int = usual_first_lap) -> (Turn, Nat) 
 // A narrower puzzle is never turned, so that it keeps its nodes, its loops' ranks and its seeds.
 const min_turned_width = 13
 
-// The sides are compared when a sweep first has this many frontiers, so that the estimates take
+// The sides are compared when a sweep first has this many frontiers, so that the forecasts take
 // little of its time. A small sample can misjudge a very large sweep, which gets a second look.
 table Comparison | frontiers: Int | sample_size: Int {
   quick          | 50_000         | 8192
   careful        | 2_000_000      | 65_536
 }
 
-// Estimates are rough. A sweep is only given up if it looks `min_gain` times as costly as another,
+// Forecasts are rough. A sweep is only given up if it looks `min_gain` times as costly as another,
 // and a side is only ruled out if it looks `max_error` times as costly.
 const min_gain = 1.5
 const max_error = 10.0
@@ -152,8 +152,8 @@ pub fn sweep_from_easy_side(puzzle: Puzzle) -> Swept {
 // Returns the turns that aren't ruled out, beginning with the one to go on with.
 fn likely_easiest(puzzle: Puzzle, turns: [Turn], current: Turn, sample_size: Int) -> List<Turn> {
   var costs = sharing.map(turns, (turn, allowance) => {
-    allowance.hold(bytes_to_estimate(puzzle, sample_size))
-    cost = estimated_cost(turn.apply(puzzle), sample_size)
+    allowance.hold(bytes_to_forecast(puzzle, sample_size))
+    cost = forecast_cost(turn.apply(puzzle), sample_size)
     (turn, if turn == current { cost / min_gain } else { cost })
   })
 
