@@ -1,4 +1,4 @@
-// Counting in one word. Sums and products stop at the largest word, so any smaller answer is exact.
+// What a count means if it's kept in one word: it's exact, unless it's the largest word.
 
 // Stands for itself, and for any number that's too large for a word.
 pub const too_large = u64.max_value()

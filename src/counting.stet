@@ -50,12 +50,12 @@ pub fn bytes_for(loops: Diagram) -> Int {
 // Returns the counts at the start of each line, and after the last.
 pub fn by_line(loops: Diagram) -> List<Counts> {
   var all = List.filled(loops.line_count() + 1, Counts.at_end())
-  recount(loops, loops.line_count(), edit all)
+  update_lines(loops, loops.line_count(), edit all)
   all
 }
 
 // Replaces the counts at the start of each line before `end`.
-pub fn recount(loops: Diagram, end: Int, edit all: [Counts]) {
+pub fn update_lines(loops: Diagram, end: Int, edit all: [Counts]) {
   var counts = copy all[end], spare = Counts.at_end()
   for line in reverse 0..end {
     counts.move_back(loops, line, edit spare)

@@ -12,12 +12,13 @@ pub fn Drawing.of(grid: Grid, edges: [Edge]) -> Drawing {
   Drawing { grid, is_drawn }
 }
 
-// For edges that came from a puzzle's diagram. A wrong loop is a bug, and is never shown or used.
+// For edges that should solve the puzzle, whether a sweep or solving by hand found them. A wrong
+// loop is a bug, and is never shown or used.
 pub fn Drawing.of_solution(puzzle: Puzzle, edges: [Edge]) -> Drawing {
   claim result.solves(puzzle) and is_solution(puzzle, result.is_drawn)
 
   drawing = Drawing.of(puzzle.grid, edges)
-  if not drawing.solves(puzzle) { panic("the diagram holds a drawing that isn't a solution") }
+  if not drawing.solves(puzzle) { panic("a loop that was found isn't a solution") }
   drawing
 }
 

@@ -32,7 +32,7 @@ fn Remaining.of(take loops: Diagram, take screen: Screen) -> Remaining {
   counts = List.filled(loops.line_count() + 1, Counts.at_end())
   boundaries = List.filled(loops.line_count() + 1, Boundary {})
   var remaining = Remaining { loops, counts, boundaries, screen }
-  remaining.recount(0, remaining.loops.line_count())
+  remaining.update_counts(0, remaining.loops.line_count())
   remaining
 }
 
@@ -54,7 +54,7 @@ pub fn Remaining.add_clue(edit self, cell: Int, clue: Clue) {
     @loops.layers[dot] = with_needs(@loops.layers[dot], @loops.size_at(dot + 1), sides, clue)
   }
 
-  @recount(line, line + 2)
+  @update_counts(line, line + 2)
   @screen.widen(@loops.grid, @boundaries, line)
   @drop_unused(line)
   if @total().compare(before) > 0 { panic("a clue has raised the count") }
@@ -128,10 +128,10 @@ inline fn shifted(node: Node, start: Node, mask: u32) -> Node {
 }
 
 // Brings the counts up to date, after the lines from `first` up to `end` have changed.
-fn Remaining.recount(edit self, first: Int, end: Int) {
+fn Remaining.update_counts(edit self, first: Int, end: Int) {
   (arrivals, _) = parallel.both_complete(
     () => boundary.arrivals_after(@loops, first, @boundaries[first].arrivals),
-    () => counting.recount(@loops, end, edit @counts),
+    () => counting.update_lines(@loops, end, edit @counts),
   )
 
   for i, found in take arrivals { @boundaries[first + 1 + i].arrivals = found }
