@@ -227,25 +227,6 @@ proof fn matching_the_next_place(
   ignoring_three_cells(ways, left, left + 3, left + 6, known, other)
 }
 
-// Narrowing one window keeps each drawing whose own way is allowed.
-pub proof fn narrowing_a_window(
-  before: [Ways],
-  after: [Ways],
-  width: Int,
-  drawing: [Bool],
-  line: Int,
-  place: Int,
-) {
-  spec cell = line * width + place
-
-  require fits(before, width, drawing), 0 <= line, 0 <= place < width, cell < before.size
-  require after.size == before.size,
-    every other in 0..before.size { other == cell or after[other] == before[other] }
-  require has_way(after[cell], way_at(drawing, width + 1, line, place))
-
-  claim fits(after, width, drawing)
-}
-
 pub proof fn reading_a_window(windows: [Ways], width: Int, drawing: [Bool], line: Int, place: Int) {
   spec cell = line * width + place
 
