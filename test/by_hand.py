@@ -2,7 +2,8 @@
 # The largest finished puzzles are graded and eased in seconds.
 import os
 
-from measuring import MIN_BUDGET, all_eight_ways, answer, clues_of, grid
+from program import MIN_BUDGET, answer
+from puzzles import all_eight_ways, clues_of, grid
 
 # This was the slowest of about a hundred finished puzzles. No depth gets far with it.
 FINISHED = """\

@@ -2,7 +2,7 @@
 # A run that one core answers in under half its budget is never refused on more.
 import zlib
 
-from measuring import MIN_BUDGET, answer, run
+from program import MIN_BUDGET, answer, expect_over_budget, run
 
 # On one core, `finish` needs 2,016 MB for this, and 134 MB for the next.
 HALF_ENCLOSED = """\
@@ -32,6 +32,4 @@ assert zlib.crc32(answer("finish --seed 1", SMALL_LOOP, 280).encode()) == 158889
 assert zlib.crc32(answer("finish --seed 1", HALF_ENCLOSED).encode()) == 1388236457
 
 # If it really doesn't fit, there's no cell for another clue.
-refused = run("finish --seed 1", MIN_BUDGET, HALF_ENCLOSED)
-message = "loops: this needs more than 64 MB of memory. Try a smaller grid or a larger --memory\n"
-assert (refused.code, refused.output, refused.errors) == (1, "", message), refused
+expect_over_budget(run("finish --seed 1", MIN_BUDGET, HALF_ENCLOSED), has_empty_cell=False)

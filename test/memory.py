@@ -1,16 +1,7 @@
 #!/usr/bin/env python3
 # A run keeps to its budget of memory.
-from measuring import MAX_BUDGET, MIN_BUDGET, grid, run
-
-
-# More clues are only advice for a puzzle that has been read, and has a cell for one.
-def expect_refusal(result, has_empty_cell=True):
-    clues = "more clues, " if has_empty_cell else ""
-    message = (
-        f"loops: this needs more than {result.budget} MB of memory. "
-        f"Try {clues}a smaller grid or a larger --memory\n"
-    )
-    assert (result.code, result.output, result.errors) == (1, "", message), result
+from program import MAX_BUDGET, MIN_BUDGET, expect_over_budget, run
+from puzzles import grid
 
 
 # Under any budget, a run gives its usual answer or is refused, and only if it needs half of that.
@@ -22,16 +13,16 @@ def check_budgets(command, puzzle=""):
         for cores in (1, 4):
             result = run(command, budget, puzzle, cores)
             if result.code == 0 or budget >= ample:
-                assert (result.code, result.output, result.errors) == (0, usual.output, ""), result
+                assert result.outcome == (0, usual.output, ""), result
             else:
-                expect_refusal(result)
+                expect_over_budget(result)
 
 
-expect_refusal(run("make 20 20"))
-expect_refusal(run("make 20 20 --seed 1", 200))
-expect_refusal(run("make 1 2000000000 --seed 1", 200))
-expect_refusal(run("make 20 2147483647", MAX_BUDGET))
-expect_refusal(run("weigh", 128, grid(20, 20, {(0, 5): "4"})))
+expect_over_budget(run("make 20 20"))
+expect_over_budget(run("make 20 20 --seed 1", 200))
+expect_over_budget(run("make 1 2000000000 --seed 1", 200))
+expect_over_budget(run("make 20 2147483647", MAX_BUDGET))
+expect_over_budget(run("weigh", 128, grid(20, 20, {(0, 5): "4"})))
 
 FULL_ROW = "3" + "2" * 800_000 + "3"
 
@@ -42,16 +33,17 @@ with open("zeros", "w") as zeros:
 # Every command is refused, whether it's the width, the length or the input itself that's too much.
 for cores in (1, 4):
     for size in ("20 20", "14 1000", "2 300000", "1 50000000", "20 2147483647", "2147483647 20"):
-        expect_refusal(run(f"make {size}", MIN_BUDGET, cores=cores))
+        expect_over_budget(run(f"make {size}", MIN_BUDGET, cores=cores))
     for command in ("count", "solve", "weigh", "finish", "grade", "ease --depth 1"):
         for puzzle in (grid(20, 20), grid(19, 30, {(9, 9): "2"}), "." + FULL_ROW):
-            expect_refusal(run(command, MIN_BUDGET, puzzle, cores))
+            expect_over_budget(run(command, MIN_BUDGET, puzzle, cores))
 
         # The budget runs out in the work, in parsing, or in reading.
         for puzzle in (FULL_ROW + " # It's full.", "0" * 5_000_000):
-            expect_refusal(run(command, MIN_BUDGET, puzzle, cores), has_empty_cell=False)
+            expect_over_budget(run(command, MIN_BUDGET, puzzle, cores), has_empty_cell=False)
         for file in ("zeros", "/dev/zero"):
-            expect_refusal(run(f"{command} {file}", MIN_BUDGET, cores=cores), has_empty_cell=False)
+            result = run(f"{command} {file}", MIN_BUDGET, cores=cores)
+            expect_over_budget(result, has_empty_cell=False)
 
 # These need 70 to 140 MB, and reach that at different stages of their work.
 check_budgets("count", grid(14, 14))

@@ -2,7 +2,8 @@
 # Measures what many kinds of run need on one core. With twice that, more cores give the same answer.
 import random
 
-from measuring import MIN_BUDGET, grid, run
+from program import MIN_BUDGET, run
+from puzzles import grid
 
 AROUND = [(-1, -1), (-1, 0), (-1, 1), (0, 1), (1, 1), (1, 0), (1, -1), (0, -1)]
 BESIDE = AROUND[1::2]

@@ -2,7 +2,8 @@
 # A draft is answered whichever way round it lies, and is printed that way round.
 import re
 
-from measuring import DEFAULT_BUDGET, all_eight_ways, answer, clues_of, grid
+from program import DEFAULT_BUDGET, answer
+from puzzles import all_eight_ways, clues_of, grid
 
 # From the top, this takes over 7 GB, and from the left 0.8 GB.
 LOPSIDED = """\

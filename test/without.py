@@ -2,7 +2,10 @@
 # Large puzzles are set and eased without some digits, just if the other clues are enough.
 import re
 
-from measuring import answer, grid, run
+from program import answer, expect_refusal, run
+from puzzles import grid
+
+ALLOWED = "the clues that --without allows"
 
 
 def added_digits(output):
@@ -21,11 +24,6 @@ def every_clue(output, rows, columns):
     return clues
 
 
-def expect_refusal(command, puzzle=""):
-    result = run(command, puzzle=puzzle)
-    assert (result.code, result.output) == (1, "") and "--without" in result.errors, result
-
-
 def expect_answer(command, digits, puzzle=""):
     output = answer(command, puzzle)
     assert answer(command, puzzle, cores=1) == output
@@ -42,12 +40,14 @@ def depth_of(puzzle):
 # Returns false if the seed's loop needs a barred clue.
 def make_and_ease(rows, columns, seed, digits):
     make = f"make {rows} {columns} --seed {seed}"
-    usual = answer(make, "")
+    usual = answer(make)
     clues = every_clue(usual, rows, columns)
     allowed = {cell: clue for cell, clue in clues.items() if clue not in digits}
     fullest = grid(rows, columns, allowed)
     if not answer("count", fullest).startswith("loops: 1\n"):
-        expect_refusal(f"{make} --without {digits}")
+        reason = f"{ALLOWED} can't single out this seed's loop (--seed {seed})"
+        refused = run(f"{make} --without {digits}")
+        expect_refusal(refused, f"{reason}. Try another --seed, or fewer digits")
         return False
 
     made = expect_answer(f"{make} --without {digits}", digits)
@@ -58,7 +58,8 @@ def make_and_ease(rows, columns, seed, digits):
     least = depth_of(fullest)
     eased = expect_answer(f"ease --depth {least} --without {digits}", digits, made)
     assert depth_of(eased) == least
-    expect_refusal(f"ease --depth {least - 1} --without {digits}", made)
+    refused = run(f"ease --depth {least - 1} --without {digits}", puzzle=made)
+    expect_refusal(refused, f"{ALLOWED} aren't enough. Try a larger --depth, or fewer digits")
     return True
 
 
@@ -67,6 +68,5 @@ assert not make_and_ease(12, 12, seed=1, digits="03")
 assert make_and_ease(12, 12, seed=2, digits="03")
 assert make_and_ease(6, 100, seed=1, digits="0")
 
-refused = run("ease --depth 999999 --without 0123", puzzle=answer("make 10 10 --seed 5", ""))
-advice = "no depth is enough with the clues that --without allows. Try fewer digits"
-assert (refused.code, refused.output, refused.errors) == (1, "", f"loops: {advice}\n"), refused
+refused = run("ease --depth 999999 --without 0123", puzzle=answer("make 10 10 --seed 5"))
+expect_refusal(refused, f"no depth is enough with {ALLOWED}. Try fewer digits")
