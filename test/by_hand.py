@@ -2,6 +2,7 @@
 # The largest finished puzzles are graded and eased in seconds.
 import os
 
+from printed import read_count, read_ease, read_grade
 from program import MIN_BUDGET, answer
 from puzzles import all_eight_ways, clues_of, grid
 
@@ -39,27 +40,23 @@ def quick_answer(command, puzzle, budget=None, cores=4):
     return output
 
 
-def clues_in(output):
-    return clues_of(output.split("\n\n")[-1].replace(" ", "").split())
-
-
 def left_open(clues, depth):
-    table = answer("grade", grid(20, 20, {cell: str(clue) for cell, clue in clues.items()}))
-    return int(table.splitlines()[2:][: depth + 1][-1].split()[1])
+    open_by_depth = read_grade(answer("grade", grid(20, 20, clues))).open_by_depth
+    return open_by_depth[min(depth, len(open_by_depth) - 1)]
 
 
 def check_eased(puzzle, depth):
     output = quick_answer(f"ease --depth {depth}", puzzle)
     assert quick_answer(f"ease --depth {depth}", puzzle, cores=1) == output
-    assert answer("count", output).startswith("loops: 1\n")
-    clues, given = clues_in(output), clues_in(output)
-    assert left_open(clues, depth) == 0
-    for hint in output.split("\n\n")[0].splitlines()[3:]:
-        row, column, clue, open_without = map(int, hint.split()[1:])
-        fewer = dict(clues)
-        assert given.pop((row - 1, column - 1)) == fewer.pop((row - 1, column - 1)) == clue
-        assert left_open(fewer, depth) == open_without > 0
-    assert given == clues_in(puzzle)
+    assert read_count(answer("count", output)).loops == 1
+    eased = read_ease(output)
+    assert left_open(eased.clues, depth) == 0
+    given = dict(eased.clues)
+    for cell, hint in eased.hints.items():
+        fewer = dict(eased.clues)
+        assert given.pop(cell) == fewer.pop(cell) == hint.clue
+        assert left_open(fewer, depth) == hint.open_without > 0
+    assert given == clues_of(puzzle)
 
 
 assert len({quick_answer("grade", puzzle) for puzzle in all_eight_ways(FINISHED)}) == 1
@@ -67,9 +64,9 @@ for depth in (0, 2, 1000):
     check_eased(FINISHED, depth)
 
 # This is finished too, though no sweep can count it within the usual budget.
-lone_four = grid(20, 20, {(10, 10): "4"})
-assert quick_answer("grade", lone_four, MIN_BUDGET).startswith("depth: 0\n")
-assert clues_in(quick_answer("ease --depth 0", lone_four, MIN_BUDGET)) == {(10, 10): 4}
+lone_four = grid(20, 20, {(10, 10): 4})
+assert read_grade(quick_answer("grade", lone_four, MIN_BUDGET)).depth == 0
+assert read_ease(quick_answer("ease --depth 0", lone_four, MIN_BUDGET)).clues == {(10, 10): 4}
 
 assert quick_answer("grade", "3" + "." * 100_000 + "3") == (
     "depth: 1\ndepth  open edges\n    0     300,007\n    1           0\n"

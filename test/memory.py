@@ -22,7 +22,7 @@ expect_over_budget(run("make 20 20"))
 expect_over_budget(run("make 20 20 --seed 1", 200))
 expect_over_budget(run("make 1 2000000000 --seed 1", 200))
 expect_over_budget(run("make 20 2147483647", MAX_BUDGET))
-expect_over_budget(run("weigh", 128, grid(20, 20, {(0, 5): "4"})))
+expect_over_budget(run("weigh", 128, grid(20, 20, {(0, 5): 4})))
 
 FULL_ROW = "3" + "2" * 800_000 + "3"
 
@@ -35,7 +35,7 @@ for cores in (1, 4):
     for size in ("20 20", "14 1000", "2 300000", "1 50000000", "20 2147483647", "2147483647 20"):
         expect_over_budget(run(f"make {size}", MIN_BUDGET, cores=cores))
     for command in ("count", "solve", "weigh", "finish", "grade", "ease --depth 1"):
-        for puzzle in (grid(20, 20), grid(19, 30, {(9, 9): "2"}), "." + FULL_ROW):
+        for puzzle in (grid(20, 20), grid(19, 30, {(9, 9): 2}), "." + FULL_ROW):
             expect_over_budget(run(command, MIN_BUDGET, puzzle, cores))
 
         # The budget runs out in the work, in parsing, or in reading.
@@ -48,8 +48,8 @@ for cores in (1, 4):
 # These need 70 to 140 MB, and reach that at different stages of their work.
 check_budgets("count", grid(14, 14))
 check_budgets("solve", grid(3, 8000))
-check_budgets("weigh", grid(12, 12, {(5, 5): "2"}))
-check_budgets("finish --seed 1", grid(12, 12, {(5, 5): "2"}))
+check_budgets("weigh", grid(12, 12, {(5, 5): 2}))
+check_budgets("finish --seed 1", grid(12, 12, {(5, 5): 2}))
 check_budgets("make 12 12 --seed 4")
 check_budgets("grade", "3" + "." * 200_000 + "3")
 check_budgets("ease --depth 1", "3" + "." * 150_000 + "3")

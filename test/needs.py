@@ -30,12 +30,12 @@ def random_draft(seed, side, enclosed, density):
         for column in range(side):
             beside = [(row + down, column + right) in inside for down, right in BESIDE]
             if rng.random() < density:
-                clues[row, column] = str(4 - beside.count((row, column) in inside))
+                clues[row, column] = 4 - beside.count((row, column) in inside)
     return grid(side, side, clues)
 
 
 # No loop meets all of these, and a great many meet any four.
-CLASHING = {(1, 5): "0", (2, 4): "0", (2, 5): "1", (2, 6): "0", (3, 5): "0"}
+CLASHING = {(1, 5): 0, (2, 4): 0, (2, 5): 1, (2, 6): 0, (3, 5): 0}
 
 
 # Each kind is at its largest in a different parallel loop.

@@ -3,7 +3,7 @@
 
 def grid(rows, columns, clues={}):
     return "".join(
-        "".join(clues.get((row, column), ".") for column in range(columns)) + "\n"
+        "".join(str(clues.get((row, column), ".")) for column in range(columns)) + "\n"
         for row in range(rows)
     )
 
@@ -16,10 +16,10 @@ def all_eight_ways(puzzle):
         yield "\n".join(reversed(rows))
 
 
-def clues_of(rows):
+def clues_of(puzzle):
     return {
         (row, column): int(clue)
-        for row, cells in enumerate(rows)
+        for row, cells in enumerate(puzzle.replace(" ", "").split())
         for column, clue in enumerate(cells)
         if clue != "."
     }

@@ -1,7 +1,6 @@
 #!/usr/bin/env python3
 # A draft is answered whichever way round it lies, and is printed that way round.
-import re
-
+from printed import read_count, read_finish, read_solve
 from program import DEFAULT_BUDGET, answer
 from puzzles import all_eight_ways, clues_of, grid
 
@@ -28,11 +27,12 @@ LOPSIDED = """\
 .....22.12.223......
 ..2.3.12.23.3....1.2
 """
+LOPSIDED_LOOPS = 3_088_300_016_957_678_056_792
 
 for command in ("count", "solve", "finish --seed 1"):
-    assert " 3,088,300,016,957,678,056,792" in answer(command, LOPSIDED)
+    assert f" {LOPSIDED_LOOPS:,}" in answer(command, LOPSIDED)
 
-lone_four = grid(20, 20, {(19, 5): "4"})
+lone_four = grid(20, 20, {(19, 5): 4})
 assert answer("count", lone_four) == "loops: 1\nnodes: 4\n"
 assert answer("solve", lone_four) == (
     "The only loop:\n"
@@ -43,27 +43,18 @@ assert answer("solve", lone_four) == (
 )
 
 
-def expect_loop_meets(picture, clues):
-    lines = [line.ljust(200) for line in picture]
-    for (row, column), clue in clues.items():
-        y, x = 2 * row + 1, 4 * column + 2
-        sides = lines[y - 1][x] + lines[y + 1][x] + lines[y][x - 2] + lines[y][x + 2]
-        assert 4 - sides.count(" ") == clue, (row, column, picture)
+def expect_loop_meets(sides, clues):
+    assert {cell: sides[cell] for cell in clues} == clues, (sides, clues)
 
 
-def check_finished(output, given, budget):
-    _, table, ending = output.split("\n#\n")
-    picture, puzzle = ending.split("\n\n")
-    history = {
-        (int(row) - 1, int(column) - 1): (int(clue), left, without)
-        for _, row, column, clue, left, without in map(str.split, table.splitlines()[1:])
-    }
-    assert {cell: clue for cell, (clue, left, _) in history.items() if left == "given"} == given
-    kept = {cell: clue for cell, (clue, _, without) in history.items() if without != "dropped"}
-    assert kept == clues_of(puzzle.replace(" ", "").split())
-    every_clue = {cell: clue for cell, (clue, _, _) in history.items()}
-    expect_loop_meets([line[2:] for line in picture.splitlines()], every_clue)
-    assert answer("count", output, budget).startswith("loops: 1\n")
+def check_finished(output, draft, budget):
+    finished = read_finish(output)
+    history = finished.history.items()
+    assert {cell: entry.clue for cell, entry in history if entry.is_given} == clues_of(draft)
+    assert {cell: entry.clue for cell, entry in history if not entry.is_dropped} == finished.clues
+    expect_loop_meets(finished.sides, {cell: entry.clue for cell, entry in history})
+    assert read_count(answer("count", output, budget)).loops == 1
+    return finished
 
 
 # The budget is ample for the draft's best side, and far too small for its worst.
@@ -74,18 +65,17 @@ def check_every_way(draft, commands, budget):
             output = answer(command, puzzle, budget)
             assert answer(command, puzzle, budget, cores=1) == output
             if command == "count":
-                counts.add(output.split()[1])
+                counts.add(read_count(output).loops)
             elif command == "solve":
-                expect_loop_meets(output.splitlines()[1:], clues_of(puzzle.split()))
+                expect_loop_meets(read_solve(output), clues_of(puzzle))
             else:
-                counts.add(re.search("loops at first: (.*)", output)[1])
-                check_finished(output, clues_of(puzzle.split()), budget)
+                counts.add(check_finished(output, puzzle, budget).loops_at_first)
     assert len(counts) == 1, counts
 
 
 # A small sample misjudges one of these.
 for puzzle in all_eight_ways(LOPSIDED):
-    assert answer("count", puzzle, 2048).startswith("loops: 3,088,300,016,957,678,056,792\n")
+    assert read_count(answer("count", puzzle, 2048)).loops == LOPSIDED_LOOPS
 
 # Its clues thin out toward the bottom. It needs 240 times as many nodes from the top as the left.
 THINNING = """\
@@ -119,13 +109,12 @@ check_every_way(lone_four, ("count", "solve"), 500)
 # From any side, the only zeros are the draft's own.
 for puzzle in all_eight_ways(THINNING):
     output = answer("finish --seed 1 --without 0", puzzle)
-    check_finished(output, clues_of(puzzle.split()), DEFAULT_BUDGET)
-    rows = map(str.split, output.split("\n#\n")[1].splitlines()[1:])
-    assert {left for _, _, _, clue, left, _ in rows if clue == "0"} == {"given"}
+    history = check_finished(output, puzzle, DEFAULT_BUDGET).history
+    assert {entry.is_given for entry in history.values() if entry.clue == 0} == {True}
 
 # A wall of zeros keeps the loop at one end of a grid that isn't square.
 walled = grid(21, 18) + "0" * 18 + "\n" + grid(2, 18) + "3.2.2.3..2.2.3.2.3\n"
 check_every_way(walled, ("count", "solve"), 200)
 
 # A draft that has no better side doesn't pay for all four. This one needs about 340 MB.
-answer("count", grid(14, 14, {(7, 7): "2"}), 700)
+answer("count", grid(14, 14, {(7, 7): 2}), 700)

@@ -1,62 +1,55 @@
 #!/usr/bin/env python3
 # Large puzzles are set and eased without some digits, just if the other clues are enough.
-import re
-
+from printed import read_count, read_ease, read_finish, read_grade
 from program import answer, expect_refusal, run
 from puzzles import grid
 
 ALLOWED = "the clues that --without allows"
 
 
-def added_digits(output):
-    return set(re.findall(r"^# +\d+ +\d+ +(\d) ", output.split("\n#\n")[1], re.MULTILINE))
-
-
-# Returns the clue that's true of the pictured loop, in every cell.
-def every_clue(output, rows, columns):
-    lines = [line[2:].ljust(4 * columns + 1) for line in output.split("\n#\n")[2].splitlines()]
-    clues = {}
-    for row in range(rows):
-        for column in range(columns):
-            y, x = 2 * row + 1, 4 * column + 2
-            sides = lines[y - 1][x] + lines[y + 1][x] + lines[y][x - 2] + lines[y][x + 2]
-            clues[row, column] = str(4 - sides.count(" "))
-    return clues
-
-
-def expect_answer(command, digits, puzzle=""):
-    output = answer(command, puzzle)
-    assert answer(command, puzzle, cores=1) == output
-    assert added_digits(output) and not added_digits(output) & set(digits)
-    assert not set(output.split("\n\n")[1]) & set(digits)
-    assert answer("count", output).startswith("loops: 1\n")
-    return output
+def has_one_loop(puzzle):
+    return read_count(answer("count", puzzle)).loops == 1
 
 
 def depth_of(puzzle):
-    return int(answer("grade", puzzle).split()[1])
+    return read_grade(answer("grade", puzzle)).depth
+
+
+def puzzle_from(command, draft=""):
+    output = answer(command, draft)
+    assert answer(command, draft, cores=1) == output
+    assert has_one_loop(output)
+    return output
+
+
+def expect_none_barred(digits, added, clues):
+    used = {entry.clue for entry in added.values()} | set(clues.values())
+    assert added and not any(str(clue) in digits for clue in used), used
 
 
 # Returns false if the seed's loop needs a barred clue.
 def make_and_ease(rows, columns, seed, digits):
     make = f"make {rows} {columns} --seed {seed}"
-    usual = answer(make)
-    clues = every_clue(usual, rows, columns)
-    allowed = {cell: clue for cell, clue in clues.items() if clue not in digits}
+    usual = read_finish(answer(make))
+    allowed = {cell: clue for cell, clue in usual.sides.items() if str(clue) not in digits}
     fullest = grid(rows, columns, allowed)
-    if not answer("count", fullest).startswith("loops: 1\n"):
+    if not has_one_loop(fullest):
         reason = f"{ALLOWED} can't single out this seed's loop (--seed {seed})"
         refused = run(f"{make} --without {digits}")
         expect_refusal(refused, f"{reason}. Try another --seed, or fewer digits")
         return False
 
-    made = expect_answer(f"{make} --without {digits}", digits)
-    assert made.splitlines()[:2] == usual.splitlines()[:2]
-    assert every_clue(made, rows, columns) == clues
+    made = puzzle_from(f"{make} --without {digits}")
+    finished = read_finish(made)
+    expect_none_barred(digits, finished.history, finished.clues)
+    assert (finished.seed, finished.loops_at_first) == (usual.seed, usual.loops_at_first)
+    assert finished.sides == usual.sides and len(usual.sides) == rows * columns
 
     # It can be made just as easy as the puzzle that has every allowed clue.
     least = depth_of(fullest)
-    eased = expect_answer(f"ease --depth {least} --without {digits}", digits, made)
+    eased = puzzle_from(f"ease --depth {least} --without {digits}", made)
+    hints, clues = read_ease(eased)
+    expect_none_barred(digits, hints, clues)
     assert depth_of(eased) == least
     refused = run(f"ease --depth {least - 1} --without {digits}", puzzle=made)
     expect_refusal(refused, f"{ALLOWED} aren't enough. Try a larger --depth, or fewer digits")
