@@ -7,7 +7,7 @@ import ./puzzle { Clue, Puzzle }
 import ./refusals { Refusal }
 import ./report
 
-// A simulated machine has no memory to measure. test/memory.py tests the real thing.
+// A simulated machine has no memory to measure. The scripts in test/ try the real thing.
 locked type FakeMemory { bytes: Int = 0 }
 
 fn FakeMemory.hold(edit self, bytes: Int) { @bytes = bytes }

@@ -6,7 +6,8 @@
 // A new list needs a term in its job's sum.
 //
 // One that's named a margin is a guess, for what's hard to add up, such as a list's spare room. No
-// margin has been measured alone. test/needs.py measures whole runs, to see that they're enough.
+// margin has been measured alone. test/within_budget_generated.py measures whole runs, to see that
+// they're enough together.
 
 // An Int, a u64 or an F64.
 pub const word_bytes = 8

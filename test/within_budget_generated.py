@@ -1,5 +1,6 @@
 #!/usr/bin/env python3
 # Measures what many kinds of run need on one core. With twice that, more cores give the same answer.
+# Add a case here for each kind of job that's run side by side (src/sharing.stet).
 import random
 
 from program import MIN_BUDGET, run

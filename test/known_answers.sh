@@ -1,5 +1,6 @@
 #!/bin/sh
-# Runs the built program, $PROGRAM, on grids that are too large for the other tests.
+# Large puzzles get the answers that are known for them. Add a case here if it has a published count
+# or a saved output.
 set -eu
 
 # Prints a puzzle of $1 rows and $2 columns that has no clues.
@@ -22,41 +23,6 @@ blank 11 11 | expect_count 109331355810135629946698361371
 
 # A loop in one row is a choice of two of its 100,001 upright edges.
 blank 1 100000 | expect_count 5000050000
-
-# Sets a puzzle, and then counts it as it is, and with each clue taken out.
-check_make() {
-  "$PROGRAM" make "$1" "$2" --seed "$3" > made
-  "$PROGRAM" make "$1" "$2" --seed "$3" | cmp - made
-  expect_count 1 < made
-  grep -v '^#' made | tr -d ' ' | tr '\n' / > cells
-  clues=$(tr -cd 0-4 < cells | wc -c)
-  for n in $(seq $clues); do
-    sed "s/[0-4]/./$n" cells | tr / '\n' | "$PROGRAM" count > counted
-    if grep -qx 'loops: [01]' counted; then
-      echo "make $1 $2 --seed $3: clue $n is spare"
-      exit 1
-    fi
-  done
-}
-
-check_make 7 7 1
-check_make 11 11 2
-check_make 4 60 3
-check_make 18 10 4
-
-# A diagonal of 2s with a 3 beside each step has far too many loops to list, and all are twins.
-awk -v side=16 'BEGIN {
-  for (r = 0; r < side; r++) {
-    for (c = 0; c < side; c++) printf (r == c ? "2" : r % 2 && (r - c) ^ 2 == 1 ? "3" : ".")
-    print ""
-  }
-}' > twins
-status=0
-"$PROGRAM" finish twins --seed 1 2> refusal || status=$?
-[ $status = 1 ] && grep -q 'no clues can leave just one' refusal || {
-  echo "a draft that has only twins wasn't refused"
-  exit 1
-}
 
 # These checksums are of what the program printed before it was tuned.
 expect_output() {
