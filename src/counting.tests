@@ -9,7 +9,7 @@ fn blank_count(rows: Int, columns: Int) -> Text {
   count(sweep(Puzzle.blank(Grid.of(rows, columns)))).decimal()
 }
 
-test "it counts as many loops as the plain version lists" (sample: model.Sample) {
+test "a diagram's count is the number of loops that a plain search lists" (sample: model.Sample) {
   puzzle = sample.puzzle()
   expect count(sweep(puzzle)).to_u64() == u64(model.solutions(puzzle).size)
 }

@@ -64,7 +64,10 @@ test "easing adds and drops the same clues as the plain way" (single: Single) {
   for depth in 0..=2 { expect_plain_easing(single.puzzle(), depth, []) }
 }
 
-test "so it does with barred clues, or says that they were needed" (single: Single, other: Clue) {
+test "easing with barred clues matches the plain way, or says they were needed" (
+  single: Single,
+  other: Clue,
+) {
   start = single.puzzle()
   for depth in 0..=1 {
     for barred in [[0, other], [other, other]] { expect_plain_easing(start, depth, barred) }

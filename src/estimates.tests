@@ -27,6 +27,6 @@ test "an estimate is well within its limit" (draft: plain.Draft, clue: Clue) {
   expect_close_estimates(draft.puzzle(), clue)
 }
 
-test "so it is when the counts have several limbs" {
+test "an estimate is well within its limit when the counts have several limbs" {
   expect_close_estimates(Puzzle.blank(Grid.of(2, 130)), each(1, 2))
 }

@@ -25,7 +25,10 @@ test "a small puzzle is graded just if it has one loop" (sample: model.Sample) {
   expect_graded_if_single(sample.puzzle(), model.solutions(sample.puzzle()).size)
 }
 
-test "so is one that's a clue away from having one loop" (single: Single, clue: Clue) {
+test "a puzzle with one clue changed is graded just if it still has one loop" (
+  single: Single,
+  clue: Clue,
+) {
   puzzle = single.puzzle()
   for cell in puzzle.cells_with_clues() {
     for changed in [puzzle.with_clue(cell, none), puzzle.with_clue(cell, clue)] {

@@ -24,7 +24,7 @@ test "no step of a solution is refused" (sample: model.Sample) {
   expect model.solutions(puzzle).all(found => allows_loop(puzzle, found.edges(puzzle.grid)))
 }
 
-test "nor is one in a larger puzzle" (draft: plain.Draft) {
+test "no step of a larger puzzle's solution is refused" (draft: plain.Draft) {
   puzzle = draft.puzzle()
   loops = plain.Loops.of(puzzle)
   for shift in 1..=loops.count().bit_length() {

@@ -536,7 +536,7 @@ test "finish keeps given clues that have a barred digit" with scenarios {
   })
 }
 
-test "so does ease" with scenarios {
+test "ease keeps given clues that have a barred digit" with scenarios {
   with_tool(() => {
     input = ". . 0 1 2 2\n. . . . . .\n0 . . . 0 .\n. 3 3 . . .\n. . . 2 . 2\n3 1 . . . .\n"
     stdout = """

@@ -22,7 +22,7 @@ test "the first heading between two rows starts a second puzzle" {
   )
 }
 
-test "no other comment does" {
+test "a comment that only resembles a heading doesn't start a second puzzle" {
   between = each(" # seed: 1", "\n # seed: 1", "\n#seed: 1", "\n# seeds: 1", "\n# its depth: 1")
   expect Puzzle.parse("3.{between}\n..") == Puzzle.parse("3.\n..")
 }

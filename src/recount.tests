@@ -5,17 +5,17 @@ import ./model
 import ./plain
 import ./wide
 
-test "it counts as many loops as a search lists" (sample: model.Sample) {
+test "recount finds as many loops as a search lists" (sample: model.Sample) {
   puzzle = sample.puzzle()
   expect recount(puzzle) == model.solutions(puzzle).size
 }
 
-test "and as many as the plain sweep" (draft: plain.Draft) {
+test "recount finds as many loops as the plain sweep" (draft: plain.Draft) {
   puzzle = draft.puzzle()
   expect plain.count(puzzle).to_u64() == recount(puzzle)
 }
 
-test "even on a wide grid, where that needs most of the clues" (width: wide.Width, seed: Int) {
+test "recount matches the plain sweep on a wide, well-clued grid" (width: wide.Width, seed: Int) {
   puzzle = wide.draft(width, 45 + 5 * width / 2, seed)
   expect recount(puzzle) >= 1 and plain.count(puzzle).to_u64() == recount(puzzle)
 }

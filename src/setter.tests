@@ -57,7 +57,7 @@ test "each clue that's added leaves the fewest loops" (sample: model.Sample, see
   expect_most_telling(start, Singled { loops_at_start, solution, additions })
 }
 
-test "so it does from any side, in the draft's own rows and columns" (
+test "from any side, each added clue leaves the fewest loops, in the draft's own rows and columns" (
   sample: model.Sample,
   seed: Int,
 ) {
@@ -136,7 +136,7 @@ test "a draft is finished however many of its loops have twins" (seed: Int) {
   expect finished.solution.solves(start) and recount(finished.puzzle) == 1
 }
 
-test "and it's refused if they all do" (turn: Turn, seed: Int) {
+test "a draft is refused if all of its loops have twins" (turn: Turn, seed: Int) {
   start = turn.apply(staircase(each(4, 6, 8, 10, 12), every_step))
   expect finish(start, seed) fails Impossible.only_twins
 }
@@ -173,24 +173,37 @@ fn expect_same_puzzle_as_plain(start: Puzzle, seed: Int, barred: [Clue] = []) {
   expect finished.puzzle == puzzle and proposal_for(start, finished) == puzzle
 }
 
-test "it sets the same puzzle as the plain version" (draft: plain.Draft, seed: Int) {
+test "finish sets the same puzzle as the plain setter" (draft: plain.Draft, seed: Int) {
   expect_same_puzzle_as_plain(draft.puzzle(), seed)
 }
 
-test "so it does on a grid whose counts have several limbs" {
+test "finish matches the plain setter on a grid whose counts have several limbs" {
   expect_same_puzzle_as_plain(Puzzle.blank(Grid.of(2, 56)), 1)
 }
 
-test "and on a draft that's full of twins" (steps: u16, turn: Turn, seed: Int) {
+test "finish matches the plain setter on a draft full of twins" (
+  steps: u16,
+  turn: Turn,
+  seed: Int,
+) {
   expect_same_puzzle_as_plain(turn.apply(staircase(each(4, 6), steps)), seed)
 }
 
-test "and with barred clues" (draft: plain.Draft, seed: Int, first: Clue, second: Clue) {
+test "finish matches the plain setter with barred clues" (
+  draft: plain.Draft,
+  seed: Int,
+  first: Clue,
+  second: Clue,
+) {
   expect_same_puzzle_as_plain(draft.puzzle(), seed, [0])
   expect_same_puzzle_as_plain(draft.puzzle(), seed, [first, second])
 }
 
-test "and if its jobs have to take turns" (draft: plain.Draft, seed: Int, spare: u16) {
+test "finish matches the plain setter if its jobs have to take turns" (
+  draft: plain.Draft,
+  seed: Int,
+  spare: u16,
+) {
   with Room = FixedRoom { spare, core_count: 4 } {
     expect_same_puzzle_as_plain(draft.puzzle(), seed)
   }

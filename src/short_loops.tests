@@ -25,7 +25,9 @@ fn expect_same_as_plain(puzzle: Puzzle) {
   expect counting.count(loops) == expected.count() and loops.node_count() == expected.node_count()
 }
 
-test "no solution is lost" (seed: Int) { expect_same_as_plain(large_draft(seed)) }
+test "removing short loops loses no solution" (seed: Int) {
+  expect_same_as_plain(large_draft(seed))
+}
 
 // Returns the windows of a grid in which the marked cells are known to be inside.
 fn windows_of(rows: [Str]) -> List<Ways> {

@@ -30,11 +30,11 @@ test "the diagram holds each of the puzzle's loops once, and nothing else" (samp
   expect_same_loops_as_model(sample.puzzle())
 }
 
-test "so does that of a blank 4 by 4 grid" {
+test "a blank 4 by 4 grid's diagram holds each of its loops once, and nothing else" {
   expect_same_loops_as_model(Puzzle.blank(Grid.of(4, 4)))
 }
 
-test "so does that of every 2 by 2 puzzle" {
+test "every 2 by 2 puzzle's diagram holds each of its loops once, and nothing else" {
   var puzzle = Puzzle.blank(Grid.of(2, 2))
   for digits in 0..6.pow(4) {
     for cell in 0..4 {
@@ -110,7 +110,7 @@ test "blank lines share their layers, before, between and after clues" (
   expect not sweep(Puzzle.blank(puzzle.grid)).widened.is_empty()
 }
 
-test "it has as many nodes as the plain version's diagram" (draft: plain.Draft) {
+test "a sweep's diagram has as many nodes as the plain sweep's" (draft: plain.Draft) {
   puzzle = draft.puzzle()
   expect sweep(puzzle).node_count() == plain.Loops.of(puzzle).node_count()
 }

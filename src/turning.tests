@@ -41,7 +41,7 @@ test "a lone 4 on the border is swept from its own side" {
   expect counting.count(loops).to_u64() == 1 and loops.node_count() == 4
 }
 
-test "but only on a grid that's over 12 cells wide" {
+test "a puzzle is only turned if it's over 12 cells wide" {
   width = each(12, 13)
   puzzle = Puzzle.blank(Grid.of(20, width)).with_clue(19 * width + 5, 4)
   expect sweep_from_easy_side(puzzle).turn.reverses_lines == (width > 12)

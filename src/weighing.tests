@@ -25,7 +25,7 @@ fn expect_same_weights_as_plain(puzzle: Puzzle) {
     == puzzle.cells_with_clues().map(cell => plain.count(puzzle.with_clue(cell, none)))
 }
 
-test "it finds the same weights as the plain version" (draft: plain.Draft) {
+test "weigh finds the same weights as the plain sweep" (draft: plain.Draft) {
   expect_same_weights_as_plain(draft.puzzle())
 }
 
