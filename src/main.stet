@@ -9,7 +9,7 @@ import ./options { Options }
 import ./puzzle { Impossible, ParseError }
 import ./refusals
 
-fn main() -> u8 {
+pub fn main() -> u8 {
   Options { command, memory } = cli.read<Options>("loops") catch e { return cli.report(e) }
   output = budget.run_within(
     memory,

@@ -2,35 +2,19 @@
 import tasks
 import server/scenarios { CommandResult, run_command, start_command }
 import ./budget { Memory }
+import ./end_to_end/harness { FakeMemory, answer, deep, refusal, too_deep, with_tool }
 import ./grid { Grid }
 import ./puzzle { Clue, Puzzle }
 import ./refusals { Refusal }
 import ./report
 
-// A simulated machine has no memory to measure. The scripts in test/ try the real thing.
-locked type FakeMemory { bytes: Int = 0 }
-
-fn FakeMemory.hold(edit self, bytes: Int) { @bytes = bytes }
-
-FakeMemory is Memory {
-  fn bytes_held(self) -> Int? { @bytes }
-}
-
 with Memory = FakeMemory {}
-
-fn with_tool(scene: fn()) {
-  scenarios.run(main, autostart: false, files: [("blank", "....\n....\n....\n....\n")], scene)
-}
-
-fn refusal(exit_code: u8, message: Str) -> CommandResult {
-  CommandResult { exit_code, stderr: "loops: {message}\n" }
-}
 
 test "count reads a file or standard input" with scenarios {
   with_tool(() => {
     expect run_command("count blank").stdout.starts_with("loops: 9,349\nnodes: ")
-    expect run_command("count", input: "4 .") == CommandResult { stdout: "loops: 1\nnodes: 4\n" }
-    expect run_command("count", input: "0") == CommandResult { stdout: "loops: 0\nnodes: 0\n" }
+    expect run_command("count", input: "4 .") == answer("loops: 1\nnodes: 4\n")
+    expect run_command("count", input: "0") == answer("loops: 0\nnodes: 0\n")
     expect run_command("count", input: "000\n000\n") == answer("loops: 0\nnodes: 0\n")
   })
 }
@@ -38,7 +22,7 @@ test "count reads a file or standard input" with scenarios {
 test "solve draws a loop, and says whether there are others" with scenarios {
   with_tool(() => {
     expect run_command("solve", input: "33")
-      == CommandResult { stdout: "The only loop:\n┌───────┐\n│ 3   3 │\n└───────┘\n" }
+      == answer("The only loop:\n┌───────┐\n│ 3   3 │\n└───────┘\n")
     expect run_command("solve blank").stdout.starts_with("One of 9,349 loops:\n")
     expect run_command("solve", input: "4.4") == refusal(1, "no loop meets these clues")
     expect run_command("solve", input: "4..\n..4\n") == refusal(1, "no loop meets these clues")
@@ -47,14 +31,15 @@ test "solve draws a loop, and says whether there are others" with scenarios {
 
 test "weigh shows how much each clue matters" with scenarios {
   with_tool(() => {
-    expect run_command("weigh", input: "3.0").stdout == """
+    stdout = """
       loops: 0
       row  column  clue  loops without it
         1       1     3                 1
         1       3     0                 2
 
       """
-    expect run_command("weigh blank") == CommandResult { stdout: "loops: 9,349\n" }
+    expect run_command("weigh", input: "3.0") == answer(stdout)
+    expect run_command("weigh blank") == answer("loops: 9,349\n")
   })
 }
 
@@ -82,8 +67,8 @@ test "a byte-order mark at the start is ignored" with scenarios {
     draft = "\u{feff}3.\r\n..\r\n"
     scenarios.write_file("draft.txt", draft)
     stdout = "loops: 4\nrow  column  clue  loops without it\n  1       1     3                13\n"
-    expect run_command("weigh draft.txt") == CommandResult { stdout }
-    expect run_command("weigh", input: draft) == CommandResult { stdout }
+    expect run_command("weigh draft.txt") == answer(stdout)
+    expect run_command("weigh", input: draft) == answer(stdout)
   })
 }
 
@@ -175,13 +160,13 @@ test "a fresh seed is printed, and gives the same puzzle again" with scenarios {
   with_tool(() => {
     made = run_command("make 5 4").stdout
     seed = made.lines()[0].trim_prefix("# seed: ")
-    expect run_command("make 5 4 --seed {seed}") == CommandResult { stdout: made }
+    expect run_command("make 5 4 --seed {seed}") == answer(made)
   })
 }
 
 test "finish keeps the clues that it's given, unless they're spare" with scenarios {
   with_tool(() => {
-    expect run_command("finish --seed -7", input: "4 1").stdout == """
+    stdout = """
       # seed: -7
       # loops at first: 1
       #
@@ -196,6 +181,7 @@ test "finish keeps the clues that it's given, unless they're spare" with scenari
       . 1
 
       """
+    expect run_command("finish --seed -7", input: "4 1") == answer(stdout)
     expect run_command("finish", input: "0") == refusal(1, "no loop meets these clues")
     expect run_command("finish", input: "23\n32")
       == refusal(1, "no clues can leave just one of this puzzle's loops")
@@ -248,11 +234,6 @@ test "finish only drops clues from a draft that has one in every cell" with scen
     expect run_command("finish --seed -7", input) == answer(stdout)
   })
 }
-
-const deep = "0....12\n..0.3..\n.0.3...\n..0....\n..3.13.\n....121\n3.0....\n"
-const too_deep = "...2.\n.313.\n1....\n2.3.2\n.....\n"
-
-fn answer(stdout: Str) -> CommandResult { CommandResult { stdout } }
 
 test "grade prints the depth, and the edges left open up to it" with scenarios {
   with_tool(() => {
@@ -695,7 +676,7 @@ test "every command takes a budget, which doesn't change its answer" with scenar
     )
     stdout = run_command(command).stdout
     for memory in [64, 1_048_576] {
-      expect run_command("{command} --memory {memory}") == CommandResult { stdout }
+      expect run_command("{command} --memory {memory}") == answer(stdout)
     }
 
     for memory in ["63", "1048577", "0", "-64", "64.5", "1G", "99999999999999999999", ""] {
@@ -707,7 +688,7 @@ test "every command takes a budget, which doesn't change its answer" with scenar
 
 test "a small grid is set within the smallest budget" with scenarios {
   with_tool(() => {
-    expect run_command("make 4 4 --seed 3 --memory 64").stdout == """
+    stdout = """
       # seed: 3
       # loops at first: 9,349
       #
@@ -736,6 +717,7 @@ test "a small grid is set within the smallest budget" with scenarios {
       3 . . 1
 
       """
+    expect run_command("make 4 4 --seed 3 --memory 64") == answer(stdout)
   })
 }
 
@@ -753,7 +735,7 @@ test "a run is refused just if it holds more than its budget" with scenarios {
   with_tool(() => {
     (command, megabytes) = each(("weigh blank", 4096), ("weigh blank --memory 64", 64))
     Memory.hold(megabytes << 20)
-    expect run_command(command) == CommandResult { stdout: "loops: 9,349\n" }
+    expect run_command(command) == answer("loops: 9,349\n")
     Memory.hold((megabytes << 20) + 1)
     expect run_command(command) == over_budget(megabytes, advice_if_unread)
   })
