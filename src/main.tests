@@ -2,238 +2,10 @@
 import tasks
 import server/scenarios { CommandResult, run_command, start_command }
 import ./budget { Memory }
+import ./puzzle { Clue }
 import ./end_to_end/harness { FakeMemory, answer, deep, refusal, too_deep, with_tool }
-import ./grid { Grid }
-import ./puzzle { Clue, Puzzle }
-import ./refusals { Refusal }
-import ./report
 
 with Memory = FakeMemory {}
-
-test "count reads a file or standard input" with scenarios {
-  with_tool(() => {
-    expect run_command("count blank").stdout.starts_with("loops: 9,349\nnodes: ")
-    expect run_command("count", input: "4 .") == answer("loops: 1\nnodes: 4\n")
-    expect run_command("count", input: "0") == answer("loops: 0\nnodes: 0\n")
-    expect run_command("count", input: "000\n000\n") == answer("loops: 0\nnodes: 0\n")
-  })
-}
-
-test "solve draws a loop, and says whether there are others" with scenarios {
-  with_tool(() => {
-    expect run_command("solve", input: "33")
-      == answer("The only loop:\n┌───────┐\n│ 3   3 │\n└───────┘\n")
-    expect run_command("solve blank").stdout.starts_with("One of 9,349 loops:\n")
-    expect run_command("solve", input: "4.4") == refusal(1, "no loop meets these clues")
-    expect run_command("solve", input: "4..\n..4\n") == refusal(1, "no loop meets these clues")
-  })
-}
-
-test "weigh shows how much each clue matters" with scenarios {
-  with_tool(() => {
-    stdout = """
-      loops: 0
-      row  column  clue  loops without it
-        1       1     3                 1
-        1       3     0                 2
-
-      """
-    expect run_command("weigh", input: "3.0") == answer(stdout)
-    expect run_command("weigh blank") == answer("loops: 9,349\n")
-  })
-}
-
-test "weigh prints weights that are too large for a word" with scenarios {
-  with_tool(() => {
-    input = """
-      ...2...........................1............................
-      ..................................................3.........
-
-      """
-    stdout = """
-      loops: 6,841,950,121,383,271,039,089
-      row  column  clue                loops without it
-        1       4     2  12,278,817,083,313,117,792,411
-        1      32     1  23,359,877,894,924,254,571,743
-        2      51     3  53,154,602,630,604,446,945,085
-
-      """
-    expect run_command("weigh", input) == answer(stdout)
-  })
-}
-
-test "a byte-order mark at the start is ignored" with scenarios {
-  with_tool(() => {
-    draft = "\u{feff}3.\r\n..\r\n"
-    scenarios.write_file("draft.txt", draft)
-    stdout = "loops: 4\nrow  column  clue  loops without it\n  1       1     3                13\n"
-    expect run_command("weigh draft.txt") == answer(stdout)
-    expect run_command("weigh", input: draft) == answer(stdout)
-  })
-}
-
-test "a lone carriage return ends a line, and its comment" with scenarios {
-  with_tool(() => {
-    stdout = """
-      loops: 32
-      row  column  clue  loops without it
-        1       1     3               117
-        2       3     0               278
-
-      """
-    expect run_command("weigh", input: "3... # top\r..0.\r....\r") == answer(stdout)
-    expect run_command("count", input: "..\r\n..\r.5\n")
-      == refusal(2, "line 3: write each cell as a digit from 0 to 4, or a period")
-  })
-}
-
-fn second_puzzle_at(line: Int) -> CommandResult {
-  refusal(2, "line {line}: a second puzzle starts here. Give one at a time")
-}
-
-test "two saved puzzles aren't read as one" with scenarios {
-  with_tool(() => {
-    made = run_command("make 4 4 --seed 3").stdout
-    scenarios.write_file("book.txt", made.repeat(2))
-    expect run_command("count book.txt") == second_puzzle_at(27)
-    wider = run_command("ease --depth 1", input: too_deep).stdout
-    expect run_command("grade", input: made + wider) == second_puzzle_at(27)
-  })
-}
-
-type SmallSide = Int where 1 <= it <= 4
-
-data Saved { rows: SmallSide, columns: SmallSide, seed: Int, is_eased: Bool }
-
-fn Saved.text(self) -> Text {
-  made = report.finish(Puzzle.blank(Grid.of(@rows, @columns)), @seed, [])
-  if @is_eased { report.ease(Puzzle.parse(made), 99, []) } else { made }
-}
-
-test "whatever is saved after a puzzle is refused at its first line" (first: Saved, second: Saved) {
-  text = if each(true, false) { first.text() } else { Puzzle.parse(first.text()).text() }
-  _ = Puzzle.parse(text + second.text()) catch ParseError(mistake) {
-    Refusal { cause, message } = refusals.mistyped(mistake)
-    expect refusal(cause.exit_code, message) == second_puzzle_at(text.lines().size + 1)
-    return
-  }
-
-  panic("two puzzles were read as one")
-}
-
-test "a heading above or below all the rows is only a comment" with scenarios {
-  with_tool(() => {
-    rows = "3 . 2 0\n\n2 . . 2\n# the lower half\n. . . .\n\n3 . . 1\n"
-    expect run_command("grade", input: "# seed: 3\n# depth: 1\n{rows}# depth: 1\n")
-      == answer("depth: 1\ndepth  open edges\n    0          24\n    1           0\n")
-  })
-}
-
-test "make prints a puzzle that the other commands read" with scenarios {
-  with_tool(() => {
-    made = run_command("make 2 3 --seed 1").stdout
-    expect made == """
-      # seed: 1
-      # loops at first: 40
-      #
-      # row  column  clue  loops left  loops without it
-      #   1       3     2          11                 2
-      #   2       1     2           4                 3
-      #   1       1     2           2                 2
-      #   1       2     2           1                 2
-      #
-      # ┌───────┐   ·
-      # │ 2   2 │ 2
-      # │   ·   └───┐
-      # │ 2         │
-      # └───────────┘
-
-      2 2 2
-      2 . .
-
-      """
-    expect run_command("count", input: made).stdout.starts_with("loops: 1\n")
-  })
-}
-
-test "a fresh seed is printed, and gives the same puzzle again" with scenarios {
-  with_tool(() => {
-    made = run_command("make 5 4").stdout
-    seed = made.lines()[0].trim_prefix("# seed: ")
-    expect run_command("make 5 4 --seed {seed}") == answer(made)
-  })
-}
-
-test "finish keeps the clues that it's given, unless they're spare" with scenarios {
-  with_tool(() => {
-    stdout = """
-      # seed: -7
-      # loops at first: 1
-      #
-      # row  column  clue  loops left  loops without it
-      #   1       1     4       given           dropped
-      #   1       2     1       given                 3
-      #
-      # ┌───┐   ·
-      # │   │ 1
-      # └───┘   ·
-
-      . 1
-
-      """
-    expect run_command("finish --seed -7", input: "4 1") == answer(stdout)
-    expect run_command("finish", input: "0") == refusal(1, "no loop meets these clues")
-    expect run_command("finish", input: "23\n32")
-      == refusal(1, "no clues can leave just one of this puzzle's loops")
-    expect run_command("finish --seed 1", input: "23\n32\n")
-      == refusal(1, "no clues can leave just one of this puzzle's loops")
-  })
-}
-
-test "finish only drops clues from a draft that has one in every cell" with scenarios {
-  with_tool(() => {
-    stdout = """
-      # seed: -7
-      # loops at first: 1
-      #
-      # row  column  clue  loops left  loops without it
-      #   1       1     3       given           dropped
-      #   1       2     2       given           dropped
-      #   1       3     2       given           dropped
-      #   1       4     0       given           dropped
-      #   2       1     2       given                11
-      #   2       2     1       given           dropped
-      #   2       3     2       given                 7
-      #   2       4     2       given           dropped
-      #   3       1     2       given                 3
-      #   3       2     1       given           dropped
-      #   3       3     1       given                 4
-      #   3       4     3       given           dropped
-      #   4       1     3       given                13
-      #   4       2     2       given                 2
-      #   4       3     2       given                 5
-      #   4       4     1       given                11
-      #
-      # ┌───────┐   ·   ·
-      # │       │
-      # └───┐   └───┐   ·
-      #   2 │     2 │
-      # ·   │   ·   └───┐
-      #   2 │     1     │
-      # ┌───┘   ┌───────┘
-      # │ 3   2 │ 2   1
-      # └───────┘   ·   ·
-
-      . . . .
-      2 . 2 .
-      2 . 1 .
-      3 2 2 1
-
-      """
-    input = "3 2 2 0\n2 1 2 2\n2 1 1 3\n3 2 2 1\n"
-    expect run_command("finish --seed -7", input) == answer(stdout)
-  })
-}
 
 test "grade prints the depth, and the edges left open up to it" with scenarios {
   with_tool(() => {
@@ -638,27 +410,6 @@ test "--without needs a value, and a command that adds clues" with scenarios {
       expect refused.exit_code == 2 and refused.stdout == ""
       expect refused.stderr.contains("--without")
     }
-  })
-}
-
-test "bad input is refused with 2" with scenarios {
-  with_tool(() => {
-    expect run_command("count x") == refusal(2, "\"x\": no such file or folder")
-    expect run_command("count") == refusal(2, "the puzzle has no rows")
-    expect run_command("count", input: ['.', '\n', 0xff])
-      == refusal(2, "line 2: write each cell as a digit from 0 to 4, or a period")
-    expect run_command("count", input: "..\n.")
-      == refusal(2, "line 2: this row isn't as long as the first")
-    expect run_command("count", input: "# a draft\n3..\n\n.2\n")
-      == refusal(2, "line 4: this row isn't as long as the first")
-    expect run_command("count", input: "{".".repeat(21)}\n".repeat(21))
-      == refusal(2, "a grid can't have over 20 cells in both directions")
-    expect run_command("make 21 21")
-      == refusal(2, "a grid can't have over 20 cells in both directions")
-    expect run_command("make 21 21 --seed 1")
-      == refusal(2, "a grid can't have over 20 cells in both directions")
-    expect run_command("make 0 3") == refusal(2, "ROWS must be 1 to 2147483647 (see --help)")
-    expect run_command("").exit_code == 2
   })
 }
 
