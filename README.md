@@ -85,7 +85,7 @@ To keep `make`, `finish` or `ease` from adding certain digits, give it `--withou
 These hold for every size of grid. A solution is defined in src/rules.stet.
 - A finished puzzle has exactly one solution, which meets all of your draft's clues. This is checked on every run by a separate counter, `recount`, which is proved to give the true count, up to 2^64 - 1.
 - The loop that `solve` draws is a solution, because that is checked on every run.
-- Adding a clue never raises the number of solutions, and turning a puzzle doesn't change it.
+- Adding a clue never raises the number of solutions, and turning a puzzle to sweep it from another side doesn't change that number.
 - An eased puzzle keeps all of your clues and gains no solution. It keeps the loop that was found for your puzzle, because that is checked on every run.
 - No clue that is added has a digit that `--without` bars.
 
@@ -93,7 +93,7 @@ The proofs don't rule out a refusal or a crash, and they don't cover reading you
 
 ## What is only tested
 - The printed counts and weights are the true ones. A sweep's single steps and most of its arithmetic are proved, but its shortcuts aren't. It is compared with published counts, with slow and plain versions, and with `recount`.
-- Each added clue is the one that leaves the fewest loops, and a seed repeats its puzzle on any number of cores.
+- Each clue that `make` or `finish` adds is the allowed one that leaves the fewest loops, and a seed repeats its puzzle on any number of cores.
 - A finished puzzle has no spare clue. Every run checks this, but with the unproved weights.
 - Grades are right, `grade` and `ease` accept just the puzzles that have one loop, and an eased puzzle is easy enough and needs each new clue. These are compared with a plain solver, on small grids.
 - A run keeps close to its budget, and is answered if it needs under half of that on one core. This has only been tried on a machine with four cores.
